@@ -8,25 +8,47 @@ import unix
 import web
 
 data Login is Json { name: Text, password: Text }
-data Joined is Json { token: Text }
-data Batch is Json { id: Text }
+data Session is Json { token: Text }
+data NewAccount is Json { name: Text, password: Text, role: Text }
+data Created is Json { id: Text }
+
+const password = "a long password"
 
 // Starts the server, and waits until it says that it's ready.
 fn start() -> exec.Child {
   program = settings.program("PROGRAM") else panic("PROGRAM isn't set")
-  options = exec.Start { output: :pipe, error: :inherit, overrides: exec.any_environment() }
+  options = exec.Start {
+    output: :pipe,
+    error: :inherit,
+    overrides: exec.any_environment(),
+    settings: [
+      exec.EnvVar { name: "MANAGER_NAME", value: "mia" },
+      exec.EnvVar { name: "MANAGER_PASSWORD", value: password },
+    ],
+  }
+
   :started(server) = exec.start(program, options) else panic("the server didn't start")
   if Exec.stream(server, :output)?.next() is none { panic("the server didn't start") }
   server
 }
 
-fn main() {
+fn log_in(name: Str) -> web.Client {
   url = settings.url("URL") else panic("URL isn't set")
-  var api = web.Client { site: web.site(url) }, server = start()
-  login = Login { name: "ann", password: "a long password" }
-  token = api.post_json<Joined>("/join", json.encode(login)).token
+  var api = web.Client { site: web.site(url) }
+  token = api.post_json<Session>("/login", json.encode(Login { name, password })).token
   api.auth = web.bearer_from_secret(copy token, url)
-  _ = api.post_json<Batch>("/batches", `{"name":"March"}`)
+  api
+}
+
+fn hire(manager: web.Client, name: Str, role: Str) -> web.Client {
+  _ = manager.post_json<Created>("/accounts", json.encode(NewAccount { name, password, role }))
+  log_in(name)
+}
+
+fn main() {
+  server = start()
+  supplier = hire(log_in("mia"), "acme", "supplier")
+  _ = supplier.post_json<Created>("/batches", `{"name":"March"}`)
 
   // On Windows, :term is a kill.
   stopped = exec.stop(server, :term, 10s)
