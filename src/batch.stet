@@ -1,5 +1,4 @@
-// A supplier's delivery of typed rows.
+// A supplier's delivery of typed rows. The rows themselves are in a table of their own.
+import ./row { Name, RowCount }
 
-pub type Name = Text where 1 <= it.size <= 200, it == it.trim()
-
-pub data Batch { supplier: Text, name: Name, uploaded_at: Moment }
+pub data Batch { supplier: Text, name: Name, uploaded_at: Moment, row_count: RowCount }

@@ -1,6 +1,7 @@
 // The people in the scenes of main.tests, and the requests that they often send.
 import json
 import server/scenarios { TestClient, anonymous, as_user }
+import ./row { SentRow }
 
 pub const manager_settings: List<Text> = ["MANAGER_NAME=mia", "MANAGER_PASSWORD=mia password"]
 
@@ -18,4 +19,30 @@ pub fn add_account(manager: TestClient, name: Str, role: Str) -> Text {
 pub fn hire(manager: TestClient, name: Str, role: Str) -> TestClient {
   _ = add_account(manager, name, role)
   log_in(name)
+}
+
+// Logs the manager in, and has her set the service up.
+pub fn set_up() -> TestClient {
+  mia = log_in("mia")
+  expect mia.put("/settings/columns", `{"columns":["payee","amount"]}`).status() == 200
+  mia
+}
+
+// Returns the body of an upload, whose rows are typed by three typists in turn. Row n has the
+// reference "NAME-n" and the amount n.
+pub fn batch_body(name: Str, row_count: Int) -> Text {
+  json.object().put("name", name).put("rows", typed_rows(name, row_count)).finish()
+}
+
+pub fn typed_rows(name: Str, row_count: Int) -> List<SentRow> {
+  List.filled_by(row_count, at => SentRow {
+    reference: "{name}-{at + 1}",
+    typist: "typist {at % 3}",
+    values: Map.of_pairs([("payee", "payee of {name}"), ("amount", "{at + 1}")]),
+  })
+}
+
+// Returns the new batch's path.
+pub fn upload(supplier: TestClient, name: Str, row_count: Int) -> Text {
+  "/batches/{supplier.post("/batches", batch_body(name, row_count)).text_at("id")}"
 }

@@ -12,10 +12,12 @@ import server/saved_state
 import ./accounts
 import ./batches
 import ./role { Role }
+import ./setup
 import ./state { database }
 
 fn add_routes(edit router: http.Router<Text>) {
   accounts.add_routes(edit router)
+  setup.add_routes(edit router)
   batches.add_routes(edit router)
   router.health("/healthz", () => true)
 }

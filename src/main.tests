@@ -1,6 +1,6 @@
 // These tests run the real server on a simulated network, disk and clock.
 import server/scenarios { anonymous, kill, start }
-import ./clients { add_account, hire, log_in }
+import ./clients { add_account, batch_body, hire, log_in, set_up, upload }
 
 with scenarios
 
@@ -54,17 +54,43 @@ test "only a supplier uploads" {
   with_server(() => {
     mia = log_in("mia")
     for staff in [mia, hire(mia, "ivy", "inspector")] {
-      expect staff.post("/batches", `{"name":"March"}`).status() == 403
+      expect staff.post("/batches", batch_body("march", 3)).status() == 403
     }
   })
 }
 
 test "an upload that's repeated after a crash makes one batch" {
   with_server(() => {
-    acme = hire(log_in("mia"), "acme", "supplier").with_header("idempotency-key", "k")
-    id = acme.post("/batches", `{"name":"March"}`).text_at("id")
+    acme = hire(set_up(), "acme", "supplier").with_header("idempotency-key", "k")
+    id = acme.post("/batches", batch_body("march", 3)).text_at("id")
     kill()
     start([])
-    expect acme.post("/batches", `{"name":"March"}`).text_at("id") == id
+    expect acme.post("/batches", batch_body("march", 3)).text_at("id") == id
+  })
+}
+
+test "the manager sets the columns before the first batch, and then they're fixed" {
+  with_server(() => {
+    mia = log_in("mia")
+    acme = hire(mia, "acme", "supplier")
+    expect acme.post("/batches", batch_body("march", 3)).text_at("error") == "no_columns"
+    expect acme.put("/settings/columns", `{"columns":["a"]}`).status() == 403
+    expect mia.put("/settings/columns", `{"columns":[]}`).status() == 400
+    expect mia.put("/settings/columns", `{"columns":["a","a"]}`).status() == 400
+
+    _ = set_up()
+    expect acme.get("/settings").json_at("columns") == `["payee","amount"]`
+    _ = upload(acme, "march", 3)
+    expect mia.put("/settings/columns", `{"columns":["a"]}`).text_at("error") == "columns_fixed"
+  })
+}
+
+test "an upload needs rows, and says which of them is malformed" {
+  with_server(() => {
+    acme = hire(set_up(), "acme", "supplier")
+    expect acme.post("/batches", batch_body("march", 0)).status() == 400
+    misspelled = batch_body("march", 3).replace(`"amount":"2"`, `"amont":"2"`)
+    expect acme.post("/batches", misspelled).text_at("field") == "rows[1].values"
+    expect acme.post("/batches", batch_body("march", 3)).int_at("rows") == 3
   })
 }

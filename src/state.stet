@@ -2,8 +2,17 @@
 import server/saved_state { Tx }
 import server/store
 import ./batch { Batch }
+import ./row { Name, Row }
 
-pub type State { pub batches: store.Table<Text, Batch> = store.Table() }
+// A row is found by its batch's id and its number.
+pub type RowKey = (Text, Int)
+
+pub type State {
+  pub columns: List<Name> = [],
+  pub batches: store.Table<Text, Batch> = store.Table(),
+  pub rows: store.Table<RowKey, Row> = store.Table(),
+}
+
 pub State is store.Tables
 
 pub const database = saved_state.Database<State>.new()
@@ -13,7 +22,11 @@ pub State is saved_state.Stored {
 
   fn rules(before: State, after: State, edit tx: Tx) {
     // A new table won't compile until it's listed here.
-    State { batches } = after
+    State { columns, batches, rows: _ } = after
+
+    // Rows are stored without their columns' names.
+    same_columns = columns == before.columns or before.batches.size() == 0
+    tx.guard_rule("the columns don't change once there's a batch", same_columns)
 
     is_own = batches.all_new_values(before.batches, batch => batch.supplier, id => id == tx.user_id)
     tx.guard_rule("a batch belongs to the supplier who sent it", is_own)

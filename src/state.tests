@@ -9,9 +9,18 @@ fn broken_by(before: State, user_id: Str, make_edit: fn(edit State)) -> Text {
   if tx.broken_rule is some(rule) { "{rule.text()}" } else { "" }
 }
 
+const march = Batch { supplier: "acme", name: "March", uploaded_at: Moment.epoch(), row_count: 1 }
+
+test "the columns don't change once there's a batch" {
+  var before = State {}
+  expect broken_by(before, "mia", state => { state.columns = ["amount"] }) == ""
+  before.batches.put("b", march)
+  expect broken_by(before, "mia", state => { state.columns = ["amount"] })
+    == "the columns don't change once there's a batch"
+}
+
 test "a batch belongs to the supplier who sent it" {
-  batch = Batch { supplier: "acme", name: "March", uploaded_at: Moment.epoch() }
-  expect broken_by(State {}, "acme", state => state.batches.put("b", batch)) == ""
-  expect broken_by(State {}, "zenith", state => state.batches.put("b", batch))
+  expect broken_by(State {}, "acme", state => state.batches.put("b", march)) == ""
+  expect broken_by(State {}, "zenith", state => state.batches.put("b", march))
     == "a batch belongs to the supplier who sent it"
 }

@@ -45,10 +45,17 @@ fn hire(manager: web.Client, name: Str, role: Str) -> web.Client {
   log_in(name)
 }
 
+fn put(api: web.Client, path: Url, body: Str) {
+  _ = api.request(path, web.Request { method: "PUT", body: :bytes("application/json", body) })
+}
+
 fn main() {
   server = start()
-  supplier = hire(log_in("mia"), "acme", "supplier")
-  _ = supplier.post_json<Created>("/batches", `{"name":"March"}`)
+  manager = log_in("mia")
+  put(manager, "/settings/columns", `{"columns":["amount"]}`)
+  supplier = hire(manager, "acme", "supplier")
+  upload = `{"name":"March","rows":[{"reference":"1","typist":"Tom","values":{"amount":"5"}}]}`
+  _ = supplier.post_json<Created>("/batches", upload)
 
   // On Windows, :term is a kill.
   stopped = exec.stop(server, :term, 10s)

@@ -1,0 +1,34 @@
+// One typed row, and the columns that it has to fill.
+import error
+import json { Json }
+
+pub type Name = Text where 1 <= it.size <= 200, it == it.trim()
+pub type Value = Text where it.size <= 4_000
+
+pub const max_rows = 10_000
+
+// A row's place in its batch.
+pub type RowNumber = Int where 1 <= it <= max_rows
+pub type RowCount = Int where 1 <= it <= max_rows
+
+// `reference` names the original that the row was typed from. `values` are in the columns' order.
+pub data Row { reference: Name, typist: Name, values: List<Value> }
+
+// A row as a supplier sends it.
+pub data SentRow is Json { reference: Name, typist: Name, values: Map<Text, Value> }
+
+// Returns the rows as they're stored. Fails with 400 if one doesn't have exactly these columns.
+pub fn from_sent(sent: [SentRow], columns: [Name]) -> List<Row> {
+  var rows = List<Row>()
+  for at, row in sent {
+    values: List<Value> = columns.filter_map(column => row.values.get(column))
+    if values.size != columns.size or row.values.size != columns.size {
+      problem = error.bad_request("must have a value for each column, and no others")
+      fail error.with_field(problem, "rows[{at}].values")
+    }
+
+    rows.push(Row { reference: row.reference, typist: row.typist, values })
+  }
+
+  rows
+}
