@@ -2,7 +2,9 @@
 import error
 import server/http { SignedIn }
 import server/verbs
-import ./role
+import ./batch { Batch }
+import ./role { Role }
+import ./state { State }
 
 // main makes the managers the server's staff.
 pub type Manager = http.Staff<Text>
@@ -19,4 +21,22 @@ pub Supplier is verbs.Caller<Text> {
 
     Supplier { caller: by }
   }
+}
+
+// Whose batches the caller may see: "" for everyone's, and otherwise a supplier's id.
+pub fn visible_supplier(caller: SignedIn<Text>) -> Text {
+  if role.of_rank(caller.role) is :supplier { caller.id } else { "" }
+}
+
+// Every route that's about one batch finds it here. Another supplier's gets 404, as if it didn't
+// exist.
+pub fn find_batch(state: State, caller: SignedIn<Text>, id: Str) -> Batch {
+  claim if succeeds and caller.role == Role.supplier.rank { result.supplier == caller.id }
+
+  found = error.found(state.batches.get(id))
+  if role.of_rank(caller.role) is :supplier and found.supplier != caller.id {
+    fail error.not_found()
+  }
+
+  found
 }

@@ -1,5 +1,8 @@
 // These tests run the real server on a simulated network, disk and clock.
+import server/access_test { Customer }
+import server/request_search
 import server/scenarios { anonymous, kill, start }
+import server/two_worlds
 import ./clients { add_account, batch_body, hire, log_in, set_up, upload }
 
 with scenarios
@@ -92,5 +95,74 @@ test "an upload needs rows, and says which of them is malformed" {
     misspelled = batch_body("march", 3).replace(`"amount":"2"`, `"amont":"2"`)
     expect acme.post("/batches", misspelled).text_at("field") == "rows[1].values"
     expect acme.post("/batches", batch_body("march", 3)).int_at("rows") == 3
+  })
+}
+
+test "a batch's rows are read back in pages" {
+  with_server(() => {
+    acme = hire(set_up(), "acme", "supplier")
+    march = upload(acme, "march", 3)
+    first = acme.get("{march}/rows?limit=2")
+    expect first.int_at("items.size") == 2
+    last = acme.get("{march}/rows?limit=2&from={first.text_at("next")}")
+    expect last.body
+      == `{"items":[{"row":3,"reference":"march-3","typist":"typist 2",`
+        + `"values":{"payee":"payee of march","amount":"3"}}],"next":null}`
+  })
+}
+
+test "a supplier sees only their own batches, and staff see everyone's" {
+  with_server(() => {
+    mia = set_up()
+    (acme, zenith) = (hire(mia, "acme", "supplier"), hire(mia, "zenith", "supplier"))
+    (march, _) = (upload(acme, "march", 3), upload(zenith, "april", 3))
+    expect zenith.get("/batches").int_at("items.size") == 1
+    expect zenith.get(march).status() == 404 and zenith.get("{march}/rows").status() == 404
+    for staff in [mia, hire(mia, "ivy", "inspector")] {
+      expect staff.get("/batches").int_at("items.size") == 2
+      expect staff.get(march).text_at("name") == "march"
+    }
+  })
+}
+
+// The next two tests find each route by themselves. If one of them can't make a request work, send
+// that route one here.
+fn set_up_supplier(name: Str) -> Customer {
+  mia = set_up()
+  (supplier, inspector) = (hire(mia, name, "supplier"), hire(mia, "{name}-checker", "inspector"))
+  _ = upload(supplier, "{name}-open", 2)
+  spare = log_in(name)
+  Customer {
+    people: [supplier],
+    staff: [mia, inspector],
+    staff_only: ["/accounts/*", "PUT /settings/*"],
+    refused: [(inspector, "/accounts/*"), (inspector, "PUT /settings/*")],
+    leavers: [(spare, spare.new_request("POST", "/logout", ""))],
+  }
+}
+
+test "each route keeps suppliers apart" {
+  set_time_limit(5m)
+  access_test.run(with_server, set_up_supplier)
+}
+
+// This sends thousands of generated requests, and fails if one breaks a rule in state.stet, causes
+// a panic or gets a 500.
+test "no sequence of requests breaks a rule" (seed: request_search.Seed) {
+  set_time_limit(5m)
+  request_search.run(with_server, seed, set_up_supplier)
+}
+
+test "a supplier can't tell that another has sent a batch" {
+  set_time_limit(5m)
+  two_worlds.run(with_server, worlds => {
+    mia = set_up()
+    (acme, zenith) = (hire(mia, "acme", "supplier"), hire(mia, "zenith", "supplier"))
+    _ = worlds.secretly(
+      owner: acme,
+      outsiders: [zenith, anonymous()],
+      () => acme.post("/batches", batch_body("march", 2)),
+    )
+    _ = upload(zenith, "march", 2)
   })
 }

@@ -32,3 +32,12 @@ pub fn from_sent(sent: [SentRow], columns: [Name]) -> List<Row> {
 
   rows
 }
+
+// Pairs each value with its column's name.
+pub fn named(values: [Value], columns: [Name]) -> Map<Text, Text> {
+  require values.size == columns.size
+
+  var by_column = Map<Text, Text>()
+  for at, column in columns { by_column[column] = values[at] }
+  by_column
+}

@@ -7,9 +7,19 @@ import ./row { Name, Row }
 // A row is found by its batch's id and its number.
 pub type RowKey = (Text, Int)
 
+// A batch is listed under its supplier, and under "" with everyone else's.
+pub data BatchIndexes { listed: store.Index<Text> }
+
+pub BatchIndexes is store.Indexes<Text, Batch> {
+  fn add_keys(edit self, _id: Text, batch: Batch) {
+    @listed.add(batch.supplier)
+    @listed.add("")
+  }
+}
+
 pub type State {
   pub columns: List<Name> = [],
-  pub batches: store.Table<Text, Batch> = store.Table(),
+  pub batches: store.Table<Text, Batch, store.InMemory, BatchIndexes> = store.Table(),
   pub rows: store.Table<RowKey, Row> = store.Table(),
 }
 
