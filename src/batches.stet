@@ -4,7 +4,7 @@ import json { Json }
 import server/http { Created, Reply, Request, Response, SignedIn }
 import server/verbs { Verbs }
 import ./access { Supplier }
-import ./batch { Batch }
+import ./batch { Batch, Status }
 import ./paging { Listing, Wanted }
 import ./row { Name, RowCount, SentRow }
 import ./state { database, State }
@@ -16,12 +16,22 @@ pub fn add_routes(edit router: http.Router<Text>) {
   router.read("GET /batches", list)
   router.read("GET /batches/:id", show)
   router.read("GET /batches/:id/rows", list_rows)
+  router.write("POST /batches/:id/freeze", freeze)
+  router.with(whole_batch, group => group.write("DELETE /batches/:id", withdraw))
   router.with(http.Options { ..whole_batch, max_body: 10_000_000 }, group => {
     group.write("POST /batches", upload)
+    group.write("PUT /batches/:id/rows", replace_rows)
   })
 }
 
-data BatchView is Json { id: Text, supplier: Text, name: Text, uploaded_at: Moment, rows: Int }
+data BatchView is Json {
+  id: Text,
+  supplier: Text,
+  name: Text,
+  uploaded_at: Moment,
+  rows: Int,
+  status: Status,
+}
 
 fn view(id: Str, batch: Batch) -> BatchView {
   BatchView {
@@ -30,12 +40,21 @@ fn view(id: Str, batch: Batch) -> BatchView {
     name: batch.name,
     uploaded_at: batch.uploaded_at,
     rows: batch.row_count,
+    status: batch.status(),
   }
 }
 
-fn list(caller: SignedIn<Text>, request: Request, wanted: Wanted) -> Listing<BatchView> {
+data Filter is http.Query { status: Status? }
+
+fn list(
+  caller: SignedIn<Text>,
+  request: Request,
+  filter: Filter,
+  wanted: Wanted,
+) -> Listing<BatchView> {
   database.read(request, state => {
-    listed = state.batches.all_with_key(it => it.listed, access.visible_supplier(caller))
+    key = (access.visible_supplier(caller), filter.status?.name else "")
+    listed = state.batches.all_with_key(it => it.listed, key)
     paging.listing(listed.page(wanted.from, wanted.limit, (id, batch) => view(id, batch)))
   })
 }
@@ -85,6 +104,48 @@ fn upload(supplier: Supplier, request: Request, sent: Upload) -> Response {
     Created(view(id, batch)).respond()
   })
 }
+
+data Replacement is Json { rows: SentRows }
+
+fn replace_rows(supplier: Supplier, request: Request, id: Str, sent: Replacement) -> Response {
+  database.write(request, supplier.caller, (state, _) => {
+    batch = Batch { ..open_batch(state, supplier, id), row_count: sent.rows.size }
+    remove_rows(edit state, id)
+    save_rows(edit state, id, sent.rows)
+    state.batches.put(id, batch)
+    http.json_of(200, view(id, batch))
+  })
+}
+
+fn withdraw(supplier: Supplier, request: Request, id: Str) -> Response {
+  database.write(request, supplier.caller, (state, _) => {
+    _ = open_batch(state, supplier, id)
+    remove_rows(edit state, id)
+    state.batches.remove(id)
+    http.empty(204)
+  })
+}
+
+// Freezing a batch again changes nothing.
+fn freeze(supplier: Supplier, request: Request, id: Str) -> Response {
+  database.write(request, supplier.caller, (state, _) => {
+    var batch = access.find_batch(state, supplier.caller, id)
+    if batch.stage is :open {
+      batch.stage = :frozen
+      state.batches.put(id, batch)
+    }
+
+    http.json_of(200, view(id, batch))
+  })
+}
+
+fn open_batch(state: State, supplier: Supplier, id: Str) -> Batch {
+  batch = access.find_batch(state, supplier.caller, id)
+  if batch.stage is not :open { fail error.conflict("the batch is frozen", code: "frozen") }
+  batch
+}
+
+fn remove_rows(edit state: State, id: Str) { _ = state.rows.remove_range(:under(id)) }
 
 fn save_rows(edit state: State, id: Str, sent: SentRows) {
   for at, typed in row.from_sent(sent, state.columns) { state.rows.insert((id, at + 1), typed) }

@@ -42,7 +42,18 @@ pub fn typed_rows(name: Str, row_count: Int) -> List<SentRow> {
   })
 }
 
+pub fn rows_body(name: Str, row_count: Int) -> Text {
+  json.object().put("rows", typed_rows(name, row_count)).finish()
+}
+
 // Returns the new batch's path.
 pub fn upload(supplier: TestClient, name: Str, row_count: Int) -> Text {
   "/batches/{supplier.post("/batches", batch_body(name, row_count)).text_at("id")}"
+}
+
+// Uploads a batch and freezes it. Returns its path.
+pub fn deliver(supplier: TestClient, name: Str, row_count: Int) -> Text {
+  path = upload(supplier, name, row_count)
+  expect supplier.post("{path}/freeze", "").text_at("status") == "frozen"
+  path
 }

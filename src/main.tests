@@ -3,7 +3,7 @@ import server/access_test { Customer }
 import server/request_search
 import server/scenarios { anonymous, kill, start }
 import server/two_worlds
-import ./clients { add_account, batch_body, hire, log_in, set_up, upload }
+import ./clients { add_account, batch_body, deliver, hire, log_in, rows_body, set_up, upload }
 
 with scenarios
 
@@ -125,12 +125,42 @@ test "a supplier sees only their own batches, and staff see everyone's" {
   })
 }
 
+test "an open batch can be replaced or withdrawn" {
+  with_server(() => {
+    acme = hire(set_up(), "acme", "supplier")
+    march = upload(acme, "march", 3)
+    expect acme.put("{march}/rows", rows_body("retyped", 2)).int_at("rows") == 2
+    rows = acme.get("{march}/rows")
+    expect rows.int_at("items.size") == 2 and rows.text_at("items.0.reference") == "retyped-1"
+    expect acme.delete(march).status() == 204
+    expect acme.get(march).status() == 404
+  })
+}
+
+test "a frozen batch can't be replaced or withdrawn" {
+  with_server(() => {
+    mia = set_up()
+    acme = hire(mia, "acme", "supplier")
+    (march, _) = (deliver(acme, "march", 3), upload(acme, "april", 3))
+    rows = acme.get("{march}/rows").body
+    expect acme.put("{march}/rows", rows_body("retyped", 2)).text_at("error") == "frozen"
+    expect acme.delete(march).text_at("error") == "frozen"
+    expect acme.post("{march}/freeze", "").text_at("status") == "frozen"
+    expect acme.get("{march}/rows").body == rows
+
+    waiting = mia.get("/batches?status=frozen")
+    expect waiting.int_at("items.size") == 1 and waiting.text_at("items.0.name") == "march"
+  })
+}
+
 // The next two tests find each route by themselves. If one of them can't make a request work, send
 // that route one here.
 fn set_up_supplier(name: Str) -> Customer {
   mia = set_up()
   (supplier, inspector) = (hire(mia, name, "supplier"), hire(mia, "{name}-checker", "inspector"))
-  _ = upload(supplier, "{name}-open", 2)
+  open = upload(supplier, "{name}-open", 2)
+  _ = supplier.put("{open}/rows", rows_body("{name}-retyped", 2))
+  _ = deliver(supplier, "{name}-frozen", 2)
   spare = log_in(name)
   Customer {
     people: [supplier],

@@ -7,13 +7,16 @@ import ./row { Name, Row }
 // A row is found by its batch's id and its number.
 pub type RowKey = (Text, Int)
 
-// A batch is listed under its supplier, and under "" with everyone else's.
-pub data BatchIndexes { listed: store.Index<Text> }
+// Batches are listed by supplier and by the name of their status. For either, "" stands for any.
+pub data BatchIndexes { listed: store.Index<(Text, Text)> }
 
 pub BatchIndexes is store.Indexes<Text, Batch> {
   fn add_keys(edit self, _id: Text, batch: Batch) {
-    @listed.add(batch.supplier)
-    @listed.add("")
+    status = batch.status().name
+    @listed.add((batch.supplier, status))
+    @listed.add((batch.supplier, ""))
+    @listed.add(("", status))
+    @listed.add(("", ""))
   }
 }
 
@@ -25,6 +28,10 @@ pub type State {
 
 pub State is store.Tables
 
+fn State.is_frozen(self, id: Str) -> Bool {
+  @batches.get(id) is some(found) and found.stage is not :open
+}
+
 pub const database = saved_state.Database<State>.new()
 
 pub State is saved_state.Stored {
@@ -32,13 +39,27 @@ pub State is saved_state.Stored {
 
   fn rules(before: State, after: State, edit tx: Tx) {
     // A new table won't compile until it's listed here.
-    State { columns, batches, rows: _ } = after
+    State { columns, batches, rows } = after
 
     // Rows are stored without their columns' names.
     same_columns = columns == before.columns or before.batches.size() == 0
     tx.guard_rule("the columns don't change once there's a batch", same_columns)
 
-    is_own = batches.all_new_values(before.batches, batch => batch.supplier, id => id == tx.user_id)
-    tx.guard_rule("a batch belongs to the supplier who sent it", is_own)
+    is_own = batches.all_changes(before.batches, (_, earlier, later) => {
+      [earlier, later].all(
+        version => version?.stage != some(:open) or version?.supplier == some(tx.user_id)
+      )
+    })
+
+    tx.guard_rule("only its supplier changes an open batch", is_own)
+
+    in_order =
+      batches.all_changes(before.batches, (_, earlier, later) => batch.may_become(earlier, later))
+    kept_in_order = tx.keeps_rule("a batch only moves forward", in_order)
+    proved require kept_in_order
+
+    rows_are_frozen = rows.all_changes(before.rows, ((id, _), _, _) => not before.is_frozen(id))
+    kept_rows_are_frozen = tx.keeps_rule("a frozen batch's rows never change", rows_are_frozen)
+    proved require kept_rows_are_frozen
   }
 }

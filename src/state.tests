@@ -19,8 +19,36 @@ test "the columns don't change once there's a batch" {
     == "the columns don't change once there's a batch"
 }
 
-test "a batch belongs to the supplier who sent it" {
+const typed = Row { reference: "r1", typist: "Tom", values: ["5"] }
+
+// A State that has one batch, "b", at this stage.
+fn state_at(stage: batch.Stage) -> State {
+  var state = State { columns: ["amount"] }
+  state.batches.put("b", Batch { ..march, stage })
+  state.rows.put(("b", 1), typed)
+  state
+}
+
+test "only its supplier changes an open batch" {
+  rule = "only its supplier changes an open batch"
   expect broken_by(State {}, "acme", state => state.batches.put("b", march)) == ""
-  expect broken_by(State {}, "zenith", state => state.batches.put("b", march))
-    == "a batch belongs to the supplier who sent it"
+  expect broken_by(State {}, "zenith", state => state.batches.put("b", march)) == rule
+  expect broken_by(state_at(:open), "zenith", state => state.batches.remove("b")) == rule
+}
+
+test "a frozen batch isn't reopened, resized or removed" {
+  (before, rule) = (state_at(:frozen), "a batch only moves forward")
+  resized = Batch { ..march, stage: :frozen, row_count: 2 }
+  expect broken_by(before, "acme", state => state.batches.put("b", march)) == rule
+  expect broken_by(before, "acme", state => state.batches.put("b", resized)) == rule
+  expect broken_by(before, "acme", state => state.batches.remove("b")) == rule
+}
+
+test "a frozen batch's rows aren't edited, added to or removed" {
+  (stage, rule) =
+    each((batch.Stage.open, ""), (batch.Stage.frozen, "a frozen batch's rows never change"))
+  (before, edited) = (state_at(stage), Row { ..typed, values: ["6"] })
+  expect broken_by(before, "acme", state => state.rows.put(("b", 1), edited)) == rule
+  expect broken_by(before, "acme", state => state.rows.put(("b", 2), typed)) == rule
+  expect broken_by(before, "acme", state => state.rows.remove(("b", 1))) == rule
 }
