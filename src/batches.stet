@@ -99,7 +99,7 @@ fn upload(supplier: Supplier, request: Request, sent: Upload) -> Response {
       row_count: sent.rows.size,
     }
 
-    save_rows(edit state, id, sent.rows)
+    save_rows(edit state, tx.user_id, id, sent.rows)
     state.batches.insert(id, batch)
     Created(view(id, batch)).respond()
   })
@@ -108,19 +108,19 @@ fn upload(supplier: Supplier, request: Request, sent: Upload) -> Response {
 data Replacement is Json { rows: SentRows }
 
 fn replace_rows(supplier: Supplier, request: Request, id: Str, sent: Replacement) -> Response {
-  database.write(request, supplier.caller, (state, _) => {
+  database.write(request, supplier.caller, (state, tx) => {
     batch = Batch { ..open_batch(state, supplier, id), row_count: sent.rows.size }
-    remove_rows(edit state, id)
-    save_rows(edit state, id, sent.rows)
+    remove_rows(edit state, tx.user_id, id)
+    save_rows(edit state, tx.user_id, id, sent.rows)
     state.batches.put(id, batch)
     http.json_of(200, view(id, batch))
   })
 }
 
 fn withdraw(supplier: Supplier, request: Request, id: Str) -> Response {
-  database.write(request, supplier.caller, (state, _) => {
+  database.write(request, supplier.caller, (state, tx) => {
     _ = open_batch(state, supplier, id)
-    remove_rows(edit state, id)
+    remove_rows(edit state, tx.user_id, id)
     state.batches.remove(id)
     http.empty(204)
   })
@@ -145,8 +145,25 @@ fn open_batch(state: State, supplier: Supplier, id: Str) -> Batch {
   batch
 }
 
-fn remove_rows(edit state: State, id: Str) { _ = state.rows.remove_range(:under(id)) }
+fn remove_rows(edit state: State, supplier_id: Str, id: Str) {
+  for (_, typed) in state.rows.remove_range(:under(id)) {
+    state.originals.remove((supplier_id, typed.reference))
+  }
+}
 
-fn save_rows(edit state: State, id: Str, sent: SentRows) {
-  for at, typed in row.from_sent(sent, state.columns) { state.rows.insert((id, at + 1), typed) }
+fn save_rows(edit state: State, supplier_id: Str, id: Str, sent: SentRows) {
+  for at, typed in row.from_sent(sent, state.columns) {
+    if state.originals.get((supplier_id, typed.reference)) is some(holder) {
+      problem = if holder == id {
+        error.conflict("is repeated in this batch", code: "duplicate_reference")
+      } else {
+        error.conflict("is in another of your batches", code: "duplicate_reference")
+      }
+
+      fail error.with_field(problem, "rows[{at}].reference")
+    }
+
+    state.originals.insert((supplier_id, typed.reference), id)
+    state.rows.insert((id, at + 1), typed)
+  }
 }

@@ -153,6 +153,24 @@ test "a frozen batch can't be replaced or withdrawn" {
   })
 }
 
+test "a supplier can't send one original twice" {
+  with_server(() => {
+    mia = set_up()
+    (acme, zenith) = (hire(mia, "acme", "supplier"), hire(mia, "zenith", "supplier"))
+    padded = acme.post("/batches", batch_body("march", 3).replace("march-3", "march-1"))
+    expect padded.status() == 409 and padded.text_at("field") == "rows[2].reference"
+
+    march = upload(acme, "march", 3)
+    expect acme.post("/batches", batch_body("march", 1)).text_at("error") == "duplicate_reference"
+    expect zenith.post("/batches", batch_body("march", 1)).status() == 201
+
+    // Rows that are replaced or withdrawn give up their originals.
+    expect acme.put("{march}/rows", rows_body("march", 2)).status() == 200
+    expect acme.delete(march).status() == 204
+    expect acme.post("/batches", batch_body("march", 3)).status() == 201
+  })
+}
+
 // The next two tests find each route by themselves. If one of them can't make a request work, send
 // that route one here.
 fn set_up_supplier(name: Str) -> Customer {
@@ -193,6 +211,6 @@ test "a supplier can't tell that another has sent a batch" {
       outsiders: [zenith, anonymous()],
       () => acme.post("/batches", batch_body("march", 2)),
     )
-    _ = upload(zenith, "march", 2)
+    _ = zenith.put("{upload(zenith, "march", 1)}/rows", rows_body("march", 2))
   })
 }

@@ -24,6 +24,10 @@ pub type State {
   pub columns: List<Name> = [],
   pub batches: store.Table<Text, Batch, store.InMemory, BatchIndexes> = store.Table(),
   pub rows: store.Table<RowKey, Row> = store.Table(),
+
+  // The batch that has each original, by supplier and reference. Without this, a supplier could pad
+  // a batch with copies of one good row, or get a second draw by sending the same rows again.
+  pub originals: store.Table<(Text, Text), Text> = store.Table(),
 }
 
 pub State is store.Tables
@@ -39,7 +43,7 @@ pub State is saved_state.Stored {
 
   fn rules(before: State, after: State, edit tx: Tx) {
     // A new table won't compile until it's listed here.
-    State { columns, batches, rows } = after
+    State { columns, batches, rows, originals: _ } = after
 
     // Rows are stored without their columns' names.
     same_columns = columns == before.columns or before.batches.size() == 0
@@ -61,5 +65,14 @@ pub State is saved_state.Stored {
     rows_are_frozen = rows.all_changes(before.rows, ((id, _), _, _) => not before.is_frozen(id))
     kept_rows_are_frozen = tx.keeps_rule("a frozen batch's rows never change", rows_are_frozen)
     proved require kept_rows_are_frozen
+
+    // A request may break this rule. It has a message, so the reply is 409 and not 500.
+    waiting = batches.count_by(it => it.listed, (tx.user_id, "open"))
+      + batches.count_by(it => it.listed, (tx.user_id, "frozen"))
+    tx.guard_rule(
+      "a supplier has at most 200 batches waiting",
+      waiting <= 200,
+      message: "You have too many batches waiting for inspection.",
+    )
   }
 }

@@ -52,3 +52,9 @@ test "a frozen batch's rows aren't edited, added to or removed" {
   expect broken_by(before, "acme", state => state.rows.put(("b", 2), typed)) == rule
   expect broken_by(before, "acme", state => state.rows.remove(("b", 1))) == rule
 }
+
+test "a supplier has at most 200 batches waiting" {
+  (count, refusal) = each((200, ""), (201, "You have too many batches waiting for inspection."))
+  expect broken_by(State {}, "acme", state => for i in 0..count { state.batches.put("{i}", march) })
+    == refusal
+}
