@@ -1,6 +1,6 @@
 // The people in the scenes of main.tests, and the requests that they often send.
 import json
-import server/scenarios { TestClient, anonymous, as_user }
+import server/scenarios { Reply, TestClient, anonymous, as_user }
 import ./row { SentRow }
 
 pub const manager_settings: List<Text> = ["MANAGER_NAME=mia", "MANAGER_PASSWORD=mia password"]
@@ -21,11 +21,17 @@ pub fn hire(manager: TestClient, name: Str, role: Str) -> TestClient {
   log_in(name)
 }
 
-// Logs the manager in, and has her set the service up.
+// Logs the manager in, and has her set the service up. At this tolerance a normal sample has 9
+// rows.
 pub fn set_up() -> TestClient {
   mia = log_in("mia")
   expect mia.put("/settings/columns", `{"columns":["payee","amount"]}`).status() == 200
+  expect set_tolerance(mia, "50").status() == 200
   mia
+}
+
+pub fn set_tolerance(manager: TestClient, percent: Str) -> Reply {
+  manager.put("/settings/tolerance", "\{\"tolerance_percent\":{percent}}")
 }
 
 // Returns the body of an upload, whose rows are typed by three typists in turn. Row n has the

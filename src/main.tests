@@ -3,7 +3,9 @@ import server/access_test { Customer }
 import server/request_search
 import server/scenarios { anonymous, kill, start }
 import server/two_worlds
-import ./clients { add_account, batch_body, deliver, hire, log_in, rows_body, set_up, upload }
+import ./clients {
+  add_account, batch_body, deliver, hire, log_in, rows_body, set_tolerance, set_up, upload,
+}
 
 with scenarios
 
@@ -85,6 +87,16 @@ test "the manager sets the columns before the first batch, and then they're fixe
     expect acme.get("/settings").json_at("columns") == `["payee","amount"]`
     _ = upload(acme, "march", 3)
     expect mia.put("/settings/columns", `{"columns":["a"]}`).text_at("error") == "columns_fixed"
+  })
+}
+
+test "the manager sets the tolerance, as a percentage" {
+  with_server(() => {
+    mia = log_in("mia")
+    expect mia.get("/settings").json_at("tolerance_percent") == "null"
+    for bad in ["-1", "100.01", "0.001"] { expect set_tolerance(mia, bad).status() == 400 }
+    expect set_tolerance(hire(mia, "ivy", "inspector"), "2").status() == 403
+    expect set_tolerance(mia, "1.5").json_at("tolerance_percent") == "1.50"
   })
 }
 

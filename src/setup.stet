@@ -4,17 +4,22 @@ import json { Json }
 import server/http { Request, Response, SignedIn }
 import server/verbs { Verbs }
 import ./access { Manager }
+import ./plan { Tolerance }
 import ./row { Name }
 import ./state { database, State }
 
 pub fn add_routes(edit router: http.Router<Text>) {
   router.read("GET /settings", show)
   router.write("PUT /settings/columns", set_columns)
+  router.write("PUT /settings/tolerance", set_tolerance)
 }
 
-data SettingsView is Json { columns: List<Name> }
+data SettingsView { columns: List<Name>, tolerance_percent: Tolerance? }
+SettingsView is Json { writes_null = true }
 
-fn view(state: State) -> SettingsView { SettingsView { columns: state.columns } }
+fn view(state: State) -> SettingsView {
+  SettingsView { columns: state.columns, tolerance_percent: state.tolerance }
+}
 
 fn show(_: SignedIn<Text>) -> SettingsView { view(database.state()) }
 
@@ -32,6 +37,16 @@ fn set_columns(manager: Manager, request: Request, sent: NewColumns) -> Response
     }
 
     state.columns = sent.columns
+    http.json_of(200, view(state))
+  })
+}
+
+data NewTolerance is Json { tolerance_percent: Tolerance }
+
+// Inspections that have begun keep the plans that they have.
+fn set_tolerance(manager: Manager, request: Request, sent: NewTolerance) -> Response {
+  database.write(request, manager, (state, _) => {
+    state.tolerance = sent.tolerance_percent
     http.json_of(200, view(state))
   })
 }

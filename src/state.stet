@@ -2,6 +2,7 @@
 import server/saved_state { Tx }
 import server/store
 import ./batch { Batch }
+import ./plan { Tolerance }
 import ./row { Name, Row }
 
 // A row is found by its batch's id and its number.
@@ -22,6 +23,7 @@ pub BatchIndexes is store.Indexes<Text, Batch> {
 
 pub type State {
   pub columns: List<Name> = [],
+  pub tolerance: Tolerance? = none,
   pub batches: store.Table<Text, Batch, store.InMemory, BatchIndexes> = store.Table(),
   pub rows: store.Table<RowKey, Row> = store.Table(),
 
@@ -43,7 +45,7 @@ pub State is saved_state.Stored {
 
   fn rules(before: State, after: State, edit tx: Tx) {
     // A new table won't compile until it's listed here.
-    State { columns, batches, rows, originals: _ } = after
+    State { columns, tolerance: _, batches, rows, originals: _ } = after
 
     // Rows are stored without their columns' names.
     same_columns = columns == before.columns or before.batches.size() == 0

@@ -1,0 +1,74 @@
+// How many rows are inspected, and how many of them may be wrong.
+//
+// This is a double sampling plan, in which the tolerance is the share of wrong rows that should
+// seldom get through. The limits on errors are small fixed counts, and the samples are made large
+// enough that a batch over the tolerance is unlikely to stay within them.
+import json { Json }
+import ./row { RowCount }
+
+// A percentage of a batch's rows. Its `units` are hundredths of a percent.
+pub type Tolerance = Decimal(2) where 0 <= it <= 100
+
+// Each sample is large enough to expect `errors_per_ten_samples` / 10 errors from a batch that's
+// exactly at the tolerance. plan.tests checks the chances that these give.
+pub table Strictness | errors_per_ten_samples: Int {
+  reduced            | 37  // A batch over the tolerance passes at most 20% of the time.
+  normal             | 45  // 10%
+  tightened          | 62  // 2%
+}
+
+pub Strictness is Json
+
+// A first sample with at most `first_limit` errors is accepted, and one with more than
+// `total_limit` is rejected. Between those, the second sample is inspected too, and the batch is
+// accepted if the two have at most `total_limit` errors together.
+pub data Plan is Json {
+  tolerance_percent: Tolerance,
+  strictness: Strictness,
+  first_size: RowCount,
+  second_size: Size,
+  first_limit: Size,
+  total_limit: Size,
+} where first_limit <= total_limit, second_size > 0 or first_limit == total_limit
+
+pub fn for_batch(row_count: RowCount, tolerance: Tolerance, strictness: Strictness) -> Plan {
+  claim result.first_size + result.second_size <= row_count
+
+  // Neither limit lets a batch pass when the share of wrong rows that was seen is over the
+  // tolerance.
+  claim result.first_limit * 10_000 <= tolerance.units * result.first_size
+  claim result.total_limit * 10_000 <= tolerance.units * (result.first_size + result.second_size)
+
+  first_size = sample_size(row_count, tolerance, strictness)
+  second_size = min(first_size, row_count - first_size)
+
+  // A small batch is inspected in full, and may not have four errors' worth of tolerance.
+  total_limit = min(4, tolerance.units * row_count / 10_000)
+  first_limit = if second_size == 0 { total_limit } else { 1 }
+  Plan {
+    tolerance_percent: tolerance,
+    strictness,
+    first_size,
+    second_size,
+    first_limit,
+    total_limit,
+  }
+}
+
+fn sample_size(row_count: RowCount, tolerance: Tolerance, strictness: Strictness) -> RowCount {
+  if tolerance.units == 0 { return row_count }
+  min(row_count, (strictness.errors_per_ten_samples * 1_000).ceil_div(tolerance.units))
+}
+
+// A stricter plan never inspects fewer rows, or allows more errors in all.
+pub proof fn stricter_is_no_easier(
+  rows: RowCount,
+  tolerance: Tolerance,
+  lax: Strictness,
+  strict: Strictness,
+) {
+  require Int(lax) <= Int(strict)
+  claim for_batch(rows, tolerance, lax).first_size <= for_batch(rows, tolerance, strict).first_size
+  claim for_batch(rows, tolerance, lax).total_limit
+    >= for_batch(rows, tolerance, strict).total_limit
+}
