@@ -1,0 +1,65 @@
+import ./plan { Tolerance }
+
+type Typist = Int where 0 <= it <= 9
+type Run = Int where 1 <= it <= 150
+
+fn draw_for(typists: [Name], tolerance: Tolerance, seed: Int) -> Draw {
+  var rng = random.new(seed)
+  Draw(plan.for_batch(typists.size, tolerance, :normal), typists, edit rng)
+}
+
+// Expects that each typist has their share of the sample, out of the rows that it could have had.
+fn expect_shares(sample: Set<Int>, candidates: [Int], typists: [Name]) {
+  for typist in Set.of(typists) {
+    typed = candidates.count(number => typists[number - 1] == typist)
+    drawn = sample.count(number => typists[number - 1] == typist)
+    expect (drawn * candidates.size - typed * sample.size).abs() < candidates.size
+  }
+}
+
+test "each typist gets their share of both samples, to within one row" (
+  runs: List<(Typist, Run)>,
+  tolerance: Tolerance,
+  seed: Int,
+) {
+  var typists: List<Name> = ["typist 0"]
+  for (typist, length) in runs.first_items(20) { typists.grow_by(length, "typist {typist}") }
+  drawn = draw_for(typists, tolerance, seed)
+  numbers = List.filled_by(typists.size, at => at + 1)
+  expect_shares(drawn.first, numbers, typists)
+  left = numbers.filter(number => not drawn.first.has(number))
+  if not left.is_empty() { expect_shares(drawn.second, left, typists) }
+}
+
+test "a typist's name is the same in any case" {
+  // Tom has a ninth of the rows, and so exactly one of a sample of nine.
+  typists =
+    List.filled_by<Name>(90, at => if at < 5 { "Tom" } else if at < 10 { "TOM" } else { "Ann" })
+  for seed in 0..100 {
+    expect draw_for(typists, 50, seed).first.count(number => number <= 10) == 1
+  }
+}
+
+test "every place in the line is taken for as many starts as the sample has rows" {
+  (size, count) = each((1, 1), (7, 3), (12, 4), (12, 12), (13, 1))
+  line = List.filled_by(size, at => at + 1)
+  for number in line {
+    expect List
+        .filled_by(size, start => take_evenly(line, count, start).0)
+        .count(taken => taken.has(number))
+      == count
+  }
+}
+
+test "errors that are laid out to dodge the sample don't help a batch" {
+  // A fifth of the rows are wrong, which is twice the tolerance, and a sample takes every fifth
+  // row. Without shuffling, four in five samples would have no errors at all.
+  rows_per_typist = each(1, 5, 225)
+  typists = List.filled_by<Name>(225, at => "typist {(at / rows_per_typist).zero_pad(3)}")
+  var lucky = 0
+  for seed in 0..300 {
+    if draw_for(typists, 10, seed).first.count(number => number % 5 == 0) <= 1 { lucky += 1 }
+  }
+
+  expect lucky <= 2
+}
