@@ -1,0 +1,99 @@
+// How the marks on a batch's samples lead to a verdict.
+import json { Json }
+import server/store
+import ./draw { Draw }
+
+pub type Round = first | second
+pub type Verdict = accepted | rejected
+pub type Progress = marking(Round) | decided(Verdict)
+
+pub Round is Json
+pub Verdict is Json
+
+// Whether each row that has been marked is wrong, by the row's number.
+type Marks = Map<Int, Bool>
+
+// The verdict isn't stored, so it can't disagree with the marks or the plan.
+pub type Inspection {
+  pub readonly draw: Draw,
+  pub readonly first_marks: Marks,
+  pub readonly second_marks: Marks,
+}
+  // Only sampled rows are marked, and the second sample only if the first didn't settle it.
+  claim every number, _ in @first_marks { @draw.first.has(number) }
+  claim every number, _ in @second_marks { @draw.second.has(number) }
+  claim @second_marks.size == 0 or @draw.first.all(number => @first_marks.has(number))
+  claim @second_marks.size == 0
+    or @draw.plan.first_limit
+      < @first_marks.count((_, is_wrong) => is_wrong)
+      <= @draw.plan.total_limit
+
+pub Inspection is Equal
+pub Inspection is store.Row
+
+pub fn Inspection.new(take draw: Draw) -> Inspection {
+  claim result.draw == old draw and result.first_marks.size == 0 and result.second_marks.size == 0
+
+  Inspection { draw, first_marks: Map(), second_marks: Map() }
+}
+
+pub fn errors(marks: Marks) -> Int { marks.count((_, is_wrong) => is_wrong) }
+
+// A sample is only judged once all of its rows are marked, so the order of marking doesn't matter.
+pub fn Inspection.progress(self) -> Progress {
+  spec first_is_marked = every number in @draw.first { @first_marks.has(number) }
+  spec second_is_marked = every number in @draw.second { @second_marks.has(number) }
+  spec in_first = @first_marks.count((_, is_wrong) => is_wrong)
+  spec in_all = in_first + @second_marks.count((_, is_wrong) => is_wrong)
+  claim (result is :marking(:first)) == not first_is_marked
+  claim (result is :decided(:accepted))
+    == (first_is_marked
+      and (in_first <= @draw.plan.first_limit
+        or (second_is_marked and in_all <= @draw.plan.total_limit)))
+  claim (result is :decided(:rejected))
+    == (first_is_marked
+      and (in_first > @draw.plan.total_limit
+        or (second_is_marked and in_all > @draw.plan.total_limit)))
+
+  // No batch is accepted with more known errors than the plan allows, or rejected with none.
+  claim if result is :decided(:accepted) { in_all <= @draw.plan.total_limit }
+  claim if result is :decided(:rejected) { in_all > 0 }
+
+  // No batch is left waiting for a sample that has no rows.
+  claim if result is :marking(:second) { @draw.plan.second_size > 0 }
+
+  plan = @draw.plan
+  if not @draw.first.all(number => @first_marks.has(number)) { return :marking(:first) }
+  first_errors = errors(@first_marks)
+  if first_errors <= plan.first_limit { return :decided(:accepted) }
+  if first_errors > plan.total_limit { return :decided(:rejected) }
+  if not @draw.second.all(number => @second_marks.has(number)) { return :marking(:second) }
+  all_errors = first_errors + errors(@second_marks)
+  :decided(if all_errors <= plan.total_limit { :accepted } else { :rejected })
+}
+
+// Marks a row, or changes its mark. Returns false unless it's in the sample that's being marked.
+pub fn Inspection.mark(edit self, number: Int, is_wrong: Bool) -> Bool {
+  spec in_first = (old self).progress() is :marking(:first) and (old @draw).first.has(number)
+  spec in_second = (old self).progress() is :marking(:second) and (old @draw).second.has(number)
+  claim result == (in_first or in_second)
+  claim identical(@draw, old @draw)
+  claim if not result { identical(self, old self) }
+  claim every other: Int {
+    @first_marks.get(other)
+      == if in_first and other == number { some(is_wrong) } else { (old @first_marks).get(other) }
+  }
+
+  claim every other: Int {
+    @second_marks.get(other)
+      == if in_second and other == number { some(is_wrong) } else { (old @second_marks).get(other) }
+  }
+
+  match @progress() {
+    :marking(:first) if @draw.first.has(number) => @first_marks[number] = is_wrong
+    :marking(:second) if @draw.second.has(number) => @second_marks[number] = is_wrong
+    else => return false
+  }
+
+  true
+}
