@@ -9,6 +9,11 @@ import ./state { State }
 // main makes the managers the server's staff.
 pub type Manager = http.Staff<Text>
 
+// An inspector or a manager.
+pub type Inspector = verbs.HasRole<Text, 1>
+
+expect Role.inspector.rank == 1
+
 // Higher ranks aren't admitted as suppliers, so nobody inspects their own work.
 pub check Supplier { pub caller: SignedIn<Text> }
 
@@ -36,6 +41,16 @@ pub fn find_batch(state: State, caller: SignedIn<Text>, id: Str) -> Batch {
   found = error.found(state.batches.get(id))
   if role.of_rank(caller.role) is :supplier and found.supplier != caller.id {
     fail error.not_found()
+  }
+
+  found
+}
+
+// A supplier may hold the originals, so they don't learn which rows are sampled until the verdict.
+pub fn find_batch_with_sample(state: State, caller: SignedIn<Text>, id: Str) -> Batch {
+  found = find_batch(state, caller, id)
+  if role.of_rank(caller.role) is :supplier and not found.is_decided() {
+    fail error.forbidden("a supplier sees the sample once there's a verdict")
   }
 
   found

@@ -1,8 +1,9 @@
 // A supplier's delivery of typed rows. The rows themselves are in a table of their own.
 import json { Json }
+import ./inspection { Inspection }
 import ./row { Name, RowCount }
 
-pub type Stage = open | frozen
+pub type Stage = open | frozen | drawn(Inspection)
 
 pub data Batch {
   supplier: Text,
@@ -13,23 +14,39 @@ pub data Batch {
 }
 
 // Where a batch stands, as clients are told.
-pub type Status = open | frozen
+pub type Status = open | frozen | first_sample | second_sample | accepted | rejected
 pub Status is Json
 
 pub fn Batch.status(self) -> Status {
   match @stage {
     :open => :open
     :frozen => :frozen
+    :drawn(inspection) => match inspection.progress() {
+      :marking(:first) => :first_sample
+      :marking(:second) => :second_sample
+      :decided(:accepted) => :accepted
+      :decided(:rejected) => :rejected
+    }
   }
 }
+
+pub fn Batch.is_decided(self) -> Bool { @status() is :accepted | :rejected }
 
 // Returns whether one change may take a batch from `before` to `after`, where none means that it
 // doesn't exist.
 pub fn may_become(before: Batch?, after: Batch?) -> Bool {
   earlier = before else return after is some(new) and new.stage is :open
   later = after else return earlier.stage is :open
+  is_same_batch = later.supplier == earlier.supplier and later.row_count == earlier.row_count
   match earlier.stage {
-    :open => later.supplier == earlier.supplier
-    :frozen => later == earlier
+    :open => later.supplier == earlier.supplier and later.stage is :open | :frozen
+    :frozen => is_same_batch and later.stage is not :open
+    :drawn(_) => is_same_batch and later.stage is :drawn(_)
   }
+}
+
+// Returns whether `after` still has whatever samples and plan `before` had.
+pub fn keeps_draw(before: Batch?, after: Batch?) -> Bool {
+  some(:drawn(earlier)) = before?.stage else return true
+  after?.stage is some(:drawn(later)) and later.draw == earlier.draw
 }

@@ -5,6 +5,8 @@ import server/http { Created, Reply, Request, Response, SignedIn }
 import server/verbs { Verbs }
 import ./access { Supplier }
 import ./batch { Batch, Status }
+import ./inspection { Inspection, Marks }
+import ./plan { Plan }
 import ./paging { Listing, Wanted }
 import ./row { Name, RowCount, SentRow }
 import ./state { database, State }
@@ -24,16 +26,32 @@ pub fn add_routes(edit router: http.Router<Text>) {
   })
 }
 
-data BatchView is Json {
+pub data BatchView is Json {
   id: Text,
   supplier: Text,
   name: Text,
   uploaded_at: Moment,
   rows: Int,
   status: Status,
+  inspection: InspectionView?,
 }
 
-fn view(id: Str, batch: Batch) -> BatchView {
+pub data InspectionView { plan: Plan, first_sample: Tally, second_sample: Tally? }
+pub data Tally { marked: Int, errors: Int }
+
+fn tally(marks: Marks) -> Tally {
+  Tally { marked: marks.size, errors: inspection.errors(marks) }
+}
+
+fn inspection_view(begun: Inspection) -> InspectionView {
+  InspectionView {
+    plan: begun.draw.plan,
+    first_sample: tally(begun.first_marks),
+    second_sample: if begun.needs_second() { tally(begun.second_marks) } else { none },
+  }
+}
+
+pub fn view(id: Str, batch: Batch) -> BatchView {
   BatchView {
     id,
     supplier: batch.supplier,
@@ -41,6 +59,7 @@ fn view(id: Str, batch: Batch) -> BatchView {
     uploaded_at: batch.uploaded_at,
     rows: batch.row_count,
     status: batch.status(),
+    inspection: if batch.stage is :drawn(begun) { inspection_view(begun) } else { none },
   }
 }
 

@@ -63,3 +63,34 @@ pub fn deliver(supplier: TestClient, name: Str, row_count: Int) -> Text {
   expect supplier.post("{path}/freeze", "").text_at("status") == "frozen"
   path
 }
+
+// Returns the numbers of the rows in the batch's "first" or "second" sample.
+pub fn sampled(client: TestClient, path: Str, round: Str) -> List<Int> {
+  listed = client.get("{path}/sample?limit=1000")
+  var numbers = List<Int>()
+  for at in 0..listed.int_at("items.size") {
+    if listed.text_at("items.{at}.sample") == round {
+      numbers.push(listed.int_at("items.{at}.row"))
+    }
+  }
+
+  numbers
+}
+
+pub data Team { manager: TestClient, inspector: TestClient, supplier: TestClient }
+
+pub fn team() -> Team {
+  manager = set_up()
+  Team {
+    manager,
+    inspector: hire(manager, "ivy", "inspector"),
+    supplier: hire(manager, "acme", "supplier"),
+  }
+}
+
+// Delivers a batch and draws its sample. Returns its path.
+pub fn Team.begin(self, name: Str, row_count: Int) -> Text {
+  path = deliver(@supplier, name, row_count)
+  expect @inspector.post("{path}/sample", "").text_at("status") == "first_sample"
+  path
+}

@@ -3,11 +3,15 @@
 // The rows are lined up typist by typist, and a sample takes rows at even steps along that line,
 // from a random start. So every row is equally likely to be drawn, however the supplier names its
 // typists, and each typist gets their share of the sample to within one row.
+import json { Json }
 import random { Rng }
 import unicode
 import server/store
 import ./plan { Plan }
 import ./row { Name }
+
+pub type Round = first | second
+pub Round is Json
 
 // The numbers of the rows in both samples. The second is drawn along with the first, whether or not
 // it will be needed, so that nothing is left to chance once an inspection has begun.
@@ -35,6 +39,11 @@ pub fn Draw.new(plan: Plan, typists: [Name], edit rng: Rng) -> Draw {
   if plan.second_size == 0 { return Draw { plan, first, second: Set() } }
   (second, _) = take_evenly(rest, plan.second_size, rng.below(rest.size))
   Draw { plan, first, second }
+}
+
+// Returns none if the row is in neither sample.
+pub fn Draw.round_of(self, number: Int) -> Round? {
+  if @first.has(number) { :first } else if @second.has(number) { :second } else { none }
 }
 
 spec fn are_distinct(numbers: [Int]) -> Bool {

@@ -1,17 +1,15 @@
 // How the marks on a batch's samples lead to a verdict.
 import json { Json }
 import server/store
-import ./draw { Draw }
+import ./draw { Draw, Round }
 
-pub type Round = first | second
 pub type Verdict = accepted | rejected
 pub type Progress = marking(Round) | decided(Verdict)
 
-pub Round is Json
 pub Verdict is Json
 
 // Whether each row that has been marked is wrong, by the row's number.
-type Marks = Map<Int, Bool>
+pub type Marks = Map<Int, Bool>
 
 // The verdict isn't stored, so it can't disagree with the marks or the plan.
 pub type Inspection {
@@ -70,6 +68,11 @@ pub fn Inspection.progress(self) -> Progress {
   if not @draw.second.all(number => @second_marks.has(number)) { return :marking(:second) }
   all_errors = first_errors + errors(@second_marks)
   :decided(if all_errors <= plan.total_limit { :accepted } else { :rejected })
+}
+
+// Returns whether the first sample has called for the second, which may since have been marked.
+pub fn Inspection.needs_second(self) -> Bool {
+  @progress() is :marking(:second) or @second_marks.size > 0
 }
 
 // Marks a row, or changes its mark. Returns false unless it's in the sample that's being marked.

@@ -11,6 +11,7 @@ import server/members
 import server/saved_state
 import ./accounts
 import ./batches
+import ./inspections
 import ./role { Role }
 import ./setup
 import ./state { database }
@@ -19,6 +20,7 @@ fn add_routes(edit router: http.Router<Text>) {
   accounts.add_routes(edit router)
   setup.add_routes(edit router)
   batches.add_routes(edit router)
+  inspections.add_routes(edit router)
   router.health("/healthz", () => true)
 }
 

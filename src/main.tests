@@ -1,10 +1,12 @@
 // These tests run the real server on a simulated network, disk and clock.
+import tasks
 import server/access_test { Customer }
 import server/request_search
 import server/scenarios { anonymous, kill, start }
 import server/two_worlds
 import ./clients {
-  add_account, batch_body, deliver, hire, log_in, rows_body, set_tolerance, set_up, upload,
+  add_account, batch_body, deliver, hire, log_in, rows_body, sampled, team, set_tolerance, set_up,
+  upload,
 }
 
 with scenarios
@@ -183,6 +185,56 @@ test "a supplier can't send one original twice" {
   })
 }
 
+test "a sample is drawn by an inspector, from a frozen batch, once there's a tolerance" {
+  with_server(() => {
+    mia = log_in("mia")
+    _ = mia.put("/settings/columns", `{"columns":["payee","amount"]}`)
+    (acme, ivy) = (hire(mia, "acme", "supplier"), hire(mia, "ivy", "inspector"))
+    march = upload(acme, "march", 60)
+    expect ivy.post("{march}/sample", "").text_at("error") == "not_frozen"
+    _ = acme.post("{march}/freeze", "")
+    expect ivy.get("{march}/sample").text_at("error") == "not_drawn"
+    expect ivy.post("{march}/sample", "").text_at("error") == "no_tolerance"
+    _ = set_tolerance(mia, "50")
+    expect acme.post("{march}/sample", "").status() == 403
+    expect ivy.post("{march}/sample", "").json_at("inspection.plan")
+      == `{"tolerance_percent":50.00,"strictness":"normal","first_size":9,"second_size":9,`
+        + `"first_limit":1,"total_limit":4}`
+
+    first = sampled(ivy, march, "first")
+    for typist in 0..3 { expect first.count(number => number % 3 == typist) == 3 }
+    expect sampled(ivy, march, "second") == []
+    expect acme.get("{march}/sample").status() == 403
+  })
+}
+
+test "asking again never redraws, even after a restart and a new tolerance" {
+  with_server(() => {
+    staff = team()
+    march = staff.begin("march", 60)
+    (shown, sample) = (staff.inspector.get(march).body, staff.inspector.get("{march}/sample").body)
+    _ = set_tolerance(staff.manager, "10")
+    kill()
+    start([])
+    expect staff.supplier.post("{march}/freeze", "").body == shown
+    expect staff.manager.post("{march}/sample", "").body == shown
+    expect staff.inspector.get("{march}/sample").body == sample
+  })
+}
+
+test "inspectors who ask at once get the same sample" {
+  with_server(() => {
+    staff = team()
+    march = deliver(staff.supplier, "march", 60)
+    samples = simulate(only: [], () => tasks.map([staff.inspector, staff.manager], client => {
+      expect client.post("{march}/sample", "").status() == 200
+      sampled(client, march, "first")
+    }))
+
+    expect samples[0].size == 9 and samples[0] == samples[1]
+  })
+}
+
 // The next two tests find each route by themselves. If one of them can't make a request work, send
 // that route one here.
 fn set_up_supplier(name: Str) -> Customer {
@@ -191,11 +243,12 @@ fn set_up_supplier(name: Str) -> Customer {
   open = upload(supplier, "{name}-open", 2)
   _ = supplier.put("{open}/rows", rows_body("{name}-retyped", 2))
   _ = deliver(supplier, "{name}-frozen", 2)
+  _ = inspector.post("{deliver(supplier, "{name}-drawn", 2)}/sample", "")
   spare = log_in(name)
   Customer {
     people: [supplier],
     staff: [mia, inspector],
-    staff_only: ["/accounts/*", "PUT /settings/*"],
+    staff_only: ["/accounts/*", "PUT /settings/*", "POST /batches/:id/sample"],
     refused: [(inspector, "/accounts/*"), (inspector, "PUT /settings/*")],
     leavers: [(spare, spare.new_request("POST", "/logout", ""))],
   }

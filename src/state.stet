@@ -68,6 +68,11 @@ pub State is saved_state.Stored {
     kept_rows_are_frozen = tx.keeps_rule("a frozen batch's rows never change", rows_are_frozen)
     proved require kept_rows_are_frozen
 
+    same_draw =
+      batches.all_changes(before.batches, (_, earlier, later) => batch.keeps_draw(earlier, later))
+    kept_same_draw = tx.keeps_rule("the samples and their limits never change", same_draw)
+    proved require kept_same_draw
+
     // A request may break this rule. It has a message, so the reply is 409 and not 500.
     waiting = batches.count_by(it => it.listed, (tx.user_id, "open"))
       + batches.count_by(it => it.listed, (tx.user_id, "frozen"))

@@ -1,5 +1,8 @@
 // These tests break each rule in `State.rules` on purpose. The routes never do, so nothing else
 // would notice if a rule were weakened or removed.
+import random
+import ./draw { Draw }
+import ./inspection { Inspection }
 
 // Returns the name of the rule that refuses this edit, or "" if it's allowed.
 fn broken_by(before: State, user_id: Str, make_edit: fn(edit State)) -> Text {
@@ -57,4 +60,29 @@ test "a supplier has at most 200 batches waiting" {
   (count, refusal) = each((200, ""), (201, "You have too many batches waiting for inspection."))
   expect broken_by(State {}, "acme", state => for i in 0..count { state.batches.put("{i}", march) })
     == refusal
+}
+
+// The stage of a batch of `row_count` rows whose samples have just been drawn.
+fn drawn(row_count: Int, tolerance: Tolerance, seed: Int = 1) -> batch.Stage {
+  var rng = random.new(seed)
+  typists = List.filled<Name>(row_count, "Tom")
+  :drawn(Inspection(Draw(plan.for_batch(row_count, tolerance, :normal), typists, edit rng)))
+}
+
+fn set_stage(edit state: State, stage: batch.Stage) {
+  state.batches.put("b", Batch { ..march, stage })
+}
+
+test "a sample is only drawn from a batch that's already frozen" {
+  expect broken_by(state_at(:frozen), "ivy", state => set_stage(edit state, drawn(1, 50))) == ""
+  expect broken_by(state_at(:open), "acme", state => set_stage(edit state, drawn(1, 50)))
+    == "a batch only moves forward"
+  expect broken_by(state_at(drawn(1, 50)), "ivy", state => set_stage(edit state, :frozen))
+    == "a batch only moves forward"
+}
+
+test "the samples and their limits never change" {
+  (before, after) = each((drawn(30, 50), drawn(30, 50, seed: 2)), (drawn(1, 50), drawn(1, 100)))
+  expect broken_by(state_at(before), "ivy", state => set_stage(edit state, after))
+    == "the samples and their limits never change"
 }
