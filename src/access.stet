@@ -3,6 +3,7 @@ import error
 import server/http { SignedIn }
 import server/verbs
 import ./batch { Batch }
+import ./mark { Mark }
 import ./role { Role }
 import ./state { State }
 
@@ -54,4 +55,9 @@ pub fn find_batch_with_sample(state: State, caller: SignedIn<Text>, id: Str) -> 
   }
 
   found
+}
+
+// One inspector can't undo another's corrections, as they might by taking the same row at once.
+pub fn may_change(inspector: Inspector, earlier: Mark) -> Bool {
+  earlier.inspector == inspector.caller.id or role.of_rank(inspector.caller.role) is :manager
 }

@@ -50,3 +50,9 @@ pub fn keeps_draw(before: Batch?, after: Batch?) -> Bool {
   some(:drawn(earlier)) = before?.stage else return true
   after?.stage is some(:drawn(later)) and later.draw == earlier.draw
 }
+
+// Returns whether `after` is just as `before` was, if that had a verdict.
+pub fn keeps_verdict(before: Batch?, after: Batch?) -> Bool {
+  earlier = before else return true
+  not earlier.is_decided() or after == before
+}

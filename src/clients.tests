@@ -94,3 +94,16 @@ pub fn Team.begin(self, name: Str, row_count: Int) -> Text {
   expect @inspector.post("{path}/sample", "").text_at("status") == "first_sample"
   path
 }
+
+pub const correct = `{"result":"correct"}`
+pub const wrong = `{"result":"wrong","corrections":{"amount":"fixed"}}`
+
+// Marks all of one sample, with `errors` rows wrong. Returns the batch's status afterward.
+pub fn Team.mark_sample(self, path: Str, round: Str, errors: Int) -> Text {
+  for at, number in sampled(@inspector, path, round) {
+    report = if at < errors { wrong } else { correct }
+    expect @inspector.put("{path}/sample/{number}", report).status() == 200
+  }
+
+  @inspector.get(path).text_at("status")
+}

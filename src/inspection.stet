@@ -75,6 +75,11 @@ pub fn Inspection.needs_second(self) -> Bool {
   @progress() is :marking(:second) or @second_marks.size > 0
 }
 
+// Returns whether the row was marked as wrong, or none if it hasn't been marked.
+pub fn Inspection.is_wrong(self, number: Int) -> Bool? {
+  @first_marks.get(number) else @second_marks.get(number)
+}
+
 // Marks a row, or changes its mark. Returns false unless it's in the sample that's being marked.
 pub fn Inspection.mark(edit self, number: Int, is_wrong: Bool) -> Bool {
   spec in_first = (old self).progress() is :marking(:first) and (old @draw).first.has(number)

@@ -9,14 +9,18 @@ import ./batch { Batch }
 import ./batches
 import ./draw { Draw, Round }
 import ./inspection { Inspection }
+import ./mark { Mark, Outcome, Report }
 import ./paging { Listing, Wanted }
 import ./plan
-import ./row { Name }
+import ./row { Name, RowNumber, Value }
 import ./state { database, State }
 
 pub fn add_routes(edit router: http.Router<Text>) {
   router.read("GET /batches/:id/sample", list_sample)
   router.with(batches.whole_batch, group => group.write("POST /batches/:id/sample", draw_sample))
+  router.with(http.Options { ..batches.whole_batch, max_body: 1_000_000 }, group => {
+    group.write("PUT /batches/:id/sample/:number", mark_row)
+  })
 }
 
 // Asking again changes nothing, and gets the batch as it stands.
@@ -56,6 +60,19 @@ data SampledRow is Json {
   reference: Text,
   typist: Text,
   values: Map<Text, Text>,
+  mark: MarkView?,
+}
+
+data MarkView { result: Outcome, corrections: Map<Text, Value>, inspector: Text, marked_at: Moment }
+
+fn mark_view(made: Mark, typed: [Value], columns: [Name]) -> MarkView {
+  report = made.finding.to_report(typed, columns)
+  MarkView {
+    result: report.result,
+    corrections: report.corrections,
+    inspector: made.inspector,
+    marked_at: made.marked_at,
+  }
 }
 
 fn list_sample(
@@ -70,10 +87,49 @@ fn list_sample(
     page = state.rows.all().under(id).page(wanted.from, wanted.limit, ((_, number), typed) => {
       sample = try inspection.draw.round_of(number)
       if sample is :second and not needs_second { return none }
-      values = row.named(typed.values, state.columns)
-      SampledRow { row: number, sample, reference: typed.reference, typist: typed.typist, values }
+      SampledRow {
+        row: number,
+        sample,
+        reference: typed.reference,
+        typist: typed.typist,
+        values: row.named(typed.values, state.columns),
+        mark: state.marks.get((id, number))
+          .map(made => mark_view(made, typed.values, state.columns)),
+      }
     })
 
     paging.listing(page)
+  })
+}
+
+fn mark_row(
+  inspector: Inspector,
+  request: Request,
+  id: Str,
+  number: RowNumber,
+  report: Report,
+) -> Response {
+  database.write(request, inspector.caller, (state, tx) => {
+    var batch = access.find_batch(state, inspector.caller, id)
+    var inspection = inspection_of(batch)
+    typed = error.found(state.rows.get((id, number)))
+    finding = report.to_finding(typed.values, state.columns)
+    if state.marks.get((id, number)) is some(earlier) {
+      // A repeat succeeds even after the verdict, so it's safe to retry a mark whose reply was
+      // lost.
+      if earlier.finding == finding { return http.json_of(200, batches.view(id, batch)) }
+      if not access.may_change(inspector, earlier) {
+        fail error.conflict("another inspector has marked that row", code: "already_marked")
+      }
+    }
+
+    if not inspection.mark(number, finding.is_error()) {
+      fail error.conflict("that row isn't in a sample that's being marked", code: "not_markable")
+    }
+
+    batch.stage = :drawn(inspection)
+    state.batches.put(id, batch)
+    state.marks.put((id, number), Mark { finding, inspector: tx.user_id, marked_at: tx.now })
+    http.json_of(200, batches.view(id, batch))
   })
 }

@@ -5,8 +5,8 @@ import server/request_search
 import server/scenarios { anonymous, kill, start }
 import server/two_worlds
 import ./clients {
-  add_account, batch_body, deliver, hire, log_in, rows_body, sampled, team, set_tolerance, set_up,
-  upload,
+  add_account, batch_body, correct, deliver, wrong, hire, log_in, rows_body, sampled, team,
+  set_tolerance, set_up, upload,
 }
 
 with scenarios
@@ -235,6 +235,61 @@ test "inspectors who ask at once get the same sample" {
   })
 }
 
+test "a doubtful first sample calls for a second, of other rows" {
+  (errors, verdict) = each((2, "accepted"), (3, "rejected"))
+  with_server(() => {
+    staff = team()
+    march = staff.begin("march", 60)
+
+    // The limits stay as they were, though no error would be allowed now.
+    _ = set_tolerance(staff.manager, "0")
+    expect staff.mark_sample(march, "first", 2) == "second_sample"
+    (first, second) =
+      (sampled(staff.inspector, march, "first"), sampled(staff.inspector, march, "second"))
+    expect Set.of(first + second).size == 18
+    expect staff.inspector.put("{march}/sample/{first[0]}", correct).text_at("error")
+      == "not_markable"
+    expect staff.mark_sample(march, "second", errors) == verdict
+
+    // Now the supplier may see what was found.
+    expect staff.supplier.get(march).int_at("inspection.second_sample.errors") == errors
+    expect staff.supplier.get("{march}/sample").contains(`"corrections":{"amount":"fixed"}`)
+  })
+}
+
+test "only the sampled rows are marked, and not by the supplier" {
+  with_server(() => {
+    staff = team()
+    march = staff.begin("march", 18)
+    first = sampled(staff.inspector, march, "first")
+    for number in 1..=18 {
+      expect staff.supplier.put("{march}/sample/{number}", correct).status() == 403
+      if first.has(number) { continue }
+      expect staff.inspector.put("{march}/sample/{number}", correct).text_at("error")
+        == "not_markable"
+    }
+
+    expect staff.inspector.put("{march}/sample/19", correct).status() == 404
+  })
+}
+
+test "a mark is changed by its inspector or a manager, until its sample is complete" {
+  with_server(() => {
+    staff = team()
+    (march, ian) = (staff.begin("march", 2), hire(staff.manager, "ian", "inspector"))
+    errors = "inspection.first_sample.errors"
+    expect staff.inspector.put("{march}/sample/1", correct).int_at(errors) == 0
+    expect staff.inspector.put("{march}/sample/1", wrong).int_at(errors) == 1
+    expect ian.put("{march}/sample/1", correct).text_at("error") == "already_marked"
+    expect staff.manager.put("{march}/sample/1", correct).int_at(errors) == 0
+    for _ in 0..2 {
+      expect ian.put("{march}/sample/2", correct).text_at("status") == "accepted"
+    }
+
+    expect ian.put("{march}/sample/2", wrong).text_at("error") == "not_markable"
+  })
+}
+
 // The next two tests find each route by themselves. If one of them can't make a request work, send
 // that route one here.
 fn set_up_supplier(name: Str) -> Customer {
@@ -243,12 +298,20 @@ fn set_up_supplier(name: Str) -> Customer {
   open = upload(supplier, "{name}-open", 2)
   _ = supplier.put("{open}/rows", rows_body("{name}-retyped", 2))
   _ = deliver(supplier, "{name}-frozen", 2)
-  _ = inspector.post("{deliver(supplier, "{name}-drawn", 2)}/sample", "")
+  staff = clients.Team { manager: mia, inspector, supplier }
+  begun = staff.begin("{name}-begun", 3)
+  _ = inspector.put(
+    "{begun}/sample/1",
+    `{"result":"wrong","corrections":{"payee":"A","amount":"6"}}`,
+  )
+  _ = inspector.put("{begun}/sample/2", `{"result":"no_original"}`)
+  _ = staff.mark_sample(staff.begin("{name}-accepted", 2), "first", 1)
+  _ = staff.mark_sample(staff.begin("{name}-rejected", 1), "first", 1)
   spare = log_in(name)
   Customer {
     people: [supplier],
     staff: [mia, inspector],
-    staff_only: ["/accounts/*", "PUT /settings/*", "POST /batches/:id/sample"],
+    staff_only: ["/accounts/*", "PUT /settings/*", "POST PUT /batches/:id/sample/*"],
     refused: [(inspector, "/accounts/*"), (inspector, "PUT /settings/*")],
     leavers: [(spare, spare.new_request("POST", "/logout", ""))],
   }

@@ -2,7 +2,9 @@
 import server/saved_state { Tx }
 import server/store
 import ./batch { Batch }
+import ./mark { Mark }
 import ./plan { Tolerance }
+import ./role { Role }
 import ./row { Name, Row }
 
 // A row is found by its batch's id and its number.
@@ -27,6 +29,9 @@ pub type State {
   pub batches: store.Table<Text, Batch, store.InMemory, BatchIndexes> = store.Table(),
   pub rows: store.Table<RowKey, Row> = store.Table(),
 
+  // A batch's Inspection has only whether each row is wrong, so that it stays small.
+  pub marks: store.Table<RowKey, Mark> = store.Table(),
+
   // The batch that has each original, by supplier and reference. Without this, a supplier could pad
   // a batch with copies of one good row, or get a second draw by sending the same rows again.
   pub originals: store.Table<(Text, Text), Text> = store.Table(),
@@ -38,6 +43,15 @@ fn State.is_frozen(self, id: Str) -> Bool {
   @batches.get(id) is some(found) and found.stage is not :open
 }
 
+fn State.is_decided(self, id: Str) -> Bool {
+  @batches.get(id) is some(found) and found.is_decided()
+}
+
+fn State.counts_as_wrong(self, key: RowKey) -> Bool? {
+  found = try @batches.get(key.0)
+  if found.stage is :drawn(inspection) { inspection.is_wrong(key.1) } else { none }
+}
+
 pub const database = saved_state.Database<State>.new()
 
 pub State is saved_state.Stored {
@@ -45,7 +59,7 @@ pub State is saved_state.Stored {
 
   fn rules(before: State, after: State, edit tx: Tx) {
     // A new table won't compile until it's listed here.
-    State { columns, tolerance: _, batches, rows, originals: _ } = after
+    State { columns, tolerance: _, batches, rows, marks, originals: _ } = after
 
     // Rows are stored without their columns' names.
     same_columns = columns == before.columns or before.batches.size() == 0
@@ -72,6 +86,23 @@ pub State is saved_state.Stored {
       batches.all_changes(before.batches, (_, earlier, later) => batch.keeps_draw(earlier, later))
     kept_same_draw = tx.keeps_rule("the samples and their limits never change", same_draw)
     proved require kept_same_draw
+
+    is_final = batches.all_changes(
+      before.batches,
+      (_, earlier, later) => batch.keeps_verdict(earlier, later),
+    ) and marks.all_changes(before.marks, ((id, _), _, _) => not before.is_decided(id))
+    kept_is_final = tx.keeps_rule("a verdict is final, and so are the marks behind it", is_final)
+    proved require kept_is_final
+
+    is_counted = marks.all_changes(before.marks, (key, _, later) => {
+      later is some(made) and after.counts_as_wrong(key) == some(made.finding.is_error())
+    })
+
+    kept_is_counted = tx.keeps_rule("a mark is counted as it was made", is_counted)
+    proved require kept_is_counted
+
+    by_staff = marks.all_changes(before.marks, (_, _, _) => tx.role >= Role.inspector.rank)
+    tx.guard_rule("a supplier never marks a row", by_staff)
 
     // A request may break this rule. It has a message, so the reply is 409 and not 500.
     waiting = batches.count_by(it => it.listed, (tx.user_id, "open"))

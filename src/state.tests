@@ -3,10 +3,12 @@
 import random
 import ./draw { Draw }
 import ./inspection { Inspection }
+import ./mark { Finding }
 
-// Returns the name of the rule that refuses this edit, or "" if it's allowed.
+// Returns the name of the rule that refuses this edit, or "" if it's allowed. Ivy is an inspector.
 fn broken_by(before: State, user_id: Str, make_edit: fn(edit State)) -> Text {
-  var after = copy before, tx = saved_state.fake_tx(user_id, Moment.epoch())
+  rank = if user_id == "ivy" { Role.inspector.rank } else { Role.supplier.rank }
+  var after = copy before, tx = saved_state.fake_tx(user_id, Moment.epoch(), rank)
   make_edit(edit after)
   saved_state.run_rules(before, after, edit tx)
   if tx.broken_rule is some(rule) { "{rule.text()}" } else { "" }
@@ -85,4 +87,30 @@ test "the samples and their limits never change" {
   (before, after) = each((drawn(30, 50), drawn(30, 50, seed: 2)), (drawn(1, 50), drawn(1, 100)))
   expect broken_by(state_at(before), "ivy", state => set_stage(edit state, after))
     == "the samples and their limits never change"
+}
+
+fn put_mark(edit state: State, finding: Finding, number: Int = 1) {
+  state.marks.put(("b", number), Mark { finding, inspector: "ivy", marked_at: Moment.epoch() })
+}
+
+// The stage of a batch that's inspected in full, once its first row is marked.
+fn marked(row_count: Int, is_wrong: Bool) -> batch.Stage {
+  var stage = drawn(row_count, 0)
+  if edit stage is :drawn(inspection) { expect inspection.mark(1, is_wrong) }
+  stage
+}
+
+test "a verdict is final, and so are the marks behind it" {
+  (before, rule) = (state_at(marked(1, true)), "a verdict is final, and so are the marks behind it")
+  expect broken_by(before, "ivy", state => set_stage(edit state, marked(1, false))) == rule
+  expect broken_by(before, "ivy", state => put_mark(edit state, :no_original)) == rule
+}
+
+test "a mark is made by staff, and counted as it was made" {
+  (before, rule) = (state_at(marked(2, false)), "a mark is counted as it was made")
+  expect broken_by(before, "ivy", state => put_mark(edit state, :correct)) == ""
+  expect broken_by(before, "ivy", state => put_mark(edit state, :no_original)) == rule
+  expect broken_by(before, "ivy", state => put_mark(edit state, :correct, number: 2)) == rule
+  expect broken_by(before, "acme", state => put_mark(edit state, :correct))
+    == "a supplier never marks a row"
 }
