@@ -8,7 +8,8 @@ import ./access { Inspector }
 import ./batch { Batch }
 import ./batches
 import ./draw { Draw, Round }
-import ./inspection { Inspection }
+import ./inspection { Inspection, Verdict }
+import ./main_table
 import ./mark { Mark, Outcome, Report }
 import ./paging { Listing, Wanted }
 import ./plan
@@ -130,6 +131,22 @@ fn mark_row(
     batch.stage = :drawn(inspection)
     state.batches.put(id, batch)
     state.marks.put((id, number), Mark { finding, inspector: tx.user_id, marked_at: tx.now })
+    if inspection.progress() is :decided(verdict) {
+      carry_out(edit state, batch.supplier, id, verdict)
+    }
+
     http.json_of(200, batches.view(id, batch))
   })
+}
+
+// This is part of the change that saves the last mark, so a verdict is never left half done.
+fn carry_out(edit state: State, supplier_id: Str, id: Str, verdict: Verdict) {
+  match verdict {
+    :accepted => main_table.import_batch(edit state, supplier_id, id)
+
+    // The supplier can rework the rows and send them as a new batch.
+    :rejected => for typed in state.rows.all().under(id).values() {
+      state.originals.remove((supplier_id, typed.reference))
+    }
+  }
 }

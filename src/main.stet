@@ -12,6 +12,7 @@ import server/saved_state
 import ./accounts
 import ./batches
 import ./inspections
+import ./main_table
 import ./role { Role }
 import ./setup
 import ./state { database }
@@ -21,6 +22,7 @@ fn add_routes(edit router: http.Router<Text>) {
   setup.add_routes(edit router)
   batches.add_routes(edit router)
   inspections.add_routes(edit router)
+  main_table.add_routes(edit router)
   router.health("/healthz", () => true)
 }
 

@@ -290,6 +290,65 @@ test "a mark is changed by its inspector or a manager, until its sample is compl
   })
 }
 
+test "an accepted batch joins the main table with the corrections from both samples" {
+  with_server(() => {
+    staff = team()
+    march = staff.begin("march", 30)
+    expect staff.mark_sample(march, "first", 2) == "second_sample"
+    expect staff.manager.get("/table").int_at("items.size") == 0
+    expect staff.mark_sample(march, "second", 1) == "accepted"
+
+    fixed =
+      sampled(staff.manager, march, "first")[..2] + sampled(staff.manager, march, "second")[..1]
+    imported = staff.manager.get("/table")
+    expect imported.int_at("items.size") == 30
+    for number in 1..=30 {
+      item = "items.{number - 1}"
+      expect imported.text_at("{item}.reference") == "march-{number}"
+      expect imported.text_at("{item}.values.payee") == "payee of march"
+      expect imported.text_at("{item}.values.amount")
+        == if fixed.has(number) { "fixed" } else { "{number}" }
+    }
+
+    expect staff.supplier.get("/table").status() == 403
+    expect staff.supplier.post("/batches", batch_body("march", 1)).text_at("error")
+      == "duplicate_reference"
+  })
+}
+
+test "a rejected batch stays out of the main table, and can be sent again" {
+  with_server(() => {
+    staff = team()
+    expect staff.mark_sample(staff.begin("march", 30), "first", 5) == "rejected"
+    expect staff.manager.get("/table").int_at("items.size") == 0
+    expect staff.mark_sample(staff.begin("march", 30), "first", 0) == "accepted"
+    expect staff.manager.get("/table").int_at("items.size") == 30
+  })
+}
+
+test "a row with no original counts as an error, and is left out" {
+  with_server(() => {
+    staff = team()
+    march = staff.begin("march", 2)
+    _ = staff.inspector.put("{march}/sample/1", `{"result":"no_original"}`)
+    expect staff.inspector.put("{march}/sample/2", correct).int_at("inspection.first_sample.errors")
+      == 1
+    imported = staff.manager.get("/table")
+    expect imported.int_at("items.size") == 1 and imported.int_at("items.0.row") == 2
+    expect staff.supplier.post("/batches", batch_body("march", 1)).status() == 201
+  })
+}
+
+test "the main table is in the order of acceptance, so a reader can carry on from a position" {
+  with_server(() => {
+    staff = team()
+    (march, april) = (staff.begin("march", 2), staff.begin("april", 3))
+    for path in [april, march] { expect staff.mark_sample(path, "first", 0) == "accepted" }
+    later = staff.manager.get("/table?after=3")
+    expect later.int_at("items.size") == 2 and later.text_at("items.0.reference") == "march-1"
+  })
+}
+
 // The next two tests find each route by themselves. If one of them can't make a request work, send
 // that route one here.
 fn set_up_supplier(name: Str) -> Customer {
@@ -311,7 +370,7 @@ fn set_up_supplier(name: Str) -> Customer {
   Customer {
     people: [supplier],
     staff: [mia, inspector],
-    staff_only: ["/accounts/*", "PUT /settings/*", "POST PUT /batches/:id/sample/*"],
+    staff_only: ["/table", "/accounts/*", "PUT /settings/*", "POST PUT /batches/:id/sample/*"],
     refused: [(inspector, "/accounts/*"), (inspector, "PUT /settings/*")],
     leavers: [(spare, spare.new_request("POST", "/logout", ""))],
   }

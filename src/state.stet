@@ -23,6 +23,17 @@ pub BatchIndexes is store.Indexes<Text, Batch> {
   }
 }
 
+// Positions count from 1, in the order that rows joined the main table.
+pub data ImportedRow { position: Int, supplier: Text, row: Row }
+pub data ImportedIndexes { position: store.Index<Int>, original: store.Index<(Text, Text)> }
+
+pub ImportedIndexes is store.Indexes<RowKey, ImportedRow> {
+  fn add_keys(edit self, _key: RowKey, imported: ImportedRow) {
+    @position.add_unique(imported.position)
+    @original.add_unique((imported.supplier, imported.row.reference))
+  }
+}
+
 pub type State {
   pub columns: List<Name> = [],
   pub tolerance: Tolerance? = none,
@@ -35,6 +46,7 @@ pub type State {
   // The batch that has each original, by supplier and reference. Without this, a supplier could pad
   // a batch with copies of one good row, or get a second draw by sending the same rows again.
   pub originals: store.Table<(Text, Text), Text> = store.Table(),
+  pub main_table: store.Table<RowKey, ImportedRow, store.InMemory, ImportedIndexes> = store.Table(),
 }
 
 pub State is store.Tables
@@ -52,6 +64,22 @@ fn State.counts_as_wrong(self, key: RowKey) -> Bool? {
   if found.stage is :drawn(inspection) { inspection.is_wrong(key.1) } else { none }
 }
 
+pub fn State.is_accepted(self, id: Str) -> Bool {
+  @batches.get(id) is some(found) and found.status() is :accepted
+}
+
+// Returns whether the main table has this row as it should, if its batch is accepted.
+pub fn State.is_imported(self, key: RowKey) -> Bool {
+  typed = @rows.get(key) else return false
+  finding = @marks.get(key)?.finding else :correct
+  imported = @main_table.get(key) else return finding is :no_original
+  match finding {
+    :correct => imported.row == typed
+    :corrected(values) => imported.row == Row { ..typed, values }
+    :no_original => false
+  }
+}
+
 pub const database = saved_state.Database<State>.new()
 
 pub State is saved_state.Stored {
@@ -59,7 +87,7 @@ pub State is saved_state.Stored {
 
   fn rules(before: State, after: State, edit tx: Tx) {
     // A new table won't compile until it's listed here.
-    State { columns, tolerance: _, batches, rows, marks, originals: _ } = after
+    State { columns, tolerance: _, batches, rows, marks, originals: _, main_table } = after
 
     // Rows are stored without their columns' names.
     same_columns = columns == before.columns or before.batches.size() == 0
@@ -103,6 +131,22 @@ pub State is saved_state.Stored {
 
     by_staff = marks.all_changes(before.marks, (_, _, _) => tx.role >= Role.inspector.rank)
     tx.guard_rule("a supplier never marks a row", by_staff)
+
+    only_accepted = main_table.all_changes(before.main_table, (key, earlier, _) => {
+      earlier is none and after.is_accepted(key.0) and after.is_imported(key)
+    })
+
+    kept_only_accepted = tx.keeps_rule(
+      "the main table only gains accepted rows, with their corrections",
+      only_accepted,
+    )
+    proved require kept_only_accepted
+
+    is_whole = batches.all_changes(before.batches, (id, _, _) => {
+      not after.is_accepted(id) or rows.keys_in(:under(id)).all(key => after.is_imported(key))
+    })
+
+    tx.guard_rule("all of an accepted batch joins the main table", is_whole)
 
     // A request may break this rule. It has a message, so the reply is 409 and not 500.
     waiting = batches.count_by(it => it.listed, (tx.user_id, "open"))

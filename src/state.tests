@@ -114,3 +114,43 @@ test "a mark is made by staff, and counted as it was made" {
   expect broken_by(before, "acme", state => put_mark(edit state, :correct))
     == "a supplier never marks a row"
 }
+
+fn import_as(edit state: State, amount: Str) {
+  row = Row { ..typed, values: [amount] }
+  state.main_table.put(("b", 1), ImportedRow { position: 1, supplier: "acme", row })
+}
+
+// Accepts the batch's one row with its amount corrected from 5 to 6.
+fn accept(edit state: State) {
+  var stage = drawn(1, 100)
+  if edit stage is :drawn(inspection) { expect inspection.mark(1, true) }
+  set_stage(edit state, stage)
+  put_mark(edit state, :corrected(["6"]))
+}
+
+test "the main table only gains accepted rows, with their corrections" {
+  rule = "the main table only gains accepted rows, with their corrections"
+  for stage in [drawn(1, 100), marked(1, true)] {
+    expect broken_by(state_at(stage), "ivy", state => import_as(edit state, "5")) == rule
+  }
+
+  var before = state_at(drawn(1, 100))
+  expect broken_by(before, "ivy", state => {
+    accept(edit state)
+    import_as(edit state, "6")
+  }) == ""
+
+  expect broken_by(before, "ivy", state => {
+    accept(edit state)
+    import_as(edit state, "5")
+  }) == rule
+
+  accept(edit before)
+  import_as(edit before, "6")
+  expect broken_by(before, "ivy", state => state.main_table.remove(("b", 1))) == rule
+}
+
+test "all of an accepted batch joins the main table" {
+  expect broken_by(state_at(drawn(1, 100)), "ivy", state => accept(edit state))
+    == "all of an accepted batch joins the main table"
+}

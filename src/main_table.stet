@@ -1,0 +1,79 @@
+// The main table, which accepted batches join.
+import json { Json }
+import server/http { Request }
+import server/verbs { Verbs }
+import ./access { Inspector }
+import ./paging { Listing, Wanted }
+import ./row { Row }
+import ./state { database, ImportedRow, RowKey, State }
+
+pub fn add_routes(edit router: http.Router<Text>) { router.read("GET /table", list) }
+
+// Adds the rows of a batch that has just been accepted. A row with no original is left out, and its
+// reference can be sent again.
+pub fn import_batch(edit state: State, supplier_id: Str, id: Str) {
+  require state.is_accepted(id)
+  claim identical(state, State {
+    ..old state,
+    originals: state.originals,
+    main_table: state.main_table,
+  })
+
+  claim every key: RowKey {
+    identical(state.main_table.row(key), (old state).main_table.row(key))
+      or (key.0 == id and (old state).main_table.row(key) is none and state.is_imported(key))
+  }
+
+  claim every key in state.rows.keys_in(:under(id)) {
+    if (old state).main_table.row(key) is none { state.is_imported(key) }
+  }
+
+  for key in state.rows.keys_in(:under(id)) {
+    typed = state.rows.get(key) else panic("the key was just listed")
+    values = match state.marks.get(key)?.finding {
+      none | some(:correct) => typed.values
+      some(:corrected(corrected)) => corrected
+      some(:no_original) => {
+        state.originals.remove((supplier_id, typed.reference))
+        continue
+      }
+    }
+
+    position = state.main_table.size() + 1
+    state.main_table.insert(key, ImportedRow {
+      position,
+      supplier: supplier_id,
+      row: Row { ..typed, values },
+    })
+  }
+}
+
+data RowView is Json {
+  position: Int,
+  supplier: Text,
+  batch: Text,
+  row: Int,
+  reference: Text,
+  typist: Text,
+  values: Map<Text, Text>,
+}
+
+// A reader who has the rows up to some position can ask for just those after it.
+data Since is http.Query { after: Int = 0 }
+
+fn list(_: Inspector, request: Request, since: Since, wanted: Wanted) -> Listing<RowView> {
+  database.read(request, state => {
+    rows = state.main_table.all_by(it => it.position).after(since.after)
+    page = rows.page(wanted.from, wanted.limit, ((id, number), imported) => RowView {
+      position: imported.position,
+      supplier: imported.supplier,
+      batch: id,
+      row: number,
+      reference: imported.row.reference,
+      typist: imported.row.typist,
+      values: row.named(imported.row.values, state.columns),
+    })
+
+    paging.listing(page)
+  })
+}
