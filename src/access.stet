@@ -1,6 +1,7 @@
 // Who may do what. Handlers don't test the caller's role or identity themselves.
 import error
 import server/http { SignedIn }
+import server/members
 import server/verbs
 import ./batch { Batch }
 import ./mark { Mark }
@@ -60,4 +61,12 @@ pub fn find_batch_with_sample(state: State, caller: SignedIn<Text>, id: Str) -> 
 // One inspector can't undo another's corrections, as they might by taking the same row at once.
 pub fn may_change(inspector: Inspector, earlier: Mark) -> Bool {
   earlier.inspector == inspector.caller.id or role.of_rank(inspector.caller.role) is :manager
+}
+
+// Fails with 404 unless `id` is a supplier's, and the caller may see how they're doing.
+pub fn find_supplier(accounts: members.Members, caller: SignedIn<Text>, id: Str) -> members.Member {
+  if role.of_rank(caller.role) is :supplier and id != caller.id { fail error.not_found() }
+  found = error.found(accounts.get(id))
+  if role.of_rank(found.role) is not :supplier { fail error.not_found() }
+  found
 }

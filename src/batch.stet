@@ -1,6 +1,6 @@
 // A supplier's delivery of typed rows. The rows themselves are in a table of their own.
 import json { Json }
-import ./inspection { Inspection }
+import ./inspection { Inspection, Verdict }
 import ./row { Name, RowCount }
 
 pub type Stage = open | frozen | drawn(Inspection)
@@ -30,7 +30,12 @@ pub fn Batch.status(self) -> Status {
   }
 }
 
-pub fn Batch.is_decided(self) -> Bool { @status() is :accepted | :rejected }
+pub fn Batch.verdict(self) -> Verdict? {
+  :drawn(inspection) = @stage else return none
+  if inspection.progress() is :decided(verdict) { verdict } else { none }
+}
+
+pub fn Batch.is_decided(self) -> Bool { @verdict() is not none }
 
 // Returns whether one change may take a batch from `before` to `after`, where none means that it
 // doesn't exist.

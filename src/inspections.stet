@@ -46,7 +46,8 @@ fn begin_inspection(state: State, id: Str, batch: Batch, seed: u64) -> Inspectio
     else fail error.conflict("the manager hasn't set the tolerance yet", code: "no_tolerance")
   var typists = List<Name>(), rng = random.new(seed)
   for stored in state.rows.all().under(id) { typists.push(stored.value().typist) }
-  Inspection(Draw(plan.for_batch(batch.row_count, tolerance, :normal), typists, edit rng))
+  strictness = state.record_of(batch.supplier).strictness()
+  Inspection(Draw(plan.for_batch(batch.row_count, tolerance, strictness), typists, edit rng))
 }
 
 fn inspection_of(batch: Batch) -> Inspection {
@@ -141,6 +142,7 @@ fn mark_row(
 
 // This is part of the change that saves the last mark, so a verdict is never left half done.
 fn carry_out(edit state: State, supplier_id: Str, id: Str, verdict: Verdict) {
+  state.records.put(supplier_id, state.record_of(supplier_id).after(verdict))
   match verdict {
     :accepted => main_table.import_batch(edit state, supplier_id, id)
 

@@ -16,6 +16,7 @@ import ./main_table
 import ./role { Role }
 import ./setup
 import ./state { database }
+import ./suppliers
 
 fn add_routes(edit router: http.Router<Text>) {
   accounts.add_routes(edit router)
@@ -23,6 +24,7 @@ fn add_routes(edit router: http.Router<Text>) {
   batches.add_routes(edit router)
   inspections.add_routes(edit router)
   main_table.add_routes(edit router)
+  suppliers.add_routes(edit router)
   router.health("/healthz", () => true)
 }
 

@@ -349,6 +349,33 @@ test "the main table is in the order of acceptance, so a reader can carry on fro
   })
 }
 
+test "a supplier's record sets the strictness of the inspections that begin after it" {
+  with_server(() => {
+    staff = team()
+    (begun, waiting) = (staff.begin("begun", 60), deliver(staff.supplier, "waiting", 60))
+    for _ in 0..2 {
+      expect staff.mark_sample(staff.begin("bad", 1), "first", 1) == "rejected"
+    }
+
+    record = "/suppliers/{staff.supplier.get(begun).text_at("supplier")}"
+    expect staff.supplier.get(record).text_at("strictness") == "tightened"
+    expect staff.inspector.post("{waiting}/sample", "").int_at("inspection.plan.first_size") == 13
+    expect staff.inspector.get(begun).int_at("inspection.plan.first_size") == 9
+
+    // Another supplier isn't affected, and can't see it.
+    others = clients.Team { ..staff, supplier: hire(staff.manager, "zenith", "supplier") }
+    expect staff.inspector.get(others.begin("march", 60)).int_at("inspection.plan.first_size") == 9
+    expect others.supplier.get(record).status() == 404
+
+    for i in 0..10 {
+      expect staff.mark_sample(staff.begin("good{i}", 1), "first", 0) == "accepted"
+    }
+
+    expect staff.inspector.get(record).text_at("strictness") == "reduced"
+    expect staff.inspector.get(staff.begin("trusted", 60)).int_at("inspection.plan.first_size") == 8
+  })
+}
+
 // The next two tests find each route by themselves. If one of them can't make a request work, send
 // that route one here.
 fn set_up_supplier(name: Str) -> Customer {

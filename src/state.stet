@@ -4,6 +4,7 @@ import server/store
 import ./batch { Batch }
 import ./mark { Mark }
 import ./plan { Tolerance }
+import ./record { Record }
 import ./role { Role }
 import ./row { Name, Row }
 
@@ -46,10 +47,15 @@ pub type State {
   // The batch that has each original, by supplier and reference. Without this, a supplier could pad
   // a batch with copies of one good row, or get a second draw by sending the same rows again.
   pub originals: store.Table<(Text, Text), Text> = store.Table(),
+  pub records: store.Table<Text, Record> = store.Table(),  // by supplier
   pub main_table: store.Table<RowKey, ImportedRow, store.InMemory, ImportedIndexes> = store.Table(),
 }
 
 pub State is store.Tables
+
+pub fn State.record_of(self, supplier_id: Str) -> Record {
+  @records.get(supplier_id) else Record {}
+}
 
 fn State.is_frozen(self, id: Str) -> Bool {
   @batches.get(id) is some(found) and found.stage is not :open
@@ -87,7 +93,8 @@ pub State is saved_state.Stored {
 
   fn rules(before: State, after: State, edit tx: Tx) {
     // A new table won't compile until it's listed here.
-    State { columns, tolerance: _, batches, rows, marks, originals: _, main_table } = after
+    State { columns, tolerance: _, batches, rows, marks, originals: _, records: _, main_table } =
+      after
 
     // Rows are stored without their columns' names.
     same_columns = columns == before.columns or before.batches.size() == 0
@@ -147,6 +154,14 @@ pub State is saved_state.Stored {
     })
 
     tx.guard_rule("all of an accepted batch joins the main table", is_whole)
+
+    is_recorded = batches.all_changes(before.batches, (_, _, later) => {
+      changed = later else return true
+      verdict = changed.verdict() else return true
+      after.record_of(changed.supplier) == before.record_of(changed.supplier).after(verdict)
+    })
+
+    tx.guard_rule("each verdict goes on its supplier's record", is_recorded)
 
     // A request may break this rule. It has a message, so the reply is 409 and not 500.
     waiting = batches.count_by(it => it.listed, (tx.user_id, "open"))

@@ -126,6 +126,7 @@ fn accept(edit state: State) {
   if edit stage is :drawn(inspection) { expect inspection.mark(1, true) }
   set_stage(edit state, stage)
   put_mark(edit state, :corrected(["6"]))
+  state.records.put("acme", Record { recent: [:accepted] })
 }
 
 test "the main table only gains accepted rows, with their corrections" {
@@ -153,4 +154,9 @@ test "the main table only gains accepted rows, with their corrections" {
 test "all of an accepted batch joins the main table" {
   expect broken_by(state_at(drawn(1, 100)), "ivy", state => accept(edit state))
     == "all of an accepted batch joins the main table"
+}
+
+test "each verdict goes on its supplier's record" {
+  expect broken_by(state_at(drawn(1, 0)), "ivy", state => set_stage(edit state, marked(1, true)))
+    == "each verdict goes on its supplier's record"
 }
