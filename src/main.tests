@@ -376,6 +376,85 @@ test "a supplier's record sets the strictness of the inspections that begin afte
   })
 }
 
+test "rows that are replaced as the batch is frozen land before the freeze, or not at all" {
+  with_server(() => {
+    staff = team()
+    march = upload(staff.supplier, "march", 3)
+    replies = simulate(only: [], () => tasks.map_index(2, i => {
+      if i == 0 {
+        staff.supplier.post("{march}/freeze", "")
+      } else {
+        staff.supplier.put("{march}/rows", rows_body("late", 5))
+      }
+    }))
+
+    frozen_rows = replies[0].int_at("rows")
+    expect (replies[1].status(), frozen_rows) is (200, 5) | (409, 3)
+    expect staff.inspector.get("{march}/rows").int_at("items.size") == frozen_rows
+  })
+}
+
+test "of two inspectors who mark one row at once, the first is kept" {
+  with_server(() => {
+    staff = team()
+    (march, ian) = (staff.begin("march", 2), hire(staff.manager, "ian", "inspector"))
+    statuses = simulate(
+      only: [],
+      () => tasks.map([(staff.inspector, wrong), (ian, correct)], ((client, report)) => {
+        client.put("{march}/sample/1", report).status()
+      }),
+    )
+
+    errors = ian.get(march).int_at("inspection.first_sample.errors")
+    expect (statuses[0], statuses[1], errors) is (200, 409, 1) | (409, 200, 0)
+  })
+}
+
+// `simulate` runs these many times, each with a different fault: a crash, a power loss, a full disk
+// or a failed sync, at each write and sync in turn.
+test "whatever fails, a sample that was shown is never redrawn" {
+  set_time_limit(5m)
+  with_server(() => {
+    staff = team()
+    march = deliver(staff.supplier, "march", 60)
+    shown = simulate(() => tasks.map_index(2, _ => {
+      _ = staff.inspector.post("{march}/sample", "")
+      staff.inspector.get("{march}/sample")
+    }))
+
+    expect staff.inspector.post("{march}/sample", "").status() == 200
+    for reply in shown {
+      if reply.end is :status(200) {
+        expect reply.body == staff.inspector.get("{march}/sample").body
+      }
+    }
+  })
+}
+
+test "whatever fails, the verdict, the import and the record are saved together and once" {
+  set_time_limit(5m)
+  with_server(() => {
+    staff = team()
+    march = staff.begin("march", 2)
+    record = "/suppliers/{staff.supplier.get(march).text_at("supplier")}"
+    mark_both = [("{march}/sample/1", wrong), ("{march}/sample/2", correct)]
+    replies =
+      simulate(() => tasks.map(mark_both, ((path, report)) => staff.inspector.put(path, report)))
+
+    is_accepted = staff.manager.get(march).text_at("status") == "accepted"
+    if replies.all(reply => reply.end is :status(200)) { expect is_accepted }
+    expect staff.manager.get("/table").int_at("items.size") == if is_accepted { 2 } else { 0 }
+    expect staff.manager.get(record).int_at("recent.size") == if is_accepted { 1 } else { 0 }
+
+    // An inspector who got no reply sends the mark again.
+    for (path, report) in mark_both { expect staff.inspector.put(path, report).status() == 200 }
+    imported = staff.manager.get("/table")
+    expect imported.int_at("items.size") == 2
+      and imported.text_at("items.0.values.amount") == "fixed"
+    expect staff.manager.get(record).json_at("recent") == `["accepted"]`
+  })
+}
+
 // The next two tests find each route by themselves. If one of them can't make a request work, send
 // that route one here.
 fn set_up_supplier(name: Str) -> Customer {
@@ -412,7 +491,9 @@ test "each route keeps suppliers apart" {
 // a panic or gets a 500.
 test "no sequence of requests breaks a rule" (seed: request_search.Seed) {
   set_time_limit(5m)
-  request_search.run(with_server, seed, set_up_supplier)
+
+  // The set-up uploads batches, after which the columns can't change.
+  request_search.run(with_server, seed, set_up_supplier, except: ["PUT /settings/columns"])
 }
 
 test "a supplier can't tell that another has sent a batch" {
