@@ -21,7 +21,7 @@ pub fn Batch.status(self) -> Status {
   match @stage {
     :open => :open
     :frozen => :frozen
-    :drawn(inspection) => match inspection.progress() {
+    :drawn(inspection) => match inspection.progress {
       :marking(:first) => :first_sample
       :marking(:second) => :second_sample
       :decided(:accepted) => :accepted
@@ -32,7 +32,7 @@ pub fn Batch.status(self) -> Status {
 
 pub fn Batch.verdict(self) -> Verdict? {
   :drawn(inspection) = @stage else return none
-  if inspection.progress() is :decided(verdict) { verdict } else { none }
+  if inspection.progress is :decided(verdict) { verdict } else { none }
 }
 
 pub fn Batch.is_decided(self) -> Bool { @verdict() is not none }

@@ -11,12 +11,15 @@ pub Verdict is Json
 // Whether each row that has been marked is wrong, by the row's number.
 pub type Marks = Map<Int, Bool>
 
-// The verdict isn't stored, so it can't disagree with the marks or the plan.
+// `progress` is stored because the rules on the main table ask for it once for each imported row.
 pub type Inspection {
   pub readonly draw: Draw,
   pub readonly first_marks: Marks,
   pub readonly second_marks: Marks,
+  pub readonly progress: Progress,
 }
+  claim @progress == judge(@draw, @first_marks, @second_marks)
+
   // Only sampled rows are marked, and the second sample only if the first didn't settle it.
   claim every number, _ in @first_marks { @draw.first.has(number) }
   claim every number, _ in @second_marks { @draw.second.has(number) }
@@ -32,47 +35,56 @@ pub Inspection is store.Row
 pub fn Inspection.new(take draw: Draw) -> Inspection {
   claim result.draw == old draw and result.first_marks.size == 0 and result.second_marks.size == 0
 
-  Inspection { draw, first_marks: Map(), second_marks: Map() }
+  Inspection { draw, first_marks: Map(), second_marks: Map(), progress: :marking(:first) }
 }
 
 pub fn errors(marks: Marks) -> Int { marks.count((_, is_wrong) => is_wrong) }
 
 // A sample is only judged once all of its rows are marked, so the order of marking doesn't matter.
-pub fn Inspection.progress(self) -> Progress {
-  spec first_is_marked = every number in @draw.first { @first_marks.has(number) }
-  spec second_is_marked = every number in @draw.second { @second_marks.has(number) }
-  spec in_first = @first_marks.count((_, is_wrong) => is_wrong)
-  spec in_all = in_first + @second_marks.count((_, is_wrong) => is_wrong)
+fn judge(draw: Draw, first_marks: Marks, second_marks: Marks) -> Progress {
+  spec first_is_marked = every number in draw.first { first_marks.has(number) }
+  spec second_is_marked = every number in draw.second { second_marks.has(number) }
+  spec in_first = first_marks.count((_, is_wrong) => is_wrong)
+  spec in_all = in_first + second_marks.count((_, is_wrong) => is_wrong)
+  spec is_doubtful = draw.plan.first_limit < in_first <= draw.plan.total_limit
   claim (result is :marking(:first)) == not first_is_marked
-  claim (result is :decided(:accepted))
-    == (first_is_marked
-      and (in_first <= @draw.plan.first_limit
-        or (second_is_marked and in_all <= @draw.plan.total_limit)))
-  claim (result is :decided(:rejected))
-    == (first_is_marked
-      and (in_first > @draw.plan.total_limit
-        or (second_is_marked and in_all > @draw.plan.total_limit)))
+  claim (result is :marking(:second)) == (first_is_marked and is_doubtful and not second_is_marked)
+  claim if result is :decided(verdict) {
+    (verdict is :accepted)
+      == if is_doubtful {
+        in_all <= draw.plan.total_limit
+      } else {
+        in_first <= draw.plan.first_limit
+      }
+  }
+
+  if not draw.first.all(number => first_marks.has(number)) { return :marking(:first) }
+  first_errors = errors(first_marks)
+  if first_errors <= draw.plan.first_limit { return :decided(:accepted) }
+  if first_errors > draw.plan.total_limit { return :decided(:rejected) }
+  if not draw.second.all(number => second_marks.has(number)) { return :marking(:second) }
+  all_errors = first_errors + errors(second_marks)
+  :decided(if all_errors <= draw.plan.total_limit { :accepted } else { :rejected })
+}
+
+pub proof fn does_no_harm(inspection: Inspection) {
+  spec known_errors = inspection.first_marks.count((_, is_wrong) => is_wrong)
+    + inspection.second_marks.count((_, is_wrong) => is_wrong)
 
   // No batch is accepted with more known errors than the plan allows, or rejected with none.
-  claim if result is :decided(:accepted) { in_all <= @draw.plan.total_limit }
-  claim if result is :decided(:rejected) { in_all > 0 }
+  claim if inspection.progress is :decided(:accepted) {
+    known_errors <= inspection.draw.plan.total_limit
+  }
+
+  claim if inspection.progress is :decided(:rejected) { known_errors > 0 }
 
   // No batch is left waiting for a sample that has no rows.
-  claim if result is :marking(:second) { @draw.plan.second_size > 0 }
-
-  plan = @draw.plan
-  if not @draw.first.all(number => @first_marks.has(number)) { return :marking(:first) }
-  first_errors = errors(@first_marks)
-  if first_errors <= plan.first_limit { return :decided(:accepted) }
-  if first_errors > plan.total_limit { return :decided(:rejected) }
-  if not @draw.second.all(number => @second_marks.has(number)) { return :marking(:second) }
-  all_errors = first_errors + errors(@second_marks)
-  :decided(if all_errors <= plan.total_limit { :accepted } else { :rejected })
+  claim if inspection.progress is :marking(:second) { inspection.draw.second.size > 0 }
 }
 
 // Returns whether the first sample has called for the second, which may since have been marked.
 pub fn Inspection.needs_second(self) -> Bool {
-  @progress() is :marking(:second) or @second_marks.size > 0
+  @progress is :marking(:second) or @second_marks.size > 0
 }
 
 // Returns whether the row was marked as wrong, or none if it hasn't been marked.
@@ -82,8 +94,8 @@ pub fn Inspection.is_wrong(self, number: Int) -> Bool? {
 
 // Marks a row, or changes its mark. Returns false unless it's in the sample that's being marked.
 pub fn Inspection.mark(edit self, number: Int, is_wrong: Bool) -> Bool {
-  spec in_first = (old self).progress() is :marking(:first) and (old @draw).first.has(number)
-  spec in_second = (old self).progress() is :marking(:second) and (old @draw).second.has(number)
+  spec in_first = old @progress is :marking(:first) and (old @draw).first.has(number)
+  spec in_second = old @progress is :marking(:second) and (old @draw).second.has(number)
   claim result == (in_first or in_second)
   claim identical(@draw, old @draw)
   claim if not result { identical(self, old self) }
@@ -97,11 +109,12 @@ pub fn Inspection.mark(edit self, number: Int, is_wrong: Bool) -> Bool {
       == if in_second and other == number { some(is_wrong) } else { (old @second_marks).get(other) }
   }
 
-  match @progress() {
+  match @progress {
     :marking(:first) if @draw.first.has(number) => @first_marks[number] = is_wrong
     :marking(:second) if @draw.second.has(number) => @second_marks[number] = is_wrong
     else => return false
   }
 
+  @progress = judge(@draw, @first_marks, @second_marks)
   true
 }

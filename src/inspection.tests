@@ -24,7 +24,7 @@ test "the first sample accepts, rejects or calls for the second" {
   )
   var inspection = begin(30)
   inspection.mark_all(inspection.draw.first.keys(), wrong)
-  expect inspection.progress() == expected
+  expect inspection.progress == expected
 }
 
 test "the errors of both samples count together" {
@@ -37,17 +37,17 @@ test "the errors of both samples count together" {
   var inspection = begin(30)
   inspection.mark_all(inspection.draw.first.keys(), first)
   inspection.mark_all(inspection.draw.second.keys(), second)
-  expect inspection.progress() == :decided(verdict)
+  expect inspection.progress == :decided(verdict)
 }
 
 test "a mark can be changed until its sample is complete" {
   var inspection = begin(30)
   numbers = inspection.draw.first.keys()
   inspection.mark_all(numbers[..8], 8)
-  expect inspection.progress() == :marking(:first)
+  expect inspection.progress == :marking(:first)
   expect not inspection.mark(inspection.draw.second.keys()[0], false)
   inspection.mark_all(numbers, 0)
-  expect inspection.progress() == :decided(:accepted)
+  expect inspection.progress == :decided(:accepted)
   expect not inspection.mark(numbers[0], true)
 }
 
@@ -55,5 +55,5 @@ test "a batch that's inspected in full is decided at once" {
   (wrong, verdict) = each((2, Verdict.accepted), (3, Verdict.rejected))
   var inspection = begin(5)
   inspection.mark_all([1, 2, 3, 4, 5], wrong)
-  expect inspection.progress() == :decided(verdict)
+  expect inspection.progress == :decided(verdict)
 }

@@ -132,7 +132,7 @@ fn mark_row(
     batch.stage = :drawn(inspection)
     state.batches.put(id, batch)
     state.marks.put((id, number), Mark { finding, inspector: tx.user_id, marked_at: tx.now })
-    if inspection.progress() is :decided(verdict) {
+    if inspection.progress is :decided(verdict) {
       carry_out(edit state, batch.supplier, id, verdict)
     }
 

@@ -70,8 +70,9 @@ fn State.counts_as_wrong(self, key: RowKey) -> Bool? {
   if found.stage is :drawn(inspection) { inspection.is_wrong(key.1) } else { none }
 }
 
+// This is asked for each imported row, so it doesn't copy the batch as `get` would.
 pub fn State.is_accepted(self, id: Str) -> Bool {
-  @batches.get(id) is some(found) and found.status() is :accepted
+  @batches.read(id, found => found.status()) == some(:accepted)
 }
 
 // Returns whether the main table has this row as it should, if its batch is accepted.
