@@ -19,6 +19,7 @@ pub fn add_routes(edit router: http.Router<Text>) {
     group.write("POST /login", log_in)
     group.write("POST /password", change_password)
     group.write("POST /accounts", add)
+    group.write("PUT /accounts/:id/password", reset_password)
   })
 }
 
@@ -65,6 +66,17 @@ fn add(manager: Manager, request: Request, sent: NewAccount) -> Response {
     member = members.add_account(edit tx, sent.name, password, database).to_member()
     members.set_role(edit tx, member.id, sent.role.rank, members.as_staff(manager), database)
     Created(view(members.Member { ..member, role: sent.role.rank })).respond()
+  })
+}
+
+data NewPassword is Json { password: Text }
+
+// A supplier who forgot their password would otherwise need a new account, with a clean record.
+fn reset_password(manager: Manager, request: Request, id: Str, sent: NewPassword) -> Response {
+  password = members.hash_password(sent.password, database)
+  database.write(request, manager, (_, tx) => {
+    members.set_password(edit tx, id, password, members.as_staff(manager), database)
+    http.empty(204)
   })
 }
 

@@ -57,6 +57,17 @@ test "a member can replace the password that the manager chose" {
   })
 }
 
+test "a manager can reset a forgotten password" {
+  with_server(() => {
+    mia = log_in("mia")
+    id = add_account(mia, "acme", "supplier")
+    session = log_in("acme")
+    expect mia.put("/accounts/{id}/password", `{"password":"something new"}`).status() == 204
+    expect session.get("/batches").status() == 401
+    expect anonymous().post("/login", "name=acme&password=something+new", :form).status() == 200
+  })
+}
+
 test "only a supplier uploads" {
   with_server(() => {
     mia = log_in("mia")
