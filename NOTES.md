@@ -17,3 +17,16 @@ SPEC.md is a brief, so these were decided here. The owner may want them otherwis
 5. The main table has the rows of accepted batches, once each and with their corrections, and nothing else.
 6. A rejection never makes a supplier's next inspection more lenient.
 7. A supplier never marks a row, and never sees or changes another supplier's work.
+
+## Other rules
+- A row is one error, however many of its values are wrong.
+- A row marked `no_original` is an error, and is left out of the main table.
+- A mark can be changed by the inspector who made it, or by a manager, until the last row of its sample is marked. That last mark decides at once. Sending the mark that a row already has always succeeds.
+- A supplier can't send a reference that's already in one of their batches. It's free again once its row is replaced or withdrawn, its batch is rejected, or its batch is accepted without it for having no original.
+- References are compared exactly. Typists' names are compared without regard to case.
+- The tolerance and the strictness are read when the sample is drawn, and not when the batch is uploaded or frozen.
+- There's no default for the columns or the tolerance. Uploads wait for the first, and samples for the second.
+- The columns can't change while there's any batch. Every row has a text for each of them, which may be empty.
+- There are at most 100 columns. A value has at most 4,000 bytes. A name or a reference has 1 to 200, with no space at either end.
+- A supplier has at most 200 batches that are open or frozen.
+- A manager can disable, or reset the password of, any supplier or inspector, and so could sign in as them. Only the first manager can do that to other managers. Accounts are never removed, and their roles never change.

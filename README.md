@@ -1,3 +1,90 @@
 # Spot checks before import
 
-An HTTP service that accepts or rejects outsourced data entry by inspecting samples of it.
+An HTTP service that accepts or rejects outsourced data entry. A supplier uploads a batch and freezes it. The service draws a sample spread across its typists, and inspectors mark those rows against the originals. The marks lead to acceptance, a second sample or rejection. Accepted batches join the main table with their corrections, and a supplier's recent verdicts set how strict their next inspection is.
+
+## Running it
+
+    stet build
+    MANAGER_NAME=mia MANAGER_PASSWORD='a long password' tmp/main
+
+It listens on `HOST` and `PORT` (127.0.0.1:8080) and keeps its data in `DATA` (data/). The two settings above add the first manager, once. This takes a batch from upload to the main table:
+
+```sh
+call() { curl -s -X "$2" "127.0.0.1:8080$3" -H "Authorization: Bearer $1" --json "${4:-}"; echo; }
+field() { sed "s/.*\"$1\":\"\([^\"]*\)\".*/\1/"; }
+log_in() { curl -s 127.0.0.1:8080/login -d "name=$1" -d 'password=a long password' | field token; }
+
+mia=$(log_in mia)
+call $mia PUT /settings/columns '{"columns":["payee","amount"]}'
+call $mia PUT /settings/tolerance '{"tolerance_percent":50}'
+call $mia POST /accounts '{"name":"acme","password":"a long password","role":"supplier"}'
+call $mia POST /accounts '{"name":"ivy","password":"a long password","role":"inspector"}'
+
+acme=$(log_in acme)
+id=$(call $acme POST /batches '{"name":"March","rows":[
+  {"reference":"inv-1","typist":"Tom","values":{"payee":"Ann","amount":"12.50"}},
+  {"reference":"inv-2","typist":"Una","values":{"payee":"Bo","amount":"80.00"}}]}' | field id)
+call $acme POST /batches/$id/freeze
+
+ivy=$(log_in ivy)
+call $ivy POST /batches/$id/sample
+call $ivy GET /batches/$id/sample
+call $ivy PUT /batches/$id/sample/1 '{"result":"correct"}'
+call $ivy PUT /batches/$id/sample/2 '{"result":"wrong","corrections":{"amount":"8.00"}}'
+call $mia GET /table
+```
+
+## Routes
+A manager may do whatever an inspector may. A supplier sees only their own batches and record.
+
+| Route | Who | What it does |
+|-|-|-|
+| `POST /login`, `/logout`, `/password` | anyone with an account | The last takes `password` and `new_password` |
+| `GET`, `POST /accounts` | manager | Lists accounts, or adds a `supplier`, `inspector` or `manager` |
+| `POST /accounts/:id/disable`, `/enable`, `PUT /accounts/:id/password` | manager | Shuts someone out, lets them back, or resets their `password` |
+| `GET /settings` | all | The columns and the tolerance |
+| `PUT /settings/columns`, `/settings/tolerance` | manager | Sets them |
+| `POST /batches` | supplier | Uploads up to 10,000 rows, in up to 10 MB. Each row's `reference` names its original |
+| `PUT /batches/:id/rows`, `DELETE /batches/:id` | supplier | Replaces an open batch's `rows`, or withdraws it |
+| `POST /batches/:id/freeze` | supplier | Hands the batch over for inspection |
+| `GET /batches?status=`, `/batches/:id`, `/batches/:id/rows` | all | A status is `open`, `frozen`, `first_sample`, `second_sample`, `accepted` or `rejected` |
+| `POST /batches/:id/sample` | inspector | Fixes the plan and draws the sample. Asking again changes nothing |
+| `GET /batches/:id/sample` | inspector, and the supplier after the verdict | The sampled rows and their marks, with the second sample once it's needed |
+| `PUT /batches/:id/sample/:row` | inspector | Marks a row `correct`, `wrong` with its `corrections`, or `no_original` |
+| `GET /suppliers/:id` | all | Their recent verdicts, latest first, and their next strictness |
+| `GET /table?after=POSITION` | inspector | The main table, in the order of acceptance |
+
+Lists of batches and rows are `{"items":[…],"next":…}`. Pass `next` back as `?from=`, and set a page's size by `?limit=`. Errors are `{"error":CODE,"message":…}`. An upload with an `Idempotency-Key` header is safe to repeat.
+
+## How a batch is judged
+The tolerance is the percentage of wrong rows that should seldom get through. A first sample with at most 1 wrong row is accepted, and one with over 4 is rejected. Otherwise a second sample of the same size is marked, and the batch is accepted if the two have at most 4 wrong rows together.
+
+| Strictness | When | Rows in a sample | At 2% | A batch over the tolerance passes | One at a quarter of it passes |
+|-|-|-|-|-|-|
+| reduced | The last 10 batches were accepted | 370 / tolerance | 185 | up to 20% of the time | about 97% |
+| normal | Otherwise | 450 / tolerance | 225 | up to 10% | about 94% |
+| tightened | 2 of the last 5 were rejected | 620 / tolerance | 310 | up to 2% | about 83% |
+
+Samples are cut to fit a small batch. If the first covers all of it, up to 4 wrong rows are allowed at once. No limit is ever more than the tolerance allows for the rows inspected, so a tolerance of 0 means that every row is checked and none may be wrong.
+
+## What's proved and what's tested
+The proofs trust the store and sign-in. These are proved for every route, and also checked on every change:
+- A frozen batch's rows never change, and it's never reopened or removed. A sample is only drawn from a batch that's already frozen.
+- Once drawn, a batch's samples and limits never change.
+- A saved mark is counted as it was made. After a verdict, neither the batch nor its marks change.
+- The main table only gains rows of accepted batches, each at most once and with the values of its mark, and never changes or loses one.
+
+These are proved of the functions that do the work. That the routes give them the right batch, tolerance and record is only tested.
+- The samples have exactly the planned number of rows, and no row is in both.
+- The verdict follows the error counts and the stored limits, and waits until the whole sample is marked.
+- No limit allows a larger share of wrong rows than the tolerance, among those inspected.
+- A wrong row's corrections replace the values that they name, and no others.
+- A rejection never lowers a supplier's strictness, and an acceptance never raises it. A stricter plan never has a smaller first sample or a higher total limit.
+- Looking up a batch for a supplier never returns another supplier's.
+
+These are checked on every change, and tested: all of an accepted batch joins the main table, no supplier's reference is in it twice, each verdict goes on the supplier's record, and a supplier never marks a row.
+
+These are only tested: the sizes, switching points and chances in the table above, each typist's share of a sample, that lists and the other routes keep suppliers apart, races, crashes and disk failures, and the largest batch. The chances are worked out for plain random samples, which those spread across typists only approximate.
+
+## The code
+In src/, plan, draw, inspection, mark, record, batch and row have the rules as plain functions. state has the tables and the rules on every change, and access says who may do what. accounts, setup, batches, inspections, main_table and suppliers have the routes. NOTES.md has the open questions.
