@@ -31,7 +31,7 @@ fn draw_sample(inspector: Inspector, request: Request, id: Str) -> Response {
     match batch.stage {
       :open => fail error.conflict("the supplier hasn't frozen the batch yet", code: "not_frozen")
       :frozen => {
-        batch.stage = :drawn(begin_inspection(state, id, batch, Random.bytes(8).load_le64(0)))
+        batch.stage = :drawn(begin_inspection(state, id, batch))
         state.batches.put(id, batch)
       }
       :drawn(_) => {}
@@ -41,10 +41,10 @@ fn draw_sample(inspector: Inspector, request: Request, id: Str) -> Response {
   })
 }
 
-fn begin_inspection(state: State, id: Str, batch: Batch, seed: u64) -> Inspection {
+fn begin_inspection(state: State, id: Str, batch: Batch) -> Inspection {
   tolerance = state.tolerance
     else fail error.conflict("the manager hasn't set the tolerance yet", code: "no_tolerance")
-  var typists = List<Name>(), rng = random.new(seed)
+  var typists = List<Name>(), rng = random.new(Random.bytes(8).load_le64(0))
   for stored in state.rows.all().under(id) { typists.push(stored.value().typist) }
   strictness = state.record_of(batch.supplier).strictness()
   Inspection(Draw(plan.for_batch(batch.row_count, tolerance, strictness), typists, edit rng))

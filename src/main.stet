@@ -2,6 +2,7 @@
 // lists the rules that must always hold, and README.md says what checks each of them.
 
 import cores
+import random
 import settings
 import system
 import server/auth
@@ -11,12 +12,20 @@ import server/members
 import server/saved_state
 import ./accounts
 import ./batches
+import ./draw { Draw }
 import ./inspections
 import ./main_table
 import ./role { Role }
 import ./setup
 import ./state { database }
 import ./suppliers
+
+// Each draw has a seed of its own, fresh from the system. A supplier sees each sample after its
+// verdict, so with a seed that's fixed, or made from an id or the time, they could foresee the
+// next.
+claim before Draw.new(_, _, rng) inside inspections.begin_inspection {
+  last Random.bytes(8) returned seed and identical(rng, random.new(seed.load_le64(0)))
+}
 
 fn add_routes(edit router: http.Router<Text>) {
   accounts.add_routes(edit router)

@@ -233,6 +233,26 @@ test "asking again never redraws, even after a restart and a new tolerance" {
   })
 }
 
+test "one verdict doesn't tell a supplier which rows will be sampled next" {
+  with_server(() => {
+    staff = team()
+    var seen = List<List<Int>>()
+    for attempt in 0..6 {
+      // The same rows are sent each time, to a server that has sometimes only just started.
+      if attempt % 2 == 0 {
+        kill()
+        start([])
+      }
+
+      march = staff.begin("march", 60)
+      expect staff.mark_sample(march, "first", 5) == "rejected"
+      sample = sampled(staff.supplier, march, "first")
+      expect not seen.has(sample)
+      seen.push(sample)
+    }
+  })
+}
+
 test "inspectors who ask at once get the same sample" {
   with_server(() => {
     staff = team()
