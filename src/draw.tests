@@ -43,11 +43,25 @@ test "a typist's name is the same in any case" {
 test "every place in the line is taken for as many starts as the sample has rows" {
   (size, count) = each((1, 1), (7, 3), (12, 4), (12, 12), (13, 1))
   line = List.filled_by(size, at => at + 1)
+  one_typist = List.filled(size, u64(0))
+  var rng = random.new(1)
   for number in line {
     expect List
-        .filled_by(size, start => take_evenly(line, count, start).0)
+        .filled_by(size, start => take_evenly(line, one_typist, count, start, edit rng).0)
         .count(taken => taken.has(number))
       == count
+  }
+}
+
+test "every row is as likely to be in each sample, however much its typist typed" {
+  var typists = List<Name>()
+  for at, length in [1, 1, 2, 3, 4, 7, 12] { typists.grow_by(length, "typist {at}") }
+  draws = List.filled_by(10_000, seed => draw_for(typists, 50, seed))
+
+  // Each sample has 9 of the 30 rows. 180 is four standard deviations.
+  for number in 1..=30 {
+    expect (draws.count(drawn => drawn.first.has(number)) - 3_000).abs() <= 180
+    expect (draws.count(drawn => drawn.second.has(number)) - 3_000).abs() <= 180
   }
 }
 
@@ -62,4 +76,31 @@ test "errors that are laid out to dodge the sample don't help a batch" {
   }
 
   expect lucky <= 2
+}
+
+// Returns whether the batch would be accepted, if its first `wrong` rows are the wrong ones.
+fn Draw.passes(self, wrong: Int) -> Bool {
+  in_first = @first.count(number => number <= wrong)
+  in_first <= @plan.first_limit
+    or in_first + @second.count(number => number <= wrong) <= @plan.total_limit
+}
+
+test "however its typists are named, a batch over the tolerance seldom passes" {
+  set_time_limit(2m)
+
+  // 101 of 1,000 rows are wrong, the tolerance is 10%, and a sample takes about every 22nd row.
+  // With one start for the whole line, careful typists of just under a step each would keep the
+  // wrong rows at the same part of each step, and many samples would miss them all.
+  (per_careless, per_careful) =
+    each((1, 20), (1, 42), (1, 22), (2, 17), (1, 1), (11, 11), (101, 899))
+  typists = List.filled_by<Name>(1_000, at => {
+    if at < 101 { "careless {at / per_careless}" } else { "careful {(at - 101) / per_careful}" }
+  })
+
+  var passed = 0
+  for seed in 0..1_000 {
+    if draw_for(typists, 10, seed).passes(101) { passed += 1 }
+  }
+
+  expect passed <= 100
 }
