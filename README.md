@@ -59,11 +59,20 @@ Lists of batches and rows are `{"items":[…],"next":…}`. Pass `next` back as 
 ## How a batch is judged
 The tolerance is the percentage of wrong rows that should seldom get through. A first sample with at most 1 wrong row is accepted, and one with over 4 is rejected. Otherwise a second sample of the same size is marked, and the batch is accepted if the two have at most 4 wrong rows together.
 
-| Strictness | When | Rows in a sample | At 2% | A batch over the tolerance passes | One at a quarter of it passes |
-|-|-|-|-|-|-|
-| reduced | The last 10 batches were accepted | 370 / tolerance | 185 | up to 20% of the time | about 97% |
-| normal | Otherwise | 450 / tolerance | 225 | up to 10% | about 94% |
-| tightened | 2 of the last 5 were rejected | 620 / tolerance | 310 | up to 2% | about 83% |
+| Strictness | When | Rows in a sample | At 2% |
+|-|-|-|-|
+| reduced | The last 10 batches were accepted | 370 / tolerance | 185 |
+| normal | Otherwise | 450 / tolerance | 225 |
+| tightened | 2 of the last 5 were rejected | 620 / tolerance | 310 |
+
+| How often a batch passes | reduced | normal | tightened |
+|-|-|-|-|
+| Over the tolerance | at most 20% | at most 10% | at most 2% |
+| At a quarter of a 2% tolerance, with 10,000 rows | 97% | 94% | 83% |
+| At a quarter of a tolerance of up to 10% | at least 96% | at least 93% | at least 82% |
+| At a quarter of any tolerance | at least 94% | at least 90% | at least 75% |
+
+A sample's size is rounded up, which makes the tiny samples of a high tolerance stricter. These chances are for a plain random sample, as a batch with one typist gets.
 
 Samples are cut to fit a small batch. If the first covers all of it, up to 4 wrong rows are allowed at once. No limit is ever more than the tolerance allows for the rows inspected, so a tolerance of 0 means that every row is checked and none may be wrong.
 

@@ -28,10 +28,20 @@ fn chance_of_finding(found: Int, sample: Int, wrong: Int, rows: Int) -> F64 {
   ).exp()
 }
 
-fn ln_choose(n: Int, k: Int) -> F64 {
-  var total = 0.0
-  for i in 0..min(k, n - k) { total += (F64(n - i) / F64(i + 1)).ln() }
-  total
+fn ln_choose(n: Int, k: Int) -> F64 { ln_factorials[n] - ln_factorials[k] - ln_factorials[n - k] }
+
+const ln_factorials = sum_logarithms()
+
+// This is Kahan's summation, which keeps rounding errors from building up.
+fn sum_logarithms() -> List<F64> {
+  var sums: List<F64> = [0.0], excess = 0.0
+  for n in 1..=row.max_rows {
+    term = F64(n).ln() - excess
+    sums.push(sums[n - 1] + term)
+    excess = (sums[n] - sums[n - 1]) - term
+  }
+
+  sums
 }
 
 fn chance_of_acceptance(plan: Plan, wrong: Int, rows: Int) -> F64 {
@@ -78,6 +88,48 @@ test "a batch at a quarter of the tolerance usually passes" {
       expect chance_of_acceptance(for_batch(rows, tolerance, strictness), wrong, rows) >= least
     }
   }
+}
+
+test "at 2%, the largest batch at a quarter of the tolerance passes as often as README.md says" {
+  (strictness, percent) =
+    each((Strictness.reduced, 97.0), (Strictness.normal, 94.0), (Strictness.tightened, 83.0))
+  chance = chance_of_acceptance(for_batch(10_000, 2, strictness), 50, 10_000)
+  expect (100.0 * chance).round() == percent
+}
+
+// README.md's table: the most that a batch over the tolerance passes, and the least that one at a
+// quarter of it does, with a tolerance of up to 10% and with any.
+table promised(strictness: Strictness) -> (F64, F64, F64) {
+  :reduced   => (0.20, 0.96, 0.94)
+  :normal    => (0.10, 0.93, 0.90)
+  :tightened => (0.02, 0.82, 0.75)
+}
+
+fn expect_promised_chances(rows: RowCount, tolerance: Tolerance) {
+  allowed = tolerance.units * rows / 10_000
+  for strictness in Strictness.all {
+    plan = for_batch(rows, tolerance, strictness)
+    (risk, usual, worst) = promised(strictness)
+    if allowed < rows { expect chance_of_acceptance(plan, allowed + 1, rows) <= risk }
+    expect chance_of_acceptance(plan, allowed / 4, rows)
+      >= if tolerance <= 10 { usual } else { worst }
+  }
+}
+
+test "the promised chances hold at every tolerance, for the sizes that come closest to them" {
+  hundredth: Tolerance = 0.01
+  for units in 1..=10_000 {
+    tolerance = hundredth * units
+
+    // In the last of these, the wrong rows come as near to a quarter of the tolerance as they can.
+    for rows in [9_999, 10_000, max(1, (units / 4 * 40_000).ceil_div(units))] {
+      expect_promised_chances(rows, tolerance)
+    }
+  }
+}
+
+test "the promised chances hold at any size" (rows: RowCount, tolerance: Tolerance) {
+  expect_promised_chances(rows, tolerance)
 }
 
 test "no batch is likelier to pass a stricter plan" (
