@@ -46,6 +46,7 @@ fn begin_inspection(state: State, id: Str, batch: Batch) -> Inspection {
     else fail error.conflict("the manager hasn't set the tolerance yet", code: "no_tolerance")
   var typists = List<Name>(), rng = random.new(Random.bytes(8).load_le64(0))
   for stored in state.rows.all().under(id) { typists.push(stored.value().typist) }
+  if typists.size != batch.row_count { panic("a batch has as many rows as it says") }
   strictness = state.record_of(batch.supplier).strictness()
   Inspection(Draw(plan.for_batch(batch.row_count, tolerance, strictness), typists, edit rng))
 }

@@ -32,7 +32,15 @@ pub data Plan is Json {
 } where first_limit <= total_limit, second_size > 0 or first_limit == total_limit
 
 pub fn for_batch(row_count: RowCount, tolerance: Tolerance, strictness: Strictness) -> Plan {
+  claim result.tolerance_percent == tolerance and result.strictness == strictness
   claim result.first_size + result.second_size <= row_count
+
+  // The first sample is the smallest that's large enough, or else the whole batch.
+  claim result.first_size == row_count or is_large_enough(result.first_size, tolerance, strictness)
+  claim not is_large_enough(result.first_size - 1, tolerance, strictness)
+  claim result.second_size == min(result.first_size, row_count - result.first_size)
+  claim if result.second_size > 0 { result.first_limit == 1 }
+  claim result.total_limit == min(4, tolerance.units * row_count / 10_000)
 
   // Neither limit lets a batch pass when the share of wrong rows that was seen is over the
   // tolerance.
@@ -53,6 +61,16 @@ pub fn for_batch(row_count: RowCount, tolerance: Tolerance, strictness: Strictne
     first_limit,
     total_limit,
   }
+}
+
+// README.md's sizes, which are 370, 450 or 620 divided by the tolerance.
+pub spec fn is_large_enough(size: Int, tolerance: Tolerance, strictness: Strictness) -> Bool {
+  size * tolerance.units
+    >= 100 * match strictness {
+      :reduced => 370
+      :normal => 450
+      :tightened => 620
+    }
 }
 
 fn sample_size(row_count: RowCount, tolerance: Tolerance, strictness: Strictness) -> RowCount {

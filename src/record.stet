@@ -24,6 +24,10 @@ pub fn Record.after(self, verdict: Verdict) -> Record {
 // Two rejections among the last five verdicts tighten inspection, and ten acceptances in a row
 // reduce it.
 pub fn Record.strictness(self) -> Strictness {
+  claim (result is :tightened)
+    == (range_list(0, 5).count(at => @recent.get(at) == some(:rejected)) >= 2)
+  claim (result is :reduced) == every at in 0..10 { @recent.get(at) == some(:accepted) }
+
   if @recent.first_items(5).count(verdict => verdict is :rejected) >= 2 { return :tightened }
   if @recent.size == remembered and not @recent.has(:rejected) { :reduced } else { :normal }
 }

@@ -2,6 +2,7 @@
 import server/saved_state { Tx }
 import server/store
 import ./batch { Batch }
+import ./draw { Draw }
 import ./mark { Mark }
 import ./plan { Tolerance }
 import ./record { Record }
@@ -87,6 +88,14 @@ pub fn State.is_imported(self, key: RowKey) -> Bool {
   }
 }
 
+// Returns whether these samples and limits are ones that the batch should get, if it's drawn now.
+fn State.calls_for(self, drawn: Draw, batch: Batch) -> Bool {
+  tolerance = @tolerance else return false
+  drawn.plan == plan.for_batch(batch.row_count, tolerance, @record_of(batch.supplier).strictness())
+    and drawn.first.all(number => 1 <= number <= batch.row_count)
+    and drawn.second.all(number => 1 <= number <= batch.row_count)
+}
+
 pub const database = saved_state.Database<State>.new()
 
 pub State is saved_state.Stored {
@@ -122,6 +131,16 @@ pub State is saved_state.Stored {
       batches.all_changes(before.batches, (_, earlier, later) => batch.keeps_draw(earlier, later))
     kept_same_draw = tx.keeps_rule("the samples and their limits never change", same_draw)
     proved require kept_same_draw
+
+    is_planned = batches.all_changes(before.batches, (_, earlier, later) => {
+      changed = later else return true
+      :drawn(inspection) = changed.stage else return true
+      earlier?.stage is some(:drawn(_)) or before.calls_for(inspection.draw, changed)
+    })
+
+    kept_is_planned =
+      tx.keeps_rule("a draw fits the batch, the tolerance and the supplier's record", is_planned)
+    proved require kept_is_planned
 
     is_final = batches.all_changes(
       before.batches,

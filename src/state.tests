@@ -28,7 +28,7 @@ const typed = Row { reference: "r1", typist: "Tom", values: ["5"] }
 
 // A State that has one batch, "b", at this stage.
 fn state_at(stage: batch.Stage) -> State {
-  var state = State { columns: ["amount"] }
+  var state = State { columns: ["amount"], tolerance: 50 }
   state.batches.put("b", Batch { ..march, stage })
   state.rows.put(("b", 1), typed)
   state
@@ -72,7 +72,7 @@ fn drawn(row_count: Int, tolerance: Tolerance, seed: Int = 1) -> batch.Stage {
 }
 
 fn set_stage(edit state: State, stage: batch.Stage) {
-  state.batches.put("b", Batch { ..march, stage })
+  expect state.batches.update("b", found => { found.stage = stage })
 }
 
 test "a sample is only drawn from a batch that's already frozen" {
@@ -87,6 +87,27 @@ test "the samples and their limits never change" {
   (before, after) = each((drawn(30, 50), drawn(30, 50, seed: 2)), (drawn(1, 50), drawn(1, 100)))
   expect broken_by(state_at(before), "ivy", state => set_stage(edit state, after))
     == "the samples and their limits never change"
+}
+
+test "a draw fits the batch, the tolerance and the supplier's record" {
+  rule = "a draw fits the batch, the tolerance and the supplier's record"
+  (frozen, poor) =
+    (Batch { ..march, row_count: 30, stage: :frozen }, Record { recent: [:rejected, :rejected] })
+  var before = State { tolerance: 50 }
+  before.batches.put("b", frozen)
+  before.records.put("zenith", poor)
+  expect broken_by_draw(before, drawn(30, 50)) == ""
+  expect broken_by_draw(before, drawn(30, 100)) == rule
+  expect broken_by_draw(before, drawn(5, 50)) == rule
+  expect broken_by_draw(before, drawn(60, 50)) == rule  // The plan is right, but not the rows.
+  expect broken_by_draw(State { ..copy before, tolerance: none }, drawn(30, 50)) == rule
+
+  before.records.put("acme", poor)
+  expect broken_by_draw(before, drawn(30, 50)) == rule
+}
+
+fn broken_by_draw(before: State, stage: batch.Stage) -> Text {
+  broken_by(before, "ivy", state => set_stage(edit state, stage))
 }
 
 fn put_mark(edit state: State, finding: Finding, number: Int = 1) {
