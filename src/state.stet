@@ -3,6 +3,7 @@ import server/saved_state { Tx }
 import server/store
 import ./batch { Batch }
 import ./draw { Draw }
+import ./inspection { Marks }
 import ./mark { Mark }
 import ./plan { Tolerance }
 import ./record { Record }
@@ -69,6 +70,15 @@ fn State.is_decided(self, id: Str) -> Bool {
 fn State.counts_as_wrong(self, key: RowKey) -> Bool? {
   found = try @batches.get(key.0)
   if found.stage is :drawn(inspection) { inspection.is_wrong(key.1) } else { none }
+}
+
+// Returns whether `later` drops none of the counts in `earlier`, and has a saved mark for each one
+// that it adds or changes.
+fn State.has_marks_for(self, id: Str, earlier: Marks, later: Marks) -> Bool {
+  earlier.all((number, _) => later.has(number)) and later.all((number, is_wrong) => {
+    earlier.get(number) == some(is_wrong)
+      or (@marks.get((id, number)) is some(made) and made.finding.is_error() == is_wrong)
+  })
 }
 
 // This is asked for each imported row, so it doesn't copy the batch as `get` would.
@@ -156,8 +166,32 @@ pub State is saved_state.Stored {
     kept_is_counted = tx.keeps_rule("a mark is counted as it was made", is_counted)
     proved require kept_is_counted
 
+    is_marked = batches.all_changes(before.batches, (id, earlier, later) => {
+      some(:drawn(now)) = later?.stage else return true
+      if earlier?.stage is some(:drawn(was)) {
+        after.has_marks_for(id, was.first_marks, now.first_marks)
+          and after.has_marks_for(id, was.second_marks, now.second_marks)
+      } else {
+        now.first_marks.size == 0 and now.second_marks.size == 0
+      }
+    })
+
+    kept_is_marked = tx.keeps_rule("the counts only change with a saved mark", is_marked)
+    proved require kept_is_marked
+
+    is_signed =
+      marks.all_changes(before.marks, (_, _, later) => later?.inspector == some(tx.user_id))
+    kept_is_signed = tx.keeps_rule("a mark names whoever made it", is_signed)
+    proved require kept_is_signed
+
     by_staff = marks.all_changes(before.marks, (_, _, _) => tx.role >= Role.inspector.rank)
     tx.guard_rule("a supplier never marks a row", by_staff)
+
+    is_own_mark = marks.all_old_rows(before.marks, earlier => {
+      earlier.inspector == tx.user_id or tx.role >= Role.manager.rank
+    })
+
+    tx.guard_rule("only its inspector or a manager changes a mark", is_own_mark)
 
     only_accepted = main_table.all_changes(before.main_table, (key, earlier, _) => {
       earlier is none and after.is_accepted(key.0) and after.is_imported(key)

@@ -5,9 +5,15 @@ import ./draw { Draw }
 import ./inspection { Inspection }
 import ./mark { Finding }
 
-// Returns the name of the rule that refuses this edit, or "" if it's allowed. Ivy is an inspector.
+// Returns the name of the rule that refuses this edit, or "" if it's allowed. Mia is a manager, and
+// Ivy and Ian are inspectors.
 fn broken_by(before: State, user_id: Str, make_edit: fn(edit State)) -> Text {
-  rank = if user_id == "ivy" { Role.inspector.rank } else { Role.supplier.rank }
+  rank = match user_id {
+    "mia" => Role.manager.rank
+    "ivy" | "ian" => Role.inspector.rank
+    else => Role.supplier.rank
+  }
+
   var after = copy before, tx = saved_state.fake_tx(user_id, Moment.epoch(), rank)
   make_edit(edit after)
   saved_state.run_rules(before, after, edit tx)
@@ -96,22 +102,22 @@ test "a draw fits the batch, the tolerance and the supplier's record" {
   var before = State { tolerance: 50 }
   before.batches.put("b", frozen)
   before.records.put("zenith", poor)
-  expect broken_by_draw(before, drawn(30, 50)) == ""
-  expect broken_by_draw(before, drawn(30, 100)) == rule
-  expect broken_by_draw(before, drawn(5, 50)) == rule
-  expect broken_by_draw(before, drawn(60, 50)) == rule  // The plan is right, but not the rows.
-  expect broken_by_draw(State { ..copy before, tolerance: none }, drawn(30, 50)) == rule
+  expect broken_by_stage(before, drawn(30, 50)) == ""
+  expect broken_by_stage(before, drawn(30, 100)) == rule
+  expect broken_by_stage(before, drawn(5, 50)) == rule
+  expect broken_by_stage(before, drawn(60, 50)) == rule  // The plan is right, but not the rows.
+  expect broken_by_stage(State { ..copy before, tolerance: none }, drawn(30, 50)) == rule
 
   before.records.put("acme", poor)
-  expect broken_by_draw(before, drawn(30, 50)) == rule
+  expect broken_by_stage(before, drawn(30, 50)) == rule
 }
 
-fn broken_by_draw(before: State, stage: batch.Stage) -> Text {
+fn broken_by_stage(before: State, stage: batch.Stage) -> Text {
   broken_by(before, "ivy", state => set_stage(edit state, stage))
 }
 
-fn put_mark(edit state: State, finding: Finding, number: Int = 1) {
-  state.marks.put(("b", number), Mark { finding, inspector: "ivy", marked_at: Moment.epoch() })
+fn put_mark(edit state: State, finding: Finding, number: Int = 1, inspector: Str = "ivy") {
+  state.marks.put(("b", number), Mark { finding, inspector, marked_at: Moment.epoch() })
 }
 
 // The stage of a batch that's inspected in full, once its first row is marked.
@@ -132,8 +138,50 @@ test "a mark is made by staff, and counted as it was made" {
   expect broken_by(before, "ivy", state => put_mark(edit state, :correct)) == ""
   expect broken_by(before, "ivy", state => put_mark(edit state, :no_original)) == rule
   expect broken_by(before, "ivy", state => put_mark(edit state, :correct, number: 2)) == rule
-  expect broken_by(before, "acme", state => put_mark(edit state, :correct))
+  expect broken_by(before, "acme", state => put_mark(edit state, :correct, inspector: "acme"))
     == "a supplier never marks a row"
+}
+
+test "a mark names whoever made it, and only they or a manager can change it" {
+  var before = state_at(marked(2, true))
+  put_mark(edit before, :corrected(["6"]))
+  (user, named, rule) = each(
+    ("ivy", "ivy", ""),
+    ("mia", "mia", ""),
+    ("mia", "ivy", "a mark names whoever made it"),
+    ("ian", "ian", "only its inspector or a manager changes a mark"),
+  )
+  expect broken_by(before, user, state => put_mark(edit state, :no_original, inspector: named))
+    == rule
+}
+
+const needs_mark = "the counts only change with a saved mark"
+
+test "a count isn't added, changed or dropped without a mark" {
+  (before, after) = each(
+    (drawn(2, 0), marked(2, false)),
+    (marked(2, true), marked(2, false)),
+    (marked(2, true), drawn(2, 0)),
+  )
+  expect broken_by_stage(state_at(before), after) == needs_mark
+}
+
+test "there's no verdict without marks" {
+  before = State { ..state_at(each(batch.Stage.frozen, drawn(1, 0))), tolerance: 0 }
+  expect broken_by_stage(before, marked(1, each(true, false))) == needs_mark
+}
+
+test "the second sample's counts need marks too" {
+  var stage = drawn(30, 50)
+  :drawn(inspection) = edit stage else panic("it was just drawn")
+  for at, number in inspection.draw.first.keys() { expect inspection.mark(number, at < 2) }
+  (before, next) = (state_at(:drawn(inspection)), inspection.draw.second.keys()[0])
+  expect inspection.mark(next, false)
+  expect broken_by_stage(before, stage) == needs_mark
+  expect broken_by(before, "ivy", state => {
+    set_stage(edit state, stage)
+    put_mark(edit state, :correct, next)
+  }) == ""
 }
 
 fn import_as(edit state: State, amount: Str) {
@@ -178,6 +226,8 @@ test "all of an accepted batch joins the main table" {
 }
 
 test "each verdict goes on its supplier's record" {
-  expect broken_by(state_at(drawn(1, 0)), "ivy", state => set_stage(edit state, marked(1, true)))
-    == "each verdict goes on its supplier's record"
+  expect broken_by(state_at(drawn(1, 0)), "ivy", state => {
+    set_stage(edit state, marked(1, true))
+    put_mark(edit state, :no_original)
+  }) == "each verdict goes on its supplier's record"
 }
