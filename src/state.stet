@@ -113,8 +113,7 @@ pub State is saved_state.Stored {
 
   fn rules(before: State, after: State, edit tx: Tx) {
     // A new table won't compile until it's listed here.
-    State { columns, tolerance: _, batches, rows, marks, originals: _, records: _, main_table } =
-      after
+    State { columns, tolerance: _, batches, rows, marks, originals: _, records, main_table } = after
 
     // Rows are stored without their columns' names.
     same_columns = columns == before.columns or before.batches.size() == 0
@@ -215,7 +214,20 @@ pub State is saved_state.Stored {
       after.record_of(changed.supplier) == before.record_of(changed.supplier).after(verdict)
     })
 
-    tx.guard_rule("each verdict goes on its supplier's record", is_recorded)
+    kept_is_recorded = tx.keeps_rule("each verdict goes on its supplier's record", is_recorded)
+    proved require kept_is_recorded
+
+    is_earned = records.all_changes(before.records, (supplier_id, _, _) => {
+      new_verdicts = batches.total_change(before.batches, found => {
+        if found.supplier == supplier_id and found.is_decided() { 1 } else { 0 }
+      })
+
+      new_verdicts == 1
+    })
+
+    kept_is_earned =
+      tx.keeps_rule("a supplier's record only changes by one verdict of theirs", is_earned)
+    proved require kept_is_earned
 
     // A request may break this rule. It has a message, so the reply is 409 and not 500.
     waiting = batches.count_by(it => it.listed, (tx.user_id, "open"))

@@ -225,9 +225,33 @@ test "all of an accepted batch joins the main table" {
     == "all of an accepted batch joins the main table"
 }
 
+fn reject(edit state: State) {
+  set_stage(edit state, marked(1, true))
+  put_mark(edit state, :no_original)
+}
+
 test "each verdict goes on its supplier's record" {
+  expect broken_by(state_at(drawn(1, 0)), "ivy", state => reject(edit state))
+    == "each verdict goes on its supplier's record"
+}
+
+const needs_verdict = "a supplier's record only changes by one verdict of theirs"
+
+test "a record isn't wiped, padded or made up without a verdict" {
+  var before = state_at(:frozen)
+  before.records.put("acme", Record { recent: [:rejected] })
+  padded = Record { recent: [:accepted, :rejected] }
+  expect broken_by(before, "mia", state => state.records.remove("acme")) == needs_verdict
+  for supplier in ["acme", "zenith"] {
+    expect broken_by(before, "mia", state => state.records.put(supplier, padded)) == needs_verdict
+  }
+}
+
+test "a verdict doesn't change another supplier's record" {
+  (is_shared, rule) = each((false, ""), (true, needs_verdict))
   expect broken_by(state_at(drawn(1, 0)), "ivy", state => {
-    set_stage(edit state, marked(1, true))
-    put_mark(edit state, :no_original)
-  }) == "each verdict goes on its supplier's record"
+    reject(edit state)
+    state.records.put("acme", Record { recent: [:rejected] })
+    if is_shared { state.records.put("zenith", Record { recent: [:rejected] }) }
+  }) == rule
 }
