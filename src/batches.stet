@@ -9,7 +9,7 @@ import ./inspection { Inspection, Marks }
 import ./plan { Plan }
 import ./paging { Listing, Wanted }
 import ./row { Name, RowCount, SentRow }
-import ./state { database, State }
+import ./state { database, RowKey, State }
 
 // The limits of a route that saves or removes a whole batch's rows.
 pub const whole_batch = http.Options { cpu: 5s }
@@ -172,6 +172,14 @@ fn remove_rows(edit state: State, supplier_id: Str, id: Str) {
 
 fn save_rows(edit state: State, supplier_id: Str, id: Str, sent: SentRows) {
   for at, typed in row.from_sent(sent, state.columns) {
+    invariant every key: RowKey {
+      if key.0 == id and 1 <= key.1 <= at {
+        state.rows.row(key) is some(saved) and saved.values.size == state.columns.size
+      } else {
+        identical(state.rows.row(key), (old state).rows.row(key))
+      }
+    }
+
     if state.originals.get((supplier_id, typed.reference)) is some(holder) {
       problem = if holder == id {
         error.conflict("is repeated in this batch", code: "duplicate_reference")

@@ -19,6 +19,11 @@ pub data SentRow is Json { reference: Name, typist: Name, values: Map<Text, Valu
 
 // Returns the rows as they're stored. Fails with 400 if one doesn't have exactly these columns.
 pub fn from_sent(sent: [SentRow], columns: [Name]) -> List<Row> {
+  claim if succeeds { result.size == sent.size }
+  claim if succeeds {
+    every row in result { row.values.size == columns.size }
+  }
+
   var rows = List<Row>()
   for at, row in sent {
     values: List<Value> = columns.filter_map(column => row.values.get(column))

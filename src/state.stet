@@ -1,4 +1,6 @@
 // The stored data, and the rules that every change to it has to pass.
+part consistency
+
 import server/saved_state { Tx }
 import server/store
 import ./batch { Batch }
@@ -58,6 +60,8 @@ pub State is store.Tables
 pub fn State.record_of(self, supplier_id: Str) -> Record {
   @records.get(supplier_id) else Record {}
 }
+
+fn State.row_count(self, id: Str) -> Int { @batches.read(id, found => Int(found.row_count)) else 0 }
 
 fn State.is_frozen(self, id: Str) -> Bool {
   @batches.get(id) is some(found) and found.stage is not :open
@@ -135,6 +139,15 @@ pub State is saved_state.Stored {
     rows_are_frozen = rows.all_changes(before.rows, ((id, _), _, _) => not before.is_frozen(id))
     kept_rows_are_frozen = tx.keeps_rule("a frozen batch's rows never change", rows_are_frozen)
     proved require kept_rows_are_frozen
+
+    is_numbered = rows.all_changes(before.rows, ((id, number), _, later) => {
+      (later is not none) == (1 <= number <= after.row_count(id))
+    })
+      and batches.all_changes(
+        before.batches,
+        (id, _, _) => rows.count_under(id) == after.row_count(id),
+      )
+    tx.guard_rule("a batch's rows are numbered from 1 to its row count", is_numbered)
 
     same_draw =
       batches.all_changes(before.batches, (_, earlier, later) => batch.keeps_draw(earlier, later))
@@ -237,5 +250,10 @@ pub State is saved_state.Stored {
       waiting <= 200,
       message: "You have too many batches waiting for inspection.",
     )
+
+    if not tx.skips_proof {
+      proved require if before.is_consistent() { after.rows_match_counts() }
+      proved require if before.is_consistent() { after.rows_fill_columns() }
+    }
   }
 }

@@ -30,20 +30,30 @@ test "the columns don't change once there's a batch" {
     == "the columns don't change once there's a batch"
 }
 
-const typed = Row { reference: "r1", typist: "Tom", values: ["5"] }
+const typed = Row { reference: "b-1", typist: "Tom", values: ["5"] }
+
+fn add_row(edit state: State, id: Str, number: Int) {
+  state.rows.put((id, number), Row { ..typed, reference: "{id}-{number}" })
+}
+
+fn remove_row(edit state: State, number: Int) { state.rows.remove(("b", number)) }
+
+fn add_batch(edit state: State, id: Str, added: Batch = march) {
+  state.batches.put(id, added)
+  for number in 1..=added.row_count { add_row(edit state, id, number) }
+}
 
 // A State that has one batch, "b", at this stage.
-fn state_at(stage: batch.Stage) -> State {
+fn state_at(stage: batch.Stage, row_count: Int = 1) -> State {
   var state = State { columns: ["amount"], tolerance: 50 }
-  state.batches.put("b", Batch { ..march, stage })
-  state.rows.put(("b", 1), typed)
+  add_batch(edit state, "b", Batch { ..march, stage, row_count })
   state
 }
 
 test "only its supplier changes an open batch" {
   rule = "only its supplier changes an open batch"
-  expect broken_by(State {}, "acme", state => state.batches.put("b", march)) == ""
-  expect broken_by(State {}, "zenith", state => state.batches.put("b", march)) == rule
+  expect broken_by(State {}, "acme", state => add_batch(edit state, "b")) == ""
+  expect broken_by(State {}, "zenith", state => add_batch(edit state, "b")) == rule
   expect broken_by(state_at(:open), "zenith", state => state.batches.remove("b")) == rule
 }
 
@@ -58,15 +68,43 @@ test "a frozen batch isn't reopened, resized or removed" {
 test "a frozen batch's rows aren't edited, added to or removed" {
   (stage, rule) =
     each((batch.Stage.open, ""), (batch.Stage.frozen, "a frozen batch's rows never change"))
-  (before, edited) = (state_at(stage), Row { ..typed, values: ["6"] })
+  (before, edited) = (state_at(stage, row_count: 2), Row { ..typed, values: ["6"] })
   expect broken_by(before, "acme", state => state.rows.put(("b", 1), edited)) == rule
-  expect broken_by(before, "acme", state => state.rows.put(("b", 2), typed)) == rule
-  expect broken_by(before, "acme", state => state.rows.remove(("b", 1))) == rule
+
+  // An open batch may gain or lose a row, but its count has to follow.
+  first_broken = if stage is :open { needs_rows } else { rule }
+  expect broken_by(before, "acme", state => add_row(edit state, "b", 3)) == first_broken
+  expect broken_by(before, "acme", state => remove_row(edit state, 2)) == first_broken
+}
+
+const needs_rows = "a batch's rows are numbered from 1 to its row count"
+
+test "a batch's rows are numbered from 1 to its row count" {
+  (row_count, added, removed, rule) = each<(Int, Int?, Int?, Str)>(
+    (3, some(3), none, ""),
+    (1, none, some(2), ""),
+    (3, none, none, needs_rows),
+    (1, none, none, needs_rows),
+    (3, some(4), none, needs_rows),
+    (1, none, some(1), needs_rows),
+    (2, some(0), some(2), needs_rows),
+  )
+  expect broken_by(state_at(:open, row_count: 2), "acme", state => {
+    state.batches.put("b", Batch { ..march, row_count })
+    if added is some(number) { add_row(edit state, "b", number) }
+    if removed is some(number) { remove_row(edit state, number) }
+  }) == rule
+}
+
+test "there's no batch without rows, and no row without a batch" {
+  expect broken_by(State {}, "acme", state => state.batches.put("b", march)) == needs_rows
+  expect broken_by(State {}, "acme", state => add_row(edit state, "b", 1)) == needs_rows
+  expect broken_by(state_at(:open), "acme", state => state.batches.remove("b")) == needs_rows
 }
 
 test "a supplier has at most 200 batches waiting" {
   (count, refusal) = each((200, ""), (201, "You have too many batches waiting for inspection."))
-  expect broken_by(State {}, "acme", state => for i in 0..count { state.batches.put("{i}", march) })
+  expect broken_by(State {}, "acme", state => for i in 0..count { add_batch(edit state, "{i}") })
     == refusal
 }
 
@@ -97,10 +135,8 @@ test "the samples and their limits never change" {
 
 test "a draw fits the batch, the tolerance and the supplier's record" {
   rule = "a draw fits the batch, the tolerance and the supplier's record"
-  (frozen, poor) =
-    (Batch { ..march, row_count: 30, stage: :frozen }, Record { recent: [:rejected, :rejected] })
-  var before = State { tolerance: 50 }
-  before.batches.put("b", frozen)
+  poor = Record { recent: [:rejected, :rejected] }
+  var before = state_at(:frozen, row_count: 30)
   before.records.put("zenith", poor)
   expect broken_by_stage(before, drawn(30, 50)) == ""
   expect broken_by_stage(before, drawn(30, 100)) == rule
