@@ -21,14 +21,25 @@ pub fn import_batch(edit state: State, supplier_id: Str, id: Str) {
 
   claim every key: RowKey {
     identical(state.main_table.row(key), (old state).main_table.row(key))
-      or (key.0 == id and (old state).main_table.row(key) is none and state.is_imported(key))
+      or (key.0 == id
+        and (old state).main_table.row(key) is none
+        and state.is_imported(key)
+        and state.main_table.row(key) is some(imported)
+        and imported.supplier == supplier_id)
   }
 
-  claim every key in state.rows.keys_in(:under(id)) {
-    if (old state).main_table.row(key) is none { state.is_imported(key) }
+  claim every key: RowKey {
+    if key.0 == id and state.rows.row(key) is not none and (old state).main_table.row(key) is none {
+      state.is_imported(key)
+    }
   }
 
-  for key in state.rows.keys_in(:under(id)) {
+  keys = state.rows.keys_in(:under(id))
+  for done, key in keys {
+    invariant every earlier in keys[..done] {
+      if (old state).main_table.row(earlier) is none { state.is_imported(earlier) }
+    }
+
     typed = state.rows.get(key) else panic("the key was just listed")
     values = match state.marks.get(key)?.finding {
       none | some(:correct) => typed.values

@@ -215,6 +215,13 @@ pub State is saved_state.Stored {
     )
     proved require kept_only_accepted
 
+    is_credited = main_table.all_changes(before.main_table, ((id, _), _, later) => {
+      later?.supplier == batches.read(id, found => found.supplier)
+    })
+
+    kept_is_credited = tx.keeps_rule("an imported row names its batch's supplier", is_credited)
+    proved require kept_is_credited
+
     is_whole = batches.all_changes(before.batches, (id, _, _) => {
       not after.is_accepted(id) or rows.keys_in(:under(id)).all(key => after.is_imported(key))
     })
@@ -254,6 +261,8 @@ pub State is saved_state.Stored {
     if not tx.skips_proof {
       proved require if before.is_consistent() { after.rows_match_counts() }
       proved require if before.is_consistent() { after.rows_fill_columns() }
+      proved require if before.is_consistent() { after.marks_match_counts() }
+      proved require if before.is_consistent() { after.main_table_is_exact() }
     }
   }
 }

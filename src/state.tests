@@ -220,9 +220,9 @@ test "the second sample's counts need marks too" {
   }) == ""
 }
 
-fn import_as(edit state: State, amount: Str) {
+fn import_as(edit state: State, amount: Str, supplier: Str = "acme") {
   row = Row { ..typed, values: [amount] }
-  state.main_table.put(("b", 1), ImportedRow { position: 1, supplier: "acme", row })
+  state.main_table.put(("b", 1), ImportedRow { position: 1, supplier, row })
 }
 
 // Accepts the batch's one row with its amount corrected from 5 to 6.
@@ -254,6 +254,13 @@ test "the main table only gains accepted rows, with their corrections" {
   accept(edit before)
   import_as(edit before, "6")
   expect broken_by(before, "ivy", state => state.main_table.remove(("b", 1))) == rule
+}
+
+test "an imported row names its batch's supplier" {
+  expect broken_by(state_at(drawn(1, 100)), "ivy", state => {
+    accept(edit state)
+    import_as(edit state, "6", supplier: "zenith")
+  }) == "an imported row names its batch's supplier"
 }
 
 test "all of an accepted batch joins the main table" {
