@@ -9,7 +9,7 @@ import ./inspection { Inspection, Marks }
 import ./plan { Plan }
 import ./paging { Listing, Wanted }
 import ./row { Name, RowCount, SentRow }
-import ./state { database, RowKey, State }
+import ./state { database, Original, RowKey, State }
 
 // The limits of a route that saves or removes a whole batch's rows.
 pub const whole_batch = http.Options { cpu: 5s }
@@ -127,19 +127,19 @@ fn upload(supplier: Supplier, request: Request, sent: Upload) -> Response {
 data Replacement is Json { rows: SentRows }
 
 fn replace_rows(supplier: Supplier, request: Request, id: Str, sent: Replacement) -> Response {
-  database.write(request, supplier.caller, (state, tx) => {
+  database.write(request, supplier.caller, (state, _) => {
     batch = Batch { ..open_batch(state, supplier, id), row_count: sent.rows.size }
-    remove_rows(edit state, tx.user_id, id)
-    save_rows(edit state, tx.user_id, id, sent.rows)
+    remove_rows(edit state, batch.supplier, id)
+    save_rows(edit state, batch.supplier, id, sent.rows)
     state.batches.put(id, batch)
     http.json_of(200, view(id, batch))
   })
 }
 
 fn withdraw(supplier: Supplier, request: Request, id: Str) -> Response {
-  database.write(request, supplier.caller, (state, tx) => {
-    _ = open_batch(state, supplier, id)
-    remove_rows(edit state, tx.user_id, id)
+  database.write(request, supplier.caller, (state, _) => {
+    batch = open_batch(state, supplier, id)
+    remove_rows(edit state, batch.supplier, id)
     state.batches.remove(id)
     http.empty(204)
   })
@@ -165,7 +165,35 @@ fn open_batch(state: State, supplier: Supplier, id: Str) -> Batch {
 }
 
 fn remove_rows(edit state: State, supplier_id: Str, id: Str) {
-  for (_, typed) in state.rows.remove_range(:under(id)) {
+  free_originals(edit state, supplier_id, id)
+  _ = state.rows.remove_range(:under(id))
+}
+
+// Lets the supplier send all of a batch's references again.
+pub fn free_originals(edit state: State, supplier_id: Str, id: Str) {
+  claim identical(state, State { ..old state, originals: state.originals })
+  claim every original: Original {
+    every key: RowKey {
+      if key.0 == id and state.refers_to(key, supplier_id, original) {
+        state.originals.row(original) is none
+      }
+    }
+  }
+
+  claim every original: Original {
+    state.originals.row(original) == (old state).originals.row(original)
+      or any key: RowKey { key.0 == id and state.refers_to(key, supplier_id, original) }
+  }
+
+  keys = state.rows.keys_in(:under(id))
+  for done, key in keys {
+    invariant every earlier in keys[..done] {
+      every original: Original {
+        if state.refers_to(earlier, supplier_id, original) { state.originals.row(original) is none }
+      }
+    }
+
+    typed = state.rows.get(key) else panic("the key was just listed")
     state.originals.remove((supplier_id, typed.reference))
   }
 }
@@ -177,6 +205,28 @@ fn save_rows(edit state: State, supplier_id: Str, id: Str, sent: SentRows) {
         state.rows.row(key) is some(saved) and saved.values.size == state.columns.size
       } else {
         identical(state.rows.row(key), (old state).rows.row(key))
+      }
+    }
+
+    invariant every key: RowKey {
+      every original: Original {
+        if key.0 == id and 1 <= key.1 <= at and state.refers_to(key, supplier_id, original) {
+          (old state).originals.row(original) is none and state.originals.row(original) == some(id)
+        }
+      }
+    }
+
+    invariant every original: Original {
+      state.originals.row(original) == (old state).originals.row(original) or any key: RowKey {
+        key.0 == id and 1 <= key.1 <= at and state.refers_to(key, supplier_id, original)
+      }
+    }
+
+    invariant every a: RowKey {
+      every b: RowKey {
+        if a.0 == id and b.0 == id and 1 <= a.1 < b.1 <= at {
+          state.rows.row(a)?.reference != state.rows.row(b)?.reference
+        }
       }
     }
 

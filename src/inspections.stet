@@ -8,13 +8,13 @@ import ./access { Inspector }
 import ./batch { Batch }
 import ./batches
 import ./draw { Draw, Round }
-import ./inspection { Inspection, Verdict }
+import ./inspection { Inspection }
 import ./main_table
 import ./mark { Mark, Outcome, Report }
 import ./paging { Listing, Wanted }
 import ./plan
 import ./row { Name, RowNumber, Value }
-import ./state { database, State }
+import ./state { database, freeing_keeps_originals, Original, RowKey, State }
 
 pub fn add_routes(edit router: http.Router<Text>) {
   router.read("GET /batches/:id/sample", list_sample)
@@ -131,25 +131,48 @@ fn mark_row(
     }
 
     batch.stage = :drawn(inspection)
-    state.batches.put(id, batch)
-    state.marks.put((id, number), Mark { finding, inspector: tx.user_id, marked_at: tx.now })
-    if inspection.progress is :decided(verdict) {
-      carry_out(edit state, batch.supplier, id, verdict)
-    }
+    save_mark(edit state, id, batch, number, Mark {
+      finding,
+      inspector: tx.user_id,
+      marked_at: tx.now,
+    })
 
     http.json_of(200, batches.view(id, batch))
   })
 }
 
-// This is part of the change that saves the last mark, so a verdict is never left half done.
-fn carry_out(edit state: State, supplier_id: Str, id: Str, verdict: Verdict) {
-  state.records.put(supplier_id, state.record_of(supplier_id).after(verdict))
-  match verdict {
-    :accepted => main_table.import_batch(edit state, supplier_id, id)
+// Saves a mark, and the batch that counts it. A verdict is carried out in the same change, so it's
+// never left half done.
+fn save_mark(edit state: State, id: Str, batch: Batch, number: RowNumber, made: Mark) {
+  proved require state.batches.row(id) is some(earlier)
+    and earlier.supplier == batch.supplier
+    and not earlier.is_decided()
+  claim if (old state).is_consistent() {
+    state.originals_cover_rows() and state.originals_have_rows()
+  }
 
-    // The supplier can rework the rows and send them as a new batch.
-    :rejected => for typed in state.rows.all().under(id).values() {
-      state.originals.remove((supplier_id, typed.reference))
+  state.batches.put(id, batch)
+  state.marks.put((id, number), made)
+  if batch.verdict() is some(verdict) {
+    state.records.put(batch.supplier, state.record_of(batch.supplier).after(verdict))
+    match verdict {
+      :accepted => main_table.import_batch(edit state, batch.supplier, id)
+
+      // The supplier can rework the rows and send them as a new batch.
+      :rejected => batches.free_originals(edit state, batch.supplier, id)
     }
   }
+
+  prove every key: RowKey {
+    every original: Original {
+      ((old state).holds(key, original) and not state.holds(key, original))
+        == (key.0 == id and match batch.verdict() {
+          none => false
+          some(:accepted) => main_table.is_missing(state, key, batch.supplier, original)
+          some(:rejected) => state.refers_to(key, batch.supplier, original)
+        })
+    }
+  }
+
+  proof freeing_keeps_originals(old state, state)
 }

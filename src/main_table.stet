@@ -5,7 +5,7 @@ import server/verbs { Verbs }
 import ./access { Inspector }
 import ./paging { Listing, Wanted }
 import ./row { Row }
-import ./state { database, ImportedRow, RowKey, State }
+import ./state { database, ImportedRow, Original, RowKey, State }
 
 pub fn add_routes(edit router: http.Router<Text>) { router.read("GET /table", list) }
 
@@ -34,10 +34,32 @@ pub fn import_batch(edit state: State, supplier_id: Str, id: Str) {
     }
   }
 
+  claim every key: RowKey {
+    every original: Original {
+      if key.0 == id and is_missing(state, key, supplier_id, original) {
+        state.originals.row(original) is none
+      }
+    }
+  }
+
+  claim every original: Original {
+    state.originals.row(original) == (old state).originals.row(original) or any key: RowKey {
+      key.0 == id and is_missing(state, key, supplier_id, original)
+    }
+  }
+
   keys = state.rows.keys_in(:under(id))
   for done, key in keys {
     invariant every earlier in keys[..done] {
       if (old state).main_table.row(earlier) is none { state.is_imported(earlier) }
+    }
+
+    invariant every earlier in keys[..done] {
+      every original: Original {
+        if is_missing(state, earlier, supplier_id, original) {
+          state.originals.row(original) is none
+        }
+      }
     }
 
     typed = state.rows.get(key) else panic("the key was just listed")
@@ -57,6 +79,12 @@ pub fn import_batch(edit state: State, supplier_id: Str, id: Str) {
       row: Row { ..typed, values },
     })
   }
+}
+
+// Whether the row names this original, and an inspector found that there's no such thing.
+pub spec fn is_missing(state: State, key: RowKey, supplier_id: Str, original: Original) -> Bool {
+  state.refers_to(key, supplier_id, original)
+    and state.marks.row(key)?.finding is some(:no_original)
 }
 
 data RowView is Json {

@@ -15,6 +15,9 @@ import ./row { Name, Row }
 // A row is found by its batch's id and its number.
 pub type RowKey = (Text, Int)
 
+// An original is named by a supplier's id and their reference to it.
+pub type Original = (Text, Text)
+
 // Batches are listed by supplier and by the name of their status. For either, "" stands for any.
 pub data BatchIndexes { listed: store.Index<(Text, Text)> }
 
@@ -64,11 +67,11 @@ pub fn State.record_of(self, supplier_id: Str) -> Record {
 fn State.row_count(self, id: Str) -> Int { @batches.read(id, found => Int(found.row_count)) else 0 }
 
 fn State.is_frozen(self, id: Str) -> Bool {
-  @batches.get(id) is some(found) and found.stage is not :open
+  @batches.read(id, found => found.stage is not :open) else false
 }
 
 fn State.is_decided(self, id: Str) -> Bool {
-  @batches.get(id) is some(found) and found.is_decided()
+  @batches.read(id, found => found.is_decided()) else false
 }
 
 fn State.counts_as_wrong(self, key: RowKey) -> Bool? {
@@ -117,7 +120,7 @@ pub State is saved_state.Stored {
 
   fn rules(before: State, after: State, edit tx: Tx) {
     // A new table won't compile until it's listed here.
-    State { columns, tolerance: _, batches, rows, marks, originals: _, records, main_table } = after
+    State { columns, tolerance: _, batches, rows, marks, originals, records, main_table } = after
 
     // Rows are stored without their columns' names.
     same_columns = columns == before.columns or before.batches.size() == 0
@@ -249,6 +252,19 @@ pub State is saved_state.Stored {
       tx.keeps_rule("a supplier's record only changes by one verdict of theirs", is_earned)
     proved require kept_is_earned
 
+    // consistency.stet says just which originals are listed. To check that here would take reading
+    // all of a batch's rows again.
+    is_timely = originals.all_changes(before.originals, (_, earlier, later) => {
+      if later is some(id) and (after.is_frozen(id) or not batches.has(id)) { return false }
+      holder = earlier else return true
+      not before.is_frozen(holder) or (after.is_decided(holder) and not before.is_decided(holder))
+    })
+
+    tx.guard_rule(
+      "originals are listed while a batch is open, and freed then or by its verdict",
+      is_timely,
+    )
+
     // A request may break this rule. It has a message, so the reply is 409 and not 500.
     waiting = batches.count_by(it => it.listed, (tx.user_id, "open"))
       + batches.count_by(it => it.listed, (tx.user_id, "frozen"))
@@ -263,6 +279,9 @@ pub State is saved_state.Stored {
       proved require if before.is_consistent() { after.rows_fill_columns() }
       proved require if before.is_consistent() { after.marks_match_counts() }
       proved require if before.is_consistent() { after.main_table_is_exact() }
+      proved require if before.is_consistent() { after.originals_cover_rows() }
+      proved require if before.is_consistent() { after.originals_have_rows() }
+      proved require if before.is_consistent() { after.references_differ() }
     }
   }
 }

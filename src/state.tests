@@ -34,9 +34,13 @@ const typed = Row { reference: "b-1", typist: "Tom", values: ["5"] }
 
 fn add_row(edit state: State, id: Str, number: Int) {
   state.rows.put((id, number), Row { ..typed, reference: "{id}-{number}" })
+  state.originals.put(("acme", "{id}-{number}"), id)
 }
 
-fn remove_row(edit state: State, number: Int) { state.rows.remove(("b", number)) }
+fn remove_row(edit state: State, number: Int) {
+  state.rows.remove(("b", number))
+  state.originals.remove(("acme", "b-{number}"))
+}
 
 fn add_batch(edit state: State, id: Str, added: Batch = march) {
   state.batches.put(id, added)
@@ -271,6 +275,7 @@ test "all of an accepted batch joins the main table" {
 fn reject(edit state: State) {
   set_stage(edit state, marked(1, true))
   put_mark(edit state, :no_original)
+  state.originals.remove(("acme", "b-1"))
 }
 
 test "each verdict goes on its supplier's record" {
@@ -297,4 +302,12 @@ test "a verdict doesn't change another supplier's record" {
     state.records.put("acme", Record { recent: [:rejected] })
     if is_shared { state.records.put("zenith", Record { recent: [:rejected] }) }
   }) == rule
+}
+
+test "originals are listed while a batch is open, and freed then or by its verdict" {
+  rule = "originals are listed while a batch is open, and freed then or by its verdict"
+  before = state_at(each(batch.Stage.frozen, drawn(1, 0), marked(1, false)))
+  expect broken_by(before, "acme", state => state.originals.put(("acme", "b-2"), "b")) == rule
+  expect broken_by(before, "acme", state => state.originals.put(("acme", "c-1"), "c")) == rule
+  expect broken_by(before, "acme", state => state.originals.remove(("acme", "b-1"))) == rule
 }
