@@ -2,13 +2,15 @@
 import error
 import json { Json }
 import server/http { Created, Reply, Request, Response, SignedIn }
+import server/store
 import server/verbs { Verbs }
 import ./access { Supplier }
 import ./batch { Batch, Status }
 import ./inspection { Inspection, Marks }
 import ./plan { Plan }
 import ./paging { Listing, Wanted }
-import ./row { Name, RowCount, SentRow }
+import ./role { Role }
+import ./row { Name, Row, RowCount, SentRow }
 import ./state { database, Original, RowKey, State }
 
 // The limits of a route that saves or removes a whole batch's rows.
@@ -71,18 +73,33 @@ fn list(
   filter: Filter,
   wanted: Wanted,
 ) -> Listing<BatchView> {
-  database.read(request, state => {
-    key = (access.visible_supplier(caller), filter.status?.name else "")
-    listed = state.batches.all_with_key(it => it.listed, key)
-    paging.listing(listed.page(wanted.from, wanted.limit, (id, batch) => view(id, batch)))
-  })
+  database.read(request, state => list_for(state, caller, filter.status, wanted))
+}
+
+fn list_for(
+  state: State,
+  caller: SignedIn<Text>,
+  status: Status?,
+  wanted: Wanted,
+) -> Listing<BatchView> {
+  claim if caller.role == Role.supplier.rank and caller.id != "" {
+    every item in result.items { item.supplier == caller.id }
+  }
+
+  key = (access.visible_supplier(caller), status?.name else "")
+  listed = state.batches.all_with_key(it => it.listed, key)
+  paging.listing(listed.page(wanted.from, wanted.limit, (id, batch) => view(id, batch)))
 }
 
 fn show(caller: SignedIn<Text>, request: Request, id: Str) -> BatchView {
-  database.read(request, state => view(id, access.find_batch(state, caller, id)))
+  database.read(request, state => batch_for(state, caller, id))
 }
 
-data RowView is Json { row: Int, reference: Text, typist: Text, values: Map<Text, Text> }
+pub fn batch_for(state: State, caller: SignedIn<Text>, id: Str) -> BatchView {
+  view(id, access.find_batch(state, caller, id))
+}
+
+pub data RowView is Json { row: Int, reference: Text, typist: Text, values: Map<Text, Text> }
 
 fn list_rows(
   caller: SignedIn<Text>,
@@ -90,15 +107,27 @@ fn list_rows(
   id: Str,
   wanted: Wanted,
 ) -> Listing<RowView> {
-  database.read(request, state => {
-    _ = access.find_batch(state, caller, id)
-    page = state.rows.all().under(id).page(wanted.from, wanted.limit, ((_, number), typed) => {
-      values = row.named(typed.values, state.columns)
-      RowView { row: number, reference: typed.reference, typist: typed.typist, values }
-    })
+  database.read(request, state => rows_for(state, caller, id, wanted))
+}
 
-    paging.listing(page)
+pub fn rows_for(state: State, caller: SignedIn<Text>, id: Str, wanted: Wanted) -> Listing<RowView> {
+  _ = access.find_batch(state, caller, id)
+  page_of_rows(state.rows, state.columns, id, wanted)
+}
+
+// This isn't given the whole State, so it can't tell which rows are sampled.
+fn page_of_rows(
+  rows: store.Table<RowKey, Row>,
+  columns: [Name],
+  id: Str,
+  wanted: Wanted,
+) -> Listing<RowView> {
+  page = rows.all().under(id).page(wanted.from, wanted.limit, ((_, number), typed) => {
+    values = row.named(typed.values, columns)
+    RowView { row: number, reference: typed.reference, typist: typed.typist, values }
   })
+
+  paging.listing(page)
 }
 
 type SentRows = List<SentRow> where 1 <= it.size <= row.max_rows, "must have 1 to 10,000 rows"

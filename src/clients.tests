@@ -107,3 +107,22 @@ pub fn Team.mark_sample(self, path: Str, round: Str, errors: Int) -> Text {
 
   @inspector.get(path).text_at("status")
 }
+
+// Draws the samples of `to_draw` in order. Then marks `count` rows of the batch at `path`, two of
+// them wrong, and one row of its second sample if that's called for.
+pub fn Team.inspect_partly(self, to_draw: [Text], path: Str, count: Int) -> Reply {
+  for frozen in to_draw {
+    expect @inspector.post("{frozen}/sample", "").status() == 200
+  }
+
+  for at, number in sampled(@inspector, path, "first").first_items(count) {
+    report = if at < 2 { wrong } else { correct }
+    expect @inspector.put("{path}/sample/{number}", report).status() == 200
+  }
+
+  if sampled(@inspector, path, "second").first() is some(number) {
+    expect @inspector.put("{path}/sample/{number}", `{"result":"no_original"}`).status() == 200
+  }
+
+  @inspector.get(path)
+}

@@ -57,7 +57,7 @@ fn inspection_of(batch: Batch) -> Inspection {
   inspection
 }
 
-data SampledRow is Json {
+pub data SampledRow is Json {
   row: Int,
   sample: Round,
   reference: Text,
@@ -66,7 +66,12 @@ data SampledRow is Json {
   mark: MarkView?,
 }
 
-data MarkView { result: Outcome, corrections: Map<Text, Value>, inspector: Text, marked_at: Moment }
+pub data MarkView {
+  result: Outcome,
+  corrections: Map<Text, Value>,
+  inspector: Text,
+  marked_at: Moment,
+}
 
 fn mark_view(made: Mark, typed: [Value], columns: [Name]) -> MarkView {
   report = made.finding.to_report(typed, columns)
@@ -84,25 +89,31 @@ fn list_sample(
   id: Str,
   wanted: Wanted,
 ) -> Listing<SampledRow> {
-  database.read(request, state => {
-    inspection = inspection_of(access.find_batch_with_sample(state, caller, id))
-    needs_second = inspection.needs_second()
-    page = state.rows.all().under(id).page(wanted.from, wanted.limit, ((_, number), typed) => {
-      sample = try inspection.draw.round_of(number)
-      if sample is :second and not needs_second { return none }
-      SampledRow {
-        row: number,
-        sample,
-        reference: typed.reference,
-        typist: typed.typist,
-        values: row.named(typed.values, state.columns),
-        mark: state.marks.get((id, number))
-          .map(made => mark_view(made, typed.values, state.columns)),
-      }
-    })
+  database.read(request, state => sample_for(state, caller, id, wanted))
+}
 
-    paging.listing(page)
+pub fn sample_for(
+  state: State,
+  caller: SignedIn<Text>,
+  id: Str,
+  wanted: Wanted,
+) -> Listing<SampledRow> {
+  inspection = inspection_of(access.find_batch_with_sample(state, caller, id))
+  needs_second = inspection.needs_second()
+  page = state.rows.all().under(id).page(wanted.from, wanted.limit, ((_, number), typed) => {
+    sample = try inspection.draw.round_of(number)
+    if sample is :second and not needs_second { return none }
+    SampledRow {
+      row: number,
+      sample,
+      reference: typed.reference,
+      typist: typed.typist,
+      values: row.named(typed.values, state.columns),
+      mark: state.marks.get((id, number)).map(made => mark_view(made, typed.values, state.columns)),
+    }
   })
+
+  paging.listing(page)
 }
 
 fn mark_row(

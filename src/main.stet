@@ -16,6 +16,7 @@ import ./draw { Draw }
 import ./inspections
 import ./main_table
 import ./role { Role }
+import ./secrecy
 import ./setup
 import ./state { database }
 import ./suppliers

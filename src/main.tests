@@ -540,3 +540,26 @@ test "a supplier can't tell that another has sent a batch" {
     _ = zenith.put("{upload(zenith, "march", 1)}/rows", rows_body("march", 2))
   })
 }
+
+test "a supplier can't tell which rows are sampled, until the verdict" {
+  set_time_limit(5m)
+  (marked, status) = each((3, "first_sample"), (5, "second_sample"))
+  two_worlds.run(with_server, worlds => {
+    staff = team()
+    _ = set_tolerance(staff.manager, "100")  // Each sample has 5 rows.
+    (march, decoy) = (deliver(staff.supplier, "march", 11), deliver(staff.supplier, "decoy", 1))
+
+    // Both worlds have the same random numbers, so the order of drawing decides March's sample.
+    _ = worlds.secretly_either(
+      owner: staff.inspector,
+      outsiders: [staff.supplier],
+      () => staff.inspect_partly([march, decoy], march, marked),
+      () => staff.inspect_partly([decoy, march], march, marked),
+    )
+    expect staff.supplier.post("{march}/freeze", "").text_at("status") == status
+    _ = staff.supplier.put("{march}/rows", rows_body("march", 1))
+    _ = staff.supplier.delete(march)
+    for number in 1..=11 { _ = staff.supplier.put("{march}/sample/{number}", correct) }
+    worlds.also_get(["/batches?status={status}", "{march}/rows?limit=4"])
+  })
+}

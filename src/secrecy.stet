@@ -1,0 +1,109 @@
+// Proves that a supplier can't read which rows are sampled, until the verdict. Nothing calls this
+// code. main.tests tests the same of every route.
+import error
+import server/http { SignedIn }
+import ./batch { Batch }
+import ./batches { BatchView, RowView }
+import ./inspection { Inspection, Marks }
+import ./inspections { SampledRow }
+import ./mark { Mark }
+import ./paging { Listing, Wanted }
+import ./role { Role }
+import ./state { RowKey, State }
+
+// A supplier may know the plan, which sample is being marked, and how many rows are marked and
+// wrong.
+fn looks_the_same(one: Inspection, other: Inspection) -> Bool {
+  one.draw.plan == other.draw.plan
+    and one.progress == other.progress
+    and counts(one.first_marks) == counts(other.first_marks)
+    and counts(one.second_marks) == counts(other.second_marks)
+}
+
+fn counts(marks: Marks) -> (Int, Int) { (marks.size, marks.count((_, is_wrong) => is_wrong)) }
+
+// This view is also each item of GET /batches, and the reply to freezing a batch again.
+pub proof fn views_agree(id: Str, found: Batch, other: Inspection) {
+  require found.stage is :drawn(begun) and looks_the_same(begun, other)
+  claim identical(
+    batches.view(id, found),
+    batches.view(id, Batch { ..found, stage: :drawn(other) }),
+  )
+}
+
+// Other samples for the batch `id`, and another mark or none for one of its rows. Repeating this
+// can change all of its marks.
+pub data Swap { id: Text, other: Inspection, number: Int, mark: Mark? }
+
+// Returns false, and does nothing, if the swap is one that the caller may notice.
+fn Swap.make(self, edit state: State, caller: SignedIn<Text>) -> Bool {
+  found = state.batches.get(@id) else return false
+  is_hidden = caller.role == Role.supplier.rank
+    and found.stage is :drawn(begun)
+    and begun.progress is :marking(_)
+    and looks_the_same(begun, @other)
+  if not is_hidden { return false }
+
+  proof views_agree(@id, found, @other)
+  state.batches.put(@id, Batch { ..found, stage: :drawn(@other) })
+  match @mark {
+    some(made) => state.marks.put((@id, @number), made)
+    none => state.marks.remove((@id, @number))
+  }
+
+  true
+}
+
+// A refusal could give a row away too, so those are compared as well.
+type Outcome<T> = replied(T) | refused(error.Error)
+
+fn outcome<T>(reply: fn() -> T fails error.Error) -> Outcome<T> {
+  :replied(reply() catch refusal { return :refused(refusal) })
+}
+
+// GET /batches/:id
+pub fn batch_keeps_secret(
+  edit state: State,
+  caller: SignedIn<Text>,
+  id: Str,
+  hidden: Swap,
+) -> ProofOnly<Bool> fails nothing {
+  claim result
+
+  before = outcome(() => batches.batch_for(state, caller, id))
+  if not hidden.make(edit state, caller) { return proof_only(true) }
+  after = outcome(() => batches.batch_for(state, caller, id))
+  proof_only(identical(before, after))
+}
+
+// GET /batches/:id/rows
+pub fn rows_keep_secret(
+  edit state: State,
+  caller: SignedIn<Text>,
+  id: Str,
+  wanted: Wanted,
+  hidden: Swap,
+) -> ProofOnly<Bool> fails nothing {
+  claim result
+
+  before = outcome(() => batches.rows_for(state, caller, id, wanted))
+  if not hidden.make(edit state, caller) { return proof_only(true) }
+  after = outcome(() => batches.rows_for(state, caller, id, wanted))
+  proof_only(identical(before, after))
+}
+
+// GET /batches/:id/sample, for the batch itself. A proof can't follow the walk over another's
+// marks.
+pub fn sample_keeps_secret(
+  edit state: State,
+  caller: SignedIn<Text>,
+  wanted: Wanted,
+  hidden: Swap,
+) -> ProofOnly<Bool> fails nothing {
+  claim result
+
+  before = outcome(() => inspections.sample_for(state, caller, hidden.id, wanted))
+  if not hidden.make(edit state, caller) { return proof_only(true) }
+  after = outcome(() => inspections.sample_for(state, caller, hidden.id, wanted))
+  proof_only(identical(before, after))
+}
