@@ -194,8 +194,27 @@ fn open_batch(state: State, supplier: Supplier, id: Str) -> Batch {
 }
 
 fn remove_rows(edit state: State, supplier_id: Str, id: Str) {
+  claim every key: RowKey {
+    if key.0 == id {
+      state.rows.row(key) is none
+    } else {
+      identical(state.rows.row(key), (old state).rows.row(key))
+    }
+  }
+
   free_originals(edit state, supplier_id, id)
-  _ = state.rows.remove_range(:under(id))
+
+  // `remove_range` would unpack each row again, to return it.
+  keys = state.rows.keys_in(:under(id))
+  for done, key in keys {
+    invariant every earlier in keys[..done] { state.rows.row(earlier) is none }
+    invariant every other: RowKey {
+      identical(state.rows.row(other), (old state).rows.row(other))
+        or (other.0 == id and state.rows.row(other) is none)
+    }
+
+    state.rows.remove(key)
+  }
 }
 
 // Lets the supplier send all of a batch's references again.

@@ -113,6 +113,17 @@ fn State.calls_for(self, drawn: Draw, batch: Batch) -> Bool {
     and drawn.second.all(number => 1 <= number <= batch.row_count)
 }
 
+// Each `all_changes` unpacks every changed row, so the rules that only need their keys share one.
+fn changed_keys(rows: store.Table<RowKey, Row>, before: store.Table<RowKey, Row>) -> List<RowKey> {
+  var keys = List<RowKey>()
+  _ = rows.all_changes(before, (key, _, _) => {
+    keys.push(key)
+    true
+  })
+
+  keys
+}
+
 pub const database = saved_state.Database<State>.new()
 
 pub State is saved_state.Stored {
@@ -120,11 +131,17 @@ pub State is saved_state.Stored {
 
   fn rules(before: State, after: State, edit tx: Tx) {
     // A new table won't compile until it's listed here.
-    State { columns, tolerance: _, batches, rows, marks, originals, records, main_table } = after
+    State { columns, tolerance, batches, rows, marks, originals, records, main_table } = after
 
     // Rows are stored without their columns' names.
     same_columns = columns == before.columns or before.batches.size() == 0
     tx.guard_rule("the columns don't change once there's a batch", same_columns)
+
+    same_settings = columns == before.columns and tolerance == before.tolerance
+    tx.guard_rule(
+      "only a manager changes the settings",
+      same_settings or tx.role >= Role.manager.rank,
+    )
 
     is_own = batches.all_changes(before.batches, (_, earlier, later) => {
       [earlier, later].all(
@@ -143,14 +160,19 @@ pub State is saved_state.Stored {
     kept_rows_are_frozen = tx.keeps_rule("a frozen batch's rows never change", rows_are_frozen)
     proved require kept_rows_are_frozen
 
-    is_numbered = rows.all_changes(before.rows, ((id, number), _, later) => {
-      (later is not none) == (1 <= number <= after.row_count(id))
-    })
+    changed_rows = changed_keys(rows, before.rows)
+    is_numbered = changed_rows.all(key => rows.has(key) == (1 <= key.1 <= after.row_count(key.0)))
       and batches.all_changes(
         before.batches,
         (id, _, _) => rows.count_under(id) == after.row_count(id),
       )
     tx.guard_rule("a batch's rows are numbered from 1 to its row count", is_numbered)
+
+    // The rows of a batch that's withdrawn are covered by `is_own`.
+    are_own = changed_rows.all(
+      ((id, _)) => batches.read(id, found => found.supplier == tx.user_id) else true
+    )
+    tx.guard_rule("only its supplier changes a batch's rows", are_own)
 
     same_draw =
       batches.all_changes(before.batches, (_, earlier, later) => batch.keeps_draw(earlier, later))
@@ -282,6 +304,9 @@ pub State is saved_state.Stored {
       proved require if before.is_consistent() { after.originals_cover_rows() }
       proved require if before.is_consistent() { after.originals_have_rows() }
       proved require if before.is_consistent() { after.references_differ() }
+
+      // The lines above say which part a route breaks. This one covers a part that's added later.
+      proved require if before.is_consistent() { after.is_consistent() }
     }
   }
 }

@@ -30,6 +30,13 @@ test "the columns don't change once there's a batch" {
     == "the columns don't change once there's a batch"
 }
 
+test "only a manager changes the settings" {
+  rule = "only a manager changes the settings"
+  (user, broken) = each(("mia", ""), ("ivy", rule), ("acme", rule))
+  expect broken_by(State {}, user, state => { state.tolerance = 100 }) == broken
+  expect broken_by(State {}, user, state => { state.columns = ["amount"] }) == broken
+}
+
 const typed = Row { reference: "b-1", typist: "Tom", values: ["5"] }
 
 fn add_row(edit state: State, id: Str, number: Int) {
@@ -59,6 +66,12 @@ test "only its supplier changes an open batch" {
   expect broken_by(State {}, "acme", state => add_batch(edit state, "b")) == ""
   expect broken_by(State {}, "zenith", state => add_batch(edit state, "b")) == rule
   expect broken_by(state_at(:open), "zenith", state => state.batches.remove("b")) == rule
+}
+
+test "only its supplier changes a batch's rows" {
+  (user, edited) = (each("zenith", "mia"), Row { ..typed, values: ["6"] })
+  expect broken_by(state_at(:open), user, state => state.rows.put(("b", 1), edited))
+    == "only its supplier changes a batch's rows"
 }
 
 test "a frozen batch isn't reopened, resized or removed" {
