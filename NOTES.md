@@ -3,6 +3,7 @@
 ## Open questions
 SPEC.md is a brief, so these were decided here. The owner may want them otherwise.
 
+- **Should a supplier see the counts while their batch is being marked?** They do: how many rows are marked and wrong, and whether there's a second sample. No row is named, but a supplier who knows that just one row is wrong learns from the first error that it was sampled. Hiding that would take hiding the counts and the `second_sample` status until the verdict.
 - **Is the tolerance a ceiling or a target?** It's taken as a ceiling: a batch with a larger share of wrong rows should seldom pass. So a batch just under it is usually rejected too, and a supplier has to aim for about a quarter of it.
 - **Must every typist be in the sample?** No: each gets their share of it, to within one row, so a typist with very few rows may get none. If each were sure of a row, a supplier could fill the sample by naming a new typist for each careful row.
 - **May two suppliers type the same original?** Yes. References are compared within one supplier, so that no supplier can block another's work or learn of it.
@@ -17,6 +18,11 @@ SPEC.md is a brief, so these were decided here. The owner may want them otherwis
 5. The main table has the rows of accepted batches, once each and with their corrections, and nothing else.
 6. A rejection never makes a supplier's next inspection more lenient.
 7. A supplier never marks a row, and never sees or changes another supplier's work.
+8. A supplier can't foresee a sample, or dodge it by how they order their rows or name their typists. They aren't told which rows are sampled until the verdict.
+9. A batch's plan is the one for its size, the tolerance and its supplier's record.
+10. Every row that counts toward a verdict has a saved mark, which names the inspector or manager who made it.
+11. A supplier's record changes with each of their verdicts, and in no other way.
+12. A batch's row count, and the list of references that are taken, always agree with the stored rows.
 
 ## Other rules
 - A row is one error, however many of its values are wrong.

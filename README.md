@@ -77,23 +77,41 @@ A sample's size is rounded up, which makes the tiny samples of a high tolerance 
 Samples are cut to fit a small batch. If the first covers all of it, up to 4 wrong rows are allowed at once. No limit is ever more than the tolerance allows for the rows inspected, so a tolerance of 0 means that every row is checked and none may be wrong.
 
 ## What's proved and what's tested
-The proofs trust the store and sign-in. These are proved for every route, and also checked on every change:
-- A frozen batch's rows never change, and it's never reopened or removed. A sample is only drawn from a batch that's already frozen.
-- Once drawn, a batch's samples and limits never change.
-- A saved mark is counted as it was made. After a verdict, neither the batch nor its marks change.
-- The main table only gains rows of accepted batches, each at most once and with the values of its mark, and never changes or loses one.
+The proofs trust the store, sign-in and the system's random bytes. A server that refused every request would pass most of them, so that valid requests succeed is only tested.
 
-These are proved of the functions that do the work. That the routes give them the right batch, tolerance and record is only tested.
+These are proved for every route, and also checked on every change:
+- A frozen batch's rows never change, and it's never reopened or removed. A sample is only drawn from a batch that's already frozen.
+- A draw has the plan for its batch's size, the tolerance and its supplier's record as they stood, and only has rows of that batch. After that, its samples and limits never change.
+- Each saved mark is counted as it was made, and names whoever made it. Nothing is counted without a saved mark, so there's no verdict without them. After a verdict, neither the batch nor its marks change.
+- The main table has the rows of every accepted batch, apart from those with no original, and nothing else. Each is there once, under its supplier and with the values of its mark, and never changes.
+- Each verdict goes on its supplier's record, and nothing else changes a record.
+- A batch's rows are numbered from 1 to its row count, and there's no row without a batch.
+
+These are proved for every route, but not checked as it runs:
+- A supplier's references are listed as taken just while a row holds them, as NOTES.md describes, and no two rows hold the same one.
+- Every row has as many values as there are columns.
+- Each draw is seeded with 64 fresh random bits. That it makes good use of them is only tested.
+
+The proofs about references, row counts, columns and whole imports start from an empty store. Nothing checks those of data that's already there.
+
+These are proved of the types and functions that do the work:
 - The samples have exactly the planned number of rows, and no row is in both.
 - The verdict follows the error counts and the stored limits, and waits until the whole sample is marked.
-- No limit allows a larger share of wrong rows than the tolerance, among those inspected.
-- A wrong row's corrections replace the values that they name, and no others.
+- The sizes, limits and switching points are those above. No limit allows a larger share of wrong rows than the tolerance, among those inspected.
 - A rejection never lowers a supplier's strictness, and an acceptance never raises it. A stricter plan never has a smaller first sample or a higher total limit.
-- Looking up a batch for a supplier never returns another supplier's.
+- A wrong row's corrections replace the values that they name, and no others. That the routes save the rows and marks that were sent is only tested.
+- Looking up or listing batches for a supplier never returns another supplier's.
+- Until a batch's verdict, the replies to a supplier's `GET` of the batch, its rows and its sample are the same whichever rows are sampled and marked, and so are the refusals. They do show the plan, the status, and how many rows are marked and wrong (see NOTES.md). For every other route, this is only tested. Nothing checks how long a reply takes.
 
-These are checked on every change, and tested: all of an accepted batch joins the main table, no supplier's reference is in it twice, each verdict goes on the supplier's record, and a supplier never marks a row.
+The last two trust each handler to pass on the real caller, which is tested.
 
-These are only tested: the sizes, switching points and chances in the table above, each typist's share of a sample, that lists and the other routes keep suppliers apart, races, crashes and disk failures, and the largest batch. The chances are worked out for plain random samples, which those spread across typists only approximate.
+These are checked on every change, and tested, but not proved: only a manager changes the settings, the columns don't change once there's a batch, only its supplier changes an open batch or its rows, a supplier never marks a row, only its inspector or a manager changes a mark, and a supplier has at most 200 batches waiting.
+
+These are only tested:
+- The chances above, for a plain random sample: at every tolerance for the sizes that come closest to them, and at generated sizes.
+- That a batch over the tolerance seldom passes when its rows are split among typists to dodge the sample. Seven such layouts are tried, at one size and tolerance.
+- That every row is equally likely to be drawn, and each typist gets their share.
+- That the other routes keep suppliers apart, the order of the main table, races, crashes and disk failures, and the largest batch.
 
 ## The code
-In src/, plan, draw, inspection, mark, record, batch and row have the rules as plain functions. state has the tables and the rules on every change, and access says who may do what. accounts, setup, batches, inspections, main_table and suppliers have the routes. NOTES.md has the open questions.
+In src/, plan, draw, inspection, mark, record, batch and row have the rules as plain functions. state has the tables and the rules on every change, and access says who may do what. accounts, setup, batches, inspections, main_table and suppliers have the routes. consistency and secrecy are only for proofs: of how the tables agree, and of what a supplier can't learn. NOTES.md has the open questions.
