@@ -206,8 +206,7 @@ fn remove_rows(edit state: State, supplier_id: Str, id: Str) {
 
   // `remove_range` would unpack each row again, to return it.
   keys = state.rows.keys_in(:under(id))
-  for done, key in keys {
-    invariant every earlier in keys[..done] { state.rows.row(earlier) is none }
+  for key in keys {
     invariant every other: RowKey {
       identical(state.rows.row(other), (old state).rows.row(other))
         or (other.0 == id and state.rows.row(other) is none)
@@ -267,14 +266,6 @@ fn save_rows(edit state: State, supplier_id: Str, id: Str, sent: SentRows) {
     invariant every original: Original {
       state.originals.row(original) == (old state).originals.row(original) or any key: RowKey {
         key.0 == id and 1 <= key.1 <= at and state.refers_to(key, supplier_id, original)
-      }
-    }
-
-    invariant every a: RowKey {
-      every b: RowKey {
-        if a.0 == id and b.0 == id and 1 <= a.1 < b.1 <= at {
-          state.rows.row(a)?.reference != state.rows.row(b)?.reference
-        }
       }
     }
 

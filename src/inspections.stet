@@ -174,6 +174,7 @@ fn save_mark(edit state: State, id: Str, batch: Batch, number: RowNumber, made: 
     }
   }
 
+  // These are the rows that stop holding their originals, and so the ones that were just freed.
   prove every key: RowKey {
     every original: Original {
       ((old state).holds(key, original) and not state.holds(key, original))

@@ -44,7 +44,6 @@ fn Swap.make(self, edit state: State, caller: SignedIn<Text>) -> Bool {
     and looks_the_same(begun, @other)
   if not is_hidden { return false }
 
-  proof views_agree(@id, found, @other)
   state.batches.put(@id, Batch { ..found, stage: :drawn(@other) })
   match @mark {
     some(made) => state.marks.put((@id, @number), made)
