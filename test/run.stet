@@ -1,59 +1,14 @@
 // Takes the largest batch that's allowed through the built server, from its upload to the main
-// table, with real sockets and files. It's run in an empty folder, with the program's path in
-// PROGRAM, a free port in PORT, and its address in URL.
+// table, with real sockets and files.
 import exec
 import json { Json }
-import settings
 import unix
 import web
+import ./served { Created, hire, largest_rows, log_in, most_columns, most_rows, put, start }
 
-data Login is Json { name: Text, password: Text }
-data Session is Json { token: Text }
-data NewAccount is Json { name: Text, password: Text, role: Text }
-data Created is Json { id: Text }
 data Batch is Json { status: Text }
-data SentRow is Json { reference: Text, typist: Text, values: Map<Text, Text> }
 data ShownRow is Json { row: Int, values: Map<Text, Text> }
 data Page is Json { items: List<ShownRow>, next: Text? }
-
-const most_rows = 10_000
-const most_columns = 100
-const password = "a long password"
-
-// Starts the server, and waits until it says that it's ready.
-fn start() -> exec.Child {
-  program = settings.program("PROGRAM") else panic("PROGRAM isn't set")
-  options = exec.Start {
-    output: :pipe,
-    error: :inherit,
-    overrides: exec.any_environment(),
-    settings: [
-      exec.EnvVar { name: "MANAGER_NAME", value: "mia" },
-      exec.EnvVar { name: "MANAGER_PASSWORD", value: password },
-    ],
-  }
-
-  :started(server) = exec.start(program, options) else panic("the server didn't start")
-  if Exec.stream(server, :output)?.next() is none { panic("the server didn't start") }
-  server
-}
-
-fn log_in(name: Str) -> web.Client {
-  url = settings.url("URL") else panic("URL isn't set")
-  var api = web.Client { site: web.site(url) }
-  token = api.post_json<Session>("/login", json.encode(Login { name, password })).token
-  api.auth = web.bearer_from_secret(copy token, url)
-  api
-}
-
-fn hire(manager: web.Client, name: Str, role: Str) -> web.Client {
-  _ = manager.post_json<Created>("/accounts", json.encode(NewAccount { name, password, role }))
-  log_in(name)
-}
-
-fn put(api: web.Client, path: Url, body: Str) {
-  _ = api.request(path, web.Request { method: "PUT", body: :bytes("application/json", body) })
-}
 
 fn read_all(api: web.Client, path: Url) -> List<ShownRow> {
   var rows = List<ShownRow>(), from = ""
@@ -62,12 +17,6 @@ fn read_all(api: web.Client, path: Url) -> List<ShownRow> {
     rows.extend(page.items)
     from = page.next else return rows
   }
-}
-
-// These come to nearly 10 MB of JSON.
-fn largest_rows(columns: [Text]) -> List<SentRow> {
-  values: Map<Text, Text> = Map.of(columns, column => (column, "1"))
-  List.filled_by(most_rows, at => SentRow { reference: "{at}", typist: "typist {at % 40}", values })
 }
 
 fn main() {

@@ -1,0 +1,57 @@
+// What the scripts need to run the built server. Each is run in an empty folder, with the program's
+// path in PROGRAM, a free port in PORT, and its address in URL.
+import exec
+import json { Json }
+import settings
+import web
+
+data Login is Json { name: Text, password: Text }
+data Session is Json { token: Text }
+data NewAccount is Json { name: Text, password: Text, role: Text }
+pub data Created is Json { id: Text }
+pub data SentRow is Json { reference: Text, typist: Text, values: Map<Text, Text> }
+
+pub const most_rows = 10_000
+pub const most_columns = 100
+const password = "a long password"
+
+// Starts the server, and waits until it says that it's ready.
+pub fn start() -> exec.Child {
+  program = settings.program("PROGRAM") else panic("PROGRAM isn't set")
+  options = exec.Start {
+    output: :pipe,
+    error: :inherit,
+    overrides: exec.any_environment(),
+    settings: [
+      exec.EnvVar { name: "MANAGER_NAME", value: "mia" },
+      exec.EnvVar { name: "MANAGER_PASSWORD", value: password },
+    ],
+  }
+
+  :started(server) = exec.start(program, options) else panic("the server didn't start")
+  if Exec.stream(server, :output)?.next() is none { panic("the server didn't start") }
+  server
+}
+
+pub fn log_in(name: Str) -> web.Client {
+  url = settings.url("URL") else panic("URL isn't set")
+  var api = web.Client { site: web.site(url) }
+  token = api.post_json<Session>("/login", json.encode(Login { name, password })).token
+  api.auth = web.bearer_from_secret(copy token, url)
+  api
+}
+
+pub fn hire(manager: web.Client, name: Str, role: Str) -> web.Client {
+  _ = manager.post_json<Created>("/accounts", json.encode(NewAccount { name, password, role }))
+  log_in(name)
+}
+
+pub fn put(api: web.Client, path: Url, body: Str) {
+  _ = api.request(path, web.Request { method: "PUT", body: :bytes("application/json", body) })
+}
+
+// These come to nearly 10 MB of JSON.
+pub fn largest_rows(columns: [Text]) -> List<SentRow> {
+  values: Map<Text, Text> = Map.of(columns, column => (column, "1"))
+  List.filled_by(most_rows, at => SentRow { reference: "{at}", typist: "typist {at % 40}", values })
+}
