@@ -25,6 +25,7 @@ pub fn start() -> exec.Child {
     settings: [
       exec.EnvVar { name: "MANAGER_NAME", value: "mia" },
       exec.EnvVar { name: "MANAGER_PASSWORD", value: password },
+      exec.EnvVar { name: "STET_MEMORY", value: "1G" },
     ],
   }
 
@@ -50,8 +51,12 @@ pub fn put(api: web.Client, path: Url, body: Str) {
   _ = api.request(path, web.Request { method: "PUT", body: :bytes("application/json", body) })
 }
 
-// These come to nearly 10 MB of JSON.
-pub fn largest_rows(columns: [Text]) -> List<SentRow> {
+// These come to nearly 10 MB of JSON. Their references begin with `prefix`.
+pub fn largest_rows(columns: [Text], prefix: Str = "") -> List<SentRow> {
   values: Map<Text, Text> = Map.of(columns, column => (column, "1"))
-  List.filled_by(most_rows, at => SentRow { reference: "{at}", typist: "typist {at % 40}", values })
+  List.filled_by(most_rows, at => SentRow {
+    reference: "{prefix}{at}",
+    typist: "typist {at % 40}",
+    values,
+  })
 }
