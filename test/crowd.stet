@@ -1,21 +1,63 @@
-// Sends the built server many of the largest batches at once. Each takes over 100 MB to read, so
-// they don't all fit in its memory together.
+// Sends the built server many of the largest batches at once, in every way that a supplier can.
+// Each takes over 100 MB to read, so they don't all fit in its memory together. Every one has to
+// get the answer that it would get alone.
 import exec
-import json
+import json { Json }
 import tasks
-import ./served { Created, hire, largest_rows, log_in, most_columns, put, start }
+import web
+import ./served {
+  Created, SentRow, hire, largest_rows, log_in, most_columns, most_rows, put, start,
+}
+
+data Batch is Json { rows: Int }
+data Page is Json { items: List<Batch> }
+
+type Delivery = upload | replacement | malformed
+
+fn upload_body(rows: [SentRow]) -> Text {
+  json.object().put("name", "March").put("rows", rows).finish()
+}
+
+// A request that's ready to send, and the status that it should get.
+data Call { method: Text, path: Url, body: Text, status: u16 }
+
+fn prepare(supplier: web.Client, delivery: Delivery, take rows: List<SentRow>) -> Call {
+  match delivery {
+    :upload => Call { method: "POST", path: "/batches", body: upload_body(rows), status: 201 }
+    :replacement => {
+      id = supplier.post_json<Created>("/batches", upload_body(rows[..1])).id
+      body = json.object().put("rows", rows).finish()
+      Call { method: "PUT", path: "/batches/{id}/rows", body, status: 200 }
+    }
+    :malformed => {
+      rows[most_rows - 1].values.clear()
+      Call { method: "POST", path: "/batches", body: upload_body(rows), status: 400 }
+    }
+  }
+}
+
+fn Call.send(self, supplier: web.Client) {
+  request = web.Request { method: @method, body: :bytes("application/json", @body), timeout: 2m }
+  :response(reply) = supplier.send(@path, request) else panic("a delivery got no reply")
+  if reply.status != @status { panic("a delivery got the wrong status") }
+}
 
 fn main() {
   server = start()
   manager = log_in("mia")
-  supplier = hire(manager, "acme", "supplier")
+  suppliers = ["acme", "zenith"].map(name => hire(manager, name, "supplier"))
   columns = List.filled_by(most_columns, at => at.zero_pad(2))
   put(manager, "/settings/columns", json.object().put("columns", columns).finish())
 
-  uploads = List.filled_by(8, at => {
-    json.object().put("name", "March").put("rows", largest_rows(columns, "{at}-")).finish()
-  })
+  for round, delivery in Delivery.all {
+    calls = List.filled_by(8, at => {
+      prepare(suppliers[at % 2], delivery, largest_rows(columns, "{round}{at}-"))
+    })
 
-  _ = tasks.map(uploads, upload => supplier.post_json<Created>("/batches", upload))
+    _ = tasks.map_index(calls.size, at => calls[at].send(suppliers[at % 2]))
+  }
+
+  saved = manager.get_json<Page>("/batches").items
+  if saved.map(batch => batch.rows) != List.filled(16, most_rows) { panic("a delivery is lost") }
   _ = exec.stop(server, :term, 10s)
 }
