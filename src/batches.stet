@@ -1,7 +1,8 @@
 // The routes for delivering batches, and for reading them.
 import error
 import json { Json }
-import server/http { Created, Reply, Request, Response, SignedIn }
+import server/http { Created, Later, Reply, Request, Response, SignedIn }
+import server/slots
 import server/store
 import server/verbs { Verbs }
 import ./access { Supplier }
@@ -22,7 +23,7 @@ pub fn add_routes(edit router: http.Router<Text>) {
   router.read("GET /batches/:id/rows", list_rows)
   router.write("POST /batches/:id/freeze", freeze)
   router.with(whole_batch, group => group.write("DELETE /batches/:id", withdraw))
-  router.with(http.Options { ..whole_batch, max_body: 10_000_000 }, group => {
+  router.with(http.Options { ..whole_batch, max_body: 10_000_000, time_limit: 2m }, group => {
     group.write("POST /batches", upload)
     group.write("PUT /batches/:id/rows", replace_rows)
   })
@@ -131,9 +132,20 @@ fn page_of_rows(
 }
 
 type SentRows = List<SentRow> where 1 <= it.size <= row.max_rows, "must have 1 to 10,000 rows"
+
+// A body of rows can take 15 times its size once it's read, so a few at once could fill the
+// server's memory. `deliver` reads and saves one, and only one runs at a time.
+fn in_turn(deliver: fn() -> Response fails error.Error) -> Response {
+  slots.run_when_free("deliveries", () => 1, 1m, deliver) else fail error.new(503, code: "busy")
+}
+
 data Upload is Json { name: Name, rows: SentRows }
 
-fn upload(supplier: Supplier, request: Request, sent: Upload) -> Response {
+fn upload(supplier: Supplier, request: Request, body: Later<Upload>) -> Response {
+  in_turn(() => add_batch(supplier, request, body.read()))
+}
+
+fn add_batch(supplier: Supplier, request: Request, sent: Upload) -> Response {
   database.write(request, supplier.caller, (state, tx) => {
     if state.columns.is_empty() {
       fail error.conflict("the manager hasn't set the columns yet", code: "no_columns")
@@ -155,7 +167,16 @@ fn upload(supplier: Supplier, request: Request, sent: Upload) -> Response {
 
 data Replacement is Json { rows: SentRows }
 
-fn replace_rows(supplier: Supplier, request: Request, id: Str, sent: Replacement) -> Response {
+fn replace_rows(
+  supplier: Supplier,
+  request: Request,
+  id: Str,
+  body: Later<Replacement>,
+) -> Response {
+  in_turn(() => set_rows(supplier, request, id, body.read()))
+}
+
+fn set_rows(supplier: Supplier, request: Request, id: Str, sent: Replacement) -> Response {
   database.write(request, supplier.caller, (state, _) => {
     batch = Batch { ..open_batch(state, supplier, id), row_count: sent.rows.size }
     remove_rows(edit state, batch.supplier, id)
