@@ -1,4 +1,5 @@
 // These tests run the real server on a simulated network, disk and clock.
+import json
 import tasks
 import server/access_test { Customer }
 import server/request_search
@@ -193,6 +194,32 @@ test "a supplier can't send one original twice" {
     expect acme.put("{march}/rows", rows_body("march", 2)).status() == 200
     expect acme.delete(march).status() == 204
     expect acme.post("/batches", batch_body("march", 3)).status() == 201
+  })
+}
+
+test "no name or reference has a space of any kind at either end" {
+  with_server(() => {
+    mia = set_up()
+    acme = hire(mia, "acme", "supplier")
+    march = upload(acme, "march", 1)
+    for space in " \t\n\u{b}\u{85}\u{a0}\u{2003}\u{2028}\u{202f}\u{3000}".chars {
+      for padded in ["march-1{space}", "{space}march-1", "{space}"] {
+        for name in [`"april-1"`, `"typist 0"`] {
+          rows = rows_body("april", 1).replace(name, json.quote(padded))
+          expect acme.put("{march}/rows", rows).status() == 400
+        }
+
+        for name in [`"april"`, `"april-1"`, `"typist 0"`] {
+          body = batch_body("april", 1).replace(name, json.quote(padded))
+          expect acme.post("/batches", body).status() == 400
+        }
+
+        expect mia.put("/settings/columns", "\{\"columns\":[{json.quote(padded)}]}").status() == 400
+      }
+    }
+
+    // One in the middle is part of the name.
+    expect acme.post("/batches", batch_body("late\u{a0}april", 1)).status() == 201
   })
 }
 
