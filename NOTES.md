@@ -33,7 +33,7 @@ SPEC.md is a brief, so these were decided here. The owner may want them otherwis
 - The tolerance and the strictness are read when the sample is drawn, and not when the batch is uploaded or frozen.
 - There's no default for the columns or the tolerance. Uploads wait for the first, and samples for the second.
 - The columns can't change while there's any batch. Every row has a text for each of them, which may be empty.
-- There are at most 100 columns. A value has at most 4,000 bytes. A name or a reference has 1 to 200, with no space at either end.
+- There are at most 100 columns. A value has at most 4,000 bytes. A name or a reference has 1 to 200, with no space of any kind at either end.
 - A supplier has at most 200 batches that are open or frozen.
 - Uploads and replacements are read one at a time, and suppliers take turns. One that waits over a minute gets 503 `busy`, and saves nothing.
 - A manager can disable, or reset the password of, any supplier or inspector, and so could sign in as them. Only the first manager can do that to other managers. Accounts are never removed, and their roles never change.

@@ -11,7 +11,7 @@ import ./inspection { Inspection, Marks }
 import ./plan { Plan }
 import ./paging { Listing, Wanted }
 import ./role { Role }
-import ./row { Name, Row, RowCount, SentRow }
+import ./row { Name, Row, RowCount, SentName, SentRow }
 import ./state { database, Original, RowKey, State }
 
 // The limits of a route that saves or removes a whole batch's rows.
@@ -139,7 +139,7 @@ fn in_turn(deliver: fn() -> Response fails error.Error) -> Response {
   slots.run_when_free("deliveries", () => 1, 1m, deliver) else fail error.new(503, code: "busy")
 }
 
-data Upload is Json { name: Name, rows: SentRows }
+data Upload is Json { name: SentName, rows: SentRows }
 
 fn upload(supplier: Supplier, request: Request, body: Later<Upload>) -> Response {
   in_turn(() => add_batch(supplier, request, body.read()))

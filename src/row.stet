@@ -1,8 +1,14 @@
 // One typed row, and the columns that it has to fill.
 import error
 import json { Json }
+import unicode
 
 pub type Name = Text where 1 <= it.size <= 200, it == it.trim()
+
+// A name as a client may send it. A stored one may have a no-break space or the like at an end,
+// since `trim` only knows ASCII's, so `Name` can't be made this strict without upgrading the data.
+pub type SentName = Name where it == unicode.trim(it), "must have no space at either end"
+
 pub type Value = Text where it.size <= 4_000
 
 pub const max_rows = 10_000
@@ -15,7 +21,7 @@ pub type RowCount = Int where 1 <= it <= max_rows
 pub data Row { reference: Name, typist: Name, values: List<Value> }
 
 // A row as a supplier sends it.
-pub data SentRow is Json { reference: Name, typist: Name, values: Map<Text, Value> }
+pub data SentRow is Json { reference: SentName, typist: SentName, values: Map<Text, Value> }
 
 // Returns the rows as they're stored. Fails with 400 if one doesn't have exactly these columns.
 pub fn from_sent(sent: [SentRow], columns: [Name]) -> List<Row> {

@@ -5,7 +5,7 @@ import server/http { Request, Response, SignedIn }
 import server/verbs { Verbs }
 import ./access { Manager }
 import ./plan { Tolerance }
-import ./row { Name }
+import ./row { Name, SentName }
 import ./state { database, State }
 
 pub fn add_routes(edit router: http.Router<Text>) {
@@ -23,7 +23,7 @@ fn view(state: State) -> SettingsView {
 
 fn show(_: SignedIn<Text>) -> SettingsView { view(database.state()) }
 
-type Columns = List<Name> where 1 <= it.size <= 100, "must have 1 to 100 names"
+type Columns = List<SentName> where 1 <= it.size <= 100, "must have 1 to 100 names"
 data NewColumns is Json { columns: Columns }
 
 fn set_columns(manager: Manager, request: Request, sent: NewColumns) -> Response {
