@@ -348,6 +348,28 @@ test "a mark is changed by its inspector or a manager, until its sample is compl
   })
 }
 
+// Returns a JSON object that gives each of `names`, which are quoted already, this value.
+fn object_of(names: [Text], value: Str) -> Text {
+  "\{{names.map(name => "{name}:{value}").join(",")}}"
+}
+
+test "the largest row can be corrected in full, by a client that escapes its text" {
+  with_server(() => {
+    staff = team()
+    names = List.filled_by(100, at => json.quote("{at}"))
+    value = `"` + `\u044f`.repeat(2_000) + `"`
+    expect staff.manager.put("/settings/columns", `{"columns":[` + names.join(",") + "]}").status()
+      == 200
+
+    typed = `{"reference":"r","typist":"Tom","values":` + object_of(names, `""`) + "}"
+    id = staff.supplier.post("/batches", `{"name":"march","rows":[` + typed + "]}").text_at("id")
+    _ = staff.supplier.post("/batches/{id}/freeze", "")
+    _ = staff.inspector.post("/batches/{id}/sample", "")
+    report = `{"result":"wrong","corrections":` + object_of(names, value) + "}"
+    expect staff.inspector.put("/batches/{id}/sample/1", report).status() == 200
+  })
+}
+
 test "an accepted batch joins the main table with the corrections from both samples" {
   with_server(() => {
     staff = team()
