@@ -353,19 +353,25 @@ fn object_of(names: [Text], value: Str) -> Text {
   "\{{names.map(name => "{name}:{value}").join(",")}}"
 }
 
-test "the largest row can be corrected in full, by a client that escapes its text" {
+// Quotes ASCII text in the longest way that JSON has.
+fn escaped(text: Str) -> Text {
+  `"` + text.bytes.map(byte => `\u` + byte.hex(4)).join("") + `"`
+}
+
+test "the largest columns, row and correction are taken, however their text is escaped" {
+  longest_value = each(`"` + `\u044f`.repeat(2_000) + `"`, escaped("<".repeat(4_000)))
   with_server(() => {
     staff = team()
-    names = List.filled_by(100, at => json.quote("{at}"))
-    value = `"` + `\u044f`.repeat(2_000) + `"`
-    expect staff.manager.put("/settings/columns", `{"columns":[` + names.join(",") + "]}").status()
-      == 200
+    names = List.filled_by(100, at => escaped(at.zero_pad(200)))
+    columns = `{"columns":[` + names.join(",") + "]}"
+    expect staff.manager.put("/settings/columns", columns).status() == 200
 
-    typed = `{"reference":"r","typist":"Tom","values":` + object_of(names, `""`) + "}"
-    id = staff.supplier.post("/batches", `{"name":"march","rows":[` + typed + "]}").text_at("id")
+    values = object_of(names, escaped(">".repeat(4_000)))
+    typed = "\{\"reference\":{names[0]},\"typist\":{names[0]},\"values\":{values}}"
+    id = staff.supplier.post("/batches", "\{\"name\":{names[0]},\"rows\":[{typed}]}").text_at("id")
     _ = staff.supplier.post("/batches/{id}/freeze", "")
     _ = staff.inspector.post("/batches/{id}/sample", "")
-    report = `{"result":"wrong","corrections":` + object_of(names, value) + "}"
+    report = `{"result":"wrong","corrections":` + object_of(names, longest_value) + "}"
     expect staff.inspector.put("/batches/{id}/sample/1", report).status() == 200
   })
 }
