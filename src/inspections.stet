@@ -19,7 +19,7 @@ import ./state { database, freeing_keeps_originals, Original, RowKey, State }
 pub fn add_routes(edit router: http.Router<Text>) {
   router.read("GET /batches/:id/sample", list_sample)
   router.with(batches.whole_batch, group => group.write("POST /batches/:id/sample", draw_sample))
-  router.with(http.Options { ..batches.whole_batch, max_body: 1_000_000 }, group => {
+  router.with(http.Options { ..batches.whole_batch, max_body: row.max_row_body }, group => {
     group.write("PUT /batches/:id/sample/:number", mark_row)
   })
 }

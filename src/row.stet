@@ -3,15 +3,22 @@ import error
 import json { Json }
 import unicode
 
-pub type Name = Text where 1 <= it.size <= 200, it == it.trim()
+pub type Name = Text where 1 <= it.size <= max_name_bytes, it == it.trim()
 
 // A name as a client may send it. A stored one may have a no-break space or the like at an end,
 // since `trim` only knows ASCII's, so `Name` can't be made this strict without upgrading the data.
 pub type SentName = Name where it == unicode.trim(it), "must have no space at either end"
 
-pub type Value = Text where it.size <= 4_000
+pub type Value = Text where it.size <= max_value_bytes
 
+const max_name_bytes = 200
+const max_value_bytes = 4_000
+pub const max_columns = 100
 pub const max_rows = 10_000
+
+// The limit on a body that has a name or a value for each column. JSON can take six bytes to escape
+// one, and the seventh leaves room for punctuation and indentation.
+pub const max_row_body = 7 * max_columns * (max_name_bytes + max_value_bytes)
 
 // A row's place in its batch.
 pub type RowNumber = Int where 1 <= it <= max_rows

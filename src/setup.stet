@@ -10,8 +10,10 @@ import ./state { database, State }
 
 pub fn add_routes(edit router: http.Router<Text>) {
   router.read("GET /settings", show)
-  router.write("PUT /settings/columns", set_columns)
   router.write("PUT /settings/tolerance", set_tolerance)
+  router.with(http.Options { max_body: row.max_row_body }, group => {
+    group.write("PUT /settings/columns", set_columns)
+  })
 }
 
 data SettingsView { columns: List<Name>, tolerance_percent: Tolerance? }
@@ -23,7 +25,7 @@ fn view(state: State) -> SettingsView {
 
 fn show(_: SignedIn<Text>) -> SettingsView { view(database.state()) }
 
-type Columns = List<SentName> where 1 <= it.size <= 100, "must have 1 to 100 names"
+type Columns = List<SentName> where 1 <= it.size <= row.max_columns, "must have 1 to 100 names"
 data NewColumns is Json { columns: Columns }
 
 fn set_columns(manager: Manager, request: Request, sent: NewColumns) -> Response {
