@@ -37,6 +37,18 @@ pub fn Batch.verdict(self) -> Verdict? {
 
 pub fn Batch.is_decided(self) -> Bool { @verdict() is not none }
 
+// The routes and the rules on the data both go by these three, so no rule would notice a slip in
+// one.
+pub proof fn outcome_follows_inspection(batch: Batch) {
+  spec is_accepted = batch.stage is :drawn(begun) and begun.progress is :decided(:accepted)
+  spec is_rejected = batch.stage is :drawn(begun) and begun.progress is :decided(:rejected)
+  claim (batch.status() is :accepted) == is_accepted
+    and (batch.status() is :rejected) == is_rejected
+  claim (batch.verdict() is some(:accepted)) == is_accepted
+  claim (batch.verdict() is some(:rejected)) == is_rejected
+  claim batch.is_decided() == (is_accepted or is_rejected)
+}
+
 // Returns whether one change may take a batch from `before` to `after`, where none means that it
 // doesn't exist.
 pub fn may_become(before: Batch?, after: Batch?) -> Bool {

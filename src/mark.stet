@@ -21,6 +21,7 @@ pub data Report is Json { result: Outcome, corrections: Map<Text, Value> = Map()
 pub fn Report.to_finding(self, typed: [Value], columns: [Name]) -> Finding {
   require typed.size == columns.size
   claim if succeeds { result.is_error() == (@result is not :correct) }
+  claim if succeeds { (result is :no_original) == (@result is :no_original) }
   claim if succeeds and @result is :wrong {
     result is :corrected(values)
       and values.size == typed.size
