@@ -3,12 +3,16 @@
 ## Open questions
 SPEC.md is a brief, so these were decided here. The owner may want them otherwise.
 
+- **Must a rejected batch be reworked before it's sent again?** Nothing checks that. It comes back as a new batch with a new draw, so a supplier can resend it until it passes. Rows that were marked wrong or `no_original` in an earlier batch then join the main table uncorrected, unless they're sampled again. The alternative is to refuse such a row, or to apply its earlier mark, which needs a way to undo an inspector's mistake.
+- **Should a small batch count for less in a supplier's record?** Each verdict counts the same. So after any number of rejections, 4 careful one-row batches end tightened inspection, and 10 earn reduced. With resending, that lets a batch just over the tolerance through in about ten tries. The alternative is to count only acceptances of some least size.
+- **How much may one supplier store?** Only the limit of 200 waiting batches applies, which allows 2 GB, and all of it is kept in memory. Once that's full, everyone's uploads and marks are refused until the server is given more, or open batches are withdrawn. A manager can't remove a batch, nobody can remove a frozen or rejected one, and disabling the supplier frees nothing. The alternative is a quota in bytes, and a way for a manager to discard a batch.
 - **Should a supplier see the counts while their batch is being marked?** They do: how many rows are marked and wrong, and whether there's a second sample. No row is named, but a supplier who knows that just one row is wrong learns from the first error that it was sampled. Hiding that would take hiding the counts and the `second_sample` status until the verdict.
 - **Is the tolerance a ceiling or a target?** It's taken as a ceiling: a batch with a larger share of wrong rows should seldom pass. So a batch just under it is usually rejected too, and a supplier has to aim for about a quarter of it.
-- **Must every typist be in the sample?** No: each gets their share of it, to within one row, so a typist with very few rows may get none. If each were sure of a row, a supplier could fill the sample by naming a new typist for each careful row.
+- **Must every typist be in the sample?** No: each gets their share of it, to within one row, so a typist with few rows may get none. At 2%, one with 20 rows of 10,000 is missed about half the time. If each were sure of a row, a supplier could fill the sample by naming a new typist for each careful row.
 - **May two suppliers type the same original?** Yes. References are compared within one supplier, so that no supplier can block another's work or learn of it.
-- **Should a small batch count for less in a supplier's record?** Each verdict counts the same, so a run of tiny, careful batches improves a record as fast as large ones.
-- **Must a rejected batch be reworked before it's sent again?** Nothing checks that. It comes back as a new batch, and the rejection stays in the record.
+- **Should references that look alike count as one?** They don't. `inv-1`, `INV-1` and `inv-1` with an invisible character in it are three originals, so a supplier can get one original into the main table more than once. Ignoring case would refuse originals that really do differ only by it.
+- **Should a batch that was inspected in full pass whenever it's within the tolerance?** The limit of 4 still applies. So at 2%, 450 rows with 5 wrong (1.1%) are rejected, even when every row was checked and corrected.
+- **Should the first manager be replaceable?** Nobody can disable them or reset their password. Starting with a new `MANAGER_NAME` adds an equal, and the old one keeps their access.
 
 ## Rules that must always hold
 1. Once a batch is frozen its rows never change, and no sample is drawn before that.
@@ -36,4 +40,4 @@ SPEC.md is a brief, so these were decided here. The owner may want them otherwis
 - There are at most 100 columns. A value has at most 4,000 bytes. A name or a reference has 1 to 200, with no space of any kind at either end.
 - A supplier has at most 200 batches that are open or frozen.
 - Uploads and replacements are read one at a time, and suppliers take turns. One that waits over a minute gets 503 `busy`, and saves nothing.
-- A manager can disable, or reset the password of, any supplier or inspector, and so could sign in as them. Only the first manager can do that to other managers. Accounts are never removed, and their roles never change.
+- A manager can disable, or reset the password of, any supplier or inspector, and so could sign in as them. Only a manager who was added by `MANAGER_NAME` can do that to the other managers. Accounts are never removed, and their roles never change.

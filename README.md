@@ -7,7 +7,7 @@ An HTTP service that accepts or rejects outsourced data entry. A supplier upload
     stet build
     MANAGER_NAME=mia MANAGER_PASSWORD='a long password' tmp/main
 
-It listens on `HOST` and `PORT` (127.0.0.1:8080) and keeps its data in `DATA` (data/). The two settings above add the first manager, once. This takes a batch from upload to the main table:
+It listens on `HOST` and `PORT` (127.0.0.1:8080) and keeps its data in `DATA` (data/). The two settings above add the first manager, once for each name. The data is held in memory too, and the largest upload needs about 300 MB more while it's read. This takes a batch from upload to the main table:
 
 ```sh
 call() { curl -s -X "$2" "127.0.0.1:8080$3" -H "Authorization: Bearer $1" --json "${4:-}"; echo; }
@@ -72,7 +72,7 @@ The tolerance is the percentage of wrong rows that should seldom get through. A 
 | At a quarter of a tolerance of up to 10% | at least 96% | at least 93% | at least 82% |
 | At a quarter of any tolerance | at least 94% | at least 90% | at least 75% |
 
-A sample's size is rounded up, which makes the tiny samples of a high tolerance stricter. These chances are for a plain random sample, as a batch with one typist gets.
+A sample's size is rounded up, which makes the tiny samples of a high tolerance stricter. These chances are for a plain random sample, as a batch with one typist gets. They're for one inspection: a rejected batch can be sent again unchanged, and has a new chance each time (see NOTES.md).
 
 Samples are cut to fit a small batch. If the first covers all of it, up to 4 wrong rows are allowed at once. No limit is ever more than the tolerance allows for the rows inspected, so a tolerance of 0 means that every row is checked and none may be wrong.
 
@@ -88,7 +88,7 @@ These are proved for every route, and also checked on every change:
 - A batch's rows are numbered from 1 to its row count, and there's no row without a batch.
 
 These are proved for every route, but not checked as it runs:
-- A supplier's references are listed as taken just while a row holds them, as NOTES.md describes, and no two rows hold the same one.
+- A supplier's references are listed as taken just while a row holds them, as NOTES.md describes, and no two rows hold the same one. References that only look alike count as different.
 - Every row has as many values as there are columns.
 - Each draw is seeded with 64 fresh random bits. That it makes good use of them is only tested.
 
@@ -99,7 +99,7 @@ These are proved of the types and functions that do the work:
 - The verdict follows the error counts and the stored limits, and waits until the whole sample is marked.
 - The sizes, limits and switching points are those above. No limit allows a larger share of wrong rows than the tolerance, among those inspected.
 - A rejection never lowers a supplier's strictness, and an acceptance never raises it. A stricter plan never has a smaller first sample or a higher total limit.
-- A wrong row's corrections replace the values that they name, and no others. That the routes save the rows and marks that were sent is only tested.
+- A wrong row's corrections replace the values that they name, and no others, and a report of `no_original` is taken as just that. That the routes save the rows and marks that were sent is only tested.
 - Looking up or listing batches for a supplier never returns another supplier's.
 - Until a batch's verdict, the replies to a supplier's `GET` of the batch, its rows and its sample are the same whichever rows are sampled and marked, and so are the refusals. They do show the plan, the status, and how many rows are marked and wrong (see NOTES.md). For every other route, this is only tested. Nothing checks how long a reply takes.
 
@@ -111,7 +111,7 @@ These are only tested:
 - The chances above, for a plain random sample: at every tolerance for the sizes that come closest to them, and at generated sizes.
 - That a batch over the tolerance seldom passes when its rows are split among typists to dodge the sample. Seven such layouts are tried, at one size and tolerance.
 - That every row is equally likely to be drawn, and each typist gets their share.
-- That the other routes keep suppliers apart, the order of the main table, races, crashes and disk failures, and the largest batch.
+- That the other routes keep suppliers apart, the order of the main table, races, crashes and disk failures, and the largest batch, both alone and eight at once in 1 GB of memory.
 
 ## The code
 In src/, plan, draw, inspection, mark, record, batch and row have the rules as plain functions. state has the tables and the rules on every change, and access says who may do what. accounts, setup, batches, inspections, main_table and suppliers have the routes. consistency and secrecy are only for proofs: of how the tables agree, and of what a supplier can't learn. NOTES.md has the open questions.
