@@ -21,12 +21,12 @@ pub fn hire(manager: TestClient, name: Str, role: Str) -> TestClient {
   log_in(name)
 }
 
-// Logs the manager in, and has her set the service up. At this tolerance a normal sample has 9
+// Logs the manager in, and has her set the service up. At a tolerance of 50 a normal sample has 9
 // rows.
-pub fn set_up() -> TestClient {
+pub fn set_up(tolerance: Str = "50") -> TestClient {
   mia = log_in("mia")
   expect mia.put("/settings/columns", `{"columns":["payee","amount"]}`).status() == 200
-  expect set_tolerance(mia, "50").status() == 200
+  expect set_tolerance(mia, tolerance).status() == 200
   mia
 }
 
@@ -52,9 +52,32 @@ pub fn rows_body(name: Str, row_count: Int) -> Text {
   json.object().put("rows", typed_rows(name, row_count)).finish()
 }
 
+pub fn invoice(reference: Str, payee: Str, amount: Str, typist: Str = "Tom") -> SentRow {
+  SentRow { reference, typist, values: Map.of_pairs([("payee", payee), ("amount", amount)]) }
+}
+
+pub fn send(supplier: TestClient, rows: [SentRow]) -> Reply {
+  supplier.post("/batches", json.object().put("name", "invoices").put("rows", rows).finish())
+}
+
+pub fn send_instead(supplier: TestClient, path: Str, rows: [SentRow]) -> Reply {
+  supplier.put("{path}/rows", json.object().put("rows", rows).finish())
+}
+
+pub fn path_of(created: Reply) -> Text {
+  expect created.status() == 201
+  "/batches/{created.text_at("id")}"
+}
+
+// Returns the field that a 409 `known_error` names.
+pub fn known_error_in(refusal: Reply) -> Text {
+  expect refusal.status() == 409 and refusal.text_at("error") == "known_error"
+  refusal.text_at("field")
+}
+
 // Returns the new batch's path.
 pub fn upload(supplier: TestClient, name: Str, row_count: Int) -> Text {
-  "/batches/{supplier.post("/batches", batch_body(name, row_count)).text_at("id")}"
+  path_of(supplier.post("/batches", batch_body(name, row_count)))
 }
 
 // Uploads a batch and freezes it. Returns its path.
@@ -79,8 +102,8 @@ pub fn sampled(client: TestClient, path: Str, round: Str) -> List<Int> {
 
 pub data Team { manager: TestClient, inspector: TestClient, supplier: TestClient }
 
-pub fn team() -> Team {
-  manager = set_up()
+pub fn team(tolerance: Str = "50") -> Team {
+  manager = set_up(tolerance)
   Team {
     manager,
     inspector: hire(manager, "ivy", "inspector"),
@@ -97,6 +120,24 @@ pub fn Team.begin(self, name: Str, row_count: Int) -> Text {
 
 pub const correct = `{"result":"correct"}`
 pub const wrong = `{"result":"wrong","corrections":{"amount":"fixed"}}`
+pub const no_original = `{"result":"no_original"}`
+
+pub fn correction(column: Str, value: Str) -> Text {
+  corrections = json.object().put(column, value)
+  json.object().put("result", "wrong").object("corrections", corrections).finish()
+}
+
+// Freezes an open batch, draws its sample and makes these marks in order. Returns its status
+// afterward.
+pub fn Team.inspect(self, path: Str, marks: [(Int, Text)]) -> Text {
+  expect @supplier.post("{path}/freeze", "").status() == 200
+  expect @inspector.post("{path}/sample", "").status() == 200
+  for (number, report) in marks {
+    expect @inspector.put("{path}/sample/{number}", report).status() == 200
+  }
+
+  @inspector.get(path).text_at("status")
+}
 
 // Marks all of one sample, with `errors` rows wrong. Returns the batch's status afterward.
 pub fn Team.mark_sample(self, path: Str, round: Str, errors: Int) -> Text {
@@ -121,7 +162,7 @@ pub fn Team.inspect_partly(self, to_draw: [Text], path: Str, count: Int) -> Repl
   }
 
   if sampled(@inspector, path, "second").first() is some(number) {
-    expect @inspector.put("{path}/sample/{number}", `{"result":"no_original"}`).status() == 200
+    expect @inspector.put("{path}/sample/{number}", no_original).status() == 200
   }
 
   @inspector.get(path)

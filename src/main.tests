@@ -7,7 +7,8 @@ import server/scenarios { anonymous, kill, start }
 import server/two_worlds
 import ./clients {
   add_account, batch_body, correct, deliver, wrong, hire, log_in, rows_body, sampled, team,
-  set_tolerance, set_up, upload,
+  set_tolerance, set_up, upload, correction, invoice, known_error_in, no_original, path_of, send,
+  send_instead,
 }
 
 with scenarios
@@ -422,6 +423,59 @@ test "a row with no original counts as an error, and is left out" {
     imported = staff.manager.get("/table")
     expect imported.int_at("items.size") == 1 and imported.int_at("items.0.row") == 2
     expect staff.supplier.post("/batches", batch_body("march", 1)).status() == 201
+  })
+}
+
+test "a row that was corrected in a rejected batch only comes back with its corrections" {
+  with_server(() => {
+    staff = team("2")
+    acme = staff.supplier
+    first = path_of(send(acme, [invoice("inv-2", "Ann", "80.00")]))
+    expect staff.inspect(first, [(1, correction("amount", "8.00"))]) == "rejected"
+    kill()
+    start([])
+
+    open = upload(acme, "open", 3)
+    kept = acme.get("{open}/rows").body
+    for amount in ["80.00", "8.50"] {
+      rows = [invoice("inv-1", "Bo", "1.00"), invoice("inv-2", "Ann", amount)]
+      expect known_error_in(send(acme, rows)) == "rows[1].values"
+      expect known_error_in(send_instead(acme, open, rows)) == "rows[1].values"
+    }
+
+    expect acme.get("{open}/rows").body == kept and acme.get("/batches").int_at("items.size") == 2
+    zenith = hire(staff.manager, "zenith", "supplier")
+    expect send(zenith, [invoice("inv-2", "Ann", "80.00")]).status() == 201
+
+    // A correction to another column is kept beside the first.
+    second = path_of(send(acme, [invoice("inv-2", "Anne", "8.00", typist: "Una")]))
+    expect staff.inspect(second, [(1, correction("payee", "Anna"))]) == "rejected"
+    expect known_error_in(send(acme, [invoice("inv-2", "Anna", "80.00")])) == "rows[0].values"
+    expect known_error_in(send(acme, [invoice("inv-2", "Anne", "8.00")])) == "rows[0].values"
+    expect acme.delete(path_of(send(acme, [invoice("inv-2", "Anna", "8.00")]))).status() == 204
+    expect known_error_in(send(acme, [invoice("inv-2", "Anna", "80.00")])) == "rows[0].values"
+  })
+}
+
+test "a reference with no original can't be sent again, whatever its batch's verdict" {
+  (tolerance, verdict) = each(("50", "accepted"), ("2", "rejected"))
+  with_server(() => {
+    staff = team(tolerance)
+    rows = [invoice("inv-8", "Ann", "1.00"), invoice("inv-9", "Bo", "2.00")]
+    march = path_of(send(staff.supplier, rows))
+    expect staff.inspect(march, [(1, correct), (2, no_original)]) == verdict
+    expect known_error_in(send(staff.supplier, rows[1..])) == "rows[0].reference"
+  })
+}
+
+test "only the marks as they stood at the verdict leave known errors" {
+  with_server(() => {
+    staff = team("2")
+    rows = clients.typed_rows("march", 3)
+    march = path_of(send(staff.supplier, rows))
+    expect staff.inspect(march, [(1, wrong), (1, correct), (2, wrong), (3, correct)]) == "rejected"
+    expect known_error_in(send(staff.supplier, rows)) == "rows[1].values"
+    expect send(staff.supplier, [rows[0], rows[2]]).status() == 201
   })
 }
 
