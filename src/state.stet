@@ -6,6 +6,7 @@ import server/store
 import ./batch { Batch }
 import ./draw { Draw }
 import ./inspection { Marks }
+import ./known_error { KnownError, Objection }
 import ./mark { Mark }
 import ./plan { Tolerance }
 import ./record { Record }
@@ -54,6 +55,10 @@ pub type State {
   // The batch that has each original, by supplier and reference. Without this, a supplier could pad
   // a batch with copies of one good row, or get a second draw by sending the same rows again.
   pub originals: store.Table<(Text, Text), Text> = store.Table(),
+
+  // The marked rows that each original's known errors come from, oldest first. Those rows and marks
+  // never change, and copies of a batch's corrections could be too large to save with its verdict.
+  pub known_errors: store.Table<(Text, Text), List<RowKey>> = store.Table(),
   pub records: store.Table<Text, Record> = store.Table(),  // by supplier
   pub main_table: store.Table<RowKey, ImportedRow, store.InMemory, ImportedIndexes> = store.Table(),
 }
@@ -105,6 +110,29 @@ pub fn State.is_imported(self, key: RowKey) -> Bool {
   }
 }
 
+pub fn State.errors_of(self, original: Original) -> List<RowKey> {
+  @known_errors.get(original) else []
+}
+
+// Returns the original that this row leaves a known error for, if its batch's verdict leaves one.
+pub fn State.error_left_by(self, key: RowKey) -> Original? {
+  (supplier_id, verdict) = try @batches.read(key.0, found => (copy found.supplier, found.verdict()))
+  decided = try verdict
+  if not try @marks.read(key, made => known_error.is_left_by(decided, made.finding)) { return none }
+  @rows.read(key, typed => (supplier_id, copy typed.reference))
+}
+
+// Returns why the supplier's known errors rule this row out, if they do.
+pub fn State.objection_to(self, supplier_id: Str, sent: Row) -> Objection? {
+  keys = try @known_errors.get((supplier_id, sent.reference))
+  known = keys.map(key => KnownError {
+    typed: @rows.get(key)?.values else panic("a frozen batch keeps its rows"),
+    finding: @marks.get(key)?.finding else panic("a mark is never removed"),
+  })
+
+  known_error.objection(known, sent.values)
+}
+
 // Returns whether these samples and limits are ones that the batch should get, if it's drawn now.
 fn State.calls_for(self, drawn: Draw, batch: Batch) -> Bool {
   tolerance = @tolerance else return false
@@ -131,7 +159,17 @@ pub State is saved_state.Stored {
 
   fn rules(before: State, after: State, edit tx: Tx) {
     // A new table won't compile until it's listed here.
-    State { columns, tolerance, batches, rows, marks, originals, records, main_table } = after
+    State {
+      columns,
+      tolerance,
+      batches,
+      rows,
+      marks,
+      originals,
+      known_errors,
+      records,
+      main_table,
+    } = after
 
     // Rows are stored without their columns' names.
     same_columns = columns == before.columns or before.batches.size() == 0
@@ -274,6 +312,39 @@ pub State is saved_state.Stored {
       tx.keeps_rule("a supplier's record only changes by one verdict of theirs", is_earned)
     proved require kept_is_earned
 
+    is_heeded = rows.all_changes(before.rows, ((id, _), _, later) => {
+      saved = later else return true
+      batches.read(id, found => before.objection_to(found.supplier, saved)) is some(none)
+    })
+
+    kept_is_heeded = tx.keeps_rule("no row is taken in against a known error", is_heeded)
+    proved require kept_is_heeded
+
+    are_left = batches.all_changes(before.batches, (id, _, _) => {
+      not after.is_decided(id) or marks.keys_in(:under(id)).all(key => {
+        after.errors_of(after.error_left_by(key) else return true).has(key)
+      })
+    })
+
+    kept_are_left = tx.keeps_rule("each verdict leaves its known errors", are_left)
+    proved require kept_are_left
+
+    are_found = known_errors.all_changes(before.known_errors, (original, _, later) => {
+      keys = later else return true
+      key = keys.last() else return false
+      keys == before.errors_of(original) + [key]
+        and not before.is_decided(key.0)
+        and after.error_left_by(key) == some(original)
+    })
+
+    tx.guard_rule("known errors are only added to, by the verdict that leaves them", are_found)
+
+    are_waived = known_errors.all_changes(
+      before.known_errors,
+      (_, _, later) => later is not none or tx.role >= Role.manager.rank,
+    )
+    tx.guard_rule("only a manager removes known errors", are_waived)
+
     // consistency.stet says just which originals are listed. To check that here would take reading
     // all of a batch's rows again.
     is_timely = originals.all_changes(before.originals, (_, earlier, later) => {
@@ -297,6 +368,7 @@ pub State is saved_state.Stored {
     )
 
     if not tx.skips_proof {
+      proved require if before.is_consistent() { are_found }
       proved require if before.is_consistent() { after.rows_match_counts() }
       proved require if before.is_consistent() { after.rows_fill_columns() }
       proved require if before.is_consistent() { after.marks_match_counts() }

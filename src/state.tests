@@ -285,10 +285,11 @@ test "all of an accepted batch joins the main table" {
     == "all of an accepted batch joins the main table"
 }
 
-fn reject(edit state: State) {
+fn reject(edit state: State, finding: Finding = :no_original) {
   set_stage(edit state, marked(1, true))
-  put_mark(edit state, :no_original)
+  put_mark(edit state, finding)
   state.originals.remove(("acme", "b-1"))
+  state.known_errors.put(("acme", "b-1"), [("b", 1)])
 }
 
 test "each verdict goes on its supplier's record" {
@@ -315,6 +316,73 @@ test "a verdict doesn't change another supplier's record" {
     state.records.put("acme", Record { recent: [:rejected] })
     if is_shared { state.records.put("zenith", Record { recent: [:rejected] }) }
   }) == rule
+}
+
+// A State whose one row, "b-1" with the amount 5, has been rejected.
+fn state_knowing(finding: Finding) -> State {
+  var state = state_at(drawn(1, 0))
+  reject(edit state, finding)
+  state
+}
+
+test "no row is taken in against a known error" {
+  rule = "no row is taken in against a known error"
+  (finding, supplier, amount, broken) = each<(Finding, Str, Str, Str)>(
+    (:corrected(["6"]), "acme", "6", ""),
+    (:corrected(["6"]), "acme", "5", rule),
+    (:corrected(["6"]), "acme", "7", rule),
+    (:no_original, "acme", "5", rule),
+    (:no_original, "zenith", "5", ""),
+  )
+  expect broken_by(state_knowing(finding), supplier, state => {
+    state.batches.put("c", Batch { ..march, supplier })
+    state.rows.put(("c", 1), Row { ..typed, values: [amount] })
+  }) == broken
+}
+
+test "each verdict leaves its known errors" {
+  finding = each(Finding.no_original, Finding.corrected(["6"]))
+  expect broken_by(state_at(drawn(1, 0)), "ivy", state => {
+    reject(edit state, finding)
+    state.records.put("acme", Record { recent: [:rejected] })
+    state.known_errors.remove(("acme", "b-1"))
+  }) == "each verdict leaves its known errors"
+}
+
+const needs_error = "known errors are only added to, by the verdict that leaves them"
+
+test "a known error isn't made up, emptied or put back after a waiver" {
+  (original, keys) = each<(Original, List<RowKey>)>(
+    (("acme", "b-1"), []),
+    (("acme", "b-1"), [("b", 1)]),
+    (("acme", "b-2"), [("b", 1)]),
+  )
+  var before = state_at(each(marked(2, true), marked(1, true)))
+  put_mark(edit before, :no_original)
+  expect broken_by(before, "mia", state => state.known_errors.put(original, keys)) == needs_error
+}
+
+test "a verdict keeps the earlier known errors, and leaves none for another original" {
+  (original, keys, rule) = each<(Original, List<RowKey>, Str)>(
+    (("acme", "b-1"), [("a", 1), ("b", 1)], ""),
+    (("acme", "b-1"), [("b", 1)], needs_error),
+    (("zenith", "b-1"), [("b", 1)], needs_error),
+  )
+  var before = state_at(drawn(1, 0))
+  before.known_errors.put(("acme", "b-1"), [("a", 1)])
+  expect broken_by(before, "ivy", state => {
+    reject(edit state)
+    state.records.put("acme", Record { recent: [:rejected] })
+    state.known_errors.put(("acme", "b-1"), [("a", 1), ("b", 1)])
+    state.known_errors.put(original, keys)
+  }) == rule
+}
+
+test "only a manager removes known errors" {
+  rule = "only a manager removes known errors"
+  (user, broken) = each(("mia", ""), ("ivy", rule), ("acme", rule))
+  before = state_knowing(:no_original)
+  expect broken_by(before, user, state => state.known_errors.remove(("acme", "b-1"))) == broken
 }
 
 test "originals are listed while a batch is open, and freed then or by its verdict" {
