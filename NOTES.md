@@ -3,7 +3,6 @@
 ## Open questions
 SPEC.md is a brief, so these were decided here. The owner may want them otherwise.
 
-- **Must a rejected batch be reworked before it's sent again?** Nothing checks that. It comes back as a new batch with a new draw, so a supplier can resend it until it passes. Rows that were marked wrong or `no_original` in an earlier batch then join the main table uncorrected, unless they're sampled again. The alternative is to refuse such a row, or to apply its earlier mark, which needs a way to undo an inspector's mistake.
 - **Should a small batch count for less in a supplier's record?** Each verdict counts the same. So after any number of rejections, 4 careful one-row batches end tightened inspection, and 10 earn reduced. With resending, that lets a batch just over the tolerance through in about ten tries. The alternative is to count only acceptances of some least size.
 - **How much may one supplier store?** Only the limit of 200 waiting batches applies, which allows 2 GB, and all of it is kept in memory. Once that's full, everyone's uploads and marks are refused until the server is given more, or open batches are withdrawn. A manager can't remove a batch, nobody can remove a frozen or rejected one, and disabling the supplier frees nothing. The alternative is a quota in bytes, and a way for a manager to discard a batch.
 - **Should a supplier see the counts while their batch is being marked?** They do: how many rows are marked and wrong, and whether there's a second sample. No row is named, but a supplier who knows that just one row is wrong learns from the first error that it was sampled. Hiding that would take hiding the counts and the `second_sample` status until the verdict.
@@ -27,12 +26,16 @@ SPEC.md is a brief, so these were decided here. The owner may want them otherwis
 10. Every row that counts toward a verdict has a saved mark, which names the inspector or manager who made it.
 11. A supplier's record changes with each of their verdicts, and in no other way.
 12. A batch's row count, and the list of references that are taken, always agree with the stored rows.
+13. No upload or replacement takes in a row that goes against one of its supplier's known errors. Only a verdict leaves those, and only a manager's waiver removes them.
 
 ## Other rules
 - A row is one error, however many of its values are wrong.
 - A row marked `no_original` is an error, and is left out of the main table.
 - A mark can be changed by the inspector who made it, or by a manager, until the last row of its sample is marked. That last mark decides at once. Sending the mark that a row already has always succeeds.
-- A supplier can't send a reference that's already in one of their batches. It's free again once its row is replaced or withdrawn, its batch is rejected, or its batch is accepted without it for having no original.
+- A supplier can't send a reference that's already in one of their batches. It's free again once its row is replaced or withdrawn, its batch is rejected, or its batch is accepted without it for having no original. Its known errors still apply.
+- A correction that repeats the typed value isn't one, and leaves no known error for that column.
+- A waiver's reference has the form of any other, or it gets 400.
+- An upload or replacement with several faults gets the first of these: 400 for a malformed row, `known_error`, `duplicate_reference`.
 - References are compared exactly. Typists' names are compared without regard to case.
 - The tolerance and the strictness are read when the sample is drawn, and not when the batch is uploaded or frozen.
 - There's no default for the columns or the tolerance. Uploads wait for the first, and samples for the second.

@@ -52,6 +52,7 @@ A manager may do whatever an inspector may. A supplier sees only their own batch
 | `GET /batches/:id/sample` | inspector, and the supplier after the verdict | The sampled rows and their marks, with the second sample once it's needed |
 | `PUT /batches/:id/sample/:row` | inspector | Marks a row `correct`, `wrong` with its `corrections`, or `no_original` |
 | `GET /suppliers/:id` | all | Their recent verdicts, latest first, and their next strictness |
+| `POST /suppliers/:id/waivers` | manager | Forgets the known errors of one `reference`. It's 404 if there are none |
 | `GET /table?after=POSITION` | inspector | The main table, in the order of acceptance |
 
 Lists of batches and rows are `{"items":[…],"next":…}`. Pass `next` back as `?from=`, and set a page's size by `?limit=`. Errors are `{"error":CODE,"message":…}`. An upload with an `Idempotency-Key` header is safe to repeat.
@@ -72,9 +73,19 @@ The tolerance is the percentage of wrong rows that should seldom get through. A 
 | At a quarter of a tolerance of up to 10% | at least 96% | at least 93% | at least 82% |
 | At a quarter of any tolerance | at least 94% | at least 90% | at least 75% |
 
-A sample's size is rounded up, which makes the tiny samples of a high tolerance stricter. These chances are for a plain random sample, as a batch with one typist gets. They're for one inspection: a rejected batch can be sent again unchanged, and has a new chance each time (see NOTES.md).
+A sample's size is rounded up, which makes the tiny samples of a high tolerance stricter. These chances are for a plain random sample, as a batch with one typist gets. They're for one inspection: a reworked batch gets a new draw, and so a new chance, even if only its known errors were mended.
 
 Samples are cut to fit a small batch. If the first covers all of it, up to 4 wrong rows are allowed at once. No limit is ever more than the tolerance allows for the rows inspected, so a tolerance of 0 means that every row is checked and none may be wrong.
+
+## Known errors
+A verdict leaves known errors, by supplier and reference: each `no_original` mark, and each correction in a rejected batch, as the marks stood then. Verdicts from before the service kept known errors left none.
+
+- A later row with that reference must have exactly the inspector's value in each corrected column, and the latest correction to a column counts. Its other values and its typist may change.
+- A reference with no original can't be sent again.
+
+An upload or replacement that breaks either rule gets 409 `known_error`, and saves nothing. Its `field` names the first such row, as `rows[N].values` or `rows[N].reference`, counting from 0. The earlier batch's sample shows the marks.
+
+Only a manager's waiver removes a reference's known errors. It changes no mark, verdict or record, and a later verdict can leave new ones.
 
 ## What's proved and what's tested
 The proofs trust the store, sign-in and the system's random bytes. A server that refused every request would pass most of them, so that valid requests succeed is only tested.
@@ -85,6 +96,8 @@ These are proved for every route, and also checked on every change:
 - Each saved mark is counted as it was made, and names whoever made it. Nothing is counted without a saved mark, so there's no verdict without them. After a verdict, neither the batch nor its marks change.
 - The main table has the rows of every accepted batch, apart from those with no original, and nothing else. Each is there once, under its supplier and with the values of its mark, and never changes.
 - Each verdict goes on its supplier's record, and nothing else changes a record.
+- Each verdict leaves its known errors, and no row is taken in against one. A row sent under a reference that only looks alike isn't held to them.
+- Known errors are only added by the verdict that leaves them, and that keeps the earlier ones.
 - A batch's rows are numbered from 1 to its row count, and there's no row without a batch.
 
 These are proved for every route, but not checked as it runs:
@@ -92,7 +105,7 @@ These are proved for every route, but not checked as it runs:
 - Every row has as many values as there are columns.
 - Each draw is seeded with 64 fresh random bits. That it makes good use of them is only tested.
 
-The proofs about references, row counts, columns and whole imports start from an empty store. Nothing checks those of data that's already there.
+The proofs about references, row counts, columns, whole imports and adding known errors start from an empty store. Nothing checks those of data that's already there.
 
 These are proved of the types and functions that do the work:
 - The samples have exactly the planned number of rows, and no row is in both.
@@ -100,12 +113,13 @@ These are proved of the types and functions that do the work:
 - The sizes, limits and switching points are those above. No limit allows a larger share of wrong rows than the tolerance, among those inspected.
 - A rejection never lowers a supplier's strictness, and an acceptance never raises it. A stricter plan never has a smaller first sample or a higher total limit.
 - A wrong row's corrections replace the values that they name, and no others, and a report of `no_original` is taken as just that. That the routes save the rows and marks that were sent is only tested.
+- A row is refused for a known error just when its reference has no original, or a column differs from its latest correction. Which row and field the refusal names is only tested.
 - Looking up or listing batches for a supplier never returns another supplier's.
 - Until a batch's verdict, the replies to a supplier's `GET` of the batch, its rows and its sample are the same whichever rows are sampled and marked, and so are the refusals. They do show the plan, the status, and how many rows are marked and wrong (see NOTES.md). For every other route, this is only tested. Nothing checks how long a reply takes.
 
 The last two trust each handler to pass on the real caller, which is tested.
 
-These are checked on every change, and tested, but not proved: only a manager changes the settings, the columns don't change once there's a batch, only its supplier changes an open batch or its rows, a supplier never marks a row, only its inspector or a manager changes a mark, and a supplier has at most 200 batches waiting.
+These are checked on every change, and tested, but not proved: only a manager changes the settings, the columns don't change once there's a batch, only its supplier changes an open batch or its rows, a supplier never marks a row, only its inspector or a manager changes a mark, only a manager removes known errors, and a supplier has at most 200 batches waiting.
 
 These are only tested:
 - The chances above, for a plain random sample: at every tolerance for the sizes that come closest to them, and at generated sizes.
@@ -114,4 +128,4 @@ These are only tested:
 - That the other routes keep suppliers apart, the order of the main table, races, crashes and disk failures, and the largest batch, both alone and eight at once in 1 GB of memory.
 
 ## The code
-In src/, plan, draw, inspection, mark, record, batch and row have the rules as plain functions. state has the tables and the rules on every change, and access says who may do what. accounts, setup, batches, inspections, main_table and suppliers have the routes. consistency and secrecy are only for proofs: of how the tables agree, and of what a supplier can't learn. NOTES.md has the open questions.
+In src/, plan, draw, inspection, mark, known_error, record, batch and row have the rules as plain functions. state has the tables and the rules on every change, and access says who may do what. accounts, setup, batches, inspections, known_errors, main_table and suppliers have the routes. consistency and secrecy are only for proofs: of how the tables agree, and of what a supplier can't learn. NOTES.md has the open questions.

@@ -8,6 +8,7 @@ import server/verbs { Verbs }
 import ./access { Supplier }
 import ./batch { Batch, Status }
 import ./inspection { Inspection, Marks }
+import ./known_errors
 import ./plan { Plan }
 import ./paging { Listing, Wanted }
 import ./role { Role }
@@ -159,7 +160,8 @@ fn add_batch(supplier: Supplier, request: Request, sent: Upload) -> Response {
       row_count: sent.rows.size,
     }
 
-    save_rows(edit state, tx.user_id, id, sent.rows)
+    rows = admitted(state, tx.user_id, sent.rows)
+    save_rows(edit state, tx.user_id, id, rows)
     state.batches.insert(id, batch)
     Created(view(id, batch)).respond()
   })
@@ -179,8 +181,9 @@ fn replace_rows(
 fn set_rows(supplier: Supplier, request: Request, id: Str, sent: Replacement) -> Response {
   database.write(request, supplier.caller, (state, _) => {
     batch = Batch { ..open_batch(state, supplier, id), row_count: sent.rows.size }
+    rows = admitted(state, batch.supplier, sent.rows)
     remove_rows(edit state, batch.supplier, id)
-    save_rows(edit state, batch.supplier, id, sent.rows)
+    save_rows(edit state, batch.supplier, id, rows)
     state.batches.put(id, batch)
     http.json_of(200, view(id, batch))
   })
@@ -237,7 +240,7 @@ fn remove_rows(edit state: State, supplier_id: Str, id: Str) {
   }
 }
 
-// Lets the supplier send all of a batch's references again.
+// Frees all of a batch's references for the supplier's other batches.
 pub fn free_originals(edit state: State, supplier_id: Str, id: Str) {
   claim identical(state, State { ..old state, originals: state.originals })
   claim every original: Original {
@@ -266,11 +269,20 @@ pub fn free_originals(edit state: State, supplier_id: Str, id: Str) {
   }
 }
 
-fn save_rows(edit state: State, supplier_id: Str, id: Str, sent: SentRows) {
-  for at, typed in row.from_sent(sent, state.columns) {
+// Returns the rows as they're stored. Fails if one is malformed or has a known error.
+fn admitted(state: State, supplier_id: Str, sent: SentRows) -> List<Row> {
+  rows = row.from_sent(sent, state.columns)
+  known_errors.enforce(state, supplier_id, rows)
+  rows
+}
+
+fn save_rows(edit state: State, supplier_id: Str, id: Str, rows: [Row]) {
+  proved require every typed in rows { typed.values.size == state.columns.size }
+
+  for at, typed in rows {
     invariant every key: RowKey {
       if key.0 == id and 1 <= key.1 <= at {
-        state.rows.row(key) is some(saved) and saved.values.size == state.columns.size
+        state.rows.row(key) == some(rows[key.1 - 1])
       } else {
         identical(state.rows.row(key), (old state).rows.row(key))
       }

@@ -111,6 +111,16 @@ pub fn team(tolerance: Str = "50") -> Team {
   }
 }
 
+// Returns the path of the supplier's record, once they have a batch.
+pub fn Team.record(self) -> Text {
+  "/suppliers/{@supplier.get("/batches?limit=1").text_at("items.0.supplier")}"
+}
+
+// Has `client` waive one of the supplier's references. Returns the reply's status.
+pub fn Team.waive(self, client: TestClient, reference: Str) -> Int {
+  client.post("{@record()}/waivers", json.object().put("reference", reference).finish()).status()
+}
+
 // Delivers a batch and draws its sample. Returns its path.
 pub fn Team.begin(self, name: Str, row_count: Int) -> Text {
   path = deliver(@supplier, name, row_count)

@@ -81,7 +81,7 @@ pub spec fn State.originals_have_rows(self) -> Bool {
 }
 
 // No batch has the same reference twice.
-spec fn State.references_differ(self) -> Bool {
+pub spec fn State.references_differ(self) -> Bool {
   every a: RowKey {
     every b: RowKey {
       if a.0 == b.0 and a.1 != b.1 and @rows.row(a) is some(one) and @rows.row(b) is some(other) {

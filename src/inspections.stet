@@ -9,6 +9,7 @@ import ./batch { Batch }
 import ./batches
 import ./draw { Draw, Round }
 import ./inspection { Inspection }
+import ./known_errors
 import ./main_table
 import ./mark { Mark, Outcome, Report }
 import ./paging { Listing, Wanted }
@@ -172,6 +173,8 @@ fn save_mark(edit state: State, id: Str, batch: Batch, number: RowNumber, made: 
       // The supplier can rework the rows and send them as a new batch.
       :rejected => batches.free_originals(edit state, batch.supplier, id)
     }
+
+    known_errors.leave(edit state, id)
   }
 
   // These are the rows that stop holding their originals, and so the ones that were just freed.

@@ -14,6 +14,7 @@ import ./accounts
 import ./batches
 import ./draw { Draw }
 import ./inspections
+import ./known_errors
 import ./main_table
 import ./role { Role }
 import ./secrecy
@@ -33,6 +34,7 @@ fn add_routes(edit router: http.Router<Text>) {
   setup.add_routes(edit router)
   batches.add_routes(edit router)
   inspections.add_routes(edit router)
+  known_errors.add_routes(edit router)
   main_table.add_routes(edit router)
   suppliers.add_routes(edit router)
   router.health("/healthz", () => true)

@@ -277,6 +277,7 @@ test "one verdict doesn't tell a supplier which rows will be sampled next" {
       sample = sampled(staff.supplier, march, "first")
       expect not seen.has(sample)
       seen.push(sample)
+      for number in sample[..5] { expect staff.waive(staff.manager, "march-{number}") == 204 }
     }
   })
 }
@@ -403,12 +404,26 @@ test "an accepted batch joins the main table with the corrections from both samp
   })
 }
 
-test "a rejected batch stays out of the main table, and can be sent again" {
+test "a rejected batch stays out of the main table, and can be sent again once it's reworked" {
   with_server(() => {
     staff = team()
-    expect staff.mark_sample(staff.begin("march", 30), "first", 5) == "rejected"
+    march = staff.begin("march", 30)
+    expect staff.mark_sample(march, "first", 2) == "second_sample"
+    expect staff.mark_sample(march, "second", 3) == "rejected"
     expect staff.manager.get("/table").int_at("items.size") == 0
-    expect staff.mark_sample(staff.begin("march", 30), "first", 0) == "accepted"
+
+    // Each refusal names the first of the rows that are still wrong, from either sample.
+    var rows = clients.typed_rows("march", 30)
+    fixed =
+      sampled(staff.supplier, march, "first")[..2] + sampled(staff.supplier, march, "second")[..3]
+    for number in fixed.sorted() {
+      expect known_error_in(send(staff.supplier, rows)) == "rows[{number - 1}].values"
+      rows[number - 1].values["amount"] = "fixed"
+    }
+
+    reworked = path_of(send(staff.supplier, rows))
+    expect staff.inspect(reworked, []) == "first_sample"
+    expect staff.mark_sample(reworked, "first", 0) == "accepted"
     expect staff.manager.get("/table").int_at("items.size") == 30
   })
 }
@@ -422,6 +437,7 @@ test "a row with no original counts as an error, and is left out" {
       == 1
     imported = staff.manager.get("/table")
     expect imported.int_at("items.size") == 1 and imported.int_at("items.0.row") == 2
+    expect staff.waive(staff.manager, "march-1") == 204
     expect staff.supplier.post("/batches", batch_body("march", 1)).status() == 201
   })
 }
@@ -457,13 +473,33 @@ test "a row that was corrected in a rejected batch only comes back with its corr
   })
 }
 
-test "a reference with no original can't be sent again, whatever its batch's verdict" {
+test "a reference with no original can't be sent again until a manager waives it" {
   (tolerance, verdict) = each(("50", "accepted"), ("2", "rejected"))
   with_server(() => {
     staff = team(tolerance)
     rows = [invoice("inv-8", "Ann", "1.00"), invoice("inv-9", "Bo", "2.00")]
     march = path_of(send(staff.supplier, rows))
     expect staff.inspect(march, [(1, correct), (2, no_original)]) == verdict
+    expect known_error_in(send(staff.supplier, rows[1..])) == "rows[0].reference"
+
+    shown = [march, "{march}/sample", staff.record(), "/table"]
+    before = shown.map(path => staff.manager.get(path).body)
+    for outsider in [staff.supplier, staff.inspector] {
+      expect staff.waive(outsider, "inv-9") == 403
+    }
+
+    expect staff.waive(staff.manager, "inv-8") == 404
+    expect staff.manager.post("/suppliers/nobody/waivers", `{"reference":"inv-9"}`).status() == 404
+    expect staff.waive(staff.manager, "inv-9") == 204
+    expect staff.waive(staff.manager, "inv-9") == 404
+
+    // Repeating the mark that decided the batch doesn't bring the error back.
+    expect staff.inspector.put("{march}/sample/2", no_original).status() == 200
+    again = path_of(send(staff.supplier, rows[1..]))
+    expect shown.map(path => staff.manager.get(path).body) == before
+    expect staff.supplier.get("{march}/sample").text_at("items.1.mark.result") == "no_original"
+
+    expect staff.inspect(again, [(1, no_original)]) == "rejected"
     expect known_error_in(send(staff.supplier, rows[1..])) == "rows[0].reference"
   })
 }
@@ -493,8 +529,8 @@ test "a supplier's record sets the strictness of the inspections that begin afte
   with_server(() => {
     staff = team()
     (begun, waiting) = (staff.begin("begun", 60), deliver(staff.supplier, "waiting", 60))
-    for _ in 0..2 {
-      expect staff.mark_sample(staff.begin("bad", 1), "first", 1) == "rejected"
+    for i in 0..2 {
+      expect staff.mark_sample(staff.begin("bad{i}", 1), "first", 1) == "rejected"
     }
 
     record = "/suppliers/{staff.supplier.get(begun).text_at("supplier")}"
@@ -612,12 +648,24 @@ fn set_up_supplier(name: Str) -> Customer {
   _ = inspector.put("{begun}/sample/2", `{"result":"no_original"}`)
   _ = staff.mark_sample(staff.begin("{name}-accepted", 2), "first", 1)
   _ = staff.mark_sample(staff.begin("{name}-rejected", 1), "first", 1)
+  _ = staff.mark_sample(staff.begin("{name}-waived", 1), "first", 1)
+  _ = staff.waive(mia, "{name}-waived-1")
   spare = log_in(name)
   Customer {
     people: [supplier],
     staff: [mia, inspector],
-    staff_only: ["/table", "/accounts/*", "PUT /settings/*", "POST PUT /batches/:id/sample/*"],
-    refused: [(inspector, "/accounts/*"), (inspector, "PUT /settings/*")],
+    staff_only: [
+      "/table",
+      "/accounts/*",
+      "PUT /settings/*",
+      "POST PUT /batches/:id/sample/*",
+      "/suppliers/:id/waivers",
+    ],
+    refused: [
+      (inspector, "/accounts/*"),
+      (inspector, "PUT /settings/*"),
+      (inspector, "/suppliers/:id/waivers"),
+    ],
     leavers: [(spare, spare.new_request("POST", "/logout", ""))],
   }
 }

@@ -10,7 +10,7 @@ import ./state { database, ImportedRow, Original, RowKey, State }
 pub fn add_routes(edit router: http.Router<Text>) { router.read("GET /table", list) }
 
 // Adds the rows of a batch that has just been accepted. A row with no original is left out, and its
-// reference can be sent again.
+// reference can be sent again after a waiver.
 pub fn import_batch(edit state: State, supplier_id: Str, id: Str) {
   require state.is_accepted(id)
   claim identical(state, State {

@@ -1,0 +1,78 @@
+// How known errors are left by a verdict, enforced on later rows, and waived.
+import error
+import json { Json }
+import server/http { Request, Response }
+import server/verbs { Verbs }
+import ./access { Manager }
+import ./row { Row, SentName }
+import ./state { database, Original, RowKey, State }
+
+pub fn add_routes(edit router: http.Router<Text>) {
+  router.write("POST /suppliers/:id/waivers", waive)
+}
+
+// Adds the known errors of a batch that has just got its verdict.
+pub fn leave(edit state: State, id: Str) {
+  claim identical(state, State { ..old state, known_errors: state.known_errors })
+  claim every key: RowKey {
+    if key.0 == id and state.error_left_by(key) is some(original) {
+      state.errors_of(original).has(key)
+    }
+  }
+
+  claim if state.references_differ() {
+    every original: Original {
+      state.known_errors.row(original) == (old state).known_errors.row(original)
+        or any key: RowKey { key.0 == id and has_gained(old state, state, original, key) }
+    }
+  }
+
+  keys = state.marks.keys_in(:under(id))
+  for done, key in keys {
+    invariant if state.references_differ() {
+      every original: Original {
+        state.known_errors.row(original) == (old state).known_errors.row(original)
+          or any earlier in keys[..done] { has_gained(old state, state, original, earlier) }
+      }
+    }
+
+    invariant every earlier in keys[..done] {
+      if state.error_left_by(earlier) is some(original) { state.errors_of(original).has(earlier) }
+    }
+
+    original = state.error_left_by(key) else continue
+    state.known_errors.put(original, state.errors_of(original) + [key])
+  }
+}
+
+// Whether the row leaves a known error for this original, and that's the only one that was added.
+pub spec fn has_gained(before: State, after: State, original: Original, key: RowKey) -> Bool {
+  before.error_left_by(key) == some(original)
+    and after.known_errors.row(original) is some(keys)
+    and keys == before.errors_of(original) + [key]
+}
+
+// Fails with 409 for the first row that goes against one of the supplier's known errors.
+pub fn enforce(state: State, supplier_id: Str, rows: [Row]) {
+  claim succeeds == every typed in rows { state.objection_to(supplier_id, typed) is none }
+
+  for at, typed in rows {
+    (reason, field): (error.Sentence, Str) = match state.objection_to(supplier_id, typed) {
+      none => continue
+      some(:no_original) => ("was found to have no original", "reference")
+      some(:uncorrected) => ("must have the corrections that an inspector made", "values")
+    }
+
+    fail error.with_field(error.conflict(reason, code: "known_error"), "rows[{at}].{field}")
+  }
+}
+
+data Waiver is Json { reference: SentName }
+
+fn waive(manager: Manager, request: Request, id: Str, sent: Waiver) -> Response {
+  database.write(request, manager, (state, _) => {
+    if not state.known_errors.has((id, sent.reference)) { fail error.not_found() }
+    state.known_errors.remove((id, sent.reference))
+    http.empty(204)
+  })
+}
