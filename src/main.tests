@@ -515,6 +515,112 @@ test "only the marks as they stood at the verdict leave known errors" {
   })
 }
 
+// With so few words, corrections often repeat, undo or add to each other.
+type Word = ash | elm | oak
+data Guess { payee: Word, amount: Word }
+
+// A row that's taken in is then corrected to `found`, or has no original if that's none.
+type Step = upload(Guess, found: Guess?) | replace(Guess, found: Guess?) | waive | crash
+type Steps = List<Step> where it.size <= 16
+data Known { is_missing: Bool = false, payee: Word? = none, amount: Word? = none }
+
+// Returns the field that a row is refused for, or "" if it's taken in.
+fn Known.refuses(self, sent: Guess) -> Str {
+  if @is_missing { return "rows[1].reference" }
+  is_right = (@payee else sent.payee) == sent.payee and (@amount else sent.amount) == sent.amount
+  if is_right { "" } else { "rows[1].values" }
+}
+
+fn Known.learn(edit self, sent: Guess, found: Guess?) {
+  @is_missing = found is none
+  right = found else return
+  if right.payee != sent.payee { @payee = right.payee }
+  if right.amount != sent.amount { @amount = right.amount }
+}
+
+fn report_of(found: Guess?) -> Text {
+  right = found else return no_original
+  values = json.object().put("payee", right.payee.name).put("amount", right.amount.name)
+  json.object().put("result", "wrong").object("corrections", values).finish()
+}
+
+test "known errors agree with a plain model" (steps: Steps) {
+  set_time_limit(5m)
+  with_server(() => {
+    staff = team("2")
+    var known = Known {}, open = upload(staff.supplier, "first", 1)
+    for at, step in steps {
+      match step {
+        :upload(sent, found) | :replace(sent, found) => {
+          rows = [invoice("new-{at}", "", ""), invoice("inv", sent.payee.name, sent.amount.name)]
+          reply = if step is :upload(_, _) {
+            send(staff.supplier, rows)
+          } else {
+            send_instead(staff.supplier, open, rows)
+          }
+
+          if known.refuses(sent) != "" {
+            expect known_error_in(reply) == known.refuses(sent)
+            continue
+          }
+
+          // The other row is always wrong, so the batch is rejected even if this one is correct.
+          report = if found == some(sent) { correct } else { report_of(found) }
+          path = "/batches/{reply.text_at("id")}"
+          expect staff.inspect(path, [(2, report), (1, wrong)]) == "rejected"
+          known.learn(sent, found)
+          if path == open { open = upload(staff.supplier, "open{at}", 1) }
+        }
+        :waive => {
+          expect staff.waive(staff.manager, "inv") == if known == Known {} { 404 } else { 204 }
+          known = Known {}
+        }
+        :crash => {
+          kill()
+          start([])
+        }
+      }
+    }
+  })
+}
+
+test "a later correction replaces an earlier one, and one that repeats the typed value isn't kept" {
+  with_server(() => {
+    staff = team("2")
+    for (typed, right) in [("80.00", "8.00"), ("8.00", "0.80"), ("0.80", "80.00")] {
+      path = path_of(send(staff.supplier, [invoice("inv-2", "Ann", typed)]))
+      report = `{"result":"wrong","corrections":{"payee":"Ann","amount":"` + right + `"}}`
+      expect staff.inspect(path, [(1, report)]) == "rejected"
+      expect known_error_in(send(staff.supplier, [invoice("inv-2", "Ann", typed)]))
+        == "rows[0].values"
+    }
+
+    fixed = invoice("inv-2", "Bo", "80.00")
+    expect send(staff.supplier, [fixed]).status() == 201
+
+    // A known error is named even if an earlier row is a duplicate.
+    expect known_error_in(send(staff.supplier, [fixed, invoice("inv-2", "Bo", "8.00")]))
+      == "rows[1].values"
+  })
+}
+
+test "a wrong row that's resent as its batch is rejected is never taken in" {
+  with_server(() => {
+    staff = team("2")
+    march = staff.begin("march", 1)
+    replies = simulate(only: [], () => tasks.map_index(2, i => {
+      if i == 0 {
+        staff.inspector.put("{march}/sample/1", wrong)
+      } else {
+        staff.supplier.post("/batches", batch_body("march", 1))
+      }
+    }))
+
+    expect replies[0].text_at("status") == "rejected"
+    expect replies[1].text_at("error") is "duplicate_reference" | "known_error"
+  })
+}
+
 test "the main table is in the order of acceptance, so a reader can carry on from a position" {
   with_server(() => {
     staff = team()
