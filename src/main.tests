@@ -658,6 +658,43 @@ test "a supplier's record sets the strictness of the inspections that begin afte
   })
 }
 
+test "small batches are imported, but don't clean a bad record" {
+  set_time_limit(2m)
+  with_server(() => {
+    staff = team("2")
+    for i in 0..2 {
+      expect staff.mark_sample(staff.begin("bad{i}", 1), "first", 1) == "rejected"
+    }
+
+    for i, size in List.filled(10, 1) + [224] {
+      expect staff.mark_sample(staff.begin("good{i}", size), "first", 0) == "accepted"
+    }
+
+    expect staff.manager.get("/table?limit=1000").int_at("items.size") == 234
+    record = staff.supplier.get(staff.record())
+    expect record.json_at("recent") == `["rejected","rejected"]`
+    expect record.text_at("strictness") == "tightened"
+
+    expect staff.mark_sample(staff.begin("large", 225), "first", 0) == "accepted"
+    expect staff.supplier.get(staff.record()).json_at("recent")
+      == `["accepted","rejected","rejected"]`
+  })
+}
+
+test "the tolerance in a batch's plan says how many rows its acceptance needs to go on the record" {
+  set_time_limit(5m)
+  (tolerance, least) = each(("0.25", 1_000), ("0", 1_000), ("50", 9))
+  with_server(() => {
+    staff = team(tolerance)
+    (small, large) = (staff.begin("small", least - 1), staff.begin("large", least))
+    expect staff.mark_sample(small, "first", 0) == "accepted"
+    expect staff.supplier.get(staff.record()).json_at("recent") == "[]"
+    _ = set_tolerance(staff.manager, "2")
+    expect staff.mark_sample(large, "first", 0) == "accepted"
+    expect staff.supplier.get(staff.record()).json_at("recent") == `["accepted"]`
+  })
+}
+
 test "rows that are replaced as the batch is frozen land before the freeze, or not at all" {
   with_server(() => {
     staff = team()
