@@ -1,6 +1,7 @@
 // A supplier's delivery of typed rows. The rows themselves are in a table of their own.
 import json { Json }
 import ./inspection { Inspection, Verdict }
+import ./plan
 import ./row { Name, RowCount }
 
 pub type Stage = open | frozen | drawn(Inspection)
@@ -37,8 +38,21 @@ pub fn Batch.verdict(self) -> Verdict? {
 
 pub fn Batch.is_decided(self) -> Bool { @verdict() is not none }
 
-// The routes and the rules on the data both go by these three, so no rule would notice a slip in
-// one.
+// Returns the verdict, if it's one that goes on the supplier's record.
+pub fn Batch.recorded_verdict(self) -> Verdict? {
+  spec is_large = @stage is :drawn(begun)
+    and (@row_count >= 1_000
+      or plan.is_large_enough(@row_count, begun.draw.plan.tolerance_percent, :normal))
+  claim (result is some(:rejected)) == (@verdict() is some(:rejected))
+  claim (result is some(:accepted)) == (@verdict() is some(:accepted) and is_large)
+
+  :drawn(inspection) = @stage else return none
+  is_small = @row_count < plan.rows_for_record(inspection.draw.plan.tolerance_percent)
+  if is_small and @verdict() is some(:accepted) { none } else { @verdict() }
+}
+
+// The routes and the rules on the data both go by `status`, `verdict` and `is_decided`, so no rule
+// would notice a slip in one.
 pub proof fn outcome_follows_inspection(batch: Batch) {
   spec is_accepted = batch.stage is :drawn(begun) and begun.progress is :decided(:accepted)
   spec is_rejected = batch.stage is :drawn(begun) and begun.progress is :decided(:rejected)

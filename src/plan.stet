@@ -78,6 +78,15 @@ fn sample_size(row_count: RowCount, tolerance: Tolerance, strictness: Strictness
   min(row_count, (strictness.errors_per_ten_samples * 1_000).ceil_div(tolerance.units))
 }
 
+// Returns how many rows an accepted batch needs, to go on its supplier's record. That's enough to
+// fill a normal sample, or 1,000 if that's fewer.
+pub fn rows_for_record(tolerance: Tolerance) -> RowCount {
+  // A handful of rows never earns anything, and a supplier can always send a batch that does.
+  claim 5 <= result <= 1_000
+
+  min(1_000, sample_size(row.max_rows, tolerance, :normal))
+}
+
 // A stricter plan never inspects fewer rows, or allows more errors in all.
 pub proof fn stricter_is_no_easier(
   rows: RowCount,

@@ -293,23 +293,26 @@ pub State is saved_state.Stored {
 
     is_recorded = batches.all_changes(before.batches, (_, _, later) => {
       changed = later else return true
-      verdict = changed.verdict() else return true
+      verdict = changed.recorded_verdict() else return true
       after.record_of(changed.supplier) == before.record_of(changed.supplier).after(verdict)
     })
 
-    kept_is_recorded = tx.keeps_rule("each verdict goes on its supplier's record", is_recorded)
+    kept_is_recorded = tx.keeps_rule(
+      "each rejection and large acceptance goes on its supplier's record",
+      is_recorded,
+    )
     proved require kept_is_recorded
 
     is_earned = records.all_changes(before.records, (supplier_id, _, _) => {
       new_verdicts = batches.total_change(before.batches, found => {
-        if found.supplier == supplier_id and found.is_decided() { 1 } else { 0 }
+        if found.supplier == supplier_id and found.recorded_verdict() is not none { 1 } else { 0 }
       })
 
       new_verdicts == 1
     })
 
     kept_is_earned =
-      tx.keeps_rule("a supplier's record only changes by one verdict of theirs", is_earned)
+      tx.keeps_rule("a supplier's record only changes by one such verdict of theirs", is_earned)
     proved require kept_is_earned
 
     is_heeded = rows.all_changes(before.rows, ((id, _), _, later) => {

@@ -248,7 +248,6 @@ fn accept(edit state: State) {
   if edit stage is :drawn(inspection) { expect inspection.mark(1, true) }
   set_stage(edit state, stage)
   put_mark(edit state, :corrected(["6"]))
-  state.records.put("acme", Record { recent: [:accepted] })
 }
 
 test "the main table only gains accepted rows, with their corrections" {
@@ -292,12 +291,30 @@ fn reject(edit state: State, finding: Finding = :no_original) {
   state.known_errors.put(("acme", "b-1"), [("b", 1)])
 }
 
-test "each verdict goes on its supplier's record" {
-  expect broken_by(state_at(drawn(1, 0)), "ivy", state => reject(edit state))
-    == "each verdict goes on its supplier's record"
+const needs_record = "each rejection and large acceptance goes on its supplier's record"
+
+test "each rejection goes on its supplier's record" {
+  expect broken_by(state_at(drawn(1, 0)), "ivy", state => reject(edit state)) == needs_record
 }
 
-const needs_verdict = "a supplier's record only changes by one verdict of theirs"
+const needs_verdict = "a supplier's record only changes by one such verdict of theirs"
+
+test "an acceptance goes on its supplier's record just if its batch is large enough" {
+  (row_count, is_recorded, rule) =
+    each((8, false, ""), (8, true, needs_verdict), (9, true, ""), (9, false, needs_record))
+  var stage = drawn(row_count, 50)
+  expect broken_by(state_at(stage, row_count), "ivy", state => {
+    for number in 1..=row_count {
+      if edit stage is :drawn(inspection) { expect inspection.mark(number, false) }
+      put_mark(edit state, :correct, number)
+      row = Row { ..typed, reference: "b-{number}" }
+      state.main_table.put(("b", number), ImportedRow { position: number, supplier: "acme", row })
+    }
+
+    set_stage(edit state, stage)
+    if is_recorded { state.records.put("acme", Record { recent: [:accepted] }) }
+  }) == rule
+}
 
 test "a record isn't wiped, padded or made up without a verdict" {
   var before = state_at(:frozen)
