@@ -3,7 +3,6 @@
 ## Open questions
 SPEC.md is a brief, so these were decided here. The owner may want them otherwise.
 
-- **Should a small batch count for less in a supplier's record?** Each verdict counts the same. So after any number of rejections, 4 careful one-row batches end tightened inspection, and 10 earn reduced. With resending, that lets a batch just over the tolerance through in about ten tries. The alternative is to count only acceptances of some least size.
 - **How much may one supplier store?** Only the limit of 200 waiting batches applies, which allows 2 GB, and all of it is kept in memory. Once that's full, everyone's uploads and marks are refused until the server is given more, or open batches are withdrawn. A manager can't remove a batch, nobody can remove a frozen or rejected one, and disabling the supplier frees nothing. The alternative is a quota in bytes, and a way for a manager to discard a batch.
 - **Should a supplier see the counts while their batch is being marked?** They do: how many rows are marked and wrong, and whether there's a second sample. No row is named, but a supplier who knows that just one row is wrong learns from the first error that it was sampled. Hiding that would take hiding the counts and the `second_sample` status until the verdict.
 - **Is the tolerance a ceiling or a target?** It's taken as a ceiling: a batch with a larger share of wrong rows should seldom pass. So a batch just under it is usually rejected too, and a supplier has to aim for about a quarter of it.
@@ -24,7 +23,7 @@ SPEC.md is a brief, so these were decided here. The owner may want them otherwis
 8. A supplier can't foresee a sample, or dodge it by how they order their rows or name their typists. They aren't told which rows are sampled until the verdict.
 9. A batch's plan is the one for its size, the tolerance and its supplier's record.
 10. Every row that counts toward a verdict has a saved mark, which names the inspector or manager who made it.
-11. A supplier's record changes with each of their verdicts, and in no other way.
+11. A supplier's record changes with each rejection and each large enough acceptance, and in no other way.
 12. A batch's row count, and the list of references that are taken, always agree with the stored rows.
 13. No upload or replacement takes in a row that goes against one of its supplier's known errors. Only a verdict leaves those, and only a manager's waiver removes them.
 
@@ -38,6 +37,7 @@ SPEC.md is a brief, so these were decided here. The owner may want them otherwis
 - An upload or replacement with several faults gets the first of these: 400 for a malformed row, `known_error`, `duplicate_reference`.
 - References are compared exactly. Typists' names are compared without regard to case.
 - The tolerance and the strictness are read when the sample is drawn, and not when the batch is uploaded or frozen.
+- A batch's size, for its supplier's record, includes any rows that have no original.
 - There's no default for the columns or the tolerance. Uploads wait for the first, and samples for the second.
 - The columns can't change while there's any batch. Every row has a text for each of them, which may be empty.
 - There are at most 100 columns. A value has at most 4,000 bytes. A name or a reference has 1 to 200, with no space of any kind at either end.

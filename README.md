@@ -51,7 +51,7 @@ A manager may do whatever an inspector may. A supplier sees only their own batch
 | `POST /batches/:id/sample` | inspector | Fixes the plan and draws the sample. Asking again changes nothing |
 | `GET /batches/:id/sample` | inspector, and the supplier after the verdict | The sampled rows and their marks, with the second sample once it's needed |
 | `PUT /batches/:id/sample/:row` | inspector | Marks a row `correct`, `wrong` with its `corrections`, or `no_original` |
-| `GET /suppliers/:id` | all | Their recent verdicts, latest first, and their next strictness |
+| `GET /suppliers/:id` | all | The recent verdicts on their record, latest first, and their next strictness |
 | `POST /suppliers/:id/waivers` | manager | Forgets the known errors of one `reference`. It's 404 if there are none |
 | `GET /table?after=POSITION` | inspector | The main table, in the order of acceptance |
 
@@ -60,11 +60,13 @@ Lists of batches and rows are `{"items":[…],"next":…}`. Pass `next` back as 
 ## How a batch is judged
 The tolerance is the percentage of wrong rows that should seldom get through. A first sample with at most 1 wrong row is accepted, and one with over 4 is rejected. Otherwise a second sample of the same size is marked, and the batch is accepted if the two have at most 4 wrong rows together.
 
+Every rejection goes on the supplier's record. An acceptance does only if its batch has at least 450 / tolerance rows, rounded up, or at least 1,000, by the tolerance in its plan. That's 225 rows at 2%, and 1,000 at 0. A smaller batch is judged and imported like any other.
+
 | Strictness | When | Rows in a sample | At 2% |
 |-|-|-|-|
-| reduced | The last 10 batches were accepted | 370 / tolerance | 185 |
+| reduced | The last 10 on the record were accepted | 370 / tolerance | 185 |
 | normal | Otherwise | 450 / tolerance | 225 |
-| tightened | 2 of the last 5 were rejected | 620 / tolerance | 310 |
+| tightened | 2 of the last 5 on it were rejected | 620 / tolerance | 310 |
 
 | How often a batch passes | reduced | normal | tightened |
 |-|-|-|-|
@@ -95,7 +97,7 @@ These are proved for every route, and also checked on every change:
 - A draw has the plan for its batch's size, the tolerance and its supplier's record as they stood, and only has rows of that batch. After that, its samples and limits never change.
 - Each saved mark is counted as it was made, and names whoever made it. Nothing is counted without a saved mark, so there's no verdict without them. After a verdict, neither the batch nor its marks change.
 - The main table has the rows of every accepted batch, apart from those with no original, and nothing else. Each is there once, under its supplier and with the values of its mark, and never changes.
-- Each verdict goes on its supplier's record, and nothing else changes a record.
+- Each rejection and each large enough acceptance goes on its supplier's record, and nothing else changes a record.
 - Each verdict leaves its known errors, and no row is taken in against one. A row sent under a reference that only looks alike isn't held to them.
 - Known errors are only added by the verdict that leaves them, and that keeps the earlier ones.
 - A batch's rows are numbered from 1 to its row count, and there's no row without a batch.

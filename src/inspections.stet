@@ -165,8 +165,11 @@ fn save_mark(edit state: State, id: Str, batch: Batch, number: RowNumber, made: 
 
   state.batches.put(id, batch)
   state.marks.put((id, number), made)
-  if batch.verdict() is some(verdict) {
+  if batch.recorded_verdict() is some(verdict) {
     state.records.put(batch.supplier, state.record_of(batch.supplier).after(verdict))
+  }
+
+  if batch.verdict() is some(verdict) {
     match verdict {
       :accepted => main_table.import_batch(edit state, batch.supplier, id)
 

@@ -650,7 +650,7 @@ test "a supplier's record sets the strictness of the inspections that begin afte
     expect others.supplier.get(record).status() == 404
 
     for i in 0..10 {
-      expect staff.mark_sample(staff.begin("good{i}", 1), "first", 0) == "accepted"
+      expect staff.mark_sample(staff.begin("good{i}", 9), "first", 0) == "accepted"
     }
 
     expect staff.inspector.get(record).text_at("strictness") == "reduced"
@@ -754,21 +754,22 @@ test "whatever fails, the verdict, the import and the record are saved together 
   set_time_limit(5m)
   with_server(() => {
     staff = team()
-    march = staff.begin("march", 2)
-    record = "/suppliers/{staff.supplier.get(march).text_at("supplier")}"
+    march = staff.begin("march", 9)  // The fewest rows that go on the record.
+    for number in 3..=9 { _ = staff.inspector.put("{march}/sample/{number}", correct) }
+    record = staff.record()
     mark_both = [("{march}/sample/1", wrong), ("{march}/sample/2", correct)]
     replies =
       simulate(() => tasks.map(mark_both, ((path, report)) => staff.inspector.put(path, report)))
 
     is_accepted = staff.manager.get(march).text_at("status") == "accepted"
     if replies.all(reply => reply.end is :status(200)) { expect is_accepted }
-    expect staff.manager.get("/table").int_at("items.size") == if is_accepted { 2 } else { 0 }
+    expect staff.manager.get("/table").int_at("items.size") == if is_accepted { 9 } else { 0 }
     expect staff.manager.get(record).int_at("recent.size") == if is_accepted { 1 } else { 0 }
 
     // An inspector who got no reply sends the mark again.
     for (path, report) in mark_both { expect staff.inspector.put(path, report).status() == 200 }
     imported = staff.manager.get("/table")
-    expect imported.int_at("items.size") == 2
+    expect imported.int_at("items.size") == 9
       and imported.text_at("items.0.values.amount") == "fixed"
     expect staff.manager.get(record).json_at("recent") == `["accepted"]`
   })

@@ -1,4 +1,5 @@
 // A supplier's recent verdicts, which set the strictness of their next inspection.
+// `Batch.recorded_verdict` says which verdicts count.
 import ./inspection { Verdict }
 import ./plan { Strictness }
 
