@@ -75,6 +75,16 @@ pub fn known_error_in(refusal: Reply) -> Text {
   refusal.text_at("field")
 }
 
+pub fn is_over_quota(reply: Reply) -> Bool {
+  reply.status() == 409 and reply.text_at("error") == "over_quota"
+}
+
+// Each of these counts as 8,000 bytes. `name` has 4.
+pub fn long_rows(name: Str, row_count: Int) -> List<SentRow> {
+  (payee, amount) = ("p".repeat(4_000), "e".repeat(3_990))
+  List.filled_by(row_count, at => invoice("{name}{at.zero_pad(4)}", payee, amount, typist: "Al"))
+}
+
 // Returns the new batch's path.
 pub fn upload(supplier: TestClient, name: Str, row_count: Int) -> Text {
   path_of(supplier.post("/batches", batch_body(name, row_count)))

@@ -8,7 +8,7 @@ import server/two_worlds
 import ./clients {
   add_account, batch_body, correct, deliver, wrong, hire, log_in, rows_body, sampled, team,
   set_tolerance, set_up, upload, correction, invoice, known_error_in, no_original, path_of, send,
-  send_instead,
+  send_instead, is_over_quota, long_rows,
 }
 
 with scenarios
@@ -692,6 +692,50 @@ test "the tolerance in a batch's plan says how many rows its acceptance needs to
     _ = set_tolerance(staff.manager, "2")
     expect staff.mark_sample(large, "first", 0) == "accepted"
     expect staff.supplier.get(staff.record()).json_at("recent") == `["accepted"]`
+  })
+}
+
+test "a supplier has at most 200,000 rows with no verdict" {
+  set_time_limit(5m)
+  with_server(() => {
+    staff = team("2")
+    (acme, zenith) = (staff.supplier, hire(staff.manager, "zenith", "supplier"))
+    paths = List.filled_by(20, at => upload(acme, "{at}", 10_000))
+    one_more = batch_body("more", 1)
+    expect is_over_quota(acme.post("/batches", one_more))
+    expect zenith.post("/batches", one_more).status() == 201
+    expect acme.put("{paths[0]}/rows", rows_body("other", 10_000)).status() == 200
+
+    expect acme.post("{paths[0]}/freeze", "").status() == 200
+    expect is_over_quota(acme.post("/batches", one_more))
+    expect staff.inspector.post("{paths[0]}/sample", "").status() == 200
+    expect is_over_quota(acme.post("/batches", one_more))
+    expect staff.mark_sample(paths[0], "first", 2) == "second_sample"
+    expect is_over_quota(acme.post("/batches", one_more))
+    expect staff.mark_sample(paths[0], "second", 0) == "accepted"
+    expect acme.post("/batches", batch_body("more", 10_000)).status() == 201
+  })
+}
+
+test "a supplier has at most 50,000,000 bytes with no verdict" {
+  set_time_limit(5m)
+  with_server(() => {
+    acme = team("2").supplier
+    for at in 0..6 {
+      expect send(acme, long_rows("big{at}", 1_000)).status() == 201
+    }
+
+    var rows = long_rows("last", 250)
+    last = path_of(send(acme, rows))
+    kept = acme.get("{last}/rows?limit=1").body
+    expect is_over_quota(send(acme, long_rows("more", 1)))
+    expect is_over_quota(send(acme, [invoice("r", "", "", typist: "t")]))
+
+    rows[0].values["amount"] = "é" + "e".repeat(3_989)
+    expect is_over_quota(send_instead(acme, last, rows))
+    expect acme.get("{last}/rows?limit=1").body == kept
+    expect acme.delete(last).status() == 204
+    expect send(acme, long_rows("more", 1)).status() == 201
   })
 }
 
