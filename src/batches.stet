@@ -3,7 +3,6 @@ import error
 import json { Json }
 import server/http { Created, Later, Reply, Request, Response, SignedIn }
 import server/slots
-import server/store
 import server/verbs { Verbs }
 import ./access { Supplier }
 import ./batch { Batch, Status }
@@ -13,7 +12,7 @@ import ./plan { Plan }
 import ./paging { Listing, Wanted }
 import ./role { Role }
 import ./row { Name, Row, RowCount, SentName, SentRow }
-import ./state { database, Original, RowKey, State }
+import ./state { database, Original, RowKey, Rows, State }
 
 // The limits of a route that saves or removes a whole batch's rows.
 pub const whole_batch = http.Options { cpu: 5s }
@@ -118,12 +117,7 @@ pub fn rows_for(state: State, caller: SignedIn<Text>, id: Str, wanted: Wanted) -
 }
 
 // This isn't given the whole State, so it can't tell which rows are sampled.
-fn page_of_rows(
-  rows: store.Table<RowKey, Row>,
-  columns: [Name],
-  id: Str,
-  wanted: Wanted,
-) -> Listing<RowView> {
+fn page_of_rows(rows: Rows, columns: [Name], id: Str, wanted: Wanted) -> Listing<RowView> {
   page = rows.all().under(id).page(wanted.from, wanted.limit, ((_, number), typed) => {
     values = row.named(typed.values, columns)
     RowView { row: number, reference: typed.reference, typist: typed.typist, values }

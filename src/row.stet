@@ -27,6 +27,11 @@ pub type RowCount = Int where 1 <= it <= max_rows
 // `reference` names the original that the row was typed from. `values` are in the columns' order.
 pub data Row { reference: Name, typist: Name, values: List<Value> }
 
+// What the row counts toward its supplier's quota. A Text's size is in bytes of UTF-8.
+pub fn Row.bytes(self) -> Size {
+  @reference.size + @typist.size + @values.sum(value => value.size)
+}
+
 // A row as a supplier sends it.
 pub data SentRow is Json { reference: SentName, typist: SentName, values: Map<Text, Value> }
 

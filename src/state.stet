@@ -20,7 +20,8 @@ pub type RowKey = (Text, Int)
 pub type Original = (Text, Text)
 
 // Batches are listed by supplier and by the name of their status. For either, "" stands for any.
-pub data BatchIndexes { listed: store.Index<(Text, Text)> }
+// `undecided` has those with no verdict yet, by supplier.
+pub data BatchIndexes { listed: store.Index<(Text, Text)>, undecided: store.Index<Text> }
 
 pub BatchIndexes is store.Indexes<Text, Batch> {
   fn add_keys(edit self, _id: Text, batch: Batch) {
@@ -29,8 +30,19 @@ pub BatchIndexes is store.Indexes<Text, Batch> {
     @listed.add((batch.supplier, ""))
     @listed.add(("", status))
     @listed.add(("", ""))
+    if not batch.is_decided() { @undecided.add(batch.supplier) }
   }
 }
+
+// Totals the bytes in each batch, by its id. An index is rebuilt at each start, so unlike a saved
+// count, it covers the rows that were stored before there was a quota.
+pub data RowIndexes { bytes: store.Index<Text> }
+
+pub RowIndexes is store.Indexes<RowKey, Row> {
+  fn add_keys(edit self, key: RowKey, typed: Row) { @bytes.add_amount(key.0, typed.bytes()) }
+}
+
+pub type Rows = store.Table<RowKey, Row, store.InMemory, RowIndexes>
 
 // Positions count from 1, in the order that rows joined the main table.
 pub data ImportedRow { position: Int, supplier: Text, row: Row }
@@ -47,7 +59,7 @@ pub type State {
   pub columns: List<Name> = [],
   pub tolerance: Tolerance? = none,
   pub batches: store.Table<Text, Batch, store.InMemory, BatchIndexes> = store.Table(),
-  pub rows: store.Table<RowKey, Row> = store.Table(),
+  pub rows: Rows = store.Table(),
 
   // A batch's Inspection has only whether each row is wrong, so that it stays small.
   pub marks: store.Table<RowKey, Mark> = store.Table(),
@@ -133,6 +145,16 @@ pub fn State.objection_to(self, supplier_id: Str, sent: Row) -> Objection? {
   known_error.objection(known, sent.values)
 }
 
+// What a supplier's batches that have no verdict yet may hold between them.
+const quota_rows = 200_000
+const quota_bytes = 50_000_000
+
+pub fn State.is_within_quota(self, supplier_id: Str) -> Bool {
+  ids = @batches.all_with_key(it => it.undecided, supplier_id).keys()
+  ids.sum(id => @rows.count_under(id)) <= quota_rows
+    and ids.sum(id => @rows.sum_by(it => it.bytes, id)) <= quota_bytes
+}
+
 // Returns whether these samples and limits are ones that the batch should get, if it's drawn now.
 fn State.calls_for(self, drawn: Draw, batch: Batch) -> Bool {
   tolerance = @tolerance else return false
@@ -142,7 +164,7 @@ fn State.calls_for(self, drawn: Draw, batch: Batch) -> Bool {
 }
 
 // Each `all_changes` unpacks every changed row, so the rules that only need their keys share one.
-fn changed_keys(rows: store.Table<RowKey, Row>, before: store.Table<RowKey, Row>) -> List<RowKey> {
+fn changed_keys(rows: Rows, before: Rows) -> List<RowKey> {
   var keys = List<RowKey>()
   _ = rows.all_changes(before, (key, _, _) => {
     keys.push(key)
@@ -211,6 +233,10 @@ pub State is saved_state.Stored {
       ((id, _)) => batches.read(id, found => found.supplier == tx.user_id) else true
     )
     tx.guard_rule("only its supplier changes a batch's rows", are_own)
+
+    // A supplier who's already over can still freeze, withdraw and be inspected.
+    fits = changed_rows.all(((id, _)) => not batches.has(id)) or after.is_within_quota(tx.user_id)
+    tx.guard_rule("no delivery leaves its supplier over their quota", fits)
 
     same_draw =
       batches.all_changes(before.batches, (_, earlier, later) => batch.keeps_draw(earlier, later))

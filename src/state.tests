@@ -4,6 +4,7 @@ import random
 import ./draw { Draw }
 import ./inspection { Inspection }
 import ./mark { Finding }
+import ./row { Value }
 
 // Returns the name of the rule that refuses this edit, or "" if it's allowed. Mia is a manager, and
 // Ivy and Ian are inspectors.
@@ -123,6 +124,60 @@ test "a supplier has at most 200 batches waiting" {
   (count, refusal) = each((200, ""), (201, "You have too many batches waiting for inspection."))
   expect broken_by(State {}, "acme", state => for i in 0..count { add_batch(edit state, "{i}") })
     == refusal
+}
+
+// Adds a batch whose rows count as this many bytes in all.
+fn add_bytes(edit state: State, id: Str, bytes: Int, added: Batch = march) {
+  row_count = bytes.ceil_div(400_000)
+  state.batches.put(id, Batch { ..added, row_count })
+  for number in 1..=row_count {
+    size = min(bytes - 400_000 * (number - 1), 400_000) - 3
+    values = List.filled_by<Value>(100, at => "v".repeat((size - 4_000 * at).clamp(0, 4_000)))
+    state.rows.put((id, number), Row { reference: "é", typist: "T", values })
+  }
+}
+
+const needs_room = "no delivery leaves its supplier over their quota"
+
+test "a supplier's quota counts their own batches, until the verdict" {
+  (stage, supplier, bytes, rule) = each<(batch.Stage, Str, Int, Str)>(
+    (:open, "acme", 10, ""),
+    (:open, "acme", 11, needs_room),
+    (:frozen, "acme", 11, needs_room),
+    (marked(2, true), "acme", 11, needs_room),
+    (marked(1, true), "acme", 11, ""),
+    (marked(1, false), "acme", 11, ""),
+    (:open, "zenith", 11, ""),
+  )
+  var before = State {}
+  add_bytes(edit before, "big", 49_999_990, Batch { ..march, stage, supplier })
+  expect broken_by(before, "acme", state => add_bytes(edit state, "c", bytes)) == rule
+}
+
+test "a supplier who's over their quota can do anything but deliver rows" {
+  var before = state_at(:open, row_count: 2)
+  add_bytes(edit before, "big", 50_000_000)
+  expect broken_by(before, "acme", state => set_stage(edit state, :frozen)) == ""
+  expect broken_by(before, "acme", state => {
+    state.batches.remove("b")
+    for number in 1..=2 { remove_row(edit state, number) }
+  }) == ""
+
+  // A replacement has to bring them within it.
+  expect broken_by(before, "acme", state => {
+    state.batches.put("b", march)
+    remove_row(edit state, 2)
+  }) == needs_room
+
+  expect broken_by(before, "acme", state => add_bytes(edit state, "big", 49_900_000)) == ""
+
+  set_stage(edit before, :frozen)
+  expect broken_by_stage(before, drawn(2, 50)) == ""
+  set_stage(edit before, drawn(2, 0))
+  expect broken_by(before, "ivy", state => {
+    set_stage(edit state, marked(2, false))
+    put_mark(edit state, :correct)
+  }) == ""
 }
 
 // The stage of a batch of `row_count` rows whose samples have just been drawn.
