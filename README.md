@@ -89,6 +89,11 @@ An upload or replacement that breaks either rule gets 409 `known_error`, and sav
 
 Only a manager's waiver removes a reference's known errors. It changes no mark, verdict or record, and a later verdict can leave new ones.
 
+## The quota
+A supplier's batches that have no verdict yet may hold at most 200,000 rows and 50,000,000 bytes between them, counting the UTF-8 bytes of each row's reference, typist and values. An upload or replacement that would leave them over either gets 409 `over_quota`, and saves nothing. A replacement counts in place of the rows that it replaces. A supplier who's already over can still freeze, withdraw and be inspected.
+
+Decided batches don't count, but they still take memory, whether they were accepted or rejected. So the server needs more as verdicts add up.
+
 ## What's proved and what's tested
 The proofs trust the store, sign-in and the system's random bytes. A server that refused every request would pass most of them, so that valid requests succeed is only tested.
 
@@ -121,7 +126,7 @@ These are proved of the types and functions that do the work:
 
 The last two trust each handler to pass on the real caller, which is tested.
 
-These are checked on every change, and tested, but not proved: only a manager changes the settings, the columns don't change once there's a batch, only its supplier changes an open batch or its rows, a supplier never marks a row, only its inspector or a manager changes a mark, only a manager removes known errors, and a supplier has at most 200 batches waiting.
+These are checked on every change, and tested, but not proved: only a manager changes the settings, the columns don't change once there's a batch, only its supplier changes an open batch or its rows, a supplier never marks a row, only its inspector or a manager changes a mark, only a manager removes known errors, no upload or replacement leaves a supplier over their quota, and a supplier has at most 200 batches waiting.
 
 These are only tested:
 - The chances above, for a plain random sample: at every tolerance for the sizes that come closest to them, and at generated sizes.
@@ -130,4 +135,4 @@ These are only tested:
 - That the other routes keep suppliers apart, the order of the main table, races, crashes and disk failures, and the largest batch, both alone and eight at once in 1 GB of memory.
 
 ## The code
-In src/, plan, draw, inspection, mark, known_error, record, batch and row have the rules as plain functions. state has the tables and the rules on every change, and access says who may do what. accounts, setup, batches, inspections, known_errors, main_table and suppliers have the routes. consistency and secrecy are only for proofs: of how the tables agree, and of what a supplier can't learn. NOTES.md has the open questions.
+In src/, plan, draw, inspection, mark, known_error, record, batch and row have the rules as plain functions. state has the tables and the rules on every change, and access says who may do what. accounts, setup, batches, inspections, known_errors, main_table and suppliers have the routes. consistency and secrecy are only for proofs: of how the tables agree, and of what a supplier can't learn. NOTES.md has the rules, and any open question.

@@ -157,6 +157,7 @@ fn add_batch(supplier: Supplier, request: Request, sent: Upload) -> Response {
     rows = admitted(state, tx.user_id, sent.rows)
     save_rows(edit state, tx.user_id, id, rows)
     state.batches.insert(id, batch)
+    check_quota(state, batch.supplier)
     Created(view(id, batch)).respond()
   })
 }
@@ -179,8 +180,16 @@ fn set_rows(supplier: Supplier, request: Request, id: Str, sent: Replacement) ->
     remove_rows(edit state, batch.supplier, id)
     save_rows(edit state, batch.supplier, id, rows)
     state.batches.put(id, batch)
+    check_quota(state, batch.supplier)
     http.json_of(200, view(id, batch))
   })
+}
+
+// Call this once the rows and their batch are in `state`. If it fails, none of that is saved.
+fn check_quota(state: State, supplier_id: Str) {
+  if not state.is_within_quota(supplier_id) {
+    fail error.conflict("your batches with no verdict would hold too much", code: "over_quota")
+  }
 }
 
 fn withdraw(supplier: Supplier, request: Request, id: Str) -> Response {

@@ -739,6 +739,34 @@ test "a supplier has at most 50,000,000 bytes with no verdict" {
   })
 }
 
+test "of several deliveries that arrive together, only those that fit the quota are saved" {
+  set_time_limit(5m)
+  with_server(() => {
+    acme = team("2").supplier
+    for at in 0..6 {
+      expect send(acme, long_rows("big{at}", 1_000)).status() == 201
+    }
+
+    expect send(acme, long_rows("last", 247)).status() == 201
+    open = path_of(send(acme, long_rows("open", 1)))
+
+    // There's room for two more rows, and each of these adds one.
+    replies = tasks.map_index(5, at => {
+      if at == 1 {
+        send_instead(acme, open, long_rows("swap", 2))
+      } else {
+        send(acme, long_rows("new{at}", 1))
+      }
+    })
+
+    expect replies.count(reply => reply.status() is 200 | 201) == 2
+    expect replies.count(reply => is_over_quota(reply)) == 3
+    listed = acme.get("/batches")
+    sizes = List.filled_by(listed.int_at("items.size"), at => listed.int_at("items.{at}.rows"))
+    expect sizes.sum() == 6_250
+  })
+}
+
 test "rows that are replaced as the batch is frozen land before the freeze, or not at all" {
   with_server(() => {
     staff = team()
