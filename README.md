@@ -133,6 +133,7 @@ These are only tested:
 - That a batch over the tolerance seldom passes when its rows are split among typists to dodge the sample. Seven such layouts are tried, at one size and tolerance.
 - That every row is equally likely to be drawn, and each typist gets their share.
 - That the other routes keep suppliers apart, the order of the main table, races, crashes and disk failures, and the largest batch, both alone and eight at once in 1 GB of memory.
+- What the quota counts, that a waiver forgets just its reference, and that a verdict is saved however large its corrections are.
 
 ## The code
 In src/, plan, draw, inspection, mark, known_error, record, batch and row have the rules as plain functions. state has the tables and the rules on every change, and access says who may do what. accounts, setup, batches, inspections, known_errors, main_table and suppliers have the routes. consistency and secrecy are only for proofs: of how the tables agree, and of what a supplier can't learn. NOTES.md has the rules, and any open question.
