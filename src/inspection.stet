@@ -109,6 +109,11 @@ pub fn Inspection.mark(edit self, number: Int, is_wrong: Bool) -> Bool {
       == if in_second and other == number { some(is_wrong) } else { (old @second_marks).get(other) }
   }
 
+  claim if result { @is_wrong(number) == some(is_wrong) }
+  claim every other: Int {
+    if other != number { @is_wrong(other) == (old self).is_wrong(other) }
+  }
+
   match @progress {
     :marking(:first) if @draw.first.has(number) => @first_marks[number] = is_wrong
     :marking(:second) if @draw.second.has(number) => @second_marks[number] = is_wrong

@@ -163,6 +163,9 @@ fn save_mark(edit state: State, id: Str, batch: Batch, number: RowNumber, made: 
     state.originals_cover_rows() and state.originals_have_rows()
   }
 
+  claim state.batches.row(id) is some(saved) and identical(saved, batch)
+  claim state.marks.row((id, number)) == some(made)
+
   state.batches.put(id, batch)
   state.marks.put((id, number), made)
   if batch.recorded_verdict() is some(verdict) {
