@@ -33,9 +33,7 @@ pub fn objection(known: [KnownError], values: [Value]) -> Objection? {
 fn allows(known: [KnownError], column: Int, value: Value) -> Bool {
   claim result == is_as_corrected(known, column, value)
 
-  for at, found in reverse known {
-    invariant every later in at..known.size { not changes(known[later], column) }
-
+  for found in reverse known {
     if found.finding is :corrected(right) and right.get(column) != found.typed.get(column) {
       return right.get(column) == some(value)
     }
