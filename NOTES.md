@@ -1,14 +1,14 @@
 # Notes
 
 ## Open questions
-- **Should a rejected batch's rows stop taking memory?** The quota only counts batches with no verdict, and nothing is removed after one. So a supplier's data still grows, as fast as inspectors decide their batches.
+None.
 
 ## Rules that must always hold
 1. Once a batch is frozen its rows never change, and no sample is drawn before that.
 2. Asking again never redraws a sample.
 3. No row is sampled twice within a batch.
 4. The verdict follows the error counts and the thresholds fixed when inspection began, and it's final.
-5. The main table has the rows of accepted batches, once each and with their corrections, and nothing else.
+5. The main table has the rows of accepted batches and of imported rescues, once each and with their corrections, and nothing else.
 6. A rejection never makes a supplier's next inspection more lenient.
 7. A supplier never marks a row, and never sees or changes another supplier's work.
 8. A supplier can't foresee a sample, or dodge it by how they order their rows or name their typists. They aren't told which rows are sampled until the verdict.
@@ -16,8 +16,12 @@
 10. Every row that counts toward a verdict has a saved mark, which names the inspector or manager who made it.
 11. A supplier's record changes with each rejection and each large enough acceptance, and in no other way.
 12. A batch's row count, and the list of references that are taken, always agree with the stored rows.
-13. No upload or replacement takes in a row that goes against one of its supplier's known errors. Only a verdict leaves those, and only a manager's waiver removes them.
+13. No upload, replacement or start of a rescue takes in a row that goes against one of its supplier's known errors. Only a verdict or a rescue's end leaves those, and only a manager's waiver removes them.
 14. No upload or replacement leaves a supplier over their quota, even when several arrive together.
+15. A rejected batch's rows reach the main table only by a manager's import, all at once, each with a saved mark and exactly that mark's values.
+16. No supplier's reference is in the main table twice, however rescues, uploads and verdicts overlap.
+17. A rescue never changes a verdict, a sample or a record.
+18. Only a rejected batch has a rescue, and at most one. Only a manager starts or ends it, and after its end neither it nor its marks change.
 
 ## Other rules
 - The tolerance is a ceiling. A batch just under it is usually rejected too, so a supplier has to aim for about a quarter of it.
@@ -28,6 +32,11 @@
 - A row marked `no_original` is an error, and is left out of the main table.
 - A mark can be changed by the inspector who made it, or by a manager, until the last row of its sample is marked. That last mark decides at once. Sending the mark that a row already has always succeeds.
 - A supplier can't send a reference that's already in one of their batches. It's free again once its row is replaced or withdrawn, its batch is rejected, or its batch is accepted without it for having no original. Its known errors still apply.
+- A rescue takes back all of its batch's references. They're free again if it's abandoned, and an import frees those with no original.
+- A sample's mark is still a known error until a waiver, even if a later correction has overruled it. So it carries over to a rescue, which gets `known_error` until that reference is waived.
+- A waiver during a rescue leaves its carried marks as they are. Sending a carried mark again doesn't make it one that was made during the rescue.
+- A rescue's mark with several faults gets the first of these: `no_rescue`, 404 for the row, 400 for its corrections, `rescue_over`, and `already_marked`.
+- Rejected batches keep their rows, since a rescue needs them.
 - A correction that repeats the typed value isn't one, and leaves no known error for that column.
 - A waiver's reference has the form of any other, or it gets 400.
 - An upload or replacement with several faults gets the first of these: 400 for a malformed row, `known_error`, `duplicate_reference`, `over_quota`, and the limit of 200 batches.
