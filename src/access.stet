@@ -35,8 +35,8 @@ pub fn visible_supplier(caller: SignedIn<Text>) -> Text {
   if role.of_rank(caller.role) is :supplier { caller.id } else { "" }
 }
 
-// Every route that's about one batch finds it here. Another supplier's gets 404, as if it didn't
-// exist.
+// Every route that's about one batch finds it here, unless it's only for managers. Another
+// supplier's gets 404, as if it didn't exist.
 pub fn find_batch(state: State, caller: SignedIn<Text>, id: Str) -> Batch {
   claim if succeeds and caller.role == Role.supplier.rank { result.supplier == caller.id }
 
@@ -46,6 +46,11 @@ pub fn find_batch(state: State, caller: SignedIn<Text>, id: Str) -> Batch {
   }
 
   found
+}
+
+// A manager sees every supplier's batches.
+pub fn find_any_batch(state: State, _: Manager, id: Str) -> Batch {
+  error.found(state.batches.get(id))
 }
 
 // A supplier may hold the originals, so they don't learn which rows are sampled until the verdict.

@@ -10,6 +10,7 @@ import ./inspection { Inspection, Marks }
 import ./known_errors
 import ./plan { Plan }
 import ./paging { Listing, Wanted }
+import ./rescue { Phase }
 import ./role { Role }
 import ./row { Name, Row, RowCount, SentName, SentRow }
 import ./state { database, Original, RowKey, Rows, State }
@@ -37,10 +38,12 @@ pub data BatchView is Json {
   rows: Int,
   status: Status,
   inspection: InspectionView?,
+  rescue: RescueView?,
 }
 
 pub data InspectionView { plan: Plan, first_sample: Tally, second_sample: Tally? }
 pub data Tally { marked: Int, errors: Int }
+pub data RescueView { state: Phase, marked: Int, errors: Int }
 
 fn tally(marks: Marks) -> Tally {
   Tally { marked: marks.size, errors: inspection.errors(marks) }
@@ -54,7 +57,15 @@ fn inspection_view(begun: Inspection) -> InspectionView {
   }
 }
 
-pub fn view(id: Str, batch: Batch) -> BatchView {
+fn rescue_view(state: State, id: Str) -> RescueView? {
+  RescueView {
+    state: try state.phase_of(id),
+    marked: state.rescue_marks.count_under(id),
+    errors: state.rescue_marks.count_by(it => it.errors, id),
+  }
+}
+
+pub fn view(state: State, id: Str, batch: Batch) -> BatchView {
   BatchView {
     id,
     supplier: batch.supplier,
@@ -63,6 +74,7 @@ pub fn view(id: Str, batch: Batch) -> BatchView {
     rows: batch.row_count,
     status: batch.status(),
     inspection: if batch.stage is :drawn(begun) { inspection_view(begun) } else { none },
+    rescue: rescue_view(state, id),
   }
 }
 
@@ -89,7 +101,7 @@ fn list_for(
 
   key = (access.visible_supplier(caller), status?.name else "")
   listed = state.batches.all_with_key(it => it.listed, key)
-  paging.listing(listed.page(wanted.from, wanted.limit, (id, batch) => view(id, batch)))
+  paging.listing(listed.page(wanted.from, wanted.limit, (id, batch) => view(state, id, batch)))
 }
 
 fn show(caller: SignedIn<Text>, request: Request, id: Str) -> BatchView {
@@ -97,7 +109,7 @@ fn show(caller: SignedIn<Text>, request: Request, id: Str) -> BatchView {
 }
 
 pub fn batch_for(state: State, caller: SignedIn<Text>, id: Str) -> BatchView {
-  view(id, access.find_batch(state, caller, id))
+  view(state, id, access.find_batch(state, caller, id))
 }
 
 pub data RowView is Json { row: Int, reference: Text, typist: Text, values: Map<Text, Text> }
@@ -158,7 +170,7 @@ fn add_batch(supplier: Supplier, request: Request, sent: Upload) -> Response {
     save_rows(edit state, tx.user_id, id, rows)
     state.batches.insert(id, batch)
     check_quota(state, batch.supplier)
-    Created(view(id, batch)).respond()
+    Created(view(state, id, batch)).respond()
   })
 }
 
@@ -181,7 +193,7 @@ fn set_rows(supplier: Supplier, request: Request, id: Str, sent: Replacement) ->
     save_rows(edit state, batch.supplier, id, rows)
     state.batches.put(id, batch)
     check_quota(state, batch.supplier)
-    http.json_of(200, view(id, batch))
+    http.json_of(200, view(state, id, batch))
   })
 }
 
@@ -210,7 +222,7 @@ fn freeze(supplier: Supplier, request: Request, id: Str) -> Response {
       state.batches.put(id, batch)
     }
 
-    http.json_of(200, view(id, batch))
+    http.json_of(200, view(state, id, batch))
   })
 }
 
@@ -305,17 +317,22 @@ fn save_rows(edit state: State, supplier_id: Str, id: Str, rows: [Row]) {
       }
     }
 
-    if state.originals.get((supplier_id, typed.reference)) is some(holder) {
-      problem = if holder == id {
-        error.conflict("is repeated in this batch", code: "duplicate_reference")
-      } else {
-        error.conflict("is in another of your batches", code: "duplicate_reference")
-      }
-
-      fail error.with_field(problem, "rows[{at}].reference")
-    }
-
-    state.originals.insert((supplier_id, typed.reference), id)
+    take_original(edit state, supplier_id, id, at, typed.reference)
     state.rows.insert((id, at + 1), typed)
   }
+}
+
+// Lists a reference as the batch's. Fails with 409, which names `rows[at]`, unless it's free.
+pub fn take_original(edit state: State, supplier_id: Str, id: Str, at: Int, reference: Str) {
+  if state.originals.get((supplier_id, reference)) is some(holder) {
+    problem = if holder == id {
+      error.conflict("is repeated in this batch", code: "duplicate_reference")
+    } else {
+      error.conflict("is in another of your batches", code: "duplicate_reference")
+    }
+
+    fail error.with_field(problem, "rows[{at}].reference")
+  }
+
+  state.originals.insert((supplier_id, reference), id)
 }

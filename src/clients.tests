@@ -75,6 +75,13 @@ pub fn known_error_in(refusal: Reply) -> Text {
   refusal.text_at("field")
 }
 
+// Returns the code of a 409, and then its field if it names one.
+pub fn conflict_in(refusal: Reply) -> Text {
+  expect refusal.status() == 409
+  code = refusal.text_at("error")
+  if refusal.body.contains(`"field"`) { "{code} {refusal.text_at("field")}" } else { code }
+}
+
 pub fn is_over_quota(reply: Reply) -> Bool {
   reply.status() == 409 and reply.text_at("error") == "over_quota"
 }
@@ -186,4 +193,29 @@ pub fn Team.inspect_partly(self, to_draw: [Text], path: Str, count: Int) -> Repl
   }
 
   @inspector.get(path)
+}
+
+// Returns the rows inv-1 and so on, each typed as Ann and 80.00.
+pub fn invoices(row_count: Int, prefix: Str = "inv") -> List<SentRow> {
+  List.filled_by(row_count, at => invoice("{prefix}-{at + 1}", "Ann", "80.00"))
+}
+
+pub fn amount_is(value: Str) -> Text { correction("amount", value) }
+
+// Has a batch of these rows rejected by one mark for each of them. Returns its path.
+pub fn Team.reject(self, rows: [SentRow], reports: [Text]) -> Text {
+  path = path_of(send(@supplier, rows))
+  expect @inspect(path, List.filled_by(reports.size, at => (at + 1, reports[at]))) == "rejected"
+  path
+}
+
+// Sends a manager's step of a rescue, which is "" for the start, "/import" or "/abandon".
+pub fn Team.rescue(self, path: Str, step: Str = "") -> Reply {
+  @manager.post("{path}/rescue{step}", "")
+}
+
+// Returns the state of the batch's rescue, and how many rows it has marked and wrong.
+pub fn rescue_in(shown: Reply) -> (Text, Int, Int) {
+  expect shown.status() == 200 and shown.text_at("status") == "rejected"
+  (shown.text_at("rescue.state"), shown.int_at("rescue.marked"), shown.int_at("rescue.errors"))
 }

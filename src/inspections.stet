@@ -38,7 +38,7 @@ fn draw_sample(inspector: Inspector, request: Request, id: Str) -> Response {
       :drawn(_) => {}
     }
 
-    http.json_of(200, batches.view(id, batch))
+    http.json_of(200, batches.view(state, id, batch))
   })
 }
 
@@ -132,7 +132,7 @@ fn mark_row(
     if state.marks.get((id, number)) is some(earlier) {
       // A repeat succeeds even after the verdict, so it's safe to retry a mark whose reply was
       // lost.
-      if earlier.finding == finding { return http.json_of(200, batches.view(id, batch)) }
+      if earlier.finding == finding { return http.json_of(200, batches.view(state, id, batch)) }
       if not access.may_change(inspector, earlier) {
         fail error.conflict("another inspector has marked that row", code: "already_marked")
       }
@@ -149,7 +149,7 @@ fn mark_row(
       marked_at: tx.now,
     })
 
-    http.json_of(200, batches.view(id, batch))
+    http.json_of(200, batches.view(state, id, batch))
   })
 }
 

@@ -56,15 +56,18 @@ pub spec fn has_gained(before: State, after: State, original: Original, key: Row
 pub fn enforce(state: State, supplier_id: Str, rows: [Row]) {
   claim succeeds == every typed in rows { state.objection_to(supplier_id, typed) is none }
 
-  for at, typed in rows {
-    (reason, field): (error.Sentence, Str) = match state.objection_to(supplier_id, typed) {
-      none => continue
-      some(:no_original) => ("was found to have no original", "reference")
-      some(:uncorrected) => ("must have the corrections that an inspector made", "values")
-    }
+  for at, typed in rows { enforce_at(state, supplier_id, at, typed) }
+}
 
-    fail error.with_field(error.conflict(reason, code: "known_error"), "rows[{at}].{field}")
+// The same for one row, which the refusal names as `rows[at]`.
+pub fn enforce_at(state: State, supplier_id: Str, at: Int, typed: Row) {
+  (reason, field): (error.Sentence, Str) = match state.objection_to(supplier_id, typed) {
+    none => return
+    some(:no_original) => ("was found to have no original", "reference")
+    some(:uncorrected) => ("must have the corrections that an inspector made", "values")
   }
+
+  fail error.with_field(error.conflict(reason, code: "known_error"), "rows[{at}].{field}")
 }
 
 data Waiver is Json { reference: SentName }

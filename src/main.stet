@@ -16,6 +16,7 @@ import ./draw { Draw }
 import ./inspections
 import ./known_errors
 import ./main_table
+import ./rescues
 import ./role { Role }
 import ./secrecy
 import ./setup
@@ -34,6 +35,7 @@ fn add_routes(edit router: http.Router<Text>) {
   setup.add_routes(edit router)
   batches.add_routes(edit router)
   inspections.add_routes(edit router)
+  rescues.add_routes(edit router)
   known_errors.add_routes(edit router)
   main_table.add_routes(edit router)
   suppliers.add_routes(edit router)

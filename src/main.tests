@@ -8,7 +8,7 @@ import server/two_worlds
 import ./clients {
   add_account, batch_body, correct, deliver, wrong, hire, log_in, rows_body, sampled, team,
   set_tolerance, set_up, upload, correction, invoice, known_error_in, no_original, path_of, send,
-  send_instead, is_over_quota, long_rows,
+  send_instead, is_over_quota, long_rows, amount_is, conflict_in, invoices, rescue_in,
 }
 
 with scenarios
@@ -847,6 +847,104 @@ test "whatever fails, the verdict, the import and the record are saved together 
   })
 }
 
+test "only a manager starts a rescue, and only of a rejected batch" {
+  with_server(() => {
+    staff = team("2")
+    (acme, accepted) = (staff.supplier, staff.begin("accepted", 1))
+    expect staff.mark_sample(accepted, "first", 0) == "accepted"
+    for path in [upload(acme, "a", 1), deliver(acme, "b", 1), staff.begin("c", 1), accepted] {
+      expect conflict_in(staff.rescue(path)) == "not_rejected"
+    }
+
+    expect staff.rescue("/batches/nothing").status() == 404
+    path = staff.reject(invoices(3), [amount_is("8.00"), no_original, correct])
+    for outsider in [acme, staff.inspector] {
+      expect outsider.post("{path}/rescue", "").status() == 403
+    }
+
+    expect not acme.get(path).contains("rescue")
+    started = staff.rescue(path)
+    expect started.json_at("rescue") == `{"state":"checking","marked":3,"errors":2}`
+
+    // Wherever the batch is shown, so is its rescue.
+    for shown in [
+      staff.rescue(path),
+      acme.get(path),
+      acme.post("{path}/freeze", ""),
+      staff.inspector.post("{path}/sample", ""),
+      staff.inspector.put("{path}/sample/3", correct),
+    ] {
+      expect shown.body == started.body
+    }
+
+    expect acme.get("/batches?status=rejected").json_at("items.0") == started.body
+  })
+}
+
+test "a rescue takes back all of its references, and carries no mark that has been waived" {
+  with_server(() => {
+    staff = team("2")
+    rows = invoices(4)
+    path = staff.reject(rows, [amount_is("8.00"), no_original, correct, no_original])
+    for reference in ["inv-1", "inv-2"] { expect staff.waive(staff.manager, reference) == 204 }
+    expect rescue_in(staff.rescue(path)) == ("checking", 2, 1)
+    expect staff.waive(staff.manager, "inv-4") == 204
+    expect rescue_in(staff.rescue(path)) == ("checking", 2, 1)
+    for typed in rows {
+      expect conflict_in(send(staff.supplier, [typed])) == "duplicate_reference rows[0].reference"
+    }
+  })
+}
+
+test "a rescue doesn't start if a reference is taken, or a row goes against a known error" {
+  with_server(() => {
+    staff = team("2")
+    rows = invoices(2)
+    first = staff.reject(rows, [amount_is("8.00"), correct])
+    second = path_of(send(staff.supplier, rows[1..]))
+    expect conflict_in(staff.rescue(first)) == "duplicate_reference rows[1].reference"
+    expect staff.inspect(second, [(1, amount_is("7.00"))]) == "rejected"
+    expect known_error_in(staff.rescue(first)) == "rows[1].values"
+    expect not staff.manager.get(first).contains("rescue")
+    expect send(staff.supplier, [invoice("inv-1", "Ann", "8.00")]).status() == 201
+
+    // A known error is named even if an earlier row is a duplicate.
+    expect known_error_in(staff.rescue(first)) == "rows[1].values"
+    expect rescue_in(staff.rescue(second)) == ("checking", 1, 1)
+  })
+}
+
+test "a carried correction has to pass what a later inspection found" {
+  (later, field) = each((amount_is("80.00"), "values"), (no_original, "reference"))
+  with_server(() => {
+    staff = team("2")
+    first = staff.reject(invoices(1), [amount_is("8.00")])
+    _ = staff.reject([invoice("inv-1", "Ann", "8.00")], [later])
+    expect known_error_in(staff.rescue(first)) == "rows[0].{field}"
+
+    // A known error that's left after a waiver doesn't bring the first mark back.
+    expect staff.waive(staff.manager, "inv-1") == 204
+    _ = staff.reject([invoice("inv-1", "Bo", "80.00")], [correction("payee", "Ann")])
+    expect rescue_in(staff.rescue(first)) == ("checking", 0, 0)
+  })
+}
+
+test "of a rescue's start and an upload of one of its rows, just one succeeds" {
+  with_server(() => {
+    staff = team("2")
+    rows = invoices(2)
+    path = staff.reject(rows, [wrong, correct])
+    replies = simulate(only: [], () => tasks.map_index(2, i => {
+      if i == 0 { staff.rescue(path) } else { send(staff.supplier, rows[1..]) }
+    }))
+
+    expect (replies[0].status(), replies[1].status()) is (200, 409) | (409, 201)
+    for reply in replies {
+      if reply.status() == 409 { expect reply.text_at("error") == "duplicate_reference" }
+    }
+  })
+}
+
 // The next two tests find each route by themselves. If one of them can't make a request work, send
 // that route one here.
 fn set_up_supplier(name: Str) -> Customer {
@@ -866,6 +964,7 @@ fn set_up_supplier(name: Str) -> Customer {
   _ = staff.mark_sample(staff.begin("{name}-rejected", 1), "first", 1)
   _ = staff.mark_sample(staff.begin("{name}-waived", 1), "first", 1)
   _ = staff.waive(mia, "{name}-waived-1")
+  _ = staff.rescue(staff.reject(invoices(2, "{name}-checked"), [wrong, wrong]))
   spare = log_in(name)
   Customer {
     people: [supplier],
@@ -875,11 +974,13 @@ fn set_up_supplier(name: Str) -> Customer {
       "/accounts/*",
       "PUT /settings/*",
       "POST PUT /batches/:id/sample/*",
+      "POST PUT /batches/:id/rescue/*",
       "/suppliers/:id/waivers",
     ],
     refused: [
       (inspector, "/accounts/*"),
       (inspector, "PUT /settings/*"),
+      (inspector, "POST /batches/:id/rescue/*"),
       (inspector, "/suppliers/:id/waivers"),
     ],
     leavers: [(spare, spare.new_request("POST", "/logout", ""))],

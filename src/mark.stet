@@ -14,6 +14,14 @@ pub data Mark { finding: Finding, inspector: Text, marked_at: Moment }
 
 pub type Outcome = correct | wrong | no_original
 
+pub fn Finding.outcome(self) -> Outcome {
+  match self {
+    :correct => :correct
+    :corrected(_) => :wrong
+    :no_original => :no_original
+  }
+}
+
 // A finding as it's sent and shown, with only the values that change.
 pub data Report is Json { result: Outcome, corrections: Map<Text, Value> = Map() }
 

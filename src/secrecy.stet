@@ -23,11 +23,11 @@ fn looks_the_same(one: Inspection, other: Inspection) -> Bool {
 fn counts(marks: Marks) -> (Int, Int) { (marks.size, marks.count((_, is_wrong) => is_wrong)) }
 
 // This view is also each item of GET /batches, and the reply to freezing a batch again.
-pub proof fn views_agree(id: Str, found: Batch, other: Inspection) {
+pub proof fn views_agree(state: State, id: Str, found: Batch, other: Inspection) {
   require found.stage is :drawn(begun) and looks_the_same(begun, other)
   claim identical(
-    batches.view(id, found),
-    batches.view(id, Batch { ..found, stage: :drawn(other) }),
+    batches.view(state, id, found),
+    batches.view(state, id, Batch { ..found, stage: :drawn(other) }),
   )
 }
 

@@ -1,5 +1,5 @@
 // The stored data, and the rules that every change to it has to pass.
-part consistency
+part consistency, rescued
 
 import server/saved_state { Tx }
 import server/store
@@ -7,9 +7,10 @@ import ./batch { Batch }
 import ./draw { Draw }
 import ./inspection { Marks }
 import ./known_error { KnownError, Objection }
-import ./mark { Mark }
+import ./mark { Mark, Outcome }
 import ./plan { Tolerance }
 import ./record { Record }
+import ./rescue { Phase, Rescue, RescueMark }
 import ./role { Role }
 import ./row { Name, Row }
 
@@ -55,6 +56,17 @@ pub ImportedIndexes is store.Indexes<RowKey, ImportedRow> {
   }
 }
 
+// The rows that each rescue has found to be errors, by its batch's id.
+pub data RescueMarkIndexes { errors: store.Index<Text> }
+
+pub RescueMarkIndexes is store.Indexes<RowKey, RescueMark> {
+  fn add_keys(edit self, key: RowKey, checked: RescueMark) {
+    if checked.outcome() is not :correct { @errors.add(key.0) }
+  }
+}
+
+pub type RescueMarks = store.Table<RowKey, RescueMark, store.InMemory, RescueMarkIndexes>
+
 pub type State {
   pub columns: List<Name> = [],
   pub tolerance: Tolerance? = none,
@@ -73,6 +85,8 @@ pub type State {
   pub known_errors: store.Table<(Text, Text), List<RowKey>> = store.Table(),
   pub records: store.Table<Text, Record> = store.Table(),  // by supplier
   pub main_table: store.Table<RowKey, ImportedRow, store.InMemory, ImportedIndexes> = store.Table(),
+  pub rescues: store.Table<Text, Rescue> = store.Table(),  // by batch
+  pub rescue_marks: RescueMarks = store.Table(),
 }
 
 pub State is store.Tables
@@ -191,6 +205,8 @@ pub State is saved_state.Stored {
       known_errors,
       records,
       main_table,
+      rescues,
+      rescue_marks,
     } = after
 
     // Rows are stored without their columns' names.
@@ -374,16 +390,56 @@ pub State is saved_state.Stored {
     )
     tx.guard_rule("only a manager removes known errors", are_waived)
 
+    is_rescuable = rescues.all_changes(before.rescues, (id, earlier, later) => {
+      changed = later else return false
+      before.is_rejected(id, changed.supplier) and earlier is none and changed.phase is :checking
+    })
+
+    kept_is_rescuable =
+      tx.keeps_rule("a rescue is of a rejected batch, and starts and ends once", is_rescuable)
+    proved require kept_is_rescuable
+
+    by_manager = rescues.all_changes(before.rescues, (_, _, _) => tx.role >= Role.manager.rank)
+    tx.guard_rule("only a manager starts or ends a rescue", by_manager)
+
+    all_carried = rescues.all_changes(before.rescues, (id, earlier, _) => {
+      if earlier is not none { return true }
+      marks.keys_in(:under(id)).all(key => after.rescue_outcome(key) == before.carried_outcome(key))
+    })
+
+    only_carried = rescue_marks.all_changes(before.rescue_marks, (key, _, later) => {
+      some(:carried(outcome)) = later else return false
+      starts_rescue(before, after, key.0) and before.carried_outcome(key) == some(outcome)
+    })
+
+    is_carried = all_carried and only_carried
+    kept_is_carried =
+      tx.keeps_rule("a rescue starts with just the marks that carry over", is_carried)
+    proved require kept_is_carried
+
+    is_clear = rescues.all_changes(before.rescues, (id, earlier, later) => {
+      started = later else return true
+      earlier is not none or rows.keys_in(:under(id)).all(key => {
+        before.objection_to(started.supplier, after.rescued_row(key) else return true) is none
+      })
+    })
+
+    kept_is_clear = tx.keeps_rule("no rescue starts against a known error", is_clear)
+    proved require kept_is_clear
+
     // consistency.stet says just which originals are listed. To check that here would take reading
     // all of a batch's rows again.
     is_timely = originals.all_changes(before.originals, (_, earlier, later) => {
-      if later is some(id) and (after.is_frozen(id) or not batches.has(id)) { return false }
+      if later is some(id) and not starts_rescue(before, after, id) {
+        if after.is_frozen(id) or not batches.has(id) { return false }
+      }
+
       holder = earlier else return true
       not before.is_frozen(holder) or (after.is_decided(holder) and not before.is_decided(holder))
     })
 
     tx.guard_rule(
-      "originals are listed while a batch is open, and freed then or by its verdict",
+      "originals only change hands while a batch is open, or by its verdict or its rescue",
       is_timely,
     )
 

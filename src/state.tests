@@ -457,10 +457,65 @@ test "only a manager removes known errors" {
   expect broken_by(before, user, state => state.known_errors.remove(("acme", "b-1"))) == broken
 }
 
-test "originals are listed while a batch is open, and freed then or by its verdict" {
-  rule = "originals are listed while a batch is open, and freed then or by its verdict"
+test "originals only change hands while a batch is open, or by its verdict or its rescue" {
+  rule = "originals only change hands while a batch is open, or by its verdict or its rescue"
   before = state_at(each(batch.Stage.frozen, drawn(1, 0), marked(1, false)))
   expect broken_by(before, "acme", state => state.originals.put(("acme", "b-2"), "b")) == rule
   expect broken_by(before, "acme", state => state.originals.put(("acme", "c-1"), "c")) == rule
   expect broken_by(before, "acme", state => state.originals.remove(("acme", "b-1"))) == rule
+}
+
+fn put_rescue(edit state: State, phase: Phase = :checking, supplier: Str = "acme") {
+  state.rescues.put("b", Rescue { supplier, phase })
+}
+
+fn start_rescue(edit state: State, outcome: Outcome) {
+  put_rescue(edit state)
+  state.rescue_marks.put(("b", 1), :carried(outcome))
+  state.originals.put(("acme", "b-1"), "b")
+}
+
+const needs_rejection = "a rescue is of a rejected batch, and starts and ends once"
+
+test "a rescue is of a rejected batch, and starts once" {
+  for stage in [batch.Stage.open, :frozen, drawn(1, 0), marked(1, false)] {
+    expect broken_by(state_at(stage), "mia", state => put_rescue(edit state)) == needs_rejection
+  }
+
+  var before = state_at(marked(1, true))
+  expect broken_by(before, "mia", state => put_rescue(edit state)) == ""
+  expect broken_by(before, "mia", state => put_rescue(edit state, :abandoned)) == needs_rejection
+  expect broken_by(before, "mia", state => put_rescue(edit state, supplier: "zenith"))
+    == needs_rejection
+  put_rescue(edit before)
+  expect broken_by(before, "mia", state => state.rescues.remove("b")) == needs_rejection
+}
+
+test "only a manager starts a rescue" {
+  expect broken_by(state_at(marked(1, true)), each("ivy", "acme"), state => put_rescue(edit state))
+    == "only a manager starts or ends a rescue"
+}
+
+test "a rescue starts with just the marks that carry over" {
+  rule = "a rescue starts with just the marks that carry over"
+  var before = state_knowing(:no_original)
+  expect broken_by(before, "mia", state => start_rescue(edit state, :no_original)) == ""
+  expect broken_by(before, "mia", state => start_rescue(edit state, :correct)) == rule
+  expect broken_by(before, "mia", state => put_rescue(edit state)) == rule
+  expect broken_by(before, "mia", state => state.rescue_marks.put(("b", 1), :carried(:no_original)))
+    == rule
+
+  before.known_errors.remove(("acme", "b-1"))
+  expect broken_by(before, "mia", state => put_rescue(edit state)) == ""
+  expect broken_by(before, "mia", state => start_rescue(edit state, :no_original)) == rule
+}
+
+test "no rescue starts against a known error" {
+  (amount, rule) = each(("6", ""), ("7", "no rescue starts against a known error"))
+  var before = state_knowing(:corrected(["6"]))
+  before.rows.put(("c", 1), Row { ..typed, values: ["8"] })
+  later = Mark { finding: :corrected([amount]), inspector: "ivy", marked_at: Moment.epoch() }
+  before.marks.put(("c", 1), later)
+  before.known_errors.put(("acme", "b-1"), [("b", 1), ("c", 1)])
+  expect broken_by(before, "mia", state => start_rescue(edit state, :wrong)) == rule
 }

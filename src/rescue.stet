@@ -1,0 +1,21 @@
+// A check of every row of a rejected batch. It's stored apart from the batch and its sample's
+// marks, which never change after the verdict.
+import json { Json }
+import ./mark { Mark, Outcome }
+
+pub type Phase = checking | imported | abandoned
+pub Phase is Json
+
+// `supplier` is the batch's, and is repeated here so that their rescues can be listed.
+pub data Rescue { supplier: Text, phase: Phase = :checking }
+
+// `carried` stands for the sample's mark on the same row. Copies of a sample's corrections could be
+// too large for one change to save.
+pub type RescueMark = carried(Outcome) | made(Mark)
+
+pub fn RescueMark.outcome(self) -> Outcome {
+  match self {
+    :carried(outcome) => outcome
+    :made(made) => made.finding.outcome()
+  }
+}

@@ -1,0 +1,43 @@
+// What the tables say about rescues, for the routes and the rules alike.
+part of state
+
+pub fn State.phase_of(self, id: Str) -> Phase? { @rescues.read(id, found => found.phase) }
+
+fn State.is_rejected(self, id: Str, supplier_id: Str) -> Bool {
+  @batches.read(id, found => found.status() is :rejected and found.supplier == supplier_id)
+    else false
+}
+
+fn starts_rescue(before: State, after: State, id: Str) -> Bool {
+  not before.rescues.has(id) and after.rescues.has(id)
+}
+
+// Returns the outcome of the sample's mark on this row, if a rescue that starts now carries it
+// over.
+pub fn State.carried_outcome(self, key: RowKey) -> Outcome? {
+  outcome = try @marks.read(key, made => made.finding.outcome())
+  if outcome is :correct or @errors_of(try @error_left_by(key)).has(key) { outcome } else { none }
+}
+
+// Unlike `rescue_mark`, this doesn't copy the corrections.
+pub fn State.rescue_outcome(self, key: RowKey) -> Outcome? {
+  @rescue_marks.read(key, checked => checked.outcome())
+}
+
+// Returns the mark that the row has in its batch's rescue, whether it was carried or made there.
+pub fn State.rescue_mark(self, key: RowKey) -> Mark? {
+  match try @rescue_marks.get(key) {
+    :carried(_) => @marks.get(key) else panic("a mark is never removed")
+    :made(made) => made
+  }
+}
+
+// Returns the row with its rescue's corrections, or none if it's marked as having no original.
+pub fn State.rescued_row(self, key: RowKey) -> Row? {
+  typed = try @rows.get(key)
+  match @rescue_mark(key)?.finding {
+    none | some(:correct) => typed
+    some(:corrected(values)) => Row { ..typed, values }
+    some(:no_original) => none
+  }
+}
