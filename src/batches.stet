@@ -78,7 +78,7 @@ pub fn view(state: State, id: Str, batch: Batch) -> BatchView {
   }
 }
 
-data Filter is http.Query { status: Status? }
+data Filter is http.Query { status: Status?, rescue: Phase? }
 
 fn list(
   caller: SignedIn<Text>,
@@ -86,21 +86,29 @@ fn list(
   filter: Filter,
   wanted: Wanted,
 ) -> Listing<BatchView> {
-  database.read(request, state => list_for(state, caller, filter.status, wanted))
+  database.read(request, state => list_for(state, caller, filter, wanted))
 }
 
 fn list_for(
   state: State,
   caller: SignedIn<Text>,
-  status: Status?,
+  filter: Filter,
   wanted: Wanted,
 ) -> Listing<BatchView> {
-  claim if caller.role == Role.supplier.rank and caller.id != "" {
+  claim if succeeds and caller.role == Role.supplier.rank and caller.id != "" {
     every item in result.items { item.supplier == caller.id }
   }
 
-  key = (access.visible_supplier(caller), status?.name else "")
-  listed = state.batches.all_with_key(it => it.listed, key)
+  supplier_id = access.visible_supplier(caller)
+  if filter.rescue is some(phase) {
+    // Only a rejected batch has a rescue.
+    if (filter.status else :rejected) is not :rejected { return Listing { items: [], next: none } }
+    rescued = state.rescues.all_with_key(it => it.listed, (supplier_id, phase.name))
+    page = rescued.page(wanted.from, wanted.limit, (id, _) => batch_for(state, caller, id))
+    return paging.listing(page)
+  }
+
+  listed = state.batches.all_with_key(it => it.listed, (supplier_id, filter.status?.name else ""))
   paging.listing(listed.page(wanted.from, wanted.limit, (id, batch) => view(state, id, batch)))
 }
 

@@ -219,3 +219,19 @@ pub fn rescue_in(shown: Reply) -> (Text, Int, Int) {
   expect shown.status() == 200 and shown.text_at("status") == "rejected"
   (shown.text_at("rescue.state"), shown.int_at("rescue.marked"), shown.int_at("rescue.errors"))
 }
+
+// Returns the number in `field` of each item of a list, from all of its pages. `query` ends with a
+// "?" or an "&".
+pub fn all_listed(client: TestClient, query: Str, field: Str = "row") -> List<Int> {
+  var numbers = List<Int>(), from = ""
+  loop {
+    page = client.get("{query}from={from}")
+    for at in 0..page.int_at("items.size") { numbers.push(page.int_at("items.{at}.{field}")) }
+    if page.json_at("next") == "null" { return numbers }
+    from = page.text_at("next")
+  }
+}
+
+pub fn unmarked(client: TestClient, path: Str) -> List<Int> {
+  all_listed(client, "{path}/rescue?unmarked=true&")
+}

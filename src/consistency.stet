@@ -10,6 +10,7 @@ pub spec fn State.is_consistent(self) -> Bool {
     and @originals_cover_rows()
     and @originals_have_rows()
     and @references_differ()
+    and @rescues_are_of_rejections()
 }
 
 pub proof fn new_state_is_consistent() { claim State {}.is_consistent() }
@@ -33,6 +34,16 @@ spec fn State.marks_match_counts(self) -> Bool {
   every key: RowKey {
     @counts_as_wrong(key) == @marks.row(key).map(made => made.finding is not :correct)
   }
+}
+
+// Only a rejected batch has a rescue, and only a rescue's rows have its marks.
+spec fn State.rescues_are_of_rejections(self) -> Bool {
+  every id: Text {
+    if @rescues.row(id) is some(found) { @is_rejected(id, found.supplier) }
+  }
+    and every key: RowKey {
+      if @rescue_marks.row(key) is not none { @rescues.row(key.0) is not none }
+    }
 }
 
 // The main table has the rows of the accepted batches, with their corrections, and nothing else.

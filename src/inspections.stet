@@ -74,7 +74,7 @@ pub data MarkView {
   marked_at: Moment,
 }
 
-fn mark_view(made: Mark, typed: [Value], columns: [Name]) -> MarkView {
+pub fn mark_view(made: Mark, typed: [Value], columns: [Name]) -> MarkView {
   report = made.finding.to_report(typed, columns)
   MarkView {
     result: report.result,

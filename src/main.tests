@@ -3,12 +3,13 @@ import json
 import tasks
 import server/access_test { Customer }
 import server/request_search
-import server/scenarios { anonymous, kill, start }
+import server/scenarios { TestClient, anonymous, kill, start }
 import server/two_worlds
 import ./clients {
   add_account, batch_body, correct, deliver, wrong, hire, log_in, rows_body, sampled, team,
   set_tolerance, set_up, upload, correction, invoice, known_error_in, no_original, path_of, send,
-  send_instead, is_over_quota, long_rows, amount_is, conflict_in, invoices, rescue_in,
+  send_instead, is_over_quota, long_rows, amount_is, conflict_in, invoices, rescue_in, all_listed,
+  unmarked,
 }
 
 with scenarios
@@ -942,6 +943,59 @@ test "of a rescue's start and an upload of one of its rows, just one succeeds" {
     for reply in replies {
       if reply.status() == 409 { expect reply.text_at("error") == "duplicate_reference" }
     }
+  })
+}
+
+test "a rescue lists its rows as the sample does, for staff and its supplier" {
+  with_server(() => {
+    staff = team("2")
+    path = staff.reject(invoices(4), [amount_is("8.00"), no_original, correct, no_original])
+    sample = staff.supplier.get("{path}/sample")
+    for listed in [path, staff.begin("begun", 1), upload(staff.supplier, "open", 1)] {
+      expect conflict_in(staff.supplier.get("{listed}/rescue")) == "no_rescue"
+    }
+
+    expect staff.waive(staff.manager, "inv-2") == 204
+    expect rescue_in(staff.rescue(path)) == ("checking", 3, 2)
+    for client in [staff.supplier, staff.inspector, staff.manager] {
+      listed = client.get("{path}/rescue")
+      for item in ["items.0", "items.2", "items.3"] {
+        expect listed.json_at(item) == sample.json_at(item).replace(`"sample":"first",`, "")
+      }
+
+      expect client.get("{path}/rescue?unmarked=true&limit=1").body
+        == `{"items":[{"row":2,"reference":"inv-2","typist":"Tom",`
+          + `"values":{"payee":"Ann","amount":"80.00"}}],"next":null}`
+      expect all_listed(client, "{path}/rescue?unmarked=false&limit=3&") == [1, 2, 3, 4]
+    }
+
+    expect hire(staff.manager, "zenith", "supplier").get("{path}/rescue").status() == 404
+  })
+}
+
+test "batches are listed by the state of their rescue" {
+  with_server(() => {
+    staff = team("2")
+    others = clients.Team { ..staff, supplier: hire(staff.manager, "zenith", "supplier") }
+    _ = staff.reject(invoices(1, "left"), [wrong])
+    for (owner, size) in [(staff, 2), (others, 3), (staff, 4)] {
+      _ = owner.rescue(owner.reject(invoices(size, "{size}"), List.filled(size, wrong)))
+    }
+
+    // The batches are told apart by their sizes.
+    lists: List<(TestClient, Str, List<Int>)> = [
+      (staff.inspector, "rescue=checking", [2, 3, 4]),
+      (staff.supplier, "rescue=checking", [2, 4]),
+      (others.supplier, "rescue=checking&status=rejected", [3]),
+      (staff.manager, "rescue=checking&status=accepted", []),
+      (staff.manager, "rescue=imported", []),
+      (staff.manager, "status=rejected", [1, 2, 3, 4]),
+    ]
+    for (client, query, sizes) in lists {
+      expect all_listed(client, "/batches?{query}&limit=1&", "rows") == sizes
+    }
+
+    expect staff.manager.get("/batches?rescue=rejected").status() == 400
   })
 }
 

@@ -1,14 +1,19 @@
 // The routes for rescuing a rejected batch.
 import error
-import server/http { Request, Response }
+import json { Json }
+import server/http { Request, Response, SignedIn }
 import server/verbs { Verbs }
 import ./access { Manager }
 import ./batches
+import ./inspections { MarkView }
 import ./known_errors
-import ./rescue { Rescue }
+import ./paging { Listing, Wanted }
+import ./rescue { Phase, Rescue }
+import ./row
 import ./state { database, State }
 
 pub fn add_routes(edit router: http.Router<Text>) {
+  router.read("GET /batches/:id/rescue", list_rows)
   router.with(batches.whole_batch, group => group.write("POST /batches/:id/rescue", start))
 }
 
@@ -54,4 +59,52 @@ fn take_back_originals(edit state: State, supplier_id: Str, id: Str) {
     typed = state.rows.get(key) else panic("the key was just listed")
     batches.take_original(edit state, supplier_id, id, at, typed.reference)
   }
+}
+
+fn phase_of(state: State, id: Str) -> Phase {
+  state.phase_of(id) else fail error.conflict("the batch has no rescue", code: "no_rescue")
+}
+
+pub data CheckedRow is Json {
+  row: Int,
+  reference: Text,
+  typist: Text,
+  values: Map<Text, Text>,
+  mark: MarkView?,
+}
+
+pub data Filter is http.Query { unmarked: Bool = false }
+
+fn list_rows(
+  caller: SignedIn<Text>,
+  request: Request,
+  id: Str,
+  filter: Filter,
+  wanted: Wanted,
+) -> Listing<CheckedRow> {
+  database.read(request, state => rows_for(state, caller, id, filter, wanted))
+}
+
+pub fn rows_for(
+  state: State,
+  caller: SignedIn<Text>,
+  id: Str,
+  filter: Filter,
+  wanted: Wanted,
+) -> Listing<CheckedRow> {
+  _ = access.find_batch(state, caller, id)
+  _ = phase_of(state, id)
+  page = state.rows.all().under(id).page(wanted.from, wanted.limit, (key, typed) => {
+    if filter.unmarked and state.rescue_marks.has(key) { return none }
+    CheckedRow {
+      row: key.1,
+      reference: typed.reference,
+      typist: typed.typist,
+      values: row.named(typed.values, state.columns),
+      mark: state.rescue_mark(key)
+        .map(made => inspections.mark_view(made, typed.values, state.columns)),
+    }
+  })
+
+  paging.listing(page)
 }

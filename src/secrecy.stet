@@ -8,6 +8,7 @@ import ./inspection { Inspection, Marks }
 import ./inspections { SampledRow }
 import ./mark { Mark }
 import ./paging { Listing, Wanted }
+import ./rescues
 import ./role { Role }
 import ./state { RowKey, State }
 
@@ -104,5 +105,21 @@ pub fn sample_keeps_secret(
   before = outcome(() => inspections.sample_for(state, caller, hidden.id, wanted))
   if not hidden.make(edit state, caller) { return proof_only(true) }
   after = outcome(() => inspections.sample_for(state, caller, hidden.id, wanted))
+  proof_only(identical(before, after))
+}
+
+// GET /batches/:id/rescue, for the batch itself. It has no rescue until it's rejected.
+pub fn rescue_keeps_secret(
+  edit state: State,
+  caller: SignedIn<Text>,
+  filter: rescues.Filter,
+  wanted: Wanted,
+  hidden: Swap,
+) -> ProofOnly<Bool> fails nothing {
+  claim if (old state).is_consistent() { result }
+
+  before = outcome(() => rescues.rows_for(state, caller, hidden.id, filter, wanted))
+  if not hidden.make(edit state, caller) { return proof_only(true) }
+  after = outcome(() => rescues.rows_for(state, caller, hidden.id, filter, wanted))
   proof_only(identical(before, after))
 }

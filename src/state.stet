@@ -56,6 +56,16 @@ pub ImportedIndexes is store.Indexes<RowKey, ImportedRow> {
   }
 }
 
+// Rescues are listed by supplier and by the name of their phase. "" stands for any supplier.
+pub data RescueIndexes { listed: store.Index<(Text, Text)> }
+
+pub RescueIndexes is store.Indexes<Text, Rescue> {
+  fn add_keys(edit self, _id: Text, found: Rescue) {
+    @listed.add((found.supplier, found.phase.name))
+    @listed.add(("", found.phase.name))
+  }
+}
+
 // The rows that each rescue has found to be errors, by its batch's id.
 pub data RescueMarkIndexes { errors: store.Index<Text> }
 
@@ -85,7 +95,9 @@ pub type State {
   pub known_errors: store.Table<(Text, Text), List<RowKey>> = store.Table(),
   pub records: store.Table<Text, Record> = store.Table(),  // by supplier
   pub main_table: store.Table<RowKey, ImportedRow, store.InMemory, ImportedIndexes> = store.Table(),
-  pub rescues: store.Table<Text, Rescue> = store.Table(),  // by batch
+
+  // A rescue has its batch's id.
+  pub rescues: store.Table<Text, Rescue, store.InMemory, RescueIndexes> = store.Table(),
   pub rescue_marks: RescueMarks = store.Table(),
 }
 
@@ -461,6 +473,7 @@ pub State is saved_state.Stored {
       proved require if before.is_consistent() { after.originals_cover_rows() }
       proved require if before.is_consistent() { after.originals_have_rows() }
       proved require if before.is_consistent() { after.references_differ() }
+      proved require if before.is_consistent() { after.rescues_are_of_rejections() }
 
       // The lines above say which part a route breaks. This one covers a part that's added later.
       proved require if before.is_consistent() { after.is_consistent() }
