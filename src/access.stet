@@ -64,8 +64,11 @@ pub fn find_batch_with_sample(state: State, caller: SignedIn<Text>, id: Str) -> 
 }
 
 // One inspector can't undo another's corrections, as they might by taking the same row at once.
-pub fn may_change(inspector: Inspector, earlier: Mark) -> Bool {
-  earlier.inspector == inspector.caller.id or role.of_rank(inspector.caller.role) is :manager
+pub fn check_may_change(inspector: Inspector, earlier: Mark) {
+  if earlier.inspector != inspector.caller.id
+      and role.of_rank(inspector.caller.role) is not :manager {
+    fail error.conflict("another inspector has marked that row", code: "already_marked")
+  }
 }
 
 // Fails with 404 unless `id` is a supplier's, and the caller may see how they're doing.

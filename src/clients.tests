@@ -235,3 +235,8 @@ pub fn all_listed(client: TestClient, query: Str, field: Str = "row") -> List<In
 pub fn unmarked(client: TestClient, path: Str) -> List<Int> {
   all_listed(client, "{path}/rescue?unmarked=true&")
 }
+
+// Marks one row in a batch's rescue.
+pub fn check_row(client: TestClient, path: Str, number: Int, report: Str) -> Reply {
+  client.put("{path}/rescue/{number}", report)
+}

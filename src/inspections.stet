@@ -133,9 +133,7 @@ fn mark_row(
       // A repeat succeeds even after the verdict, so it's safe to retry a mark whose reply was
       // lost.
       if earlier.finding == finding { return http.json_of(200, batches.view(state, id, batch)) }
-      if not access.may_change(inspector, earlier) {
-        fail error.conflict("another inspector has marked that row", code: "already_marked")
-      }
+      access.check_may_change(inspector, earlier)
     }
 
     if not inspection.mark(number, finding.is_error()) {

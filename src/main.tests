@@ -9,7 +9,7 @@ import ./clients {
   add_account, batch_body, correct, deliver, wrong, hire, log_in, rows_body, sampled, team,
   set_tolerance, set_up, upload, correction, invoice, known_error_in, no_original, path_of, send,
   send_instead, is_over_quota, long_rows, amount_is, conflict_in, invoices, rescue_in, all_listed,
-  unmarked,
+  unmarked, check_row,
 }
 
 with scenarios
@@ -999,6 +999,48 @@ test "batches are listed by the state of their rescue" {
   })
 }
 
+test "a rescue's marks are checked as a sample's are" {
+  with_server(() => {
+    staff = team("2")
+    (path, ivy) = (staff.reject(invoices(2), [wrong, correct]), staff.inspector)
+    expect conflict_in(check_row(ivy, path, 1, correct)) == "no_rescue"
+    _ = staff.rescue(path)
+    expect check_row(staff.supplier, path, 1, correct).status() == 403
+    for number in [0, 3, 10_001] { expect check_row(ivy, path, number, correct).status() == 404 }
+    for bad in [amount_is("80.00"), correction("total", "1"), `{"result":"wrong"}`] {
+      refusal = check_row(ivy, path, 1, bad)
+      expect refusal.status() == 400 and refusal.text_at("field") == "corrections"
+    }
+  })
+}
+
+test "a rescue's mark, carried or not, is replaced by its inspector or a manager" {
+  with_server(() => {
+    staff = team("2")
+    (ivy, ian) = (staff.inspector, hire(staff.manager, "ian", "inspector"))
+    path = staff.reject(invoices(3), [amount_is("8.00"), no_original, correct])
+    sample = ivy.get("{path}/sample").body
+    expect staff.waive(staff.manager, "inv-2") == 204
+    expect rescue_in(staff.rescue(path)) == ("checking", 2, 1) and unmarked(ivy, path) == [2]
+
+    // Neither the last mark nor any number of errors ends it.
+    expect rescue_in(check_row(ian, path, 2, wrong)) == ("checking", 3, 2)
+    expect rescue_in(check_row(ivy, path, 3, no_original)) == ("checking", 3, 3)
+    expect conflict_in(check_row(ivy, path, 2, correct)) == "already_marked"
+    expect rescue_in(check_row(ian, path, 2, correct)) == ("checking", 3, 2)
+
+    listed = ivy.get("{path}/rescue").body
+    expect conflict_in(check_row(ian, path, 1, amount_is("9.00"))) == "already_marked"
+    expect check_row(ian, path, 1, amount_is("8.00")).status() == 200
+    expect ivy.get("{path}/rescue").body == listed
+
+    expect check_row(staff.manager, path, 1, amount_is("9.00")).status() == 200
+    expect conflict_in(check_row(ivy, path, 1, amount_is("8.00"))) == "already_marked"
+    expect ivy.get("{path}/rescue").json_at("items.0.mark.corrections") == `{"amount":"9.00"}`
+    expect ivy.get("{path}/sample").body == sample
+  })
+}
+
 // The next two tests find each route by themselves. If one of them can't make a request work, send
 // that route one here.
 fn set_up_supplier(name: Str) -> Customer {
@@ -1018,7 +1060,15 @@ fn set_up_supplier(name: Str) -> Customer {
   _ = staff.mark_sample(staff.begin("{name}-rejected", 1), "first", 1)
   _ = staff.mark_sample(staff.begin("{name}-waived", 1), "first", 1)
   _ = staff.waive(mia, "{name}-waived-1")
-  _ = staff.rescue(staff.reject(invoices(2, "{name}-checked"), [wrong, wrong]))
+  checked = staff.reject(invoices(2, "{name}-checked"), [wrong, wrong])
+  _ = staff.rescue(checked)
+  _ = check_row(
+    inspector,
+    checked,
+    1,
+    `{"result":"wrong","corrections":{"payee":"A","amount":"6"}}`,
+  )
+  _ = check_row(inspector, checked, 2, no_original)
   spare = log_in(name)
   Customer {
     people: [supplier],
@@ -1087,7 +1137,11 @@ test "a supplier can't tell which rows are sampled, until the verdict" {
     expect staff.supplier.post("{march}/freeze", "").text_at("status") == status
     _ = staff.supplier.put("{march}/rows", rows_body("march", 1))
     _ = staff.supplier.delete(march)
-    for number in 1..=11 { _ = staff.supplier.put("{march}/sample/{number}", correct) }
+    for number in 1..=11 {
+      _ = staff.supplier.put("{march}/sample/{number}", correct)
+      _ = check_row(staff.supplier, march, number, correct)
+    }
+
     worlds.also_get(["/batches?status={status}", "{march}/rows?limit=4"])
   })
 }

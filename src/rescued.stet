@@ -3,6 +3,8 @@ part of state
 
 pub fn State.phase_of(self, id: Str) -> Phase? { @rescues.read(id, found => found.phase) }
 
+pub fn State.is_checking(self, id: Str) -> Bool { @phase_of(id) is some(:checking) }
+
 fn State.is_rejected(self, id: Str, supplier_id: Str) -> Bool {
   @batches.read(id, found => found.status() is :rejected and found.supplier == supplier_id)
     else false

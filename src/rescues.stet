@@ -3,18 +3,22 @@ import error
 import json { Json }
 import server/http { Request, Response, SignedIn }
 import server/verbs { Verbs }
-import ./access { Manager }
+import ./access { Inspector, Manager }
 import ./batches
 import ./inspections { MarkView }
 import ./known_errors
+import ./mark { Mark, Report }
 import ./paging { Listing, Wanted }
 import ./rescue { Phase, Rescue }
-import ./row
+import ./row { RowNumber }
 import ./state { database, State }
 
 pub fn add_routes(edit router: http.Router<Text>) {
   router.read("GET /batches/:id/rescue", list_rows)
   router.with(batches.whole_batch, group => group.write("POST /batches/:id/rescue", start))
+  router.with(http.Options { max_body: row.max_row_body }, group => {
+    group.write("PUT /batches/:id/rescue/:number", mark_row)
+  })
 }
 
 // Starting again changes nothing, and gets the batch as it stands.
@@ -107,4 +111,29 @@ pub fn rows_for(
   })
 
   paging.listing(page)
+}
+
+fn mark_row(
+  inspector: Inspector,
+  request: Request,
+  id: Str,
+  number: RowNumber,
+  report: Report,
+) -> Response {
+  database.write(request, inspector.caller, (state, tx) => {
+    batch = access.find_batch(state, inspector.caller, id)
+    _ = phase_of(state, id)
+    typed = error.found(state.rows.get((id, number)))
+    finding = report.to_finding(typed.values, state.columns)
+    earlier = state.rescue_mark((id, number))
+
+    // A repeat succeeds even after the end, so it's safe to retry a mark whose reply was lost.
+    if earlier?.finding != some(finding) {
+      if earlier is some(replaced) { access.check_may_change(inspector, replaced) }
+      made = Mark { finding, inspector: tx.user_id, marked_at: tx.now }
+      state.rescue_marks.put((id, number), :made(made))
+    }
+
+    http.json_of(200, batches.view(state, id, batch))
+  })
 }

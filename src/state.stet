@@ -314,13 +314,22 @@ pub State is saved_state.Stored {
     proved require kept_is_signed
 
     by_staff = marks.all_changes(before.marks, (_, _, _) => tx.role >= Role.inspector.rank)
+      and rescue_marks.all_changes(before.rescue_marks, (_, _, _) => tx.role >= Role.inspector.rank)
     tx.guard_rule("a supplier never marks a row", by_staff)
 
     is_own_mark = marks.all_old_rows(before.marks, earlier => {
       earlier.inspector == tx.user_id or tx.role >= Role.manager.rank
     })
 
-    tx.guard_rule("only its inspector or a manager changes a mark", is_own_mark)
+    is_own_rescue_mark = rescue_marks.all_changes(before.rescue_marks, (key, _, _) => {
+      earlier = before.rescue_mark(key) else return true
+      earlier.inspector == tx.user_id or tx.role >= Role.manager.rank
+    })
+
+    tx.guard_rule(
+      "only its inspector or a manager changes a mark",
+      is_own_mark and is_own_rescue_mark,
+    )
 
     only_accepted = main_table.all_changes(before.main_table, (key, earlier, _) => {
       earlier is none and after.is_accepted(key.0) and after.is_imported(key)
@@ -420,7 +429,7 @@ pub State is saved_state.Stored {
     })
 
     only_carried = rescue_marks.all_changes(before.rescue_marks, (key, _, later) => {
-      some(:carried(outcome)) = later else return false
+      some(:carried(outcome)) = later else return true
       starts_rescue(before, after, key.0) and before.carried_outcome(key) == some(outcome)
     })
 
@@ -428,6 +437,18 @@ pub State is saved_state.Stored {
     kept_is_carried =
       tx.keeps_rule("a rescue starts with just the marks that carry over", is_carried)
     proved require kept_is_carried
+
+    is_checking = rescue_marks.all_changes(before.rescue_marks, (key, _, later) => {
+      :made(made) = (later else return false) else return true
+      before.is_checking(key.0)
+        and after.is_checking(key.0)
+        and rows.has(key)
+        and made.inspector == tx.user_id
+    })
+
+    kept_is_checking =
+      tx.keeps_rule("a rescue's rows are marked until it ends, in the marker's name", is_checking)
+    proved require kept_is_checking
 
     is_clear = rescues.all_changes(before.rescues, (id, earlier, later) => {
       started = later else return true

@@ -519,3 +519,44 @@ test "no rescue starts against a known error" {
   before.known_errors.put(("acme", "b-1"), [("b", 1), ("c", 1)])
   expect broken_by(before, "mia", state => start_rescue(edit state, :wrong)) == rule
 }
+
+// A State whose one row was rejected by Ivy, who corrected it to 6, and whose rescue has begun.
+fn state_rescuing() -> State {
+  var state = state_knowing(:corrected(["6"]))
+  start_rescue(edit state, :wrong)
+  state
+}
+
+fn put_rescue_mark(edit state: State, finding: Finding, number: Int = 1, inspector: Str = "ivy") {
+  made = Mark { finding, inspector, marked_at: Moment.epoch() }
+  state.rescue_marks.put(("b", number), :made(made))
+}
+
+const needs_checking = "a rescue's rows are marked until it ends, in the marker's name"
+
+test "a rescue's mark names whoever made it, and only they or a manager can change it" {
+  var before = state_rescuing()
+  if each(false, true) { put_rescue_mark(edit before, :no_original) }
+  (user, named, rule) = each(
+    ("ivy", "ivy", ""),
+    ("mia", "mia", ""),
+    ("mia", "ivy", needs_checking),
+    ("ian", "ian", "only its inspector or a manager changes a mark"),
+    ("acme", "acme", "a supplier never marks a row"),
+  )
+  expect broken_by(before, user, state => put_rescue_mark(edit state, :correct, inspector: named))
+    == rule
+}
+
+test "a rescue's marks are on its rows, are made while it's checking, and aren't removed" {
+  var before = state_rescuing()
+  expect broken_by(before, "ivy", state => put_rescue_mark(edit state, :correct, number: 2))
+    == needs_checking
+  expect broken_by(before, "ivy", state => state.rescue_marks.remove(("b", 1))) == needs_checking
+
+  put_rescue(edit before, each(Phase.imported, Phase.abandoned))
+  for unmarkable in [before, state_knowing(:no_original)] {
+    expect broken_by(unmarkable, "ivy", state => put_rescue_mark(edit state, :correct))
+      == needs_checking
+  }
+}
