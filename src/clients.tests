@@ -240,3 +240,14 @@ pub fn unmarked(client: TestClient, path: Str) -> List<Int> {
 pub fn check_row(client: TestClient, path: Str, number: Int, report: Str) -> Reply {
   client.put("{path}/rescue/{number}", report)
 }
+
+// Has a batch of these rows rejected at a tolerance of 2, with 5 of its 225 sampled rows corrected
+// to 8.00. Returns its path.
+pub fn Team.reject_by_sample(self, rows: [SentRow]) -> Text {
+  path = path_of(send(@supplier, rows))
+  expect @inspect(path, []) == "first_sample"
+  first = sampled(@inspector, path, "first")
+  marks = List.filled_by(225, at => (first[at], if at < 5 { amount_is("8.00") } else { correct }))
+  expect @inspect(path, marks) == "rejected"
+  path
+}

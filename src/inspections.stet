@@ -178,7 +178,7 @@ fn save_mark(edit state: State, id: Str, batch: Batch, number: RowNumber, made: 
       :rejected => batches.free_originals(edit state, batch.supplier, id)
     }
 
-    known_errors.leave(edit state, id)
+    known_errors.leave(edit state, id, :sample)
   }
 
   // These are the rows that stop holding their originals, and so the ones that were just freed.

@@ -1,52 +1,59 @@
-// How known errors are left by a verdict, enforced on later rows, and waived.
+// How known errors are left by a verdict or a rescue, enforced on later rows, and waived.
 import error
 import json { Json }
 import server/http { Request, Response }
 import server/verbs { Verbs }
 import ./access { Manager }
 import ./row { Row, SentName }
-import ./state { database, Original, RowKey, State }
+import ./state { database, MarkKey, Original, RowKey, Source, State }
 
 pub fn add_routes(edit router: http.Router<Text>) {
   router.write("POST /suppliers/:id/waivers", waive)
 }
 
-// Adds the known errors of a batch that has just got its verdict.
-pub fn leave(edit state: State, id: Str) {
+// Adds the known errors of a batch that has just got its verdict, or whose rescue has just ended.
+pub fn leave(edit state: State, id: Str, source: Source) {
   claim identical(state, State { ..old state, known_errors: state.known_errors })
-  claim every key: RowKey {
-    if key.0 == id and state.error_left_by(key) is some(original) {
-      state.errors_of(original).has(key)
+  claim every row: RowKey {
+    if row.0 == id and state.error_left_by(MarkKey { row, source }) is some(original) {
+      state.errors_of(original).has(MarkKey { row, source })
     }
   }
 
   claim if state.references_differ() {
     every original: Original {
       state.known_errors.row(original) == (old state).known_errors.row(original)
-        or any key: RowKey { key.0 == id and has_gained(old state, state, original, key) }
+        or any row: RowKey {
+          row.0 == id and has_gained(old state, state, original, MarkKey { row, source })
+        }
     }
   }
 
-  keys = state.marks.keys_in(:under(id))
-  for done, key in keys {
+  rows = state.marked_rows(id, source)
+  for done, row in rows {
     invariant if state.references_differ() {
       every original: Original {
         state.known_errors.row(original) == (old state).known_errors.row(original)
-          or any earlier in keys[..done] { has_gained(old state, state, original, earlier) }
+          or any earlier in rows[..done] {
+            has_gained(old state, state, original, MarkKey { row: earlier, source })
+          }
       }
     }
 
-    invariant every earlier in keys[..done] {
-      if state.error_left_by(earlier) is some(original) { state.errors_of(original).has(earlier) }
+    invariant every earlier in rows[..done] {
+      if state.error_left_by(MarkKey { row: earlier, source }) is some(original) {
+        state.errors_of(original).has(MarkKey { row: earlier, source })
+      }
     }
 
+    key = MarkKey { row, source }
     original = state.error_left_by(key) else continue
     state.known_errors.put(original, state.errors_of(original) + [key])
   }
 }
 
-// Whether the row leaves a known error for this original, and that's the only one that was added.
-pub spec fn has_gained(before: State, after: State, original: Original, key: RowKey) -> Bool {
+// Whether the mark leaves a known error for this original, and that's the only one that was added.
+pub spec fn has_gained(before: State, after: State, original: Original, key: MarkKey) -> Bool {
   before.error_left_by(key) == some(original)
     and after.known_errors.row(original) is some(keys)
     and keys == before.errors_of(original) + [key]

@@ -1041,6 +1041,75 @@ test "a rescue's mark, carried or not, is replaced by its inspector or a manager
   })
 }
 
+test "an abandoned rescue imports nothing, and leaves what it found as known errors" {
+  set_time_limit(2m)
+  with_server(() => {
+    staff = team("2")
+    (acme, ivy, rows) = (staff.supplier, staff.inspector, invoices(1_000))
+    path = staff.reject_by_sample(rows)
+    expect conflict_in(staff.rescue(path, "/abandon")) == "no_rescue"
+    _ = staff.rescue(path)
+    left = unmarked(ivy, path)
+    for (at, report) in [(0, amount_is("7.00")), (1, no_original), (2, wrong), (2, correct)] {
+      expect check_row(ivy, path, left[at], report).status() == 200
+    }
+
+    listed = acme.get("{path}/rescue?limit=1000").body
+    for outsider in [acme, ivy] {
+      expect outsider.post("{path}/rescue/abandon", "").status() == 403
+    }
+
+    expect rescue_in(staff.rescue(path, "/abandon")) == ("abandoned", 228, 7)
+    expect ivy.get("/table").int_at("items.size") == 0
+    kill()
+    start([])
+
+    expect known_error_in(send(acme, [rows[left[0] - 1]])) == "rows[0].values"
+    expect send(acme, [invoice("inv-{left[0]}", "Ann", "7.00")]).status() == 201
+    expect known_error_in(send(acme, [rows[left[1] - 1]])) == "rows[0].reference"
+    expect send(acme, [rows[left[2] - 1]]).status() == 201
+
+    // A repeat doesn't free the references that those uploads took.
+    expect rescue_in(staff.rescue(path, "/abandon")) == ("abandoned", 228, 7)
+    expect conflict_in(send(acme, [rows[left[2] - 1]])) == "duplicate_reference rows[0].reference"
+    expect conflict_in(staff.rescue(path)) == "rescue_over"
+    for client in [ivy, hire(staff.manager, "ian", "inspector")] {
+      expect conflict_in(check_row(client, path, left[3], correct)) == "rescue_over"
+      expect conflict_in(check_row(client, path, left[1], correct)) == "rescue_over"
+      expect check_row(client, path, left[1], no_original).status() == 200
+    }
+
+    expect acme.get("{path}/rescue?limit=1000").body == listed
+    expect all_listed(acme, "/batches?rescue=abandoned&", "rows") == [1_000]
+    expect all_listed(acme, "/batches?rescue=checking&", "rows") == []
+  })
+}
+
+test "abandoning adds to the known errors, and neither removes one nor brings back one that was waived" {
+  with_server(() => {
+    staff = team("2")
+    (acme, rows) = (staff.supplier, invoices(5))
+    path = staff.reject(rows, List.filled(4, amount_is("8.00")) + [no_original])
+    _ = staff.rescue(path)
+    for (number, report) in [
+      (1, amount_is("9.00")),
+      (2, correct),
+      (3, amount_is("8.00")),
+      (5, wrong),
+    ] {
+      expect check_row(staff.inspector, path, number, report).status() == 200
+    }
+
+    for reference in ["inv-3", "inv-4"] { expect staff.waive(staff.manager, reference) == 204 }
+    expect rescue_in(staff.rescue(path, "/abandon")) == ("abandoned", 5, 4)
+    expect known_error_in(send(acme, [invoice("inv-1", "Ann", "8.00")])) == "rows[0].values"
+    expect known_error_in(send(acme, [rows[1]])) == "rows[0].values"
+    expect known_error_in(send(acme, [invoice("inv-5", "Ann", "fixed")])) == "rows[0].reference"
+    reworked = [invoice("inv-1", "Ann", "9.00"), invoice("inv-2", "Ann", "8.00"), rows[2], rows[3]]
+    expect send(acme, reworked).status() == 201
+  })
+}
+
 // The next two tests find each route by themselves. If one of them can't make a request work, send
 // that route one here.
 fn set_up_supplier(name: Str) -> Customer {
@@ -1069,6 +1138,8 @@ fn set_up_supplier(name: Str) -> Customer {
     `{"result":"wrong","corrections":{"payee":"A","amount":"6"}}`,
   )
   _ = check_row(inspector, checked, 2, no_original)
+  abandoned = staff.reject(invoices(1, "{name}-abandoned"), [wrong])
+  for step in ["", "/abandon"] { _ = staff.rescue(abandoned, step) }
   spare = log_in(name)
   Customer {
     people: [supplier],

@@ -1,10 +1,28 @@
 // A check of every row of a rejected batch. It's stored apart from the batch and its sample's
 // marks, which never change after the verdict.
 import json { Json }
+import ./inspection { Verdict }
 import ./mark { Mark, Outcome }
 
 pub type Phase = checking | imported | abandoned
 pub Phase is Json
+
+// Returns whether one change may take a rescue from `before` to `after`, where none means that it
+// hasn't started.
+pub table may_become(before: Phase?, after: Phase) -> Bool {
+  none            | :checking               => true
+  some(:checking) | :imported or :abandoned => true
+  _               | _                       => false
+}
+
+// Returns the verdict that leaves the same known errors as a rescue that ended this way.
+pub fn Phase.ending(self) -> Verdict? {
+  match self {
+    :checking => none
+    :imported => :accepted
+    :abandoned => :rejected
+  }
+}
 
 // `supplier` is the batch's, and is repeated here so that their rescues can be listed.
 pub data Rescue { supplier: Text, phase: Phase = :checking }

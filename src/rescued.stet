@@ -18,7 +18,9 @@ fn starts_rescue(before: State, after: State, id: Str) -> Bool {
 // over.
 pub fn State.carried_outcome(self, key: RowKey) -> Outcome? {
   outcome = try @marks.read(key, made => made.finding.outcome())
-  if outcome is :correct or @errors_of(try @error_left_by(key)).has(key) { outcome } else { none }
+  if outcome is :correct { return outcome }
+  sampled = MarkKey { row: key, source: :sample }
+  if @errors_of(try @error_left_by(sampled)).has(sampled) { outcome } else { none }
 }
 
 // Unlike `rescue_mark`, this doesn't copy the corrections.

@@ -15,7 +15,11 @@ import ./state { database, State }
 
 pub fn add_routes(edit router: http.Router<Text>) {
   router.read("GET /batches/:id/rescue", list_rows)
-  router.with(batches.whole_batch, group => group.write("POST /batches/:id/rescue", start))
+  router.with(batches.whole_batch, group => {
+    group.write("POST /batches/:id/rescue", start)
+    group.write("POST /batches/:id/rescue/abandon", abandon)
+  })
+
   router.with(http.Options { max_body: row.max_row_body }, group => {
     group.write("PUT /batches/:id/rescue/:number", mark_row)
   })
@@ -29,7 +33,9 @@ fn start(manager: Manager, request: Request, id: Str) -> Response {
       fail error.conflict("only a rejected batch can be rescued", code: "not_rejected")
     }
 
-    if not state.rescues.has(id) {
+    if state.phase_of(id) is some(phase) {
+      check_not_over(phase)
+    } else {
       carry_marks(edit state, id)
       check_known_errors(state, batch.supplier, id)
       take_back_originals(edit state, batch.supplier, id)
@@ -67,6 +73,12 @@ fn take_back_originals(edit state: State, supplier_id: Str, id: Str) {
 
 fn phase_of(state: State, id: Str) -> Phase {
   state.phase_of(id) else fail error.conflict("the batch has no rescue", code: "no_rescue")
+}
+
+fn check_not_over(phase: Phase) {
+  if phase is not :checking {
+    fail error.conflict("the rescue has ended", code: "rescue_over")
+  }
 }
 
 pub data CheckedRow is Json {
@@ -122,16 +134,33 @@ fn mark_row(
 ) -> Response {
   database.write(request, inspector.caller, (state, tx) => {
     batch = access.find_batch(state, inspector.caller, id)
-    _ = phase_of(state, id)
+    phase = phase_of(state, id)
     typed = error.found(state.rows.get((id, number)))
     finding = report.to_finding(typed.values, state.columns)
     earlier = state.rescue_mark((id, number))
 
     // A repeat succeeds even after the end, so it's safe to retry a mark whose reply was lost.
     if earlier?.finding != some(finding) {
+      check_not_over(phase)
       if earlier is some(replaced) { access.check_may_change(inspector, replaced) }
       made = Mark { finding, inspector: tx.user_id, marked_at: tx.now }
       state.rescue_marks.put((id, number), :made(made))
+    }
+
+    http.json_of(200, batches.view(state, id, batch))
+  })
+}
+
+// Abandoning again changes nothing.
+fn abandon(manager: Manager, request: Request, id: Str) -> Response {
+  database.write(request, manager, (state, _) => {
+    batch = access.find_any_batch(state, manager, id)
+    phase = phase_of(state, id)
+    if phase is not :abandoned {
+      check_not_over(phase)
+      state.rescues.put(id, Rescue { supplier: batch.supplier, phase: :abandoned })
+      batches.free_originals(edit state, batch.supplier, id)
+      known_errors.leave(edit state, id, :rescue)
     }
 
     http.json_of(200, batches.view(state, id, batch))

@@ -5,9 +5,9 @@ import server/saved_state { Tx }
 import server/store
 import ./batch { Batch }
 import ./draw { Draw }
-import ./inspection { Marks }
+import ./inspection { Marks, Verdict }
 import ./known_error { KnownError, Objection }
-import ./mark { Mark, Outcome }
+import ./mark { Finding, Mark, Outcome }
 import ./plan { Tolerance }
 import ./record { Record }
 import ./rescue { Phase, Rescue, RescueMark }
@@ -16,6 +16,16 @@ import ./row { Name, Row }
 
 // A row is found by its batch's id and its number.
 pub type RowKey = (Text, Int)
+
+// A row can have a mark in its sample, and another that was made in its batch's rescue.
+pub type Source = sample | rescue
+pub data MarkKey { row: RowKey, source: Source }
+
+// Before there were rescues, a row's key was enough.
+pub MarkKey is store.Row {
+  version = 2
+  fn upgrade(take old: RowKey) -> MarkKey { MarkKey { row: old, source: :sample } }
+}
 
 // An original is named by a supplier's id and their reference to it.
 pub type Original = (Text, Text)
@@ -90,9 +100,9 @@ pub type State {
   // a batch with copies of one good row, or get a second draw by sending the same rows again.
   pub originals: store.Table<(Text, Text), Text> = store.Table(),
 
-  // The marked rows that each original's known errors come from, oldest first. Those rows and marks
+  // The marks that each original's known errors come from, oldest first. Those marks and their rows
   // never change, and copies of a batch's corrections could be too large to save with its verdict.
-  pub known_errors: store.Table<(Text, Text), List<RowKey>> = store.Table(),
+  pub known_errors: store.Table<(Text, Text), List<MarkKey>> = store.Table(),
   pub records: store.Table<Text, Record> = store.Table(),  // by supplier
   pub main_table: store.Table<RowKey, ImportedRow, store.InMemory, ImportedIndexes> = store.Table(),
 
@@ -148,24 +158,63 @@ pub fn State.is_imported(self, key: RowKey) -> Bool {
   }
 }
 
-pub fn State.errors_of(self, original: Original) -> List<RowKey> {
+pub fn State.errors_of(self, original: Original) -> List<MarkKey> {
   @known_errors.get(original) else []
 }
 
-// Returns the original that this row leaves a known error for, if its batch's verdict leaves one.
-pub fn State.error_left_by(self, key: RowKey) -> Original? {
-  (supplier_id, verdict) = try @batches.read(key.0, found => (copy found.supplier, found.verdict()))
-  decided = try verdict
-  if not try @marks.read(key, made => known_error.is_left_by(decided, made.finding)) { return none }
-  @rows.read(key, typed => (supplier_id, copy typed.reference))
+// Returns how the batch's inspection or its rescue ended, if it has.
+pub fn State.ending_of(self, id: Str, source: Source) -> Verdict? {
+  match source {
+    :sample => try @batches.read(id, found => found.verdict())
+    :rescue => (try @phase_of(id)).ending()
+  }
+}
+
+// Returns the rows that are marked in the batch's inspection or in its rescue.
+pub fn State.marked_rows(self, id: Str, source: Source) -> List<RowKey> {
+  match source {
+    :sample => @marks.keys_in(:under(id))
+    :rescue => @rescue_marks.keys_in(:under(id))
+  }
+}
+
+// Returns the original that this mark leaves a known error for, if it leaves one. A rescue leaves
+// none for a mark that it only carried.
+pub fn State.error_left_by(self, key: MarkKey) -> Original? {
+  ending = try @ending_of(key.row.0, key.source)
+  is_left = match key.source {
+    :sample => @marks.read(key.row, made => known_error.is_left_by(ending, made.finding))
+    :rescue => @rescue_marks.read(key.row, checked => {
+      checked is :made(made) and known_error.is_left_by(ending, made.finding)
+    })
+  }
+
+  if not try is_left { return none }
+  supplier_id = try @batches.read(key.row.0, found => copy found.supplier)
+  @rows.read(key.row, typed => (supplier_id, copy typed.reference))
+}
+
+// Returns whether each known error that the batch's inspection or its rescue leaves is listed.
+fn State.has_errors_from(self, id: Str, source: Source) -> Bool {
+  @ending_of(id, source) is none or @marked_rows(id, source).all(row => {
+    key = MarkKey { row, source }
+    @errors_of(@error_left_by(key) else return true).has(key)
+  })
+}
+
+fn State.finding_of(self, key: MarkKey) -> Finding? {
+  match key.source {
+    :sample => @marks.get(key.row)?.finding
+    :rescue => @rescue_mark(key.row)?.finding
+  }
 }
 
 // Returns why the supplier's known errors rule this row out, if they do.
 pub fn State.objection_to(self, supplier_id: Str, sent: Row) -> Objection? {
   keys = try @known_errors.get((supplier_id, sent.reference))
   known = keys.map(key => KnownError {
-    typed: @rows.get(key)?.values else panic("a frozen batch keeps its rows"),
-    finding: @marks.get(key)?.finding else panic("a mark is never removed"),
+    typed: @rows.get(key.row)?.values else panic("a frozen batch keeps its rows"),
+    finding: @finding_of(key) else panic("a mark is never removed"),
   })
 
   known_error.objection(known, sent.values)
@@ -386,24 +435,23 @@ pub State is saved_state.Stored {
     kept_is_heeded = tx.keeps_rule("no row is taken in against a known error", is_heeded)
     proved require kept_is_heeded
 
-    are_left = batches.all_changes(before.batches, (id, _, _) => {
-      not after.is_decided(id) or marks.keys_in(:under(id)).all(key => {
-        after.errors_of(after.error_left_by(key) else return true).has(key)
-      })
-    })
-
-    kept_are_left = tx.keeps_rule("each verdict leaves its known errors", are_left)
+    are_left = batches.all_changes(before.batches, (id, _, _) => after.has_errors_from(id, :sample))
+      and rescues.all_changes(before.rescues, (id, _, _) => after.has_errors_from(id, :rescue))
+    kept_are_left = tx.keeps_rule("each verdict and rescue leaves its known errors", are_left)
     proved require kept_are_left
 
     are_found = known_errors.all_changes(before.known_errors, (original, _, later) => {
       keys = later else return true
       key = keys.last() else return false
       keys == before.errors_of(original) + [key]
-        and not before.is_decided(key.0)
+        and before.ending_of(key.row.0, key.source) is none
         and after.error_left_by(key) == some(original)
     })
 
-    tx.guard_rule("known errors are only added to, by the verdict that leaves them", are_found)
+    tx.guard_rule(
+      "known errors are only added to, by the verdict or rescue that leaves them",
+      are_found,
+    )
 
     are_waived = known_errors.all_changes(
       before.known_errors,
@@ -413,7 +461,7 @@ pub State is saved_state.Stored {
 
     is_rescuable = rescues.all_changes(before.rescues, (id, earlier, later) => {
       changed = later else return false
-      before.is_rejected(id, changed.supplier) and earlier is none and changed.phase is :checking
+      before.is_rejected(id, changed.supplier) and rescue.may_become(earlier?.phase, changed.phase)
     })
 
     kept_is_rescuable =
@@ -468,7 +516,9 @@ pub State is saved_state.Stored {
       }
 
       holder = earlier else return true
-      not before.is_frozen(holder) or (after.is_decided(holder) and not before.is_decided(holder))
+      not before.is_frozen(holder)
+        or (after.is_decided(holder) and not before.is_decided(holder))
+        or (before.is_checking(holder) and not after.is_checking(holder))
     })
 
     tx.guard_rule(

@@ -339,11 +339,13 @@ test "all of an accepted batch joins the main table" {
     == "all of an accepted batch joins the main table"
 }
 
+fn sampled(id: Str) -> MarkKey { MarkKey { row: (id, 1), source: :sample } }
+
 fn reject(edit state: State, finding: Finding = :no_original) {
   set_stage(edit state, marked(1, true))
   put_mark(edit state, finding)
   state.originals.remove(("acme", "b-1"))
-  state.known_errors.put(("acme", "b-1"), [("b", 1)])
+  state.known_errors.put(("acme", "b-1"), [sampled("b")])
 }
 
 const needs_record = "each rejection and large acceptance goes on its supplier's record"
@@ -418,16 +420,16 @@ test "each verdict leaves its known errors" {
     reject(edit state, finding)
     state.records.put("acme", Record { recent: [:rejected] })
     state.known_errors.remove(("acme", "b-1"))
-  }) == "each verdict leaves its known errors"
+  }) == "each verdict and rescue leaves its known errors"
 }
 
-const needs_error = "known errors are only added to, by the verdict that leaves them"
+const needs_error = "known errors are only added to, by the verdict or rescue that leaves them"
 
 test "a known error isn't made up, emptied or put back after a waiver" {
-  (original, keys) = each<(Original, List<RowKey>)>(
+  (original, keys) = each<(Original, List<MarkKey>)>(
     (("acme", "b-1"), []),
-    (("acme", "b-1"), [("b", 1)]),
-    (("acme", "b-2"), [("b", 1)]),
+    (("acme", "b-1"), [sampled("b")]),
+    (("acme", "b-2"), [sampled("b")]),
   )
   var before = state_at(each(marked(2, true), marked(1, true)))
   put_mark(edit before, :no_original)
@@ -435,17 +437,17 @@ test "a known error isn't made up, emptied or put back after a waiver" {
 }
 
 test "a verdict keeps the earlier known errors, and leaves none for another original" {
-  (original, keys, rule) = each<(Original, List<RowKey>, Str)>(
-    (("acme", "b-1"), [("a", 1), ("b", 1)], ""),
-    (("acme", "b-1"), [("b", 1)], needs_error),
-    (("zenith", "b-1"), [("b", 1)], needs_error),
+  (original, keys, rule) = each<(Original, List<MarkKey>, Str)>(
+    (("acme", "b-1"), [sampled("a"), sampled("b")], ""),
+    (("acme", "b-1"), [sampled("b")], needs_error),
+    (("zenith", "b-1"), [sampled("b")], needs_error),
   )
   var before = state_at(drawn(1, 0))
-  before.known_errors.put(("acme", "b-1"), [("a", 1)])
+  before.known_errors.put(("acme", "b-1"), [sampled("a")])
   expect broken_by(before, "ivy", state => {
     reject(edit state)
     state.records.put("acme", Record { recent: [:rejected] })
-    state.known_errors.put(("acme", "b-1"), [("a", 1), ("b", 1)])
+    state.known_errors.put(("acme", "b-1"), [sampled("a"), sampled("b")])
     state.known_errors.put(original, keys)
   }) == rule
 }
@@ -516,7 +518,7 @@ test "no rescue starts against a known error" {
   before.rows.put(("c", 1), Row { ..typed, values: ["8"] })
   later = Mark { finding: :corrected([amount]), inspector: "ivy", marked_at: Moment.epoch() }
   before.marks.put(("c", 1), later)
-  before.known_errors.put(("acme", "b-1"), [("b", 1), ("c", 1)])
+  before.known_errors.put(("acme", "b-1"), [sampled("b"), sampled("c")])
   expect broken_by(before, "mia", state => start_rescue(edit state, :wrong)) == rule
 }
 
@@ -559,4 +561,44 @@ test "a rescue's marks are on its rows, are made while it's checking, and aren't
     expect broken_by(unmarkable, "ivy", state => put_rescue_mark(edit state, :correct))
       == needs_checking
   }
+}
+
+const rescued = MarkKey { row: ("b", 1), source: :rescue }
+
+test "a rescue is ended by a manager, once" {
+  var before = state_rescuing()
+  expect broken_by(before, "mia", state => put_rescue(edit state, :abandoned)) == ""
+  expect broken_by(before, "ivy", state => put_rescue(edit state, :abandoned))
+    == "only a manager starts or ends a rescue"
+  put_rescue(edit before, :abandoned)
+  expect broken_by(before, "mia", state => put_rescue(edit state)) == needs_rejection
+}
+
+test "an abandoned rescue leaves a known error just for an error that was marked during it" {
+  (finding, keys, rule) = each<(Finding?, List<MarkKey>, Str)>(
+    (some(:no_original), [sampled("b"), rescued], ""),
+    (some(:corrected(["7"])), [sampled("b"), rescued], ""),
+    (some(:corrected(["7"])), [sampled("b")], "each verdict and rescue leaves its known errors"),
+    (some(:corrected(["7"])), [rescued], needs_error),
+    (some(:correct), [sampled("b"), rescued], needs_error),
+    (none, [sampled("b"), rescued], needs_error),
+  )
+  var before = state_rescuing()
+  if finding is some(found) { put_rescue_mark(edit before, found) }
+  expect broken_by(before, "mia", state => {
+    put_rescue(edit state, :abandoned)
+    state.known_errors.put(("acme", "b-1"), keys)
+  }) == rule
+}
+
+test "a rescue only frees references and leaves known errors as it ends" {
+  var before = state_rescuing()
+  put_rescue_mark(edit before, :no_original)
+  if each(false, true) { put_rescue(edit before, :abandoned) }
+  expect broken_by(before, "mia", state => state.originals.remove(("acme", "b-1")))
+    == "originals only change hands while a batch is open, or by its verdict or its rescue"
+  expect broken_by(before, "mia", state => state.known_errors.put(("acme", "b-1"), [
+    sampled("b"),
+    rescued,
+  ])) == needs_error
 }
