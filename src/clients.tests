@@ -1,5 +1,5 @@
 // The people in the scenes of main.tests, and the requests that they often send.
-import json
+import json { Json }
 import server/scenarios { Reply, TestClient, anonymous, as_user }
 import ./row { SentRow }
 
@@ -251,3 +251,11 @@ pub fn Team.reject_by_sample(self, rows: [SentRow]) -> Text {
   expect @inspect(path, marks) == "rejected"
   path
 }
+
+// Returns the reference and the amount of each of the main table's first 1,000 rows.
+pub fn Team.amounts(self) -> List<(Text, Text)> {
+  items = json.decode<TablePage>(@manager.get("/table?limit=1000").body).items
+  items.map(item => (item.reference, item.values["amount"]))
+}
+
+data TablePage is Json { items: List<SentRow> }

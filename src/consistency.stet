@@ -46,10 +46,11 @@ spec fn State.rescues_are_of_rejections(self) -> Bool {
     }
 }
 
-// The main table has the rows of the accepted batches, with their corrections, and nothing else.
+// The main table has the rows of the accepted batches and the imported rescues, with their
+// corrections, and nothing else.
 spec fn State.main_table_is_exact(self) -> Bool {
   every key: RowKey {
-    if @is_accepted(key.0) and @rows.row(key) is not none {
+    if @belongs_in_table(key.0) and @rows.row(key) is not none {
       @is_imported(key)
     } else {
       @main_table.row(key) is none

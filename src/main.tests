@@ -912,6 +912,8 @@ test "a rescue doesn't start if a reference is taken, or a row goes against a kn
     // A known error is named even if an earlier row is a duplicate.
     expect known_error_in(staff.rescue(first)) == "rows[1].values"
     expect rescue_in(staff.rescue(second)) == ("checking", 1, 1)
+    expect rescue_in(staff.rescue(second, "/import")) == ("imported", 1, 1)
+    expect staff.amounts() == [("inv-2", "7.00")]
   })
 }
 
@@ -1047,7 +1049,10 @@ test "an abandoned rescue imports nothing, and leaves what it found as known err
     staff = team("2")
     (acme, ivy, rows) = (staff.supplier, staff.inspector, invoices(1_000))
     path = staff.reject_by_sample(rows)
-    expect conflict_in(staff.rescue(path, "/abandon")) == "no_rescue"
+    for step in ["/abandon", "/import"] {
+      expect conflict_in(staff.rescue(path, step)) == "no_rescue"
+    }
+
     _ = staff.rescue(path)
     left = unmarked(ivy, path)
     for (at, report) in [(0, amount_is("7.00")), (1, no_original), (2, wrong), (2, correct)] {
@@ -1072,7 +1077,10 @@ test "an abandoned rescue imports nothing, and leaves what it found as known err
     // A repeat doesn't free the references that those uploads took.
     expect rescue_in(staff.rescue(path, "/abandon")) == ("abandoned", 228, 7)
     expect conflict_in(send(acme, [rows[left[2] - 1]])) == "duplicate_reference rows[0].reference"
-    expect conflict_in(staff.rescue(path)) == "rescue_over"
+    for step in ["", "/import"] {
+      expect conflict_in(staff.rescue(path, step)) == "rescue_over"
+    }
+
     for client in [ivy, hire(staff.manager, "ian", "inspector")] {
       expect conflict_in(check_row(client, path, left[3], correct)) == "rescue_over"
       expect conflict_in(check_row(client, path, left[1], correct)) == "rescue_over"
@@ -1110,6 +1118,102 @@ test "abandoning adds to the known errors, and neither removes one nor brings ba
   })
 }
 
+test "a rescue is imported once every row is marked, and leaves the verdict as it was" {
+  set_time_limit(2m)
+  with_server(() => {
+    staff = team("2")
+    (acme, ivy, rows) = (staff.supplier, staff.inspector, invoices(1_000))
+    path = staff.reject_by_sample(rows)
+    (sample, first) = (acme.get("{path}/sample?limit=1000").body, sampled(ivy, path, "first"))
+    inspection = acme.get(path).json_at("inspection")
+    for _ in 0..2 { expect rescue_in(staff.rescue(path)) == ("checking", 225, 5) }
+    left = unmarked(ivy, path)
+    expect left == List.filled_by(1_000, at => at + 1).filter(number => not first.has(number))
+    expect conflict_in(send(acme, [rows[left[0] - 1]])) == "duplicate_reference rows[0].reference"
+
+    for at, number in left {
+      if at == 400 {
+        kill()
+        start([])
+      }
+
+      if at is 0 | 774 {
+        expect conflict_in(staff.rescue(path, "/import")) == "unmarked"
+      }
+
+      report = if at < 10 { amount_is("8.00") } else if at == 10 { no_original } else { correct }
+      expect check_row(ivy, path, number, report).status() == 200
+    }
+
+    expect rescue_in(acme.get(path)) == ("checking", 1_000, 16) and staff.amounts() == []
+    for outsider in [acme, ivy] {
+      expect outsider.post("{path}/rescue/import", "").status() == 403
+    }
+
+    var imported = List.filled_by<(Text, Text)>(1_000, at => ("inv-{at + 1}", "80.00"))
+    for number in first[..5] + left[..10] { imported[number - 1].1 = "8.00" }
+    _ = imported.remove(left[10] - 1)
+    for _ in 0..2 {
+      expect rescue_in(staff.rescue(path, "/import")) == ("imported", 1_000, 16)
+      expect staff.amounts() == imported
+    }
+
+    for step in ["", "/abandon"] {
+      expect conflict_in(staff.rescue(path, step)) == "rescue_over"
+    }
+
+    expect conflict_in(check_row(ivy, path, left[0], correct)) == "rescue_over"
+    expect all_listed(acme, "/batches?rescue=imported&", "rows") == [1_000]
+    expect acme.get(staff.record()).json_at("recent") == `["rejected"]`
+    expect acme.get("{path}/sample?limit=1000").body == sample
+    expect acme.get(path).json_at("inspection") == inspection
+
+    missing = rows[left[10] - 1]
+    expect known_error_in(send(acme, [missing])) == "rows[0].reference"
+    expect staff.waive(staff.manager, missing.reference) == 204
+    expect send(acme, [missing]).status() == 201
+
+    // An imported correction isn't a known error, as in an accepted batch.
+    for number in [left[0], left[11]] {
+      expect conflict_in(send(acme, [rows[number - 1]])) == "duplicate_reference rows[0].reference"
+    }
+  })
+}
+
+test "an import goes by the rescue's marks, even against a known error" {
+  is_waived = each(true, false)
+  with_server(() => {
+    staff = team("2")
+    path = staff.reject(invoices(3), [amount_is("8.00"), no_original, correct])
+    sample = staff.supplier.get("{path}/sample").body
+    expect staff.mark_sample(staff.begin("march", 1), "first", 0) == "accepted"
+    if is_waived { expect staff.waive(staff.manager, "inv-2") == 204 }
+    _ = staff.rescue(path)
+    expect check_row(staff.inspector, path, 2, correct).status() == 200
+    expect check_row(staff.manager, path, 1, amount_is("9.00")).status() == 200
+    expect rescue_in(staff.rescue(path, "/import")) == ("imported", 3, 1)
+    expect staff.amounts()
+      == [("march-1", "1"), ("inv-1", "9.00"), ("inv-2", "80.00"), ("inv-3", "80.00")]
+    expect all_listed(staff.inspector, "/table?after=1&", "position") == [2, 3, 4]
+    expect staff.supplier.get("{path}/sample").body == sample
+
+    // The known errors are still there to be waived.
+    expect staff.waive(staff.manager, "inv-1") == 204
+    expect staff.waive(staff.manager, "inv-2") == if is_waived { 404 } else { 204 }
+  })
+}
+
+test "an import leaves out a carried row with no original, even after a waiver, and frees it" {
+  with_server(() => {
+    staff = team("2")
+    path = staff.reject(invoices(1), [no_original])
+    _ = staff.rescue(path)
+    expect staff.waive(staff.manager, "inv-1") == 204
+    expect rescue_in(staff.rescue(path, "/import")) == ("imported", 1, 1) and staff.amounts() == []
+    expect send(staff.supplier, invoices(1)).status() == 201
+  })
+}
+
 // The next two tests find each route by themselves. If one of them can't make a request work, send
 // that route one here.
 fn set_up_supplier(name: Str) -> Customer {
@@ -1138,8 +1242,11 @@ fn set_up_supplier(name: Str) -> Customer {
     `{"result":"wrong","corrections":{"payee":"A","amount":"6"}}`,
   )
   _ = check_row(inspector, checked, 2, no_original)
-  abandoned = staff.reject(invoices(1, "{name}-abandoned"), [wrong])
-  for step in ["", "/abandon"] { _ = staff.rescue(abandoned, step) }
+  for ending in ["import", "abandon"] {
+    ended = staff.reject(invoices(1, "{name}-{ending}"), [wrong])
+    for step in ["", "/{ending}"] { _ = staff.rescue(ended, step) }
+  }
+
   spare = log_in(name)
   Customer {
     people: [supplier],

@@ -1,18 +1,18 @@
-// The main table, which accepted batches join.
+// The main table, which accepted batches and imported rescues join.
 import json { Json }
 import server/http { Request }
 import server/verbs { Verbs }
 import ./access { Inspector }
 import ./paging { Listing, Wanted }
-import ./row { Row }
+import ./row { Row, Value }
 import ./state { database, ImportedRow, Original, RowKey, State }
 
 pub fn add_routes(edit router: http.Router<Text>) { router.read("GET /table", list) }
 
-// Adds the rows of a batch that has just been accepted. A row with no original is left out, and its
-// reference can be sent again after a waiver.
+// Adds the rows of a batch that has just been accepted, or whose rescue has just become imported. A
+// row with no original is left out, and its reference can be sent again after a waiver.
 pub fn import_batch(edit state: State, supplier_id: Str, id: Str) {
-  require state.is_accepted(id)
+  require state.belongs_in_table(id)
   claim identical(state, State {
     ..old state,
     originals: state.originals,
@@ -63,13 +63,9 @@ pub fn import_batch(edit state: State, supplier_id: Str, id: Str) {
     }
 
     typed = state.rows.get(key) else panic("the key was just listed")
-    values = match state.marks.get(key)?.finding {
-      none | some(:correct) => typed.values
-      some(:corrected(corrected)) => corrected
-      some(:no_original) => {
-        state.originals.remove((supplier_id, typed.reference))
-        continue
-      }
+    values = values_to_store(state, key, typed) else {
+      state.originals.remove((supplier_id, typed.reference))
+      continue
     }
 
     position = state.main_table.size() + 1
@@ -78,6 +74,19 @@ pub fn import_batch(edit state: State, supplier_id: Str, id: Str) {
       supplier: supplier_id,
       row: Row { ..typed, values },
     })
+  }
+}
+
+// Returns none if the row has no original.
+fn values_to_store(state: State, key: RowKey, typed: Row) -> List<Value>? {
+  if state.rescues.has(key.0) {
+    return if state.rescue_outcome(key) is some(:no_original) { none } else { some([]) }
+  }
+
+  match state.marks.get(key)?.finding {
+    none | some(:correct) => typed.values
+    some(:corrected(corrected)) => corrected
+    some(:no_original) => none
   }
 }
 
@@ -110,7 +119,7 @@ fn list(_: Inspector, request: Request, since: Since, wanted: Wanted) -> Listing
       row: number,
       reference: imported.row.reference,
       typist: imported.row.typist,
-      values: row.named(imported.row.values, state.columns),
+      values: row.named(state.table_row((id, number), imported).values, state.columns),
     })
 
     paging.listing(page)

@@ -7,6 +7,7 @@ import ./access { Inspector, Manager }
 import ./batches
 import ./inspections { MarkView }
 import ./known_errors
+import ./main_table
 import ./mark { Mark, Report }
 import ./paging { Listing, Wanted }
 import ./rescue { Phase, Rescue }
@@ -17,6 +18,7 @@ pub fn add_routes(edit router: http.Router<Text>) {
   router.read("GET /batches/:id/rescue", list_rows)
   router.with(batches.whole_batch, group => {
     group.write("POST /batches/:id/rescue", start)
+    group.write("POST /batches/:id/rescue/import", import_rows)
     group.write("POST /batches/:id/rescue/abandon", abandon)
   })
 
@@ -151,18 +153,44 @@ fn mark_row(
   })
 }
 
-// Abandoning again changes nothing.
+fn import_rows(manager: Manager, request: Request, id: Str) -> Response {
+  end(manager, request, id, :imported)
+}
+
 fn abandon(manager: Manager, request: Request, id: Str) -> Response {
+  end(manager, request, id, :abandoned)
+}
+
+type Ending = Phase where it is not :checking
+
+// Ending it the same way again changes nothing.
+fn end(manager: Manager, request: Request, id: Str, ending: Ending) -> Response {
   database.write(request, manager, (state, _) => {
     batch = access.find_any_batch(state, manager, id)
     phase = phase_of(state, id)
-    if phase is not :abandoned {
+    if phase != ending {
       check_not_over(phase)
-      state.rescues.put(id, Rescue { supplier: batch.supplier, phase: :abandoned })
-      batches.free_originals(edit state, batch.supplier, id)
-      known_errors.leave(edit state, id, :rescue)
+      save_ending(edit state, id, ending)
     }
 
     http.json_of(200, batches.view(state, id, batch))
   })
+}
+
+// Ends a rescue that's being checked, and carries that out in the same change.
+fn save_ending(edit state: State, id: Str, ending: Ending) {
+  if ending is :imported
+      and not state.rows.keys_in(:under(id)).all(key => state.rescue_marks.has(key)) {
+    fail error.conflict("some of the batch's rows have no mark", code: "unmarked")
+  }
+
+  supplier_id = state.rescues.get(id)?.supplier else panic("it's being checked")
+  state.rescues.put(id, Rescue { supplier: supplier_id, phase: ending })
+  if ending is :imported {
+    main_table.import_batch(edit state, supplier_id, id)
+  } else {
+    batches.free_originals(edit state, supplier_id, id)
+  }
+
+  known_errors.leave(edit state, id, :rescue)
 }

@@ -55,7 +55,9 @@ pub RowIndexes is store.Indexes<RowKey, Row> {
 
 pub type Rows = store.Table<RowKey, Row, store.InMemory, RowIndexes>
 
-// Positions count from 1, in the order that rows joined the main table.
+// Positions count from 1, in the order that rows joined the main table. A rescued row is stored
+// with no values, since all of a batch's corrections could be too large for one change to save. So
+// read a row through `State.table_row`.
 pub data ImportedRow { position: Int, supplier: Text, row: Row }
 pub data ImportedIndexes { position: store.Index<Int>, original: store.Index<(Text, Text)> }
 
@@ -141,14 +143,21 @@ fn State.has_marks_for(self, id: Str, earlier: Marks, later: Marks) -> Bool {
   })
 }
 
-// This is asked for each imported row, so it doesn't copy the batch as `get` would.
-pub fn State.is_accepted(self, id: Str) -> Bool {
-  @batches.read(id, found => found.status()) == some(:accepted)
+// Returns whether the batch is accepted, or its rescue is imported. This is asked for each imported
+// row, so it doesn't copy the batch as `get` would.
+pub fn State.belongs_in_table(self, id: Str) -> Bool {
+  @batches.read(id, found => found.status()) == some(:accepted) or @phase_of(id) is some(:imported)
 }
 
-// Returns whether the main table has this row as it should, if its batch is accepted.
+// Returns whether the main table has this row as it should, if its batch belongs there.
 pub fn State.is_imported(self, key: RowKey) -> Bool {
   typed = @rows.get(key) else return false
+  if @rescues.has(key.0) {
+    outcome = @rescue_outcome(key) else return false
+    stored = @main_table.get(key) else return outcome is :no_original
+    return outcome is not :no_original and stored.row == Row { ..typed, values: [] }
+  }
+
   finding = @marks.get(key)?.finding else :correct
   imported = @main_table.get(key) else return finding is :no_original
   match finding {
@@ -156,6 +165,17 @@ pub fn State.is_imported(self, key: RowKey) -> Bool {
     :corrected(values) => imported.row == Row { ..typed, values }
     :no_original => false
   }
+}
+
+// Returns a row of the main table, with its values.
+pub fn State.table_row(self, key: RowKey, imported: ImportedRow) -> Row {
+  if not @rescues.has(key.0) { return imported.row }
+  @rescued_row(key) else panic("a row with no original isn't imported")
+}
+
+// Returns whether each of the batch's rows is in the main table, if it should be.
+fn State.is_whole(self, id: Str) -> Bool {
+  not @belongs_in_table(id) or @rows.keys_in(:under(id)).all(key => @is_imported(key))
 }
 
 pub fn State.errors_of(self, original: Original) -> List<MarkKey> {
@@ -381,11 +401,11 @@ pub State is saved_state.Stored {
     )
 
     only_accepted = main_table.all_changes(before.main_table, (key, earlier, _) => {
-      earlier is none and after.is_accepted(key.0) and after.is_imported(key)
+      earlier is none and after.belongs_in_table(key.0) and after.is_imported(key)
     })
 
     kept_only_accepted = tx.keeps_rule(
-      "the main table only gains accepted rows, with their corrections",
+      "the main table only gains accepted or rescued rows, with their corrections",
       only_accepted,
     )
     proved require kept_only_accepted
@@ -397,11 +417,12 @@ pub State is saved_state.Stored {
     kept_is_credited = tx.keeps_rule("an imported row names its batch's supplier", is_credited)
     proved require kept_is_credited
 
-    is_whole = batches.all_changes(before.batches, (id, _, _) => {
-      not after.is_accepted(id) or rows.keys_in(:under(id)).all(key => after.is_imported(key))
-    })
-
-    tx.guard_rule("all of an accepted batch joins the main table", is_whole)
+    is_whole = batches.all_changes(before.batches, (id, _, _) => after.is_whole(id))
+      and rescues.all_changes(
+        before.rescues,
+        (id, _, later) => later?.phase != some(:imported) or after.is_whole(id),
+      )
+    tx.guard_rule("all of an accepted or rescued batch joins the main table", is_whole)
 
     is_recorded = batches.all_changes(before.batches, (_, _, later) => {
       changed = later else return true

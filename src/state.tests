@@ -306,7 +306,7 @@ fn accept(edit state: State) {
 }
 
 test "the main table only gains accepted rows, with their corrections" {
-  rule = "the main table only gains accepted rows, with their corrections"
+  rule = "the main table only gains accepted or rescued rows, with their corrections"
   for stage in [drawn(1, 100), marked(1, true)] {
     expect broken_by(state_at(stage), "ivy", state => import_as(edit state, "5")) == rule
   }
@@ -336,7 +336,7 @@ test "an imported row names its batch's supplier" {
 
 test "all of an accepted batch joins the main table" {
   expect broken_by(state_at(drawn(1, 100)), "ivy", state => accept(edit state))
-    == "all of an accepted batch joins the main table"
+    == "all of an accepted or rescued batch joins the main table"
 }
 
 fn sampled(id: Str) -> MarkKey { MarkKey { row: (id, 1), source: :sample } }
@@ -601,4 +601,35 @@ test "a rescue only frees references and leaves known errors as it ends" {
     sampled("b"),
     rescued,
   ])) == needs_error
+}
+
+fn import_rescued(edit state: State, values: List<Value> = []) {
+  state.main_table.put(("b", 1), ImportedRow {
+    position: 1,
+    supplier: "acme",
+    row: Row { ..typed, values },
+  })
+}
+
+test "a rescue's rows join the main table as it's imported, all at once and each with a mark" {
+  only_rescued = "the main table only gains accepted or rescued rows, with their corrections"
+  all_rescued = "all of an accepted or rescued batch joins the main table"
+  (phase, outcome, values, rule) = each<(Phase, Outcome?, List<Value>?, Str)>(
+    (:imported, some(:wrong), some([]), ""),
+    (:imported, some(:no_original), none, ""),
+    (:imported, some(:wrong), none, all_rescued),
+    (:imported, none, none, all_rescued),
+    (:imported, none, some([]), only_rescued),
+    (:imported, some(:no_original), some([]), only_rescued),
+    (:imported, some(:wrong), some(["5"]), only_rescued),
+    (:checking, some(:wrong), some([]), only_rescued),
+    (:abandoned, some(:wrong), some([]), only_rescued),
+  )
+  var before = state_at(marked(1, true))
+  put_rescue(edit before)
+  if outcome is some(carried) { start_rescue(edit before, carried) }
+  expect broken_by(before, "mia", state => {
+    put_rescue(edit state, phase)
+    if values is some(stored) { import_rescued(edit state, stored) }
+  }) == rule
 }
