@@ -11,6 +11,7 @@ import ./clients {
   send_instead, is_over_quota, long_rows, amount_is, conflict_in, invoices, rescue_in, all_listed,
   unmarked, check_row,
 }
+import ./rescue_model { Amount, Moves }
 
 with scenarios
 
@@ -1212,6 +1213,71 @@ test "an import leaves out a carried row with no original, even after a waiver, 
     expect rescue_in(staff.rescue(path, "/import")) == ("imported", 1, 1) and staff.amounts() == []
     expect send(staff.supplier, invoices(1)).status() == 201
   })
+}
+
+test "of an import and an abandonment that arrive together, just one succeeds" {
+  with_server(() => {
+    staff = team("2")
+    path = staff.reject(invoices(2), [wrong, correct])
+    _ = staff.rescue(path)
+    replies =
+      simulate(only: [], () => tasks.map(["/import", "/abandon"], step => staff.rescue(path, step)))
+    is_imported = replies[0].status() == 200
+    (won, lost) = if is_imported { (replies[0], replies[1]) } else { (replies[1], replies[0]) }
+    expect rescue_in(won).0 == if is_imported { "imported" } else { "abandoned" }
+    expect conflict_in(lost) == "rescue_over"
+    expect staff.amounts().size == if is_imported { 2 } else { 0 }
+  })
+}
+
+test "of two rescues that start together, just one takes a reference that they share" {
+  with_server(() => {
+    staff = team("2")
+    paths = ["a", "b"].map(own => staff.reject(invoices(1, own) + invoices(1), [wrong, correct]))
+    _ = simulate(only: [], () => tasks.map(paths, path => {
+      _ = staff.rescue(path)
+      staff.rescue(path, "/import")
+    }))
+
+    expect staff.amounts().map(((reference, _)) => reference) is ["a-1", "inv-1"] | ["b-1", "inv-1"]
+  })
+}
+
+test "whatever fails, a rescue is imported whole and once, with the marks as they stood" {
+  set_time_limit(5m)
+  with_server(() => {
+    staff = team("2")
+    path = staff.reject(invoices(2), [amount_is("8.00"), correct])
+    _ = staff.rescue(path)
+    replies = simulate(() => tasks.map_index(2, i => {
+      if i == 0 {
+        staff.rescue(path, "/import")
+      } else {
+        check_row(staff.inspector, path, 2, no_original)
+      }
+    }))
+
+    (state, _, errors) = rescue_in(staff.manager.get(path))
+    if replies[0].end is :status(200) { expect state == "imported" }
+    if replies[1].end is :status(200) { expect errors == 2 }
+    rows: List<(Text, Text)> = [("inv-1", "8.00"), ("inv-2", "80.00")]
+    imported = rows[..3 - errors]
+    expect staff.amounts() == if state == "imported" { imported } else { imported[..0] }
+
+    // A manager who got no reply imports again.
+    expect staff.rescue(path, "/import").status() == 200 and staff.amounts() == imported
+    expect conflict_in(send(staff.supplier, invoices(2)[1..]))
+      == if errors == 2 {
+        "known_error rows[0].reference"
+      } else {
+        "duplicate_reference rows[0].reference"
+      }
+  })
+}
+
+test "rescues agree with a plain model" (typed: Amount, found: Amount?, moves: Moves) {
+  set_time_limit(5m)
+  with_server(() => rescue_model.compare(typed, found, moves))
 }
 
 // The next two tests find each route by themselves. If one of them can't make a request work, send
