@@ -6,17 +6,13 @@ import json { Json }
 import tasks
 import web
 import ./served {
-  Created, SentRow, hire, largest_rows, log_in, most_columns, most_rows, put, start,
+  Created, SentRow, hire, largest_rows, log_in, most_columns, most_rows, put, start, upload_body,
 }
 
 data Batch is Json { rows: Int }
 data Page is Json { items: List<Batch> }
 
 type Delivery = upload | replacement | malformed
-
-fn upload_body(rows: [SentRow]) -> Text {
-  json.object().put("name", "March").put("rows", rows).finish()
-}
 
 // A request that's ready to send, and the status that it should get.
 data Call { method: Text, path: Url, body: Text, status: u16 }

@@ -1,16 +1,15 @@
 // Has the built server reject a batch whose corrections come to 68 MB, which is more than one
-// change can save. The verdict still has to leave them all as known errors.
+// change can save. The verdict still has to leave them all as known errors, and a rescue has to
+// carry them over.
 import exec
 import json { Json }
 import web
-import ./served { Created, SentRow, hire, largest_rows, log_in, most_columns, put, start }
+import ./served {
+  Created, hire, largest_rows, log_in, most_columns, put, read_all, start, upload_body,
+}
 
 data Batch is Json { status: Text }
 data Refusal is Json { error: Text, field: Text }
-
-fn upload_body(rows: [SentRow]) -> Text {
-  json.object().put("name", "March").put("rows", rows).finish()
-}
 
 fn main() {
   var server = start()
@@ -39,6 +38,14 @@ fn main() {
     panic("a known error was missed")
   }
 
-  _ = supplier.post_json<Created>("/batches", upload_body(rows[..20]))
+  resent = supplier.post_json<Created>("/batches", upload_body(rows[..20])).id
+  _ = supplier.request("/batches/{resent}", web.Request { method: "DELETE" })
+
+  _ = manager.post_json<Batch>("/batches/{id}/rescue", "\{}")
+  _ = manager.post_json<Batch>("/batches/{id}/rescue/import", "\{}")
+  if read_all(manager, "/table").map(shown => shown.values) != List.filled(rows.size, right) {
+    panic("a carried correction wasn't imported")
+  }
+
   _ = exec.stop(server, :term, 10s)
 }

@@ -3,21 +3,11 @@
 import exec
 import json { Json }
 import unix
-import web
-import ./served { Created, hire, largest_rows, log_in, most_columns, most_rows, put, start }
+import ./served {
+  Created, hire, largest_rows, log_in, most_columns, most_rows, put, read_all, start,
+}
 
 data Batch is Json { status: Text }
-data ShownRow is Json { row: Int, values: Map<Text, Text> }
-data Page is Json { items: List<ShownRow>, next: Text? }
-
-fn read_all(api: web.Client, path: Url) -> List<ShownRow> {
-  var rows = List<ShownRow>(), from = ""
-  loop {
-    page = api.get_json<Page>("{path}?limit=1000&from={from}")
-    rows.extend(page.items)
-    from = page.next else return rows
-  }
-}
 
 fn main() {
   var server = start()

@@ -60,3 +60,19 @@ pub fn largest_rows(columns: [Text], prefix: Str = "") -> List<SentRow> {
     values,
   })
 }
+
+pub data ShownRow is Json { row: Int, values: Map<Text, Text> }
+data Page is Json { items: List<ShownRow>, next: Text? }
+
+pub fn read_all(api: web.Client, path: Url) -> List<ShownRow> {
+  var rows = List<ShownRow>(), from = ""
+  loop {
+    page = api.get_json<Page>("{path}?limit=1000&from={from}")
+    rows.extend(page.items)
+    from = page.next else return rows
+  }
+}
+
+pub fn upload_body(rows: [SentRow]) -> Text {
+  json.object().put("name", "March").put("rows", rows).finish()
+}
