@@ -95,21 +95,39 @@ fn list_for(
   filter: Filter,
   wanted: Wanted,
 ) -> Listing<BatchView> {
-  claim if succeeds and caller.role == Role.supplier.rank and caller.id != "" {
+  spec is_listed_right = filter.rescue is none or state.rescues_are_of_rejections()
+  claim if caller.role == Role.supplier.rank and caller.id != "" and is_listed_right {
     every item in result.items { item.supplier == caller.id }
   }
 
-  supplier_id = access.visible_supplier(caller)
+  ids = ids_for(state, access.visible_supplier(caller), filter, wanted)
+  var items = List<BatchView>()
+  for id in ids.items {
+    items.push(
+      state.batches.read(id, batch => view(state, id, batch)) else panic("it was just listed")
+    )
+  }
+
+  Listing { items, next: ids.next }
+}
+
+// Returns a page of the supplier's batches, or of everyone's for "".
+fn ids_for(state: State, supplier_id: Str, filter: Filter, wanted: Wanted) -> Listing<Text> {
+  claim if supplier_id != "" and (filter.rescue is none or state.rescues_are_of_rejections()) {
+    every id in result.items {
+      state.batches.row(id) is some(batch) and batch.supplier == supplier_id
+    }
+  }
+
   if filter.rescue is some(phase) {
     // Only a rejected batch has a rescue.
     if (filter.status else :rejected) is not :rejected { return Listing { items: [], next: none } }
     rescued = state.rescues.all_with_key(it => it.listed, (supplier_id, phase.name))
-    page = rescued.page(wanted.from, wanted.limit, (id, _) => batch_for(state, caller, id))
-    return paging.listing(page)
+    return paging.listing(rescued.page<Text>(wanted.from, wanted.limit, (id, _) => id))
   }
 
   listed = state.batches.all_with_key(it => it.listed, (supplier_id, filter.status?.name else ""))
-  paging.listing(listed.page(wanted.from, wanted.limit, (id, batch) => view(state, id, batch)))
+  paging.listing(listed.page<Text>(wanted.from, wanted.limit, (id, _) => id))
 }
 
 fn show(caller: SignedIn<Text>, request: Request, id: Str) -> BatchView {

@@ -11,6 +11,7 @@ pub spec fn State.is_consistent(self) -> Bool {
     and @originals_have_rows()
     and @references_differ()
     and @rescues_are_of_rejections()
+    and @rescue_marks_have_rescues()
 }
 
 pub proof fn new_state_is_consistent() { claim State {}.is_consistent() }
@@ -36,14 +37,22 @@ spec fn State.marks_match_counts(self) -> Bool {
   }
 }
 
-// Only a rejected batch has a rescue, and only a rescue's rows have its marks.
-spec fn State.rescues_are_of_rejections(self) -> Bool {
+pub spec fn State.rescues_are_of_rejections(self) -> Bool {
   every id: Text {
     if @rescues.row(id) is some(found) { @is_rejected(id, found.supplier) }
   }
-    and every key: RowKey {
-      if @rescue_marks.row(key) is not none { @rescues.row(key.0) is not none }
+}
+
+// Only a rescue has rescue marks, and one that's carried stands for a saved mark with its outcome.
+spec fn State.rescue_marks_have_rescues(self) -> Bool {
+  every key: RowKey {
+    if @rescue_marks.row(key) is some(checked) {
+      @rescues.row(key.0) is not none
+        and if checked is :carried(outcome) {
+          @marks.row(key) is some(made) and made.finding.outcome() == outcome
+        }
     }
+  }
 }
 
 // The main table has the rows of the accepted batches and the imported rescues, with their
@@ -63,14 +72,19 @@ pub spec fn State.refers_to(self, key: RowKey, supplier_id: Str, original: Origi
   @rows.row(key) is some(typed) and original.0 == supplier_id and original.1 == typed.reference
 }
 
-// A row holds its original until its batch is rejected, or is accepted without it.
+// A row holds its original until its batch is rejected, or is accepted without it. It holds it
+// again from the start of a rescue, until that's abandoned, or is imported without it.
 pub spec fn State.holds(self, key: RowKey, original: Original) -> Bool {
   @batches.row(key.0) is some(found)
     and @refers_to(key, found.supplier, original)
     and match found.verdict() {
       none => true
       some(:accepted) => @marks.row(key)?.finding is not some(:no_original)
-      some(:rejected) => false
+      some(:rejected) => match @phase_of(key.0) {
+        none | some(:abandoned) => false
+        some(:checking) => true
+        some(:imported) => @rescue_outcome(key) is not some(:no_original)
+      }
     }
 }
 
@@ -104,7 +118,7 @@ pub spec fn State.references_differ(self) -> Bool {
 }
 
 // Whether `after` has the same rows, and has freed just the originals of those that stopped holding
-// them, as a verdict does.
+// them, as a verdict or a rescue's end does.
 pub spec fn only_frees(before: State, after: State) -> Bool {
   identical(after.rows, before.rows)
     and every key: RowKey {
@@ -127,7 +141,39 @@ pub spec fn only_frees(before: State, after: State) -> Bool {
 }
 
 pub proof fn freeing_keeps_originals(before: State, after: State) {
-  require only_frees(before, after)
+  require if before.is_consistent() { only_frees(before, after) }
   claim if before.is_consistent() { after.originals_cover_rows() }
   claim if before.is_consistent() { after.originals_have_rows() }
+}
+
+// No supplier's reference is in the main table twice.
+pub proof fn no_original_is_imported_twice(state: State, a: RowKey, b: RowKey, original: Original) {
+  require state.is_consistent()
+  require state.main_table.row(a) is some(one) and one.row.reference == original.1
+  require state.main_table.row(b) is some(other) and other.row.reference == original.1
+  require state.batches.row(a.0)?.supplier == some(original.0)
+  require state.batches.row(b.0)?.supplier == some(original.0)
+  claim a == b
+
+  prove state.holds(a, original) and state.holds(b, original)
+}
+
+// A rejected batch's row is only in the main table once its rescue is imported. It then has a saved
+// mark, and is shown with just that mark's values.
+pub proof fn rescued_rows_follow_marks(state: State, key: RowKey, imported: ImportedRow) {
+  require state.is_consistent() and state.main_table.row(key) == some(imported)
+  require state.batches.row(key.0) is some(found) and found.status() is :rejected
+
+  spec mark = match state.rescue_marks.row(key) {
+    none => none
+    some(:carried(_)) => state.marks.row(key)
+    some(:made(made)) => some(made)
+  }
+
+  claim state.rescues.row(key.0)?.phase == some(:imported)
+  claim state.rows.row(key) is some(typed) and match mark?.finding {
+    none | some(:no_original) => false
+    some(:correct) => state.table_row(key, imported) == typed
+    some(:corrected(values)) => state.table_row(key, imported) == Row { ..typed, values }
+  }
 }

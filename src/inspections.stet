@@ -182,14 +182,16 @@ fn save_mark(edit state: State, id: Str, batch: Batch, number: RowNumber, made: 
   }
 
   // These are the rows that stop holding their originals, and so the ones that were just freed.
-  prove every key: RowKey {
-    every original: Original {
-      ((old state).holds(key, original) and not state.holds(key, original))
-        == (key.0 == id and match batch.verdict() {
-          none => false
-          some(:accepted) => main_table.is_missing(state, key, batch.supplier, original)
-          some(:rejected) => state.refers_to(key, batch.supplier, original)
-        })
+  prove if (old state).is_consistent() {
+    every key: RowKey {
+      every original: Original {
+        ((old state).holds(key, original) and not state.holds(key, original))
+          == (key.0 == id and match batch.verdict() {
+            none => false
+            some(:accepted) => main_table.is_missing(state, key, batch.supplier, original)
+            some(:rejected) => state.refers_to(key, batch.supplier, original)
+          })
+      }
     }
   }
 

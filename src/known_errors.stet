@@ -68,6 +68,8 @@ pub fn enforce(state: State, supplier_id: Str, rows: [Row]) {
 
 // The same for one row, which the refusal names as `rows[at]`.
 pub fn enforce_at(state: State, supplier_id: Str, at: Int, typed: Row) {
+  claim succeeds == (state.objection_to(supplier_id, typed) is none)
+
   (reason, field): (error.Sentence, Str) = match state.objection_to(supplier_id, typed) {
     none => return
     some(:no_original) => ("was found to have no original", "reference")

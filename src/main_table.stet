@@ -80,7 +80,8 @@ pub fn import_batch(edit state: State, supplier_id: Str, id: Str) {
 // Returns none if the row has no original.
 fn values_to_store(state: State, key: RowKey, typed: Row) -> List<Value>? {
   if state.rescues.has(key.0) {
-    return if state.rescue_outcome(key) is some(:no_original) { none } else { some([]) }
+    outcome = state.rescue_outcome(key) else panic("every row of an imported rescue is marked")
+    return if outcome is :no_original { none } else { some([]) }
   }
 
   match state.marks.get(key)?.finding {
@@ -93,7 +94,11 @@ fn values_to_store(state: State, key: RowKey, typed: Row) -> List<Value>? {
 // Whether the row names this original, and an inspector found that there's no such thing.
 pub spec fn is_missing(state: State, key: RowKey, supplier_id: Str, original: Original) -> Bool {
   state.refers_to(key, supplier_id, original)
-    and state.marks.row(key)?.finding is some(:no_original)
+    and if state.rescues.has(key.0) {
+      state.rescue_outcome(key) is some(:no_original)
+    } else {
+      state.marks.row(key)?.finding is some(:no_original)
+    }
 }
 
 data RowView is Json {

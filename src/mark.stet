@@ -1,7 +1,7 @@
 // What an inspector found on comparing a sampled row with its original.
 import error
 import json { Json }
-import ./row { Name, Value }
+import ./row { Name, Row, Value }
 
 // `corrected` holds all of the row's values as they should be. `no_original` is for a row whose
 // reference leads to nothing, so that there's nothing to correct it from.
@@ -9,6 +9,15 @@ pub type Finding = correct | corrected(List<Value>) | no_original
 
 // A row is one error, however many of its values are wrong.
 pub fn Finding.is_error(self) -> Bool { self is not :correct }
+
+// Returns the row as it should be, or none if it has no original.
+pub fn Finding.applied_to(self, typed: Row) -> Row? {
+  match self {
+    :correct => typed
+    :corrected(values) => Row { ..typed, values }
+    :no_original => none
+  }
+}
 
 pub data Mark { finding: Finding, inspector: Text, marked_at: Moment }
 

@@ -5,7 +5,7 @@ pub fn State.phase_of(self, id: Str) -> Phase? { @rescues.read(id, found => foun
 
 pub fn State.is_checking(self, id: Str) -> Bool { @phase_of(id) is some(:checking) }
 
-fn State.is_rejected(self, id: Str, supplier_id: Str) -> Bool {
+pub fn State.is_rejected(self, id: Str, supplier_id: Str) -> Bool {
   @batches.read(id, found => found.status() is :rejected and found.supplier == supplier_id)
     else false
 }
@@ -23,6 +23,32 @@ pub fn State.carried_outcome(self, key: RowKey) -> Outcome? {
   if @errors_of(try @error_left_by(sampled)).has(sampled) { outcome } else { none }
 }
 
+// Returns the row with any corrections that a rescue would carry over, or none if it would carry
+// `no_original`.
+pub fn State.carried_row(self, key: RowKey) -> Row? {
+  typed = try @rows.get(key)
+  if @carried_outcome(key) is none { return typed }
+  try @marks.read(key, made => made.finding.applied_to(typed))
+}
+
+// The start of a rescue and the rules on it both go by those two, so no rule would notice a slip.
+pub proof fn carrying_follows_marks(state: State, key: RowKey, typed: Row, supplier_id: Str) {
+  require state.is_rejected(key.0, supplier_id) and state.rows.row(key) == some(typed)
+
+  spec finding = state.marks.row(key)?.finding
+  spec is_known = state.known_errors.row((supplier_id, typed.reference)) is some(keys)
+    and keys.has(MarkKey { row: key, source: :sample })
+  claim match finding {
+    some(:correct) =>
+      state.carried_outcome(key) is some(:correct) and state.carried_row(key) == some(typed)
+    some(:corrected(values)) if is_known => state.carried_outcome(key) is some(:wrong)
+      and state.carried_row(key) == some(Row { ..typed, values })
+    some(:no_original) if is_known =>
+      state.carried_outcome(key) is some(:no_original) and state.carried_row(key) is none
+    else => state.carried_outcome(key) is none and state.carried_row(key) == some(typed)
+  }
+}
+
 // Unlike `rescue_mark`, this doesn't copy the corrections.
 pub fn State.rescue_outcome(self, key: RowKey) -> Outcome? {
   @rescue_marks.read(key, checked => checked.outcome())
@@ -36,12 +62,8 @@ pub fn State.rescue_mark(self, key: RowKey) -> Mark? {
   }
 }
 
-// Returns the row with its rescue's corrections, or none if it's marked as having no original.
+// Returns the row with its rescue's corrections, or none if it's unmarked or has no original.
 pub fn State.rescued_row(self, key: RowKey) -> Row? {
   typed = try @rows.get(key)
-  match @rescue_mark(key)?.finding {
-    none | some(:correct) => typed
-    some(:corrected(values)) => Row { ..typed, values }
-    some(:no_original) => none
-  }
+  (try @rescue_mark(key)).finding.applied_to(typed)
 }

@@ -12,7 +12,7 @@ import ./mark { Mark, Report }
 import ./paging { Listing, Wanted }
 import ./rescue { Phase, Rescue }
 import ./row { RowNumber }
-import ./state { database, State }
+import ./state { database, freeing_keeps_originals, Original, RowKey, State }
 
 pub fn add_routes(edit router: http.Router<Text>) {
   router.read("GET /batches/:id/rescue", list_rows)
@@ -38,36 +38,110 @@ fn start(manager: Manager, request: Request, id: Str) -> Response {
     if state.phase_of(id) is some(phase) {
       check_not_over(phase)
     } else {
-      carry_marks(edit state, id)
-      check_known_errors(state, batch.supplier, id)
-      take_back_originals(edit state, batch.supplier, id)
-      state.rescues.insert(id, Rescue { supplier: batch.supplier })
+      save_start(edit state, batch.supplier, id)
     }
 
     http.json_of(200, batches.view(state, id, batch))
   })
 }
 
-fn carry_marks(edit state: State, id: Str) {
-  keys = state.marks.keys_in(:under(id))
-  for key in keys {
-    outcome = state.carried_outcome(key) else continue
-    state.rescue_marks.insert(key, :carried(outcome))
+// If this fails, none of it is saved.
+fn save_start(edit state: State, supplier_id: Str, id: Str) {
+  proved require state.is_rejected(id, supplier_id) and not state.rescues.has(id)
+  claim if succeeds and (old state).is_consistent() {
+    state.originals_cover_rows() and state.originals_have_rows()
+  }
+
+  check_known_errors(state, supplier_id, id)
+  carry_marks(edit state, id)
+  take_back_originals(edit state, supplier_id, id)
+  state.rescues.insert(id, Rescue { supplier: supplier_id })
+
+  prove every key: RowKey {
+    every original: Original {
+      state.holds(key, original)
+        == ((old state).holds(key, original)
+          or (key.0 == id and state.refers_to(key, supplier_id, original)))
+    }
   }
 }
 
 // Fails with 409 for the first row that goes against a known error, even with its corrections.
 fn check_known_errors(state: State, supplier_id: Str, id: Str) {
+  claim if succeeds {
+    every key: RowKey {
+      if key.0 == id and state.carried_row(key) is some(corrected) {
+        state.objection_to(supplier_id, corrected) is none
+      }
+    }
+  }
+
   keys = state.rows.keys_in(:under(id))
   for at, key in keys {
-    known_errors.enforce_at(state, supplier_id, at, state.rescued_row(key) else continue)
+    known_errors.enforce_at(state, supplier_id, at, state.carried_row(key) else continue)
+  }
+}
+
+fn carry_marks(edit state: State, id: Str) {
+  claim identical(state, State { ..old state, rescue_marks: state.rescue_marks })
+  claim every key: RowKey {
+    if key.0 == id and (old state).carried_outcome(key) is some(outcome) {
+      state.rescue_marks.row(key) == some(:carried(outcome))
+        and (old state).rescue_marks.row(key) is none
+    } else {
+      identical(state.rescue_marks.row(key), (old state).rescue_marks.row(key))
+    }
+  }
+
+  keys = state.marks.keys_in(:under(id))
+  for done, key in keys {
+    invariant every other: RowKey {
+      if keys[..done].has(other) and (old state).carried_outcome(other) is some(outcome) {
+        state.rescue_marks.row(other) == some(:carried(outcome))
+          and (old state).rescue_marks.row(other) is none
+      } else {
+        identical(state.rescue_marks.row(other), (old state).rescue_marks.row(other))
+      }
+    }
+
+    outcome = state.carried_outcome(key) else continue
+    state.rescue_marks.insert(key, :carried(outcome))
   }
 }
 
 // Fails with 409 for the first row whose reference isn't free.
 fn take_back_originals(edit state: State, supplier_id: Str, id: Str) {
+  claim identical(state, State { ..old state, originals: state.originals })
+  claim if succeeds {
+    every key: RowKey {
+      every original: Original {
+        if key.0 == id and state.refers_to(key, supplier_id, original) {
+          (old state).originals.row(original) is none and state.originals.row(original) == some(id)
+        }
+      }
+    }
+  }
+
+  claim every original: Original {
+    state.originals.row(original) == (old state).originals.row(original)
+      or any key: RowKey { key.0 == id and state.refers_to(key, supplier_id, original) }
+  }
+
   keys = state.rows.keys_in(:under(id))
   for at, key in keys {
+    invariant every earlier in keys[..at] {
+      every original: Original {
+        if state.refers_to(earlier, supplier_id, original) {
+          (old state).originals.row(original) is none and state.originals.row(original) == some(id)
+        }
+      }
+    }
+
+    invariant every original: Original {
+      state.originals.row(original) == (old state).originals.row(original)
+        or any earlier in keys[..at] { state.refers_to(earlier, supplier_id, original) }
+    }
+
     typed = state.rows.get(key) else panic("the key was just listed")
     batches.take_original(edit state, supplier_id, id, at, typed.reference)
   }
@@ -170,7 +244,7 @@ fn end(manager: Manager, request: Request, id: Str, ending: Ending) -> Response 
     phase = phase_of(state, id)
     if phase != ending {
       check_not_over(phase)
-      save_ending(edit state, id, ending)
+      save_ending(edit state, batch.supplier, id, ending)
     }
 
     http.json_of(200, batches.view(state, id, batch))
@@ -178,14 +252,20 @@ fn end(manager: Manager, request: Request, id: Str, ending: Ending) -> Response 
 }
 
 // Ends a rescue that's being checked, and carries that out in the same change.
-fn save_ending(edit state: State, id: Str, ending: Ending) {
+fn save_ending(edit state: State, supplier_id: Str, id: Str, ending: Ending) {
+  proved require state.is_checking(id)
+    and state.batches.row(id) is some(found)
+    and found.supplier == supplier_id
+  claim if (old state).is_consistent() {
+    state.originals_cover_rows() and state.originals_have_rows()
+  }
+
   if ending is :imported
       and not state.rows.keys_in(:under(id)).all(key => state.rescue_marks.has(key)) {
     fail error.conflict("some of the batch's rows have no mark", code: "unmarked")
   }
 
-  supplier_id = state.rescues.get(id)?.supplier else panic("it's being checked")
-  state.rescues.put(id, Rescue { supplier: supplier_id, phase: ending })
+  _ = state.rescues.update(id, found => { found.phase = ending })
   if ending is :imported {
     main_table.import_batch(edit state, supplier_id, id)
   } else {
@@ -193,4 +273,21 @@ fn save_ending(edit state: State, id: Str, ending: Ending) {
   }
 
   known_errors.leave(edit state, id, :rescue)
+
+  // These are the rows that stop holding their originals, and so the ones that were just freed.
+  prove if (old state).is_consistent() {
+    every key: RowKey {
+      every original: Original {
+        ((old state).holds(key, original) and not state.holds(key, original))
+          == (key.0 == id
+            and if ending is :imported {
+              main_table.is_missing(state, key, supplier_id, original)
+            } else {
+              state.refers_to(key, supplier_id, original)
+            })
+      }
+    }
+  }
+
+  proof freeing_keeps_originals(old state, state)
 }

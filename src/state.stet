@@ -482,7 +482,10 @@ pub State is saved_state.Stored {
 
     is_rescuable = rescues.all_changes(before.rescues, (id, earlier, later) => {
       changed = later else return false
-      before.is_rejected(id, changed.supplier) and rescue.may_become(earlier?.phase, changed.phase)
+      rescue.may_become(earlier?.phase, changed.phase) and match earlier {
+        none => before.is_rejected(id, changed.supplier)
+        some(started) => started.supplier == changed.supplier
+      }
     })
 
     kept_is_rescuable =
@@ -493,8 +496,10 @@ pub State is saved_state.Stored {
     tx.guard_rule("only a manager starts or ends a rescue", by_manager)
 
     all_carried = rescues.all_changes(before.rescues, (id, earlier, _) => {
-      if earlier is not none { return true }
-      marks.keys_in(:under(id)).all(key => after.rescue_outcome(key) == before.carried_outcome(key))
+      earlier is not none or marks.keys_in(:under(id)).all(key => {
+        outcome = before.carried_outcome(key) else return true
+        after.rescue_outcome(key) == some(outcome)
+      })
     })
 
     only_carried = rescue_marks.all_changes(before.rescue_marks, (key, _, later) => {
@@ -522,7 +527,7 @@ pub State is saved_state.Stored {
     is_clear = rescues.all_changes(before.rescues, (id, earlier, later) => {
       started = later else return true
       earlier is not none or rows.keys_in(:under(id)).all(key => {
-        before.objection_to(started.supplier, after.rescued_row(key) else return true) is none
+        before.objection_to(started.supplier, before.carried_row(key) else return true) is none
       })
     })
 
@@ -566,6 +571,7 @@ pub State is saved_state.Stored {
       proved require if before.is_consistent() { after.originals_have_rows() }
       proved require if before.is_consistent() { after.references_differ() }
       proved require if before.is_consistent() { after.rescues_are_of_rejections() }
+      proved require if before.is_consistent() { after.rescue_marks_have_rescues() }
 
       // The lines above say which part a route breaks. This one covers a part that's added later.
       proved require if before.is_consistent() { after.is_consistent() }
