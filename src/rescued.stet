@@ -67,3 +67,20 @@ pub fn State.rescued_row(self, key: RowKey) -> Row? {
   typed = try @rows.get(key)
   (try @rescue_mark(key)).finding.applied_to(typed)
 }
+
+// The end of a rescue and the rules on it both go by `error_left_by`, so this says what it leaves.
+pub proof fn endings_leave_errors(state: State, key: RowKey, typed: Row, found: Batch) {
+  require state.batches.row(key.0) == some(found) and state.rows.row(key) == some(typed)
+
+  spec is_left = state.rescue_marks.row(key) is some(:made(made))
+    and match state.rescues.row(key.0)?.phase {
+      none | some(:checking) => false
+      some(:imported) => made.finding is :no_original
+      some(:abandoned) => made.finding is not :correct
+    }
+
+  claim match state.error_left_by(MarkKey { row: key, source: :rescue }) {
+    none => not is_left
+    some(original) => is_left and original.0 == found.supplier and original.1 == typed.reference
+  }
+}
