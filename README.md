@@ -1,6 +1,6 @@
 # Spot checks before import
 
-An HTTP service that accepts or rejects outsourced data entry. A supplier uploads a batch and freezes it. The service draws a sample spread across its typists, and inspectors mark those rows against the originals. The marks lead to acceptance, a second sample or rejection. Accepted batches join the main table with their corrections, and a supplier's recent verdicts set how strict their next inspection is.
+An HTTP service that accepts or rejects outsourced data entry. A supplier uploads a batch and freezes it. The service draws a sample spread across its typists, and inspectors mark those rows against the originals. The marks lead to acceptance, a second sample or rejection. Accepted batches join the main table with their corrections, and a supplier's recent verdicts set how strict their next inspection is. A manager can rescue a rejected batch by having every row checked.
 
 ## Running it
 
@@ -47,13 +47,17 @@ A manager may do whatever an inspector may. A supplier sees only their own batch
 | `POST /batches` | supplier | Uploads up to 10,000 rows, in up to 10 MB. Each row's `reference` names its original |
 | `PUT /batches/:id/rows`, `DELETE /batches/:id` | supplier | Replaces an open batch's `rows`, or withdraws it |
 | `POST /batches/:id/freeze` | supplier | Hands the batch over for inspection |
-| `GET /batches?status=`, `/batches/:id`, `/batches/:id/rows` | all | A status is `open`, `frozen`, `first_sample`, `second_sample`, `accepted` or `rejected` |
+| `GET /batches?status=&rescue=`, `/batches/:id`, `/batches/:id/rows` | all | A status is `open`, `frozen`, `first_sample`, `second_sample`, `accepted` or `rejected`. A rescue is `checking`, `imported` or `abandoned` |
 | `POST /batches/:id/sample` | inspector | Fixes the plan and draws the sample. Asking again changes nothing |
 | `GET /batches/:id/sample` | inspector, and the supplier after the verdict | The sampled rows and their marks, with the second sample once it's needed |
 | `PUT /batches/:id/sample/:row` | inspector | Marks a row `correct`, `wrong` with its `corrections`, or `no_original` |
+| `POST /batches/:id/rescue` | manager | Starts a rejected batch's one rescue |
+| `GET /batches/:id/rescue?unmarked=true` | all | The batch's rows with the rescue's marks, or just those with none |
+| `PUT /batches/:id/rescue/:row` | inspector | Marks any row, as for a sample |
+| `POST /batches/:id/rescue/import`, `/abandon` | manager | Ends the rescue |
 | `GET /suppliers/:id` | all | The recent verdicts on their record, latest first, and their next strictness |
 | `POST /suppliers/:id/waivers` | manager | Forgets the known errors of one `reference`. It's 404 if there are none |
-| `GET /table?after=POSITION` | inspector | The main table, in the order of acceptance |
+| `GET /table?after=POSITION` | inspector | The main table, in the order that batches were accepted or imported |
 
 Lists of batches and rows are `{"items":[…],"next":…}`. Pass `next` back as `?from=`, and set a page's size by `?limit=`. Errors are `{"error":CODE,"message":…}`. An upload with an `Idempotency-Key` header is safe to repeat.
 
@@ -79,15 +83,25 @@ A sample's size is rounded up, which makes the tiny samples of a high tolerance 
 
 Samples are cut to fit a small batch. If the first covers all of it, up to 4 wrong rows are allowed at once. No limit is ever more than the tolerance allows for the rows inspected, so a tolerance of 0 means that every row is checked and none may be wrong.
 
+## Rescuing a rejected batch
+A rescue checks every row once, and imports the result. The batch stays `rejected`, and its sample, its supplier's record and their quota stay as they were. Wherever it's shown, it also has `"rescue":{"state":"checking","marked":225,"errors":5}`.
+
+- **Starting.** The sample's `correct` marks carry over, and so do its other marks if they're still known errors. Each row has to pass today's known errors with its carried corrections, unless it carries `no_original`, and the batch takes back all of its references. Otherwise it's 409 `known_error` or `duplicate_reference`, as for an upload. A batch that isn't rejected gets 409 `not_rejected`.
+- **Checking.** Until the end, a mark can be replaced by its inspector or a manager, whether or not it was carried. The new one counts, even against a known error. No mark ends a rescue.
+- **Importing** gets 409 `unmarked` until every row has a mark. Then the rows join the end of the main table with the rescue's corrections. One with no original is left out, and its reference is freed.
+- **Abandoning** imports nothing, and frees the references.
+
+Repeating the latest of those steps changes nothing, and nor does sending the mark that a row already has. After the end, any other gets 409 `rescue_over`. Before the start, listing, marking and ending get 409 `no_rescue`.
+
 ## Known errors
-A verdict leaves known errors, by supplier and reference: each `no_original` mark, and each correction in a rejected batch, as the marks stood then. Verdicts from before the service kept known errors left none.
+A verdict leaves known errors, by supplier and reference: each `no_original` mark, and each correction in a rejected batch, as the marks stood then. Verdicts from before the service kept known errors left none. A rescue's end leaves them too, for the marks that were made during it: an import as an acceptance does, and an abandonment as a rejection does.
 
 - A later row with that reference must have exactly the inspector's value in each corrected column, and the latest correction to a column counts. Its other values and its typist may change.
 - A reference with no original can't be sent again.
 
-An upload or replacement that breaks either rule gets 409 `known_error`, and saves nothing. Its `field` names the first such row, as `rows[N].values` or `rows[N].reference`, counting from 0. The earlier batch's sample shows the marks.
+An upload or replacement that breaks either rule gets 409 `known_error`, and saves nothing. Its `field` names the first such row, as `rows[N].values` or `rows[N].reference`, counting from 0. The earlier batch's sample or rescue shows the marks.
 
-Only a manager's waiver removes a reference's known errors. It changes no mark, verdict or record, and a later verdict can leave new ones.
+Only a manager's waiver removes a reference's known errors. It changes no mark, verdict or record, and a later verdict or rescue can leave new ones.
 
 ## The quota
 A supplier's batches that have no verdict yet may hold at most 200,000 rows and 50,000,000 bytes between them, counting the UTF-8 bytes of each row's reference, typist and values. An upload or replacement that would leave them over either gets 409 `over_quota`, and saves nothing. A replacement counts in place of the rows that it replaces. A supplier who's already over can still freeze, withdraw and be inspected.
@@ -100,19 +114,22 @@ The proofs trust the store, sign-in and the system's random bytes. A server that
 These are proved for every route, and also checked on every change:
 - A frozen batch's rows never change, and it's never reopened or removed. A sample is only drawn from a batch that's already frozen.
 - A draw has the plan for its batch's size, the tolerance and its supplier's record as they stood, and only has rows of that batch. After that, its samples and limits never change.
-- Each saved mark is counted as it was made, and names whoever made it. Nothing is counted without a saved mark, so there's no verdict without them. After a verdict, neither the batch nor its marks change.
-- The main table has the rows of every accepted batch, apart from those with no original, and nothing else. Each is there once, under its supplier and with the values of its mark, and never changes.
+- Each of a sample's saved marks is counted as it was made, and names whoever made it. Nothing is counted without a saved mark, so there's no verdict without them. After a verdict, neither the batch nor its sample's marks change, even in a rescue.
+- Only a rejected batch has a rescue, which starts once and ends once. It starts with just the marks that carry over, and never against a known error. Its other marks name whoever made them, and none changes after its end.
+- The main table has the rows of every accepted batch and imported rescue, apart from those with no original, and nothing else. Each is there once, under its supplier, and never changes. An accepted row has the values of its mark, and a rescue is only imported with a mark on every row.
 - Each rejection and each large enough acceptance goes on its supplier's record, and nothing else changes a record.
-- Each verdict leaves its known errors, and no row is taken in against one. A row sent under a reference that only looks alike isn't held to them.
-- Known errors are only added by the verdict that leaves them, and that keeps the earlier ones.
+- Each verdict and each rescue's end leaves its known errors, and no row is taken in against one. A row sent under a reference that only looks alike isn't held to them.
+- Known errors are only added by the verdict or the rescue that leaves them, and that keeps the earlier ones.
 - A batch's rows are numbered from 1 to its row count, and there's no row without a batch.
 
 These are proved for every route, but not checked as it runs:
 - A supplier's references are listed as taken just while a row holds them, as NOTES.md describes, and no two rows hold the same one. References that only look alike count as different.
+- No supplier's reference is in the main table twice. The store checks this one too.
+- A rescued row in the main table has exactly its mark's values. Those are read from the mark, and that `GET /table` sends them is only tested.
 - Every row has as many values as there are columns.
 - Each draw is seeded with 64 fresh random bits. That it makes good use of them is only tested.
 
-The proofs about references, row counts, columns, whole imports and adding known errors start from an empty store. Nothing checks those of data that's already there.
+The proofs about references, row counts, columns, whole imports, rescued values, listing by rescue and adding known errors start from an empty store. Nothing checks those of data that's already there.
 
 These are proved of the types and functions that do the work:
 - The samples have exactly the planned number of rows, and no row is in both.
@@ -122,18 +139,19 @@ These are proved of the types and functions that do the work:
 - A wrong row's corrections replace the values that they name, and no others, and a report of `no_original` is taken as just that. That the routes save the rows and marks that were sent is only tested.
 - A row is refused for a known error just when its reference has no original, or a column differs from its latest correction. Which row and field the refusal names is only tested.
 - Looking up or listing batches for a supplier never returns another supplier's.
-- Until a batch's verdict, the replies to a supplier's `GET` of the batch, its rows and its sample are the same whichever rows are sampled and marked, and so are the refusals. They do show the plan, the status, and how many rows are marked and wrong (see NOTES.md). For every other route, this is only tested. Nothing checks how long a reply takes.
+- Until a batch's verdict, the replies to a supplier's `GET` of the batch, its rows, its sample and its rescue are the same whichever rows are sampled and marked, and so are the refusals. They do show the plan, the status, and how many rows are marked and wrong (see NOTES.md). For every other route, this is only tested. Nothing checks how long a reply takes.
 
 The last two trust each handler to pass on the real caller, which is tested.
 
-These are checked on every change, and tested, but not proved: only a manager changes the settings, the columns don't change once there's a batch, only its supplier changes an open batch or its rows, a supplier never marks a row, only its inspector or a manager changes a mark, only a manager removes known errors, no upload or replacement leaves a supplier over their quota, and a supplier has at most 200 batches waiting.
+These are checked on every change, and tested, but not proved: only a manager changes the settings, the columns don't change once there's a batch, only its supplier changes an open batch or its rows, a supplier never marks a row, only its inspector or a manager changes a mark, only a manager starts or ends a rescue, only a manager removes known errors, no upload or replacement leaves a supplier over their quota, and a supplier has at most 200 batches waiting.
 
 These are only tested:
 - The chances above, for a plain random sample: at every tolerance for the sizes that come closest to them, and at generated sizes.
 - That a batch over the tolerance seldom passes when its rows are split among typists to dodge the sample. Seven such layouts are tried, at one size and tolerance.
 - That every row is equally likely to be drawn, and each typist gets their share.
 - That the other routes keep suppliers apart, the order of the main table, races, crashes and disk failures, and the largest batch, both alone and eight at once in 1 GB of memory.
-- What the quota counts, that a waiver forgets just its reference, and that a verdict is saved however large its corrections are.
+- What the quota counts, that a waiver forgets just its reference, and that a verdict or a rescue is saved however large its corrections are.
+- The counts that a rescue shows, what its lists have, and which refusal each of its steps gets. Rescues that share a reference are also compared with a plain model.
 
 ## The code
-In src/, plan, draw, inspection, mark, known_error, record, batch and row have the rules as plain functions. state has the tables and the rules on every change, and access says who may do what. accounts, setup, batches, inspections, known_errors, main_table and suppliers have the routes. consistency and secrecy are only for proofs: of how the tables agree, and of what a supplier can't learn. NOTES.md has the rules, and any open question.
+In src/, plan, draw, inspection, mark, known_error, record, rescue, batch and row have the rules as plain functions. state has the tables and the rules on every change, rescued reads a rescue from them, and access says who may do what. accounts, setup, batches, inspections, rescues, known_errors, main_table and suppliers have the routes. consistency and secrecy are only for proofs: of how the tables agree, and of what a supplier can't learn. NOTES.md has the rules, and any open question.

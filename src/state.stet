@@ -103,7 +103,7 @@ pub type State {
   pub originals: store.Table<(Text, Text), Text> = store.Table(),
 
   // The marks that each original's known errors come from, oldest first. Those marks and their rows
-  // never change, and copies of a batch's corrections could be too large to save with its verdict.
+  // never change, and copies of a batch's corrections could be too large to save in one change.
   pub known_errors: store.Table<(Text, Text), List<MarkKey>> = store.Table(),
   pub records: store.Table<Text, Record> = store.Table(),  // by supplier
   pub main_table: store.Table<RowKey, ImportedRow, store.InMemory, ImportedIndexes> = store.Table(),
