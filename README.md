@@ -137,7 +137,7 @@ These are proved of the types and functions that do the work:
 - The sizes, limits and switching points are those above. No limit allows a larger share of wrong rows than the tolerance, among those inspected.
 - A rejection never lowers a supplier's strictness, and an acceptance never raises it. A stricter plan never has a smaller first sample or a higher total limit.
 - A wrong row's corrections replace the values that they name, and no others, and a report of `no_original` is taken as just that. That the routes save the rows and marks that were sent is only tested.
-- A row is refused for a known error just when its reference has no original, or a column differs from its latest correction. Which row and field the refusal names is only tested.
+- A row is refused for a known error just when its reference has no original, or a column differs from its latest correction. If its latest known error is a rescue's, it can't come back as it was, whatever its sample found. Finding the marks behind other known errors, and which row and field the refusal names, are only tested.
 - Looking up or listing batches for a supplier never returns another supplier's.
 - Until a batch's verdict, the replies to a supplier's `GET` of the batch, its rows, its sample and its rescue are the same whichever rows are sampled and marked, and so are the refusals. They do show the plan, the status, and how many rows are marked and wrong (see NOTES.md). For every other route, this is only tested. Nothing checks how long a reply takes.
 

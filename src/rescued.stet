@@ -84,3 +84,18 @@ pub proof fn endings_leave_errors(state: State, key: RowKey, typed: Row, found: 
     some(original) => is_left and original.0 == found.supplier and original.1 == typed.reference
   }
 }
+
+// Whether the latest known error for the row's reference is one that a rescue found in just such a
+// row.
+pub spec fn State.was_faulted_by_rescue(self, supplier_id: Str, sent: Row) -> Bool {
+  @known_errors.row((supplier_id, sent.reference)) is some(keys)
+    and keys.last() is some(key)
+    and key.source is :rescue
+    and @rows.row(key.row)?.values == some(sent.values)
+    and @rescue_marks.row(key.row) is some(:made(made))
+    and match made.finding {
+      :correct => false
+      :corrected(values) => values.size == sent.values.size and values != sent.values
+      :no_original => true
+    }
+}

@@ -231,6 +231,9 @@ fn State.finding_of(self, key: MarkKey) -> Finding? {
 
 // Returns why the supplier's known errors rule this row out, if they do.
 pub fn State.objection_to(self, supplier_id: Str, sent: Row) -> Objection? {
+  // A row that a rescue found wrong can't come back as it was, whatever its sample found.
+  claim if @was_faulted_by_rescue(supplier_id, sent) { result is not none }
+
   keys = try @known_errors.get((supplier_id, sent.reference))
   known = keys.map(key => KnownError {
     typed: @rows.get(key.row)?.values else panic("a frozen batch keeps its rows"),
