@@ -1,7 +1,7 @@
 # Notes
 
 ## Open questions
-None.
+- Should a supplier get their typists' counts while the batch is being marked? The ticket for them says that they work at any status, but they'd break rule 8: a supplier who gives each row a typist of its own would read off the sampled rows. Rule 8 is kept, so for now the supplier gets 403 wherever the counts could do that (see "Other rules").
 
 ## Rules that must always hold
 1. Once a batch is frozen its rows never change, and no sample is drawn before that.
@@ -22,12 +22,15 @@ None.
 16. No supplier's reference is in the main table twice, however rescues, uploads and verdicts overlap.
 17. A rescue never changes a verdict, a sample or a record.
 18. Only a rejected batch has a rescue, and at most one. Only a manager starts or ends it, and after its end neither it nor its marks change.
+19. Where a batch's typists' counts are shown, they add up to its own: its rows, and the marked rows and errors of its samples, or of its rescue if it has one.
+20. Each of a batch's typists is listed once, and a row only ever counts for its own typist.
 
 ## Other rules
 - The tolerance is a ceiling. A batch just under it is usually rejected too, so a supplier has to aim for about a quarter of it.
 - Each typist gets their share of a sample, to within one row, so one with few rows may get none.
 - A batch that's inspected in full has the same limit of 4 wrong rows, even if more would be within the tolerance.
 - While their batch is being marked, a supplier sees how many rows are marked and wrong, and whether there's a second sample.
+- From a batch's first mark until its verdict, its supplier gets 403 for its typists' counts. They still get them if it has just one typist, or its first sample is the whole batch, since those counts say nothing of which rows are sampled.
 - A row is one error, however many of its values are wrong.
 - A row marked `no_original` is an error, and is left out of the main table.
 - A mark can be changed by the inspector who made it, or by a manager, until the last row of its sample is marked. That last mark decides at once. Sending the mark that a row already has always succeeds.
@@ -41,7 +44,7 @@ None.
 - A waiver's reference has the form of any other, or it gets 400.
 - An upload or replacement with several faults gets the first of these: 400 for a malformed row, `known_error`, `duplicate_reference`, `over_quota`, and the limit of 200 batches.
 - A supplier who's over their quota can't replace a batch's rows, even with fewer, unless that brings them within it.
-- References are per supplier, so two suppliers may type the same original. They're compared exactly, so `inv-1` and `INV-1` are two originals. Typists' names are compared without regard to case.
+- References are per supplier, so two suppliers may type the same original. They're compared exactly, so `inv-1` and `INV-1` are two originals. Typists' names are compared without regard to case, or to whether an accented letter is one character or two, both in a draw and in their counts.
 - The tolerance and the strictness are read when the sample is drawn, and not when the batch is uploaded or frozen.
 - A batch's size, for its supplier's record, includes any rows that have no original.
 - There's no default for the columns or the tolerance. Uploads wait for the first, and samples for the second.
