@@ -63,6 +63,18 @@ pub fn find_batch_with_sample(state: State, caller: SignedIn<Text>, id: Str) -> 
   found
 }
 
+// Marks that are counted by typist point to the sampled rows, and exactly so if each row has a
+// typist of its own. They don't if there's just one typist, or if every row is sampled.
+pub fn check_may_see_typists(caller: SignedIn<Text>, found: Batch, typist_count: Int) {
+  :drawn(begun) = found.stage else return
+  shows_sample = not begun.first_marks.is_empty()
+    and typist_count > 1
+    and begun.draw.plan.first_size < found.row_count
+  if role.of_rank(caller.role) is :supplier and not found.is_decided() and shows_sample {
+    fail error.forbidden("a supplier sees the typists' marks once there's a verdict")
+  }
+}
+
 // One inspector can't undo another's corrections, as they might by taking the same row at once.
 pub fn check_may_change(inspector: Inspector, earlier: Mark) {
   if earlier.inspector != inspector.caller.id

@@ -15,7 +15,7 @@ import ./role { Role }
 import ./row { Name, Row, RowCount, SentName, SentRow }
 import ./state { database, Original, RowKey, Rows, State }
 
-// The limits of a route that saves or removes a whole batch's rows.
+// The limits of a route that reads, saves or removes a whole batch's rows.
 pub const whole_batch = http.Options { cpu: 5s }
 
 pub fn add_routes(edit router: http.Router<Text>) {

@@ -259,3 +259,30 @@ pub fn Team.amounts(self) -> List<(Text, Text)> {
 }
 
 data TablePage is Json { items: List<SentRow> }
+
+// Returns rows as `invoices` does, with one for each of these typists.
+pub fn typed_by(typists: [Text], prefix: Str = "inv") -> List<SentRow> {
+  List.filled_by(typists.size, at => invoice("{prefix}-{at + 1}", "Ann", "80.00", typists[at]))
+}
+
+data ShownTypist { typist: Text, rows: Int, marked: Int, errors: Int }
+data ShownTypists is Json { typists: List<ShownTypist> }
+
+// Returns each of a batch's typists as "Tom 600/135/0", for their rows, marked rows and errors.
+// Expects those to add up to the batch's own.
+pub fn typists_in(client: TestClient, path: Str) -> List<Text> {
+  reply = client.get("{path}/typists")
+  expect reply.status() == 200
+  (typists, batch) = (json.decode<ShownTypists>(reply.body).typists, client.get(path))
+  expect typists.sum(one => one.rows) == batch.int_at("rows")
+  expect typists.sum(one => one.marked) == total_in(batch, "marked")
+  expect typists.sum(one => one.errors) == total_in(batch, "errors")
+  typists.map(one => "{one.typist} {one.rows}/{one.marked}/{one.errors}")
+}
+
+fn total_in(batch: Reply, field: Str) -> Int {
+  shown = json.parse(batch.body)
+  ["first_sample", "second_sample"].sum(round => {
+    shown.at("inspection").at(round).at(field).opt_int() else 0
+  })
+}

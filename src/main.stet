@@ -22,6 +22,7 @@ import ./secrecy
 import ./setup
 import ./state { database }
 import ./suppliers
+import ./typists
 
 // Each draw has a seed of its own, fresh from the system. A supplier sees each sample after its
 // verdict, so with a seed that's fixed, or made from an id or the time, they could foresee the
@@ -36,6 +37,7 @@ fn add_routes(edit router: http.Router<Text>) {
   batches.add_routes(edit router)
   inspections.add_routes(edit router)
   rescues.add_routes(edit router)
+  typists.add_routes(edit router)
   known_errors.add_routes(edit router)
   main_table.add_routes(edit router)
   suppliers.add_routes(edit router)

@@ -9,7 +9,7 @@ import ./clients {
   add_account, batch_body, correct, deliver, wrong, hire, log_in, rows_body, sampled, team,
   set_tolerance, set_up, upload, correction, invoice, known_error_in, no_original, path_of, send,
   send_instead, is_over_quota, long_rows, amount_is, conflict_in, invoices, rescue_in, all_listed,
-  unmarked, check_row,
+  unmarked, check_row, typed_by, typists_in,
 }
 import ./rescue_model { Amount, Moves }
 
@@ -1280,13 +1280,125 @@ test "rescues agree with a plain model" (typed: Amount, found: Amount?, moves: M
   with_server(() => rescue_model.compare(typed, found, moves))
 }
 
+const tom_and_una = List.filled<Text>(600, "Tom") + List.filled<Text>(400, "Una")
+
+test "a batch's typists are counted from its upload to its verdict" {
+  set_time_limit(2m)
+  with_server(() => {
+    staff = team("2")
+    (acme, ivy, mia) = (staff.supplier, staff.inspector, staff.manager)
+    (path, zenith) = (path_of(send(acme, typed_by(tom_and_una))), hire(mia, "zenith", "supplier"))
+    for _ in 0..2 {
+      expect typists_in(acme, path) == ["Tom 600/0/0", "Una 400/0/0"]
+      expect zenith.get("{path}/typists").status() == 404
+      expect anonymous().get("{path}/typists").status() == 401
+      expect acme.post("{path}/freeze", "").status() == 200
+    }
+
+    expect mia.get("/batches/nothing/typists").status() == 404
+    expect staff.inspect(path, []) == "first_sample"
+    first = sampled(ivy, path, "first")
+    six = first.last_items(6)
+    _ = staff.inspect(path, six.map(number => (number, wrong)))
+    expect typists_in(ivy, path) == ["Una 400/6/6", "Tom 600/0/0"]
+    _ = staff.inspect(path, [(six[0], correct)])
+    expect typists_in(mia, path) == ["Una 400/6/5", "Tom 600/0/0"]
+    expect staff.inspect(path, first[..219].map(number => (number, correct))) == "rejected"
+    for _ in 0..2 {
+      expect acme.get("{path}/typists").body
+        == `{"typists":[{"typist":"Una","rows":400,"marked":90,"errors":5},`
+          + `{"typist":"Tom","rows":600,"marked":135,"errors":0}]}`
+      kill()
+      start([])
+    }
+  })
+}
+
+test "a typist's counts cover both samples, and a row is one error" {
+  set_time_limit(2m)
+  with_server(() => {
+    staff = team("2")
+    path = path_of(send(staff.supplier, typed_by(tom_and_una)))
+    _ = staff.inspect(path, [])
+    first = sampled(staff.inspector, path, "first")
+    twice_wrong = `{"result":"wrong","corrections":{"payee":"Bo","amount":"8.00"}}`
+    _ = staff.inspect(path, [(first[0], twice_wrong), (first[1], no_original)])
+    expect staff.inspect(path, first[2..].map(number => (number, correct))) == "second_sample"
+    expect typists_in(staff.manager, path) == ["Tom 600/135/2", "Una 400/90/0"]
+
+    second = sampled(staff.inspector, path, "second")
+    _ = staff.inspect(path, [(second[224], wrong)])
+    expect staff.inspect(path, second[..224].map(number => (number, correct))) == "accepted"
+    expect typists_in(staff.supplier, path) == ["Tom 600/270/2", "Una 400/180/1"]
+  })
+}
+
+test "an open batch's typists follow its rows" {
+  with_server(() => {
+    acme = team("2").supplier
+    path = path_of(send(acme, typed_by(["Li", "Éva", "tom", "éva", "TOM"])))
+    expect typists_in(acme, path) == ["Li 1/0/0", "Éva 2/0/0", "tom 2/0/0"]
+    expect send_instead(acme, path, typed_by(["TOM", "Li"])).status() == 200
+    expect typists_in(acme, path) == ["TOM 1/0/0", "Li 1/0/0"]
+    expect acme.delete(path).status() == 204
+    expect acme.get("{path}/typists").status() == 404
+  })
+}
+
+test "a supplier waits for the verdict to see counts that would point to the sampled rows" {
+  (errors, verdict) = each((0, "accepted"), (3, "rejected"))
+  with_server(() => {
+    staff = team()
+    names = List.filled_by(18, at => "t{at}")
+    path = path_of(send(staff.supplier, typed_by(names)))
+    zenith = hire(staff.manager, "zenith", "supplier")
+    expect staff.inspect(path, []) == "first_sample"
+    expect typists_in(staff.supplier, path) == names.map(name => "{name} 1/0/0")
+
+    for round in ["first", "second"] {
+      for at, number in sampled(staff.inspector, path, round) {
+        is_wrong = at < if round == "first" { 2 } else { errors }
+        if staff.inspect(path, [(number, if is_wrong { wrong } else { correct })]) == verdict {
+          break
+        }
+
+        expect staff.supplier.get("{path}/typists").status() == 403
+        expect zenith.get("{path}/typists").status() == 404
+      }
+    }
+
+    expect typists_in(staff.supplier, path).count(shown => shown.ends_with("1/1/1")) == 2 + errors
+  })
+}
+
+test "a supplier sees counts during the marking if they say nothing of the sample" {
+  with_server(() => {
+    staff = team()
+    alone = path_of(send(staff.supplier, typed_by(List.filled<Text>(20, "Tom") + ["TOM"], "alone")))
+    _ = staff.inspect(alone, [])
+    expect staff.mark_sample(alone, "first", 2) == "second_sample"
+    expect typists_in(staff.supplier, alone) == ["Tom 21/9/2"]
+
+    // A sample has 9 rows, so only the first of these is inspected in full.
+    (whole, larger) = (staff.begin("whole", 9), staff.begin("larger", 10))
+    expect staff.inspect(whole, [(2, wrong)]) == "first_sample"
+    expect typists_in(staff.supplier, whole)
+      == ["typist 1 3/1/1", "typist 0 3/0/0", "typist 2 3/0/0"]
+    _ = staff.inspect(larger, [(sampled(staff.inspector, larger, "first")[0], wrong)])
+    expect staff.supplier.get("{larger}/typists").status() == 403
+  })
+}
+
 // The next two tests find each route by themselves. If one of them can't make a request work, send
 // that route one here.
 fn set_up_supplier(name: Str) -> Customer {
   mia = set_up()
   (supplier, inspector) = (hire(mia, name, "supplier"), hire(mia, "{name}-checker", "inspector"))
   open = upload(supplier, "{name}-open", 2)
-  _ = supplier.put("{open}/rows", rows_body("{name}-retyped", 2))
+  _ = supplier.put(
+    "{open}/rows",
+    rows_body("{name}-retyped", 2).replace("typist 0", "{name}-typist"),
+  )
   _ = deliver(supplier, "{name}-frozen", 2)
   staff = clients.Team { manager: mia, inspector, supplier }
   begun = staff.begin("{name}-begun", 3)
@@ -1386,6 +1498,6 @@ test "a supplier can't tell which rows are sampled, until the verdict" {
       _ = check_row(staff.supplier, march, number, correct)
     }
 
-    worlds.also_get(["/batches?status={status}", "{march}/rows?limit=4"])
+    worlds.also_get(["/batches?status={status}", "{march}/rows?limit=4", "{march}/typists"])
   })
 }

@@ -1,0 +1,45 @@
+// The route that shows a batch's errors by typist.
+import json { Json }
+import server/http { Request, SignedIn }
+import server/verbs { Verbs }
+import ./access
+import ./batch { Batch }
+import ./batches
+import ./inspection { Marks }
+import ./row { Name, RowCount }
+import ./state { database, Rows, State }
+import ./typist { Counts, Marked }
+
+pub fn add_routes(edit router: http.Router<Text>) {
+  router.with(batches.whole_batch, group => group.read("GET /batches/:id/typists", list))
+}
+
+pub data TypistsView is Json { typists: List<Counts> }
+
+fn list(caller: SignedIn<Text>, request: Request, id: Str) -> TypistsView {
+  database.read(request, state => typists_for(state, caller, id))
+}
+
+pub fn typists_for(state: State, caller: SignedIn<Text>, id: Str) -> TypistsView {
+  found = access.find_batch(state, caller, id)
+  typists = typist.count(names_in(state.rows, id, found.row_count), sample_marks(found))
+  access.check_may_see_typists(caller, found, typists.size)
+  TypistsView { typists }
+}
+
+// Returns the typist of each of the batch's rows, in order.
+fn names_in(rows: Rows, id: Str, row_count: RowCount) -> List<Name> {
+  List.filled_by(row_count, at => {
+    rows.read((id, at + 1), typed => copy typed.typist)
+      else panic("a batch has as many rows as it says")
+  })
+}
+
+fn sample_marks(found: Batch) -> List<Marked> {
+  :drawn(begun) = found.stage else return []
+  listed(begun.first_marks) + listed(begun.second_marks)
+}
+
+fn listed(marks: Marks) -> List<Marked> {
+  marks.map((number, is_wrong) => Marked { number, is_wrong })
+}
