@@ -282,6 +282,7 @@ pub fn typists_in(client: TestClient, path: Str) -> List<Text> {
 
 fn total_in(batch: Reply, field: Str) -> Int {
   shown = json.parse(batch.body)
+  if shown.at("rescue").at(field).opt_int() is some(total) { return total }
   ["first_sample", "second_sample"].sum(round => {
     shown.at("inspection").at(round).at(field).opt_int() else 0
   })

@@ -1345,6 +1345,54 @@ test "an open batch's typists follow its rows" {
   })
 }
 
+test "once a batch has a rescue, its typists' counts are of the rescue's marks" {
+  ending = each("/import", "/abandon")
+  with_server(() => {
+    staff = team("2")
+    acme = staff.supplier
+    path = staff.reject(typed_by(["Tom", "Una", "Una"]), [wrong, no_original, correct])
+    expect typists_in(acme, path) == ["Tom 1/1/1", "Una 2/2/1"]
+    expect staff.waive(staff.manager, "inv-2") == 204
+    expect typists_in(acme, path) == ["Tom 1/1/1", "Una 2/2/1"]
+    expect staff.rescue(path).status() == 200
+    expect typists_in(acme, path) == ["Tom 1/1/1", "Una 2/1/0"]
+    for (number, report) in [(2, wrong), (1, correct)] {
+      expect check_row(staff.manager, path, number, report).status() == 200
+    }
+
+    expect typists_in(acme, path) == ["Una 2/2/1", "Tom 1/1/0"]
+    expect staff.rescue(path, ending).status() == 200
+    expect typists_in(acme, path) == ["Una 2/2/1", "Tom 1/1/0"]
+  })
+}
+
+test "a rescue that carries no mark has none to count, whatever another has" {
+  with_server(() => {
+    staff = team("2")
+    (bare, other) =
+      (staff.reject(invoices(1), [wrong]), staff.reject(typed_by(["Una"], "other"), [no_original]))
+    expect staff.waive(staff.manager, "inv-1") == 204
+    for path in [bare, other] { expect staff.rescue(path).status() == 200 }
+    expect typists_in(staff.supplier, bare) == ["Tom 1/0/0"]
+    expect typists_in(staff.supplier, other) == ["Una 1/1/1"]
+  })
+}
+
+test "typists that are read as a rescue starts are counted wholly before it or after" {
+  with_server(() => {
+    staff = team("2")
+    path = staff.reject(typed_by(["Tom", "Una"]), [wrong, wrong])
+    expect staff.waive(staff.manager, "inv-1") == 204
+    before = staff.supplier.get("{path}/typists").body
+    replies = simulate(only: [], () => tasks.map_index(2, i => {
+      if i == 0 { staff.rescue(path) } else { staff.supplier.get("{path}/typists") }
+    }))
+
+    expect typists_in(staff.supplier, path) == ["Una 1/1/1", "Tom 1/0/0"]
+    expect [before, staff.supplier.get("{path}/typists").body].has(replies[1].body)
+  })
+}
+
 test "a supplier waits for the verdict to see counts that would point to the sampled rows" {
   (errors, verdict) = each((0, "accepted"), (3, "rejected"))
   with_server(() => {

@@ -22,7 +22,8 @@ fn list(caller: SignedIn<Text>, request: Request, id: Str) -> TypistsView {
 
 pub fn typists_for(state: State, caller: SignedIn<Text>, id: Str) -> TypistsView {
   found = access.find_batch(state, caller, id)
-  typists = typist.count(names_in(state.rows, id, found.row_count), sample_marks(found))
+  marks = if state.rescues.has(id) { rescue_marks(state, id) } else { sample_marks(found) }
+  typists = typist.count(names_in(state.rows, id, found.row_count), marks)
   access.check_may_see_typists(caller, found, typists.size)
   TypistsView { typists }
 }
@@ -32,6 +33,13 @@ fn names_in(rows: Rows, id: Str, row_count: RowCount) -> List<Name> {
   List.filled_by(row_count, at => {
     rows.read((id, at + 1), typed => copy typed.typist)
       else panic("a batch has as many rows as it says")
+  })
+}
+
+fn rescue_marks(state: State, id: Str) -> List<Marked> {
+  state.marked_rows(id, :rescue).map(key => {
+    outcome = state.rescue_outcome(key) else panic("the key was just listed")
+    Marked { number: key.1, is_wrong: outcome is not :correct }
   })
 }
 
