@@ -4,7 +4,8 @@ import exec
 import json { Json }
 import tasks
 import ./served {
-  Created, hire, largest_rows, log_in, most_columns, most_rows, put, read_all, start, upload_body,
+  Created, hire, largest_rows, log_in, most_columns, most_rows, put, read_all, start, typists_of,
+  upload_body,
 }
 
 data Rescue { state: Text, marked: Int, errors: Int }
@@ -57,6 +58,13 @@ fn main() {
     if shown.row != at + 1 or shown.values["99"] != expected or shown.values["50"] != "1" {
       panic("a row or a correction is lost or misplaced")
     }
+  }
+
+  typists = typists_of(supplier, id)
+  if typists.size != 40
+      or typists.any(one => one.rows != 250 or one.marked != 250)
+      or typists.sum(one => one.errors) != 9_780 {
+    panic("the typists' counts aren't the rescue's")
   }
 
   _ = exec.stop(server, :term, 10s)

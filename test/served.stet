@@ -73,6 +73,13 @@ pub fn read_all(api: web.Client, path: Url) -> List<ShownRow> {
   }
 }
 
+pub data Typist { typist: Text, rows: Int, marked: Int, errors: Int }
+data Typists is Json { typists: List<Typist> }
+
+pub fn typists_of(api: web.Client, id: Str) -> List<Typist> {
+  api.get_json<Typists>("/batches/{id}/typists").typists
+}
+
 pub fn upload_body(rows: [SentRow]) -> Text {
   json.object().put("name", "March").put("rows", rows).finish()
 }
