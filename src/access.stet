@@ -69,7 +69,7 @@ pub fn check_may_see_typists(caller: SignedIn<Text>, found: Batch, typist_count:
   :drawn(begun) = found.stage else return
   shows_sample = not begun.first_marks.is_empty()
     and typist_count > 1
-    and begun.draw.plan.first_size < found.row_count
+    and begun.draw.plan.first_size != found.row_count
   if role.of_rank(caller.role) is :supplier and not found.is_decided() and shows_sample {
     fail error.forbidden("a supplier sees the typists' marks once there's a verdict")
   }

@@ -11,6 +11,7 @@ import ./paging { Listing, Wanted }
 import ./rescues
 import ./role { Role }
 import ./state { RowKey, State }
+import ./typists
 
 // A supplier may know the plan, which sample is being marked, and how many rows are marked and
 // wrong.
@@ -121,5 +122,54 @@ pub fn rescue_keeps_secret(
   before = outcome(() => rescues.rows_for(state, caller, hidden.id, filter, wanted))
   if not hidden.make(edit state, caller) { return proof_only(true) }
   after = outcome(() => rescues.rows_for(state, caller, hidden.id, filter, wanted))
+  proof_only(identical(before, after))
+}
+
+// GET /batches/:id/typists, for the batch itself. If its first sample is all of its rows, there's
+// no sample to hide, and the counts follow its marks.
+pub fn typists_keep_secret(
+  edit state: State,
+  caller: SignedIn<Text>,
+  hidden: Swap,
+) -> ProofOnly<Bool> fails nothing {
+  spec is_sampled_in_full = (old state).batches.row(hidden.id) is some(found)
+    and hidden.other.draw.first.size == found.row_count
+  claim if (old state).is_consistent() and not is_sampled_in_full { result }
+
+  before = outcome(() => typists.typists_for(state, caller, hidden.id))
+  if not hidden.make(edit state, caller) { return proof_only(true) }
+  after = outcome(() => typists.typists_for(state, caller, hidden.id))
+  prove if (old state).is_consistent() { not state.rescues.has(hidden.id) }
+  prove if (old state).is_consistent() and not is_sampled_in_full {
+    (before is :replied(_)) == (after is :replied(_))
+  }
+
+  prove if (old state).is_consistent() and before is :refused(one) and after is :refused(other) {
+    identical(one, other)
+  }
+
+  prove if (old state).is_consistent() and before is :replied(one) and after is :replied(other) {
+    one.typists.size == other.typists.size
+  }
+
+  prove if (old state).is_consistent()
+      and before is :replied(one)
+      and after is :replied(other)
+      and one.typists.size == 1 {
+    identical(one.typists[0], other.typists[0])
+  }
+
+  prove if (old state).is_consistent()
+      and before is :replied(one)
+      and after is :replied(other)
+      and one.typists.size <= 1 {
+    identical(one, other)
+  }
+
+  prove if hidden.other.first_marks.size == 0 { hidden.other.second_marks.size == 0 }
+  prove if (old state).is_consistent() and hidden.other.first_marks.size == 0 {
+    identical(before, after)
+  }
+
   proof_only(identical(before, after))
 }

@@ -21,6 +21,8 @@ fn list(caller: SignedIn<Text>, request: Request, id: Str) -> TypistsView {
 }
 
 pub fn typists_for(state: State, caller: SignedIn<Text>, id: Str) -> TypistsView {
+  claim if succeeds { adds_up(result.typists, state, id) }
+
   found = access.find_batch(state, caller, id)
   marks = if state.rescues.has(id) { rescue_marks(state, id) } else { sample_marks(found) }
   typists = typist.count(names_in(state.rows, id, found.row_count), marks)
@@ -28,8 +30,26 @@ pub fn typists_for(state: State, caller: SignedIn<Text>, id: Str) -> TypistsView
   TypistsView { typists }
 }
 
+// Whether the counts add up to the batch's own.
+spec fn adds_up(typists: [Counts], state: State, id: Str) -> Bool {
+  found = state.batches.row(id) else return false
+  marked = typists.sum(counts => counts.marked)
+  errors = typists.sum(counts => counts.errors)
+  typists.sum(counts => counts.rows) == found.row_count
+    and if state.rescues.row(id) is not none {
+      marked == state.rescue_marks.count_under(id)
+        and errors == state.rescue_marks.keys_in(:under(id))
+          .count(key => state.rescue_outcome(key) is not some(:correct))
+    } else if found.stage is :drawn(begun) {
+      marked == begun.first_marks.size + begun.second_marks.size
+        and errors == inspection.errors(begun.first_marks) + inspection.errors(begun.second_marks)
+    } else {
+      marked == 0 and errors == 0
+    }
+}
+
 // Returns the typist of each of the batch's rows, in order.
-fn names_in(rows: Rows, id: Str, row_count: RowCount) -> List<Name> {
+pub fn names_in(rows: Rows, id: Str, row_count: RowCount) -> List<Name> {
   List.filled_by(row_count, at => {
     rows.read((id, at + 1), typed => copy typed.typist)
       else panic("a batch has as many rows as it says")
@@ -43,7 +63,13 @@ fn rescue_marks(state: State, id: Str) -> List<Marked> {
   })
 }
 
-fn sample_marks(found: Batch) -> List<Marked> {
+pub fn sample_marks(found: Batch) -> List<Marked> {
+  claim if found.stage is :drawn(begun) {
+    result.size == begun.first_marks.size + begun.second_marks.size
+      and result.count(mark => mark.is_wrong)
+        == inspection.errors(begun.first_marks) + inspection.errors(begun.second_marks)
+  }
+
   :drawn(begun) = found.stage else return []
   listed(begun.first_marks) + listed(begun.second_marks)
 }
