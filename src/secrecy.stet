@@ -139,37 +139,5 @@ pub fn typists_keep_secret(
   before = outcome(() => typists.typists_for(state, caller, hidden.id))
   if not hidden.make(edit state, caller) { return proof_only(true) }
   after = outcome(() => typists.typists_for(state, caller, hidden.id))
-  prove if (old state).is_consistent() { not state.rescues.has(hidden.id) }
-  prove if (old state).is_consistent() and not is_sampled_in_full {
-    (before is :replied(_)) == (after is :replied(_))
-  }
-
-  prove if (old state).is_consistent() and before is :refused(one) and after is :refused(other) {
-    identical(one, other)
-  }
-
-  prove if (old state).is_consistent() and before is :replied(one) and after is :replied(other) {
-    one.typists.size == other.typists.size
-  }
-
-  prove if (old state).is_consistent()
-      and before is :replied(one)
-      and after is :replied(other)
-      and one.typists.size == 1 {
-    identical(one.typists[0], other.typists[0])
-  }
-
-  prove if (old state).is_consistent()
-      and before is :replied(one)
-      and after is :replied(other)
-      and one.typists.size <= 1 {
-    identical(one, other)
-  }
-
-  prove if hidden.other.first_marks.size == 0 { hidden.other.second_marks.size == 0 }
-  prove if (old state).is_consistent() and hidden.other.first_marks.size == 0 {
-    identical(before, after)
-  }
-
   proof_only(identical(before, after))
 }

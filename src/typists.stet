@@ -49,7 +49,7 @@ spec fn adds_up(typists: [Counts], state: State, id: Str) -> Bool {
 }
 
 // Returns the typist of each of the batch's rows, in order.
-pub fn names_in(rows: Rows, id: Str, row_count: RowCount) -> List<Name> {
+fn names_in(rows: Rows, id: Str, row_count: RowCount) -> List<Name> {
   List.filled_by(row_count, at => {
     rows.read((id, at + 1), typed => copy typed.typist)
       else panic("a batch has as many rows as it says")
@@ -63,7 +63,7 @@ fn rescue_marks(state: State, id: Str) -> List<Marked> {
   })
 }
 
-pub fn sample_marks(found: Batch) -> List<Marked> {
+fn sample_marks(found: Batch) -> List<Marked> {
   claim if found.stage is :drawn(begun) {
     result.size == begun.first_marks.size + begun.second_marks.size
       and result.count(mark => mark.is_wrong)
