@@ -55,6 +55,7 @@ A manager may do whatever an inspector may. A supplier sees only their own batch
 | `GET /batches/:id/rescue?unmarked=true` | all | The batch's rows with the rescue's marks, or just those with none |
 | `PUT /batches/:id/rescue/:row` | inspector | Marks any row, as for a sample |
 | `POST /batches/:id/rescue/import`, `/abandon` | manager | Ends the rescue |
+| `GET /batches/:id/typists` | all, but the supplier may have to wait for the verdict | Each typist's rows, marks and errors |
 | `GET /suppliers/:id` | all | The recent verdicts on their record, latest first, and their next strictness |
 | `POST /suppliers/:id/waivers` | manager | Forgets the known errors of one `reference`. It's 404 if there are none |
 | `GET /table?after=POSITION` | inspector | The main table, in the order that batches were accepted or imported |
@@ -92,6 +93,15 @@ A rescue checks every row once, and imports the result. The batch stays `rejecte
 - **Abandoning** imports nothing, and frees the references.
 
 Repeating the latest of those steps changes nothing, and nor does sending the mark that a row already has. After the end, any other gets 409 `rescue_over`. Before the start, listing, marking and ending get 409 `no_rescue`.
+
+## Errors by typist
+`GET /batches/:id/typists` lists all of a batch's typists at once, at any status:
+
+    {"typists":[{"typist":"Una","rows":400,"marked":90,"errors":5},{"typist":"Tom","rows":600,"marked":135,"errors":0}]}
+
+`marked` is how many of their rows have a mark now, in either sample, and `errors` is how many are `wrong` or `no_original`. Once the batch has a rescue, both count its marks instead, including the carried ones. Names that differ only in case are one typist, spelled as in their first row. The most errors come first, and ties go by whose first row is earlier.
+
+These counts could tell a supplier which rows are sampled. So from the first mark until the verdict the supplier gets 403, unless the batch has just one typist or its first sample is all of its rows.
 
 ## Known errors
 A verdict leaves known errors, by supplier and reference: each `no_original` mark, and each correction in a rejected batch, as the marks stood then. Verdicts from before the service kept known errors left none. A rescue's end leaves them too, for the marks that were made during it: an import as an acceptance does, and an abandonment as a rejection does.
@@ -138,8 +148,9 @@ These are proved of the types and functions that do the work:
 - A rejection never lowers a supplier's strictness, and an acceptance never raises it. A stricter plan never has a smaller first sample or a higher total limit.
 - A wrong row's corrections replace the values that they name, and no others, and a report of `no_original` is taken as just that. That the routes save the rows and marks that were sent is only tested.
 - A row is refused for a known error just when its reference has no original, or a column differs from its latest correction. If its latest known error is a rescue's, it can't come back as it was, whatever its sample found. Finding the marks behind other known errors, and which row and field the refusal names, are only tested.
+- The typists' counts add up to the batch's rows, and to the marked rows and errors of its samples or its rescue. Each typist is listed once, as first spelled, with just their own rows and marks, and the most errors come first. Reading each row's typist and mark from the tables, which names count as the same, and the order of ties are only tested.
 - Looking up or listing batches for a supplier never returns another supplier's.
-- Until a batch's verdict, the replies to a supplier's `GET` of the batch, its rows, its sample and its rescue are the same whichever rows are sampled and marked, and so are the refusals. They do show the plan, the status, and how many rows are marked and wrong (see NOTES.md). For every other route, this is only tested. Nothing checks how long a reply takes.
+- Until a batch's verdict, the replies to a supplier's `GET` of the batch, its rows, its sample and its rescue are the same whichever rows are sampled and marked, and so are the refusals. So is the reply about its typists, unless its first sample is all of its rows, which leaves no sample to hide. They do show the plan, the status, and how many rows are marked and wrong (see NOTES.md). For every other route, this is only tested. Nothing checks how long a reply takes.
 
 The last two trust each handler to pass on the real caller, which is tested.
 
@@ -154,4 +165,4 @@ These are only tested:
 - The counts that a rescue shows, what its lists have, and which refusal each of its steps gets. Rescues that share a reference are also compared with a plain model.
 
 ## The code
-In src/, plan, draw, inspection, mark, known_error, record, rescue, batch and row have the rules as plain functions. state has the tables and the rules on every change, rescued reads a rescue from them, and access says who may do what. accounts, setup, batches, inspections, rescues, known_errors, main_table and suppliers have the routes. consistency and secrecy are only for proofs: of how the tables agree, and of what a supplier can't learn. NOTES.md has the rules, and any open question.
+In src/, plan, draw, inspection, mark, known_error, record, rescue, typist, batch and row have the rules as plain functions. state has the tables and the rules on every change, rescued reads a rescue from them, and access says who may do what. accounts, setup, batches, inspections, rescues, typists, known_errors, main_table and suppliers have the routes. consistency and secrecy are only for proofs: of how the tables agree, and of what a supplier can't learn. NOTES.md has the rules, and any open question.
