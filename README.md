@@ -119,48 +119,58 @@ A supplier's batches that have no verdict yet may hold at most 200,000 rows and 
 Decided batches don't count, but they still take memory, whether they were accepted or rejected. So the server needs more as verdicts add up.
 
 ## What's proved and what's tested
-The proofs trust the store, sign-in and the system's random bytes. A server that refused every request would pass most of them, so that valid requests succeed is only tested.
+The proofs share these limits:
+- They trust the store, sign-in and the system's random bytes.
+- Most are about the stored data. That a route saves the rows and marks that were sent, and that a reply such as `GET /table` shows what's stored, are only tested.
+- A server that refused every request would pass most of them. That valid requests succeed is only tested.
+- Some follow the data from an empty store, and nothing checks what an earlier version saved. Those are the ones about references, row counts, columns, the main table having every row, rescued values, adding known errors, listing by rescue, and what a supplier sees of rescues and typists.
 
 These are proved for every route, and also checked on every change:
 - A frozen batch's rows never change, and it's never reopened or removed. A sample is only drawn from a batch that's already frozen.
 - A draw has the plan for its batch's size, the tolerance and its supplier's record as they stood, and only has rows of that batch. After that, its samples and limits never change.
-- Each of a sample's saved marks is counted as it was made, and names whoever made it. Nothing is counted without a saved mark, so there's no verdict without them. After a verdict, neither the batch nor its sample's marks change, even in a rescue.
-- Only a rejected batch has a rescue, which starts once and ends once. It starts with just the marks that carry over, and never against a known error. Its other marks name whoever made them, and none changes after its end.
-- The main table has the rows of every accepted batch and imported rescue, apart from those with no original, and nothing else. Each is there once, under its supplier, and never changes. An accepted row has the values of its mark, and a rescue is only imported with a mark on every row.
+- A sample's counts are those of its saved marks, so there's no verdict without them. Each mark names the account that made it. After a verdict, neither the batch nor its sample's marks change, even in a rescue.
+- Only a rejected batch has a rescue, which starts once and ends once. It starts with just the marks that carry over. Each later mark names the account that made it, and none changes after the end.
+- The main table has the rows of every accepted batch and imported rescue, apart from those with no original, and nothing else. Each is there once, under its supplier, and never changes. An accepted row is stored with its corrections, and a rescue is only imported with a mark on every row.
 - Each rejection and each large enough acceptance goes on its supplier's record, and nothing else changes a record.
-- Each verdict and each rescue's end leaves its known errors, and no row is taken in against one. A row sent under a reference that only looks alike isn't held to them.
-- Known errors are only added by the verdict or the rescue that leaves them, and that keeps the earlier ones.
+- Each rejection and each rescue's end leaves its known errors. That an acceptance leaves one for a missing original is only tested. Only a verdict or a rescue's end adds known errors, and adding one keeps the earlier ones.
+- An upload, a replacement or a rescue's start is refused if a row goes against the known errors that were found for its reference. Finding them is only tested, with one exception: if the latest came from a rescue, the row is proved not to come back unchanged.
 - A batch's rows are numbered from 1 to its row count, and there's no row without a batch.
 
 These are proved for every route, but not checked as it runs:
-- A supplier's references are listed as taken just while a row holds them, as NOTES.md describes, and no two rows hold the same one. References that only look alike count as different.
+- A supplier's reference is taken just while one of their rows holds it, and no two rows hold the same one. NOTES.md says when it's free again.
 - No supplier's reference is in the main table twice. The store checks this one too.
-- A rescued row in the main table has exactly its mark's values. Those are read from the mark, and that `GET /table` sends them is only tested.
+- A rescued row in the main table has exactly its mark's values.
 - Every row has as many values as there are columns.
 - Each draw is seeded with 64 fresh random bits. That it makes good use of them is only tested.
 
-The proofs about references, row counts, columns, whole imports, rescued values, listing by rescue and adding known errors start from an empty store. Nothing checks those of data that's already there.
+In all of those, references that only look alike are different, even if they differ by an invisible character. So a supplier can use one to send an original twice, or to get past a known error.
 
-These are proved of the types and functions that do the work:
+These are proved of the functions that do the work:
 - The samples have exactly the planned number of rows, and no row is in both.
 - The verdict follows the error counts and the stored limits, and waits until the whole sample is marked.
-- The sizes, limits and switching points are those above. No limit allows a larger share of wrong rows than the tolerance, among those inspected.
+- The samples' sizes and limits, and the strictness that a record earns, are as in "How a batch is judged". No limit allows a larger share of wrong rows than the tolerance, among those inspected.
 - A rejection never lowers a supplier's strictness, and an acceptance never raises it. A stricter plan never has a smaller first sample or a higher total limit.
-- A wrong row's corrections replace the values that they name, and no others, and a report of `no_original` is taken as just that. That the routes save the rows and marks that were sent is only tested.
-- A row is refused for a known error just when its reference has no original, or a column differs from its latest correction. If its latest known error is a rescue's, it can't come back as it was, whatever its sample found. Finding the marks behind other known errors, and which row and field the refusal names, are only tested.
+- A wrong row's corrections replace the values that they name, and no others. A report of `no_original` is never taken as anything else.
+- A row goes against its known errors just when one says that it has no original, or a column differs from its latest correction. Which row and field a refusal names is only tested.
 - The typists' counts add up to the batch's rows, and to the marked rows and errors of its samples or its rescue. Each typist is listed once, as first spelled, with just their own rows and marks, and the most errors come first. Reading each row's typist and mark from the tables, which names count as the same, and the order of ties are only tested.
-- Looking up or listing batches for a supplier never returns another supplier's.
-- Until a batch's verdict, the replies to a supplier's `GET` of the batch, its rows, its sample and its rescue are the same whichever rows are sampled and marked, and so are the refusals. So is the reply about its typists, unless its first sample is all of its rows, which leaves no sample to hide. They do show the plan, the status, and how many rows are marked and wrong (see NOTES.md). For every other route, this is only tested. Nothing checks how long a reply takes.
+- A supplier's list of batches never has another supplier's. Nor does the lookup of one batch return another's, but that each route uses that lookup is only tested.
+- Until the verdict, a supplier can't tell which rows are sampled or marked from a `GET` of the batch, or of its rows, sample, rescue or typists, even if it's refused. They do see the plan, the status, and how many rows are marked and wrong. If the first sample is the whole batch, there's no sample to hide, and the typists' counts show its marks. Other routes are only tested for this, and nothing checks how long a reply takes.
 
-The last two trust each handler to pass on the real caller, which is tested.
+The last two trust each route to pass on the real caller, which is tested.
 
-These are checked on every change, and tested, but not proved: only a manager changes the settings, the columns don't change once there's a batch, only its supplier changes an open batch or its rows, a supplier never marks a row, only its inspector or a manager changes a mark, only a manager starts or ends a rescue, only a manager removes known errors, no upload or replacement leaves a supplier over their quota, and a supplier has at most 200 batches waiting.
+These are checked on every change, and tested, but not proved:
+- Only a manager changes the settings, starts or ends a rescue, or removes known errors.
+- The columns don't change once there's a batch.
+- Only its supplier changes an open batch or its rows.
+- A supplier never marks a row, and only its inspector or a manager changes a mark.
+- No upload or replacement leaves a supplier over their quota, or with more than 200 batches waiting.
 
 These are only tested:
 - The chances above, for a plain random sample: at every tolerance for the sizes that come closest to them, and at generated sizes.
 - That a batch over the tolerance seldom passes when its rows are split among typists to dodge the sample. Seven such layouts are tried, at one size and tolerance.
 - That every row is equally likely to be drawn, and each typist gets their share.
-- That the other routes keep suppliers apart, the order of the main table, races, crashes and disk failures, and the largest batch, both alone and eight at once in 1 GB of memory.
+- That every route keeps suppliers apart.
+- The order of the main table, races, crashes and disk failures, and the largest batch, both alone and eight at once in 1 GB of memory.
 - What the quota counts, that a waiver forgets just its reference, and that a verdict or a rescue is saved however large its corrections are.
 - The counts that a rescue shows, what its lists have, and which refusal each of its steps gets. Rescues that share a reference are also compared with a plain model.
 
