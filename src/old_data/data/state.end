@@ -1,0 +1,2 @@
+
+1882436713 11194 26 2 5333
