@@ -3,7 +3,7 @@ import json
 import tasks
 import server/access_test { Customer }
 import server/request_search
-import server/scenarios { TestClient, anonymous, kill, start }
+import server/scenarios { Reply, TestClient, anonymous, kill, start }
 import server/two_worlds
 import ./clients {
   add_account, batch_body, correct, deliver, wrong, hire, log_in, rows_body, sampled, team,
@@ -223,6 +223,67 @@ test "no name or reference has a space of any kind at either end" {
 
     // One in the middle is part of the name.
     expect acme.post("/batches", batch_body("late\u{a0}april", 1)).status() == 201
+  })
+}
+
+// Returns the replies to an upload of rows with these references, and to a replacement by them. The
+// references need not be ones that a SentRow can hold.
+fn send_both_ways(supplier: TestClient, open: Str, references: [Str]) -> List<Reply> {
+  typed = json.encode(invoice("?", "Ann", "80.00"))
+  rows = references.map(reference => typed.replace(`"?"`, json.quote(reference))).join(",")
+  [
+    supplier.post("/batches", "\{\"name\":\"invoices\",\"rows\":[{rows}]}"),
+    supplier.put("{open}/rows", "\{\"rows\":[{rows}]}"),
+  ]
+}
+
+test "a reference with an invisible character is refused, with a message that says so" {
+  with_server(() => {
+    staff = team("2")
+    acme = staff.supplier
+    _ = staff.reject([invoice("inv-0", "Ann", "80.00")], [amount_is("8.00")])
+    open = upload(acme, "open", 2)
+    shown = ["/batches", "{open}/rows"]
+    before = shown.map(path => acme.get(path).body)
+    disguises: List<(Str, Str)> = [
+      ("inv-0\u{200b}", "invisible character"),
+      ("\u{feff}inv-0", "invisible character"),
+      ("inv-0\u{0}", "control character"),
+      ("inv\t-0", "control character"),
+      ("inv-0\t", "control character"),
+      ("inv\u{ad}-0", "invisible character"),
+      ("inv\u{a0}-0", "white space"),
+      ("inv\u{200d}-0", "invisible character"),
+      ("inv\u{3164}-0", "invisible character"),
+      ("\u{200b}", "invisible character"),
+    ]
+    for (reference, fault) in disguises {
+      // It's named before the known error of a plain inv-0, and before a later row like it.
+      for first in ["new", "inv-0"] {
+        for refusal in send_both_ways(acme, open, [first, reference, "later\u{200b}"]) {
+          expect refusal.status() == 400 and refusal.text_at("field") == "rows[1].reference"
+          expect refusal.text_at("message").contains(fault)
+        }
+      }
+    }
+
+    expect shown.map(path => acme.get(path).body) == before
+  })
+}
+
+test "a reference may be in any script, and a name or a value may have an invisible character" {
+  with_server(() => {
+    acme = team("2").supplier
+    (typist, payee) = ("To\u{200c}m", "An\u{200c}n")
+    others = ["INV 1", "reçu-1", "請求書-1"].map(reference => invoice(reference, "Ann", "80.00"))
+    rows = [invoice("inv 1", payee, "80.00", typist)] + others
+    shown = acme.get("{path_of(send(acme, rows))}/rows")
+    for at, sent in rows {
+      expect shown.text_at("items.{at}.reference") == sent.reference
+    }
+
+    expect shown.text_at("items.0.typist") == typist
+    expect shown.text_at("items.0.values.payee") == payee
   })
 }
 
