@@ -9,6 +9,14 @@ pub type Name = Text where 1 <= it.size <= max_name_bytes, it == it.trim()
 // since `trim` only knows ASCII's, so `Name` can't be made this strict without upgrading the data.
 pub type SentName = Name where it == unicode.trim(it), "must have no space at either end"
 
+// Whether a person can see each of the text's characters, or else it's a plain space.
+pub fn is_visible(text: Str) -> Bool {
+  text.chars.all(c => not (is_control(c) or unicode.is_default_ignorable(c) or is_odd_space(c)))
+}
+
+fn is_control(c: Char) -> Bool { unicode.category(c) is :control }
+fn is_odd_space(c: Char) -> Bool { c.is_space() and c != ' ' }
+
 pub type Value = Text where it.size <= max_value_bytes
 
 const max_name_bytes = 200

@@ -459,6 +459,13 @@ pub State is saved_state.Stored {
     kept_is_heeded = tx.keeps_rule("no row is taken in against a known error", is_heeded)
     proved require kept_is_heeded
 
+    // Rows that were stored before this rule keep their references.
+    are_visible =
+      rows.all_changes(before.rows, (_, _, later) => row.is_visible(later?.reference else ""))
+    kept_are_visible =
+      tx.keeps_rule("no row is taken in with an invisible character in its reference", are_visible)
+    proved require kept_are_visible
+
     are_left = batches.all_changes(before.batches, (id, _, _) => after.has_errors_from(id, :sample))
       and rescues.all_changes(before.rescues, (id, _, _) => after.has_errors_from(id, :rescue))
     kept_are_left = tx.keeps_rule("each verdict and rescue leaves its known errors", are_left)

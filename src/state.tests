@@ -414,6 +414,23 @@ test "no row is taken in against a known error" {
   }) == broken
 }
 
+test "no row is taken in with an invisible character in its reference" {
+  rule = "no row is taken in with an invisible character in its reference"
+  (reference, broken) =
+    each(("b 1", ""), ("b-1\u{200b}", rule), ("b\u{0}1", rule), ("b\u{a0}1", rule))
+  var before = state_at(:open)
+  sent = Row { ..typed, reference }
+  expect broken_by(before, "acme", state => state.rows.put(("b", 1), sent)) == broken
+
+  // One that's stored already can be frozen or withdrawn.
+  before.rows.put(("b", 1), sent)
+  expect broken_by(before, "acme", state => set_stage(edit state, :frozen)) == ""
+  expect broken_by(before, "acme", state => {
+    state.batches.remove("b")
+    remove_row(edit state, 1)
+  }) == ""
+}
+
 test "each verdict leaves its known errors" {
   finding = each(Finding.no_original, Finding.corrected(["6"]))
   expect broken_by(state_at(drawn(1, 0)), "ivy", state => {
