@@ -24,6 +24,7 @@
 18. Only a rejected batch has a rescue, and at most one. Only a manager starts or ends it, and after its end neither it nor its marks change.
 19. Where a batch's typists' counts are shown, they add up to its own: its rows, and the marked rows and errors of its samples, or of its rescue if it has one.
 20. Each of a batch's typists is listed once, and a row only ever counts for its own typist.
+21. No upload or replacement takes in a reference with a control character, a default ignorable one, or any white space but U+0020.
 
 ## Other rules
 - The tolerance is a ceiling. A batch just under it is usually rejected too, so a supplier has to aim for about a quarter of it.
@@ -41,8 +42,8 @@
 - A rescue's mark with several faults gets the first of these: `no_rescue`, 404 for the row, 400 for its corrections, `rescue_over`, and `already_marked`.
 - Rejected batches keep their rows, since a rescue needs them.
 - A correction that repeats the typed value isn't one, and leaves no known error for that column.
-- A waiver's reference has the form of any other, or it gets 400.
-- An upload or replacement with several faults gets the first of these: 400 for a malformed row, `known_error`, `duplicate_reference`, `over_quota`, and the limit of 200 batches.
+- A waiver's reference has the form of a name, or it gets 400. So it may have an invisible character, as an older stored one may.
+- An upload or replacement with several faults gets the first of these: 400 for a malformed row, `known_error`, `duplicate_reference`, `over_quota`, and the limit of 200 batches. A row with the wrong columns is only named if no row is malformed in another way.
 - A supplier who's over their quota can't replace a batch's rows, even with fewer, unless that brings them within it.
 - References are per supplier, so two suppliers may type the same original. They're compared exactly, so `inv-1` and `INV-1` are two originals. Typists' names are compared without regard to case, or to whether an accented letter is one character or two, both in a draw and in their counts.
 - The tolerance and the strictness are read when the sample is drawn, and not when the batch is uploaded or frozen.

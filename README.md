@@ -62,6 +62,11 @@ A manager may do whatever an inspector may. A supplier sees only their own batch
 
 Lists of batches and rows are `{"items":[…],"next":…}`. Pass `next` back as `?from=`, and set a page's size by `?limit=`. Errors are `{"error":CODE,"message":…}`. An upload with an `Idempotency-Key` header is safe to repeat.
 
+## References
+An upload or replacement gets 400, and saves nothing, if a reference has a control character (Unicode's category Cc), a character that Unicode calls default ignorable, such as a zero-width space, or any white space but U+0020. Its `field` names the first, as `rows[N].reference`, and its message says which kind it is. Names and values may have those characters. Rows that were stored before this rule keep their references, and can still be inspected, imported, rescued and waived.
+
+References are compared exactly. So look-alikes, such as a Latin and a Cyrillic `a`, remain two originals, and so do an older reference with an invisible character and the same one without it.
+
 ## How a batch is judged
 The tolerance is the percentage of wrong rows that should seldom get through. A first sample with at most 1 wrong row is accepted, and one with over 4 is rejected. Otherwise a second sample of the same size is marked, and the batch is accepted if the two have at most 4 wrong rows together.
 
@@ -134,6 +139,7 @@ These are proved for every route, and also checked on every change:
 - Each rejection and each large enough acceptance goes on its supplier's record, and nothing else changes a record.
 - Each rejection and each rescue's end leaves its known errors. That an acceptance leaves one for a missing original is only tested. Only a verdict or a rescue's end adds known errors, and adding one keeps the earlier ones.
 - An upload, a replacement or a rescue's start is refused if a row goes against the known errors that were found for its reference. Finding them is only tested, with one exception: if the latest came from a rescue, the row is proved not to come back unchanged.
+- No upload or replacement saves a reference with a control character, a default ignorable one, or any white space but U+0020. The refusal's status, field and message are only tested.
 - A batch's rows are numbered from 1 to its row count, and there's no row without a batch.
 
 These are proved for every route, but not checked as it runs:
@@ -143,7 +149,7 @@ These are proved for every route, but not checked as it runs:
 - Every row has as many values as there are columns.
 - Each draw is seeded with 64 fresh random bits. That it makes good use of them is only tested.
 
-In all of those, references that only look alike are different, even if they differ by an invisible character. So a supplier can use one to send an original twice, or to get past a known error.
+In all of those, references that only look alike are different. So a supplier can use one to send an original twice, or to get past a known error.
 
 These are proved of the functions that do the work:
 - The samples have exactly the planned number of rows, and no row is in both.

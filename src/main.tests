@@ -222,7 +222,8 @@ test "no name or reference has a space of any kind at either end" {
     }
 
     // One in the middle is part of the name.
-    expect acme.post("/batches", batch_body("late\u{a0}april", 1)).status() == 201
+    late = batch_body("april", 1).replace(`"april"`, json.quote("late\u{a0}april"))
+    expect acme.post("/batches", late).status() == 201
   })
 }
 

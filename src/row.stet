@@ -9,13 +9,23 @@ pub type Name = Text where 1 <= it.size <= max_name_bytes, it == it.trim()
 // since `trim` only knows ASCII's, so `Name` can't be made this strict without upgrading the data.
 pub type SentName = Name where it == unicode.trim(it), "must have no space at either end"
 
+// A reference as a supplier may send it. One with a character that nobody can see would pass for
+// another original. This doesn't refine `Name`, whose message for a tab at an end wouldn't name it.
+type SentReference = Text
+  where 1 <= it.size <= max_name_bytes,
+    not has_control(it), "must have no control character, such as a tab",
+    not has_ignorable(it), "must have no invisible character, such as a zero-width space",
+    not has_odd_space(it), "must have no white space but the plain space, U+0020",
+    it == it.trim(), "must have no space at either end"
+
 // Whether a person can see each of the text's characters, or else it's a plain space.
 pub fn is_visible(text: Str) -> Bool {
-  text.chars.all(c => not (is_control(c) or unicode.is_default_ignorable(c) or is_odd_space(c)))
+  not (has_control(text) or has_ignorable(text) or has_odd_space(text))
 }
 
-fn is_control(c: Char) -> Bool { unicode.category(c) is :control }
-fn is_odd_space(c: Char) -> Bool { c.is_space() and c != ' ' }
+fn has_control(text: Str) -> Bool { text.chars.any(c => unicode.category(c) is :control) }
+fn has_ignorable(text: Str) -> Bool { text.chars.any(unicode.is_default_ignorable) }
+fn has_odd_space(text: Str) -> Bool { text.chars.any(c => c.is_space() and c != ' ') }
 
 pub type Value = Text where it.size <= max_value_bytes
 
@@ -41,13 +51,15 @@ pub fn Row.bytes(self) -> Size {
 }
 
 // A row as a supplier sends it.
-pub data SentRow is Json { reference: SentName, typist: SentName, values: Map<Text, Value> }
+pub data SentRow is Json { reference: SentReference, typist: SentName, values: Map<Text, Value> }
 
 // Returns the rows as they're stored. Fails with 400 if one doesn't have exactly these columns.
 pub fn from_sent(sent: [SentRow], columns: [Name]) -> List<Row> {
   claim if succeeds { result.size == sent.size }
   claim if succeeds {
-    every row in result { row.values.size == columns.size }
+    every row in result {
+      row.values.size == columns.size and is_visible(row.reference)
+    }
   }
 
   var rows = List<Row>()

@@ -460,8 +460,10 @@ pub State is saved_state.Stored {
     proved require kept_is_heeded
 
     // Rows that were stored before this rule keep their references.
-    are_visible =
-      rows.all_changes(before.rows, (_, _, later) => row.is_visible(later?.reference else ""))
+    are_visible = rows.all_changes(before.rows, (_, _, later) => {
+      row.is_visible((later else return true).reference)
+    })
+
     kept_are_visible =
       tx.keeps_rule("no row is taken in with an invisible character in its reference", are_visible)
     proved require kept_are_visible
