@@ -241,6 +241,25 @@ pub fn check_row(client: TestClient, path: Str, number: Int, report: Str) -> Rep
   client.put("{path}/rescue/{number}", report)
 }
 
+// Returns the field that one row gets `known_error` for. If it's taken in, this withdraws it again,
+// and returns "".
+pub fn objection_to(supplier: TestClient, reference: Str, payee: Str, amount: Str) -> Text {
+  reply = send(supplier, [invoice(reference, payee, amount)])
+  if reply.status() != 201 { return known_error_in(reply) }
+  expect supplier.delete(path_of(reply)).status() == 204
+  ""
+}
+
+// Starts the batch's rescue, has the manager make these marks in order, and abandons it.
+pub fn Team.abandon_with(self, path: Str, marks: [(Int, Text)]) {
+  expect @rescue(path).status() == 200
+  for (number, report) in marks {
+    expect check_row(@manager, path, number, report).status() == 200
+  }
+
+  expect @rescue(path, "/abandon").status() == 200
+}
+
 // Has a batch of these rows rejected at a tolerance of 2, with 5 of its 225 sampled rows corrected
 // to 8.00. Returns its path.
 pub fn Team.reject_by_sample(self, rows: [SentRow]) -> Text {

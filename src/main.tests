@@ -9,7 +9,7 @@ import ./clients {
   add_account, batch_body, correct, deliver, wrong, hire, log_in, rows_body, sampled, team,
   set_tolerance, set_up, upload, correction, invoice, known_error_in, no_original, path_of, send,
   send_instead, is_over_quota, long_rows, amount_is, conflict_in, invoices, rescue_in, all_listed,
-  unmarked, check_row, typed_by, typists_in,
+  unmarked, check_row, typed_by, typists_in, objection_to,
 }
 import ./rescue_model { Amount, Moves }
 
@@ -1181,6 +1181,72 @@ test "abandoning adds to the known errors, and neither removes one nor brings ba
   })
 }
 
+test "the marks that were made in an abandoned rescue overrule earlier corrections" {
+  with_server(() => {
+    staff = team("2")
+    acme = staff.supplier
+    path = staff.reject(invoices(3), List.filled(3, amount_is("8.00")))
+    sample = acme.get("{path}/sample").body
+    staff.abandon_with(path, [(1, correct), (2, correction("payee", "Anna"))])
+    kill()
+    start([])
+
+    expect objection_to(acme, "inv-1", "Ann", "8.00") == "rows[0].values"
+    expect objection_to(acme, "inv-1", "Bo", "80.00") == ""
+    expect objection_to(acme, "inv-2", "Anna", "8.00") == "rows[0].values"
+    expect objection_to(acme, "inv-2", "Ann", "80.00") == "rows[0].values"
+    expect objection_to(acme, "inv-2", "Anna", "80.00") == ""
+    expect objection_to(acme, "inv-3", "Ann", "80.00") == "rows[0].values"
+    expect objection_to(acme, "inv-3", "Ann", "8.00") == ""
+    expect acme.get("{path}/sample").body == sample
+  })
+}
+
+test "a row whose original turned up in an abandoned rescue can be sent again" {
+  with_server(() => {
+    staff = team("2")
+    acme = staff.supplier
+    _ = staff.reject(invoices(1), [amount_is("8.00")])
+    rows = [invoice("inv-1", "Ann", "8.00")] + invoices(3)[1..]
+    path = staff.reject(rows, List.filled<Text>(3, no_original))
+    staff.abandon_with(path, [(1, correct), (2, correct), (3, correct), (3, no_original)])
+    expect objection_to(acme, "inv-1", "Ann", "80.00") == "rows[0].values"
+    expect objection_to(acme, "inv-1", "Ann", "8.00") == ""
+    expect objection_to(acme, "inv-2", "Bo", "5.00") == ""
+    expect objection_to(acme, "inv-3", "Ann", "80.00") == "rows[0].reference"
+
+    // Only inv-2 has no known error left.
+    expect rows.map(typed => staff.waive(staff.manager, typed.reference)) == [204, 404, 204]
+  })
+}
+
+test "a later verdict overrules a rescue in turn, and a waiver forgets both" {
+  with_server(() => {
+    staff = team("2")
+    acme = staff.supplier
+    staff.abandon_with(staff.reject(invoices(1), [amount_is("8.00")]), [(1, correct)])
+    _ = staff.reject(invoices(1), [amount_is("7.00")])
+    for amount in ["80.00", "8.00"] {
+      expect objection_to(acme, "inv-1", "Ann", amount) == "rows[0].values"
+    }
+
+    expect objection_to(acme, "inv-1", "Ann", "7.00") == ""
+    expect staff.waive(staff.manager, "inv-1") == 204
+    expect objection_to(acme, "inv-1", "Ann", "6.00") == ""
+  })
+}
+
+test "a correction that one rescue overruled doesn't stop another, whose row was right as typed" {
+  (found, marked) = each((correct, 1), (amount_is("80.00"), 0))
+  with_server(() => {
+    staff = team("2")
+    first = staff.reject(invoices(1), [amount_is("8.00")])
+    second = staff.reject([invoice("inv-1", "Bo", "8.00")], [no_original])
+    staff.abandon_with(second, [(1, found)])
+    expect rescue_in(staff.rescue(first)) == ("checking", marked, marked)
+  })
+}
+
 test "a rescue is imported once every row is marked, and leaves the verdict as it was" {
   set_time_limit(2m)
   with_server(() => {
@@ -1535,6 +1601,14 @@ test "a stored reference with an invisible character is inspected, waived and re
     imported = staff.manager.get("/table")
     expect imported.text_at("items.0.reference") == reference
     expect imported.text_at("items.0.values.amount") == "80.00"
+  })
+}
+
+test "a stored rescue's mark overrules a stored known error" {
+  with_old_batch("rejected", (staff, path) => {
+    expect staff.rescue(path, "/abandon").status() == 200
+    expect objection_to(staff.supplier, "inv-1", "Ann", "8.00") == "rows[0].values"
+    expect objection_to(staff.supplier, "inv-1", "Ann", "80.00") == ""
   })
 }
 
