@@ -583,8 +583,15 @@ test "only the marks as they stood at the verdict leave known errors" {
 type Word = ash | elm | oak
 data Guess { payee: Word, amount: Word }
 
-// A row that's taken in is then corrected to `found`, or has no original if that's none.
-type Step = upload(Guess, found: Guess?) | replace(Guess, found: Guess?) | waive | crash
+// A row that's taken in is then corrected to `found`, or has no original if that's none. A rescue
+// marks the latest such row in the same way, and is abandoned.
+type Step =
+  | upload(Guess, found: Guess?)
+  | replace(Guess, found: Guess?)
+  | rescue(found: Guess?)
+  | waive
+  | crash
+
 type Steps = List<Step> where it.size <= 16
 data Known { is_missing: Bool = false, payee: Word? = none, amount: Word? = none }
 
@@ -602,8 +609,14 @@ fn Known.learn(edit self, sent: Guess, found: Guess?) {
   if right.amount != sent.amount { @amount = right.amount }
 }
 
-fn report_of(found: Guess?) -> Text {
+fn Known.overrule(edit self, right: Guess) {
+  if @payee is not none { @payee = right.payee }
+  if @amount is not none { @amount = right.amount }
+}
+
+fn report_of(sent: Guess, found: Guess?) -> Text {
   right = found else return no_original
+  if right == sent { return correct }
   values = json.object().put("payee", right.payee.name).put("amount", right.amount.name)
   json.object().put("result", "wrong").object("corrections", values).finish()
 }
@@ -613,6 +626,7 @@ test "known errors agree with a plain model" (steps: Steps) {
   with_server(() => {
     staff = team("2")
     var known = Known {}, open = upload(staff.supplier, "first", 1)
+    var rescuable: (Text, Guess)? = none
     for at, step in steps {
       match step {
         :upload(sent, found) | :replace(sent, found) => {
@@ -629,11 +643,19 @@ test "known errors agree with a plain model" (steps: Steps) {
           }
 
           // The other row is always wrong, so the batch is rejected even if this one is correct.
-          report = if found == some(sent) { correct } else { report_of(found) }
           path = "/batches/{reply.text_at("id")}"
-          expect staff.inspect(path, [(2, report), (1, wrong)]) == "rejected"
+          expect staff.inspect(path, [(2, report_of(sent, found)), (1, wrong)]) == "rejected"
           known.learn(sent, found)
           if path == open { open = upload(staff.supplier, "open{at}", 1) }
+          rescuable = (path, sent)
+        }
+        :rescue(found) => {
+          (path, sent) = rescuable.take() else continue
+
+          // The first mark replaces any that was carried, so the second is always a new one.
+          staff.abandon_with(path, [(2, wrong), (2, report_of(sent, found))])
+          if found is some(right) { known.overrule(right) }
+          known.learn(sent, found)
         }
         :waive => {
           expect staff.waive(staff.manager, "inv") == if known == Known {} { 404 } else { 204 }

@@ -45,6 +45,13 @@ fn Model.refusal(self, amount: Amount) -> Str {
   if @is_taken { "duplicate_reference rows[0].reference" } else { "" }
 }
 
+// Whether the error that a batch's sample found has been neither waived nor undone by a rescue.
+fn Model.is_still_known(self, at: Int) -> Bool {
+  since = @known.find_where(((by, _)) => by == some(at)) else return false
+  @known[since..].all(((by, _)) => by is not none)
+    or @refusal(@batches[at].typed).starts_with("known_error")
+}
+
 // Each of these three returns the refusal that the step gets, or "".
 fn Model.start(edit self, at: Int) -> Text {
   rejected = @batches[at]
@@ -52,7 +59,7 @@ fn Model.start(edit self, at: Int) -> Text {
     return if rejected.state == "checking" { "" } else { "rescue_over" }
   }
 
-  carries = rejected.sampled == some(rejected.typed) or @known.any(((by, _)) => by == some(at))
+  carries = rejected.sampled == some(rejected.typed) or @is_still_known(at)
   amount = if carries { rejected.sampled } else { some(rejected.typed) }
   if amount is some(value) and @refusal(value) != "" { return @refusal(value) }
   if @is_taken { return "duplicate_reference rows[0].reference" }
@@ -89,8 +96,9 @@ fn Model.end(edit self, at: Int, state: Str) -> Text {
   if state == "imported" and right is some(amount) {
     @is_taken = true
     @imported.push(amount.name)
-  } else if rejected.is_made and right != some(rejected.typed) {
-    @known.push((none, right))
+  } else if rejected.is_made {
+    if right is not none { @known.retain(((_, found)) => found is not none) }
+    if right != some(rejected.typed) or not @known.is_empty() { @known.push((none, right)) }
   }
 
   ""

@@ -68,6 +68,12 @@ pub fn State.rescued_row(self, key: RowKey) -> Row? {
   (try @rescue_mark(key)).finding.applied_to(typed)
 }
 
+// The same, but none if its mark was only carried.
+fn State.rechecked_row(self, key: RowKey) -> Row? {
+  :made(made) = try @rescue_marks.get(key) else return none
+  made.finding.applied_to(try @rows.get(key))
+}
+
 // The end of a rescue and the rules on it both go by `error_left_by`, so this says what it leaves.
 pub proof fn endings_leave_errors(state: State, key: RowKey, typed: Row, found: Batch) {
   require state.batches.row(key.0) == some(found) and state.rows.row(key) == some(typed)

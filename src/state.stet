@@ -546,6 +546,15 @@ pub State is saved_state.Stored {
     kept_is_clear = tx.keeps_rule("no rescue starts against a known error", is_clear)
     proved require kept_is_clear
 
+    are_honored = rescues.all_changes(before.rescues, (id, _, later) => {
+      ended = later else return true
+      ended.phase is not :abandoned or rescue_marks.keys_in(:under(id)).all(key => {
+        after.objection_to(ended.supplier, after.rechecked_row(key) else return true) is none
+      })
+    })
+
+    tx.guard_rule("no known error refuses a row as an abandoned rescue marked it", are_honored)
+
     // consistency.stet says just which originals are listed. To check that here would take reading
     // all of a batch's rows again.
     is_timely = originals.all_changes(before.originals, (_, earlier, later) => {
@@ -575,6 +584,7 @@ pub State is saved_state.Stored {
 
     if not tx.skips_proof {
       proved require if before.is_consistent() { are_found }
+      proved require if before.is_consistent() { are_honored }
       proved require if before.is_consistent() { after.rows_match_counts() }
       proved require if before.is_consistent() { after.rows_fill_columns() }
       proved require if before.is_consistent() { after.marks_match_counts() }
