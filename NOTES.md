@@ -16,7 +16,7 @@
 10. Every row that counts toward a verdict has a saved mark, which names the inspector or manager who made it.
 11. A supplier's record changes with each rejection and each large enough acceptance, and in no other way.
 12. A batch's row count, and the list of references that are taken, always agree with the stored rows.
-13. No upload, replacement or start of a rescue takes in a row that goes against one of its supplier's known errors. Only a verdict or a rescue's end leaves those, and only a manager's waiver removes them.
+13. No upload, replacement or start of a rescue takes in a row that goes against one of its supplier's known errors. Only a verdict or a rescue's end leaves those, and only a manager's waiver removes them, or an abandoned rescue that overrules them.
 14. No upload or replacement leaves a supplier over their quota, even when several arrive together.
 15. A rejected batch's rows reach the main table only by a manager's import, all at once, each with a saved mark and exactly that mark's values.
 16. No supplier's reference is in the main table twice, however rescues, uploads and verdicts overlap.
@@ -25,6 +25,7 @@
 19. Where a batch's typists' counts are shown, they add up to its own: its rows, and the marked rows and errors of its samples, or of its rescue if it has one.
 20. Each of a batch's typists is listed once, and a row only ever counts for its own typist.
 21. No upload or replacement takes in a reference with a control character, a default ignorable one, or any white space but U+0020.
+22. After an abandonment, earlier known errors never refuse a row that's just as the rescue's own `correct` or `wrong` mark left it.
 
 ## Other rules
 - The tolerance is a ceiling. A batch just under it is usually rejected too, so a supplier has to aim for about a quarter of it.
@@ -37,7 +38,8 @@
 - A mark can be changed by the inspector who made it, or by a manager, until the last row of its sample is marked. That last mark decides at once. Sending the mark that a row already has always succeeds.
 - A supplier can't send a reference that's already in one of their batches. It's free again once its row is replaced or withdrawn, its batch is rejected, or its batch is accepted without it for having no original. Its known errors still apply.
 - A rescue takes back all of its batch's references. They're free again if it's abandoned, and an import frees those with no original.
-- A sample's mark is still a known error until a waiver, even if a later correction has overruled it. So it carries over to a rescue, which gets `known_error` until that reference is waived.
+- A sample's error stops carrying over to a rescue after a waiver, or if another batch's rescue has since overruled it and its row now passes the known errors as it was typed. Otherwise it carries, even if a later mark goes against it, and the rescue then gets `known_error` until that reference is waived.
+- A waiver gets 404 if its reference's only known error was a missing original that a rescue has overruled.
 - A waiver during a rescue leaves its carried marks as they are. Sending a carried mark again doesn't make it one that was made during the rescue.
 - A rescue's mark with several faults gets the first of these: `no_rescue`, 404 for the row, 400 for its corrections, `rescue_over`, and `already_marked`.
 - Rejected batches keep their rows, since a rescue needs them.

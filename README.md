@@ -95,7 +95,7 @@ A rescue checks every row once, and imports the result. The batch stays `rejecte
 - **Starting.** The sample's `correct` marks carry over, and so do its other marks if they're still known errors. Each row has to pass today's known errors with its carried corrections, unless it carries `no_original`, and the batch takes back all of its references. Otherwise it's 409 `known_error` or `duplicate_reference`, as for an upload. A batch that isn't rejected gets 409 `not_rejected`.
 - **Checking.** Until the end, a mark can be replaced by its inspector or a manager, whether or not it was carried. The new one counts, even against a known error. No mark ends a rescue.
 - **Importing** gets 409 `unmarked` until every row has a mark. Then the rows join the end of the main table with the rescue's corrections. One with no original is left out, and its reference is freed.
-- **Abandoning** imports nothing, and frees the references.
+- **Abandoning** imports nothing, and frees the references. Its marks add to the known errors, or overrule them.
 
 Repeating the latest of those steps changes nothing, and nor does sending the mark that a row already has. After the end, any other gets 409 `rescue_over`. Before the start, listing, marking and ending get 409 `no_rescue`.
 
@@ -116,7 +116,9 @@ A verdict leaves known errors, by supplier and reference: each `no_original` mar
 
 An upload or replacement that breaks either rule gets 409 `known_error`, and saves nothing. Its `field` names the first such row, as `rows[N].values` or `rows[N].reference`, counting from 0. The earlier batch's sample or rescue shows the marks.
 
-Only a manager's waiver removes a reference's known errors. It changes no mark, verdict or record, and a later verdict or rescue can leave new ones.
+When a rescue is abandoned, each `correct` or `wrong` mark that was made during it overrules its reference's earlier known errors. The reference no longer counts as having no original, and each column with a known correction must from then on have the value that the mark left there, whether corrected or as typed. Other columns stay free, unless the mark corrects them. Marks count as they stand at the end, and carried ones overrule nothing. A later verdict or rescue can overrule them in turn. In a rescue that was abandoned before this rule, only the `wrong` marks overrule.
+
+A manager's waiver forgets all of a reference's known errors. It changes no mark, verdict or record, and a later verdict or rescue can leave new ones.
 
 ## The quota
 A supplier's batches that have no verdict yet may hold at most 200,000 rows and 50,000,000 bytes between them, counting the UTF-8 bytes of each row's reference, typist and values. An upload or replacement that would leave them over either gets 409 `over_quota`, and saves nothing. A replacement counts in place of the rows that it replaces. A supplier who's already over can still freeze, withdraw and be inspected.
@@ -128,7 +130,7 @@ The proofs share these limits:
 - They trust the store, sign-in and the system's random bytes.
 - Most are about the stored data. That a route saves the rows and marks that were sent, and that a reply such as `GET /table` shows what's stored, are only tested.
 - A server that refused every request would pass most of them. That valid requests succeed is only tested.
-- Some follow the data from an empty store, and nothing checks what an earlier version saved. Those are the ones about references, row counts, columns, the main table having every row, rescued values, adding known errors, listing by rescue, and what a supplier sees of rescues and typists.
+- Some follow the data from an empty store, and nothing checks what an earlier version saved. Those are the ones about references, row counts, columns, the main table having every row, rescued values, adding and overruling known errors, listing by rescue, and what a supplier sees of rescues and typists.
 
 These are proved for every route, and also checked on every change:
 - A frozen batch's rows never change, and it's never reopened or removed. A sample is only drawn from a batch that's already frozen.
@@ -137,7 +139,8 @@ These are proved for every route, and also checked on every change:
 - Only a rejected batch has a rescue, which starts once and ends once. It starts with just the marks that carry over. Each later mark names the account that made it, and none changes after the end.
 - The main table has the rows of every accepted batch and imported rescue, apart from those with no original, and nothing else. Each is there once, under its supplier, and never changes. An accepted row is stored with its corrections, and a rescue is only imported with a mark on every row.
 - Each rejection and each large enough acceptance goes on its supplier's record, and nothing else changes a record.
-- Each rejection and each rescue's end leaves its known errors. That an acceptance leaves one for a missing original is only tested. Only a verdict or a rescue's end adds known errors, and adding one keeps the earlier ones.
+- Each rejection and each rescue's end leaves its known errors. That an acceptance leaves one for a missing original is only tested. Only a verdict or a rescue's end adds known errors, and adding one keeps the earlier ones, though it may overrule them.
+- Once a rescue is abandoned, the known errors allow each row just as a `correct` or `wrong` mark that was made during it left it.
 - An upload, a replacement or a rescue's start is refused if a row goes against the known errors that were found for its reference. Finding them is only tested, with one exception: if the latest came from a rescue, the row is proved not to come back unchanged.
 - No upload or replacement saves a reference with a control character, a default ignorable one, or any white space but U+0020. The refusal's status, field and message are only tested.
 - A batch's rows are numbered from 1 to its row count, and there's no row without a batch.
@@ -157,7 +160,7 @@ These are proved of the functions that do the work:
 - The samples' sizes and limits, and the strictness that a record earns, are as in "How a batch is judged". No limit allows a larger share of wrong rows than the tolerance, among those inspected.
 - A rejection never lowers a supplier's strictness, and an acceptance never raises it. A stricter plan never has a smaller first sample or a higher total limit.
 - A wrong row's corrections replace the values that they name, and no others. A report of `no_original` is never taken as anything else.
-- A row goes against its known errors just when one says that it has no original, or a column differs from its latest correction. Which row and field a refusal names is only tested.
+- A row goes against its known errors just when one says that it has no original and nothing has overruled that, or a corrected column differs from what the latest mark to correct or overrule it left there. That only a rescue's marks overrule, and which row and field a refusal names, are only tested.
 - The typists' counts add up to the batch's rows, and to the marked rows and errors of its samples or its rescue. Each typist is listed once, as first spelled, with just their own rows and marks, and the most errors come first. Reading each row's typist and mark from the tables, which names count as the same, and the order of ties are only tested.
 - A supplier's list of batches never has another supplier's. Nor does the lookup of one batch return another's, but that each route uses that lookup is only tested.
 - Until the verdict, a supplier can't tell which rows are sampled or marked from a `GET` of the batch, or of its rows, sample, rescue or typists, even if it's refused. They do see the plan, the status, and how many rows are marked and wrong. If the first sample is the whole batch, there's no sample to hide, and the typists' counts show its marks. Other routes are only tested for this, and nothing checks how long a reply takes.
@@ -177,7 +180,7 @@ These are only tested:
 - That every row is equally likely to be drawn, and each typist gets their share.
 - That every route keeps suppliers apart.
 - The order of the main table, races, crashes and disk failures, and the largest batch, both alone and eight at once in 1 GB of memory.
-- What the quota counts, that a waiver forgets just its reference, and that a verdict or a rescue is saved however large its corrections are.
+- What the quota counts, that a waiver forgets just its reference and when it gets 404, and that a verdict or a rescue is saved however large its corrections are.
 - The counts that a rescue shows, what its lists have, and which refusal each of its steps gets. Rescues that share a reference are also compared with a plain model.
 
 ## The code

@@ -163,6 +163,7 @@ fn save_mark(edit state: State, id: Str, batch: Batch, number: RowNumber, made: 
 
   claim state.batches.row(id) is some(saved) and identical(saved, batch)
   claim state.marks.row((id, number)) == some(made)
+  claim state.has_errors_from(old state, id, :sample)
 
   state.batches.put(id, batch)
   state.marks.put((id, number), made)

@@ -17,6 +17,7 @@ pub fn leave(edit state: State, id: Str, source: Source) {
   claim every row: RowKey {
     if row.0 == id and state.error_left_by(MarkKey { row, source }) is some(original) {
       state.errors_of(original).has(MarkKey { row, source })
+        or (old state).has_nothing_to_overrule(MarkKey { row, source }, original)
     }
   }
 
@@ -29,8 +30,27 @@ pub fn leave(edit state: State, id: Str, source: Source) {
     }
   }
 
+  claim if state.references_differ() {
+    every row: RowKey {
+      if row.0 == id { is_latest(state, MarkKey { row, source }) }
+    }
+  }
+
   rows = state.marked_rows(id, source)
+  prove every row in rows { row.0 == id }
+  prove every row: RowKey {
+    if row.0 == id and state.error_left_by(MarkKey { row, source }) is not none { rows.has(row) }
+  }
+
   for done, row in rows {
+    invariant every original: Original {
+      if (old state).known_errors.has(original) { state.known_errors.has(original) }
+    }
+
+    invariant if state.references_differ() {
+      every earlier in rows[..done] { is_latest(state, MarkKey { row: earlier, source }) }
+    }
+
     invariant if state.references_differ() {
       every original: Original {
         state.known_errors.row(original) == (old state).known_errors.row(original)
@@ -43,11 +63,26 @@ pub fn leave(edit state: State, id: Str, source: Source) {
     invariant every earlier in rows[..done] {
       if state.error_left_by(MarkKey { row: earlier, source }) is some(original) {
         state.errors_of(original).has(MarkKey { row: earlier, source })
+          or (old state).has_nothing_to_overrule(MarkKey { row: earlier, source }, original)
       }
     }
 
     key = MarkKey { row, source }
     original = state.error_left_by(key) else continue
+    if state.has_nothing_to_overrule(key, original) { continue }
+
+    // No earlier row has this original, so nothing has been added to it yet.
+    prove every earlier in rows[..done] { earlier.0 == row.0 and earlier.1 != row.1 }
+    prove if state.references_differ() {
+      every earlier in rows[..done] {
+        state.error_left_by(MarkKey { row: earlier, source }) != some(original)
+      }
+    }
+
+    prove if state.references_differ() {
+      state.known_errors.row(original) == (old state).known_errors.row(original)
+    }
+
     state.known_errors.put(original, state.errors_of(original) + [key])
   }
 }
@@ -57,6 +92,14 @@ pub spec fn has_gained(before: State, after: State, original: Original, key: Mar
   before.error_left_by(key) == some(original)
     and after.known_errors.row(original) is some(keys)
     and keys == before.errors_of(original) + [key]
+}
+
+// Whether the mark comes last in its original's known errors, if it belongs there and there are
+// any.
+pub spec fn is_latest(state: State, key: MarkKey) -> Bool {
+  if state.error_left_by(key) is some(original) and state.known_errors.row(original) is some(keys) {
+    keys.last() == some(key)
+  }
 }
 
 // Fails with 409 for the first row that goes against one of the supplier's known errors.
@@ -83,7 +126,7 @@ data Waiver is Json { reference: SentName }
 
 fn waive(manager: Manager, request: Request, id: Str, sent: Waiver) -> Response {
   database.write(request, manager, (state, _) => {
-    if not state.known_errors.has((id, sent.reference)) { fail error.not_found() }
+    if not state.has_known_errors((id, sent.reference)) { fail error.not_found() }
     state.known_errors.remove((id, sent.reference))
     http.empty(204)
   })

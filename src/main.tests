@@ -1178,7 +1178,7 @@ test "an abandoned rescue imports nothing, and leaves what it found as known err
   })
 }
 
-test "abandoning adds to the known errors, and neither removes one nor brings back one that was waived" {
+test "abandoning adds to the known errors or overrules them, and brings back none that was waived" {
   with_server(() => {
     staff = team("2")
     (acme, rows) = (staff.supplier, invoices(5))
@@ -1196,9 +1196,15 @@ test "abandoning adds to the known errors, and neither removes one nor brings ba
     for reference in ["inv-3", "inv-4"] { expect staff.waive(staff.manager, reference) == 204 }
     expect rescue_in(staff.rescue(path, "/abandon")) == ("abandoned", 5, 4)
     expect known_error_in(send(acme, [invoice("inv-1", "Ann", "8.00")])) == "rows[0].values"
-    expect known_error_in(send(acme, [rows[1]])) == "rows[0].values"
-    expect known_error_in(send(acme, [invoice("inv-5", "Ann", "fixed")])) == "rows[0].reference"
-    reworked = [invoice("inv-1", "Ann", "9.00"), invoice("inv-2", "Ann", "8.00"), rows[2], rows[3]]
+    expect known_error_in(send(acme, [invoice("inv-2", "Ann", "8.00")])) == "rows[0].values"
+    expect known_error_in(send(acme, [rows[4]])) == "rows[0].values"
+    reworked = [
+      invoice("inv-1", "Ann", "9.00"),
+      rows[1],
+      rows[2],
+      rows[3],
+      invoice("inv-5", "Ann", "fixed"),
+    ]
     expect send(acme, reworked).status() == 201
   })
 }

@@ -20,7 +20,13 @@ pub fn State.carried_outcome(self, key: RowKey) -> Outcome? {
   outcome = try @marks.read(key, made => made.finding.outcome())
   if outcome is :correct { return outcome }
   sampled = MarkKey { row: key, source: :sample }
-  if @errors_of(try @error_left_by(sampled)).has(sampled) { outcome } else { none }
+  original = try @error_left_by(sampled)
+  keys = @errors_of(original)
+
+  // It's no longer a known error after a waiver, or once a rescue has found the row right as typed.
+  is_overruled = keys[try keys.find(sampled)..].any(later => later.source is :rescue)
+    and @objection_to(original.0, try @rows.get(key)) is none
+  if is_overruled { none } else { outcome }
 }
 
 // Returns the row with any corrections that a rescue would carry over, or none if it would carry
@@ -37,15 +43,17 @@ pub proof fn carrying_follows_marks(state: State, key: RowKey, typed: Row, suppl
 
   spec finding = state.marks.row(key)?.finding
   spec is_known = state.known_errors.row((supplier_id, typed.reference)) is some(keys)
-    and keys.has(MarkKey { row: key, source: :sample })
-  claim match finding {
-    some(:correct) =>
-      state.carried_outcome(key) is some(:correct) and state.carried_row(key) == some(typed)
-    some(:corrected(values)) if is_known => state.carried_outcome(key) is some(:wrong)
-      and state.carried_row(key) == some(Row { ..typed, values })
-    some(:no_original) if is_known =>
-      state.carried_outcome(key) is some(:no_original) and state.carried_row(key) is none
-    else => state.carried_outcome(key) is none and state.carried_row(key) == some(typed)
+    and keys.find(MarkKey { row: key, source: :sample }) is some(at)
+    and (state.objection_to(supplier_id, typed) is not none
+      or every later in at..keys.size { keys[later].source is :sample })
+  claim if state.carried_outcome(key) returns outcome and state.carried_row(key) returns carried {
+    match finding {
+      some(:correct) => outcome is some(:correct) and carried == some(typed)
+      some(:corrected(values)) if is_known =>
+        outcome is some(:wrong) and carried == some(Row { ..typed, values })
+      some(:no_original) if is_known => outcome is some(:no_original) and carried is none
+      else => outcome is none and carried == some(typed)
+    }
   }
 }
 
@@ -69,9 +77,30 @@ pub fn State.rescued_row(self, key: RowKey) -> Row? {
 }
 
 // The same, but none if its mark was only carried.
-fn State.rechecked_row(self, key: RowKey) -> Row? {
+pub fn State.rechecked_row(self, key: RowKey) -> Row? {
   :made(made) = try @rescue_marks.get(key) else return none
   made.finding.applied_to(try @rows.get(key))
+}
+
+// Returns whether each row that was marked during the rescue passes the known errors, as marked.
+pub fn State.honors_rescue(self, supplier_id: Str, id: Str) -> Bool {
+  claim if @has_cleared_rows(supplier_id, id) { result }
+
+  for key in @rescue_marks.keys_in(:under(id)) {
+    if @objection_to(supplier_id, @rechecked_row(key) else continue) is not none { return false }
+  }
+
+  true
+}
+
+// Whether each such row has no known errors, or else the last word on them is a rescue's.
+pub spec fn State.has_cleared_rows(self, supplier_id: Str, id: Str) -> Bool {
+  every key: RowKey {
+    if key.0 == id and @rechecked_row(key) is some(marked) {
+      @known_errors.row((supplier_id, marked.reference)) is none
+        or @was_cleared_by_rescue(supplier_id, marked)
+    }
+  }
 }
 
 // The end of a rescue and the rules on it both go by `error_left_by`, so this says what it leaves.
@@ -82,7 +111,7 @@ pub proof fn endings_leave_errors(state: State, key: RowKey, typed: Row, found: 
     and match state.rescues.row(key.0)?.phase {
       none | some(:checking) => false
       some(:imported) => made.finding is :no_original
-      some(:abandoned) => made.finding is not :correct
+      some(:abandoned) => true
     }
 
   claim match state.error_left_by(MarkKey { row: key, source: :rescue }) {
@@ -104,4 +133,13 @@ pub spec fn State.was_faulted_by_rescue(self, supplier_id: Str, sent: Row) -> Bo
       :corrected(values) => values.size == sent.values.size and values != sent.values
       :no_original => true
     }
+}
+
+// Whether the latest mark in the known errors for the row's reference is a rescue's, and left just
+// these values.
+pub spec fn State.was_cleared_by_rescue(self, supplier_id: Str, sent: Row) -> Bool {
+  @known_errors.row((supplier_id, sent.reference)) is some(keys)
+    and keys.last() is some(key)
+    and key.source is :rescue
+    and @rechecked_row(key.row)?.values == some(sent.values)
 }

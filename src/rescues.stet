@@ -12,7 +12,7 @@ import ./mark { Mark, Report }
 import ./paging { Listing, Wanted }
 import ./rescue { Phase, Rescue }
 import ./row { RowNumber }
-import ./state { database, freeing_keeps_originals, Original, RowKey, State }
+import ./state { database, freeing_keeps_originals, MarkKey, Original, RowKey, State }
 
 pub fn add_routes(edit router: http.Router<Text>) {
   router.read("GET /batches/:id/rescue", list_rows)
@@ -94,6 +94,7 @@ fn carry_marks(edit state: State, id: Str) {
   }
 
   keys = state.marks.keys_in(:under(id))
+  outcomes = keys.map(key => state.carried_outcome(key))
   for done, key in keys {
     invariant every other: RowKey {
       if keys[..done].has(other) and (old state).carried_outcome(other) is some(outcome) {
@@ -104,7 +105,7 @@ fn carry_marks(edit state: State, id: Str) {
       }
     }
 
-    outcome = state.carried_outcome(key) else continue
+    outcome = outcomes[done] else continue
     state.rescue_marks.insert(key, :carried(outcome))
   }
 }
@@ -260,6 +261,11 @@ fn save_ending(edit state: State, supplier_id: Str, id: Str, ending: Ending) {
     state.originals_cover_rows() and state.originals_have_rows()
   }
 
+  claim if succeeds { state.has_errors_from(old state, id, :rescue) }
+  claim if succeeds and ending is :abandoned and (old state).is_consistent() {
+    state.has_cleared_rows(supplier_id, id)
+  }
+
   if ending is :imported
       and not state.rows.keys_in(:under(id)).all(key => state.rescue_marks.has(key)) {
     fail error.conflict("some of the batch's rows have no mark", code: "unmarked")
@@ -273,6 +279,15 @@ fn save_ending(edit state: State, supplier_id: Str, id: Str, ending: Ending) {
   }
 
   known_errors.leave(edit state, id, :rescue)
+  prove if ending is :abandoned and (old state).is_consistent() {
+    every key: RowKey {
+      if key.0 == id and state.rechecked_row(key) is some(marked) {
+        known_errors.is_latest(state, MarkKey { row: key, source: :rescue })
+          and (state.known_errors.row((supplier_id, marked.reference)) is none
+            or state.was_cleared_by_rescue(supplier_id, marked))
+      }
+    }
+  }
 
   // These are the rows that stop holding their originals, and so the ones that were just freed.
   prove if (old state).is_consistent() {

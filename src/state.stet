@@ -102,8 +102,9 @@ pub type State {
   // a batch with copies of one good row, or get a second draw by sending the same rows again.
   pub originals: store.Table<(Text, Text), Text> = store.Table(),
 
-  // The marks that each original's known errors come from, oldest first. Those marks and their rows
-  // never change, and copies of a batch's corrections could be too large to save in one change.
+  // The marks that each original's known errors come from, or are overruled by, oldest first. Those
+  // marks and their rows never change, and copies of a batch's corrections could be too large to
+  // save in one change.
   pub known_errors: store.Table<(Text, Text), List<MarkKey>> = store.Table(),
   pub records: store.Table<Text, Record> = store.Table(),  // by supplier
   pub main_table: store.Table<RowKey, ImportedRow, store.InMemory, ImportedIndexes> = store.Table(),
@@ -198,14 +199,15 @@ pub fn State.marked_rows(self, id: Str, source: Source) -> List<RowKey> {
   }
 }
 
-// Returns the original that this mark leaves a known error for, if it leaves one. A rescue leaves
-// none for a mark that it only carried.
+// Returns the original whose known errors this mark adds to or overrules, if it does. That's so for
+// every mark that was made in an abandoned rescue, and for none that was only carried.
 pub fn State.error_left_by(self, key: MarkKey) -> Original? {
   ending = try @ending_of(key.row.0, key.source)
   is_left = match key.source {
     :sample => @marks.read(key.row, made => known_error.is_left_by(ending, made.finding))
     :rescue => @rescue_marks.read(key.row, checked => {
-      checked is :made(made) and known_error.is_left_by(ending, made.finding)
+      checked is :made(made)
+        and (ending is :rejected or known_error.is_left_by(ending, made.finding))
     })
   }
 
@@ -214,11 +216,20 @@ pub fn State.error_left_by(self, key: MarkKey) -> Original? {
   @rows.read(key.row, typed => (supplier_id, copy typed.reference))
 }
 
+// Returns whether this is a rescue's `correct` mark with no known errors to overrule. It isn't
+// listed, or every later upload of its row would have to read it.
+pub fn State.has_nothing_to_overrule(self, key: MarkKey, original: Original) -> Bool {
+  key.source is :rescue
+    and @rescue_outcome(key.row) is some(:correct)
+    and not @known_errors.has(original)
+}
+
 // Returns whether each known error that the batch's inspection or its rescue leaves is listed.
-fn State.has_errors_from(self, id: Str, source: Source) -> Bool {
+pub fn State.has_errors_from(self, before: State, id: Str, source: Source) -> Bool {
   @ending_of(id, source) is none or @marked_rows(id, source).all(row => {
     key = MarkKey { row, source }
-    @errors_of(@error_left_by(key) else return true).has(key)
+    original = @error_left_by(key) else return true
+    @errors_of(original).has(key) or before.has_nothing_to_overrule(key, original)
   })
 }
 
@@ -229,18 +240,27 @@ fn State.finding_of(self, key: MarkKey) -> Finding? {
   }
 }
 
+fn State.known_error_at(self, key: MarkKey) -> KnownError {
+  typed = @rows.get(key.row)?.values else panic("a frozen batch keeps its rows")
+  finding = @finding_of(key) else panic("a mark is never removed")
+  overrules = key.source is :rescue and finding is not :no_original
+  KnownError { typed, finding, overrules }
+}
+
+pub fn State.has_known_errors(self, original: Original) -> Bool {
+  known_error.any_stands(@errors_of(original).map(key => @known_error_at(key)))
+}
+
 // Returns why the supplier's known errors rule this row out, if they do.
 pub fn State.objection_to(self, supplier_id: Str, sent: Row) -> Objection? {
   // A row that a rescue found wrong can't come back as it was, whatever its sample found.
   claim if @was_faulted_by_rescue(supplier_id, sent) { result is not none }
 
-  keys = try @known_errors.get((supplier_id, sent.reference))
-  known = keys.map(key => KnownError {
-    typed: @rows.get(key.row)?.values else panic("a frozen batch keeps its rows"),
-    finding: @finding_of(key) else panic("a mark is never removed"),
-  })
+  // A row that a rescue found right can come back, whatever was known before.
+  claim if @was_cleared_by_rescue(supplier_id, sent) { result is none }
 
-  known_error.objection(known, sent.values)
+  keys = try @known_errors.get((supplier_id, sent.reference))
+  known_error.objection(keys.map(key => @known_error_at(key)), sent.values)
 }
 
 // What a supplier's batches that have no verdict yet may hold between them.
@@ -468,8 +488,14 @@ pub State is saved_state.Stored {
       tx.keeps_rule("no row is taken in with an invisible character in its reference", are_visible)
     proved require kept_are_visible
 
-    are_left = batches.all_changes(before.batches, (id, _, _) => after.has_errors_from(id, :sample))
-      and rescues.all_changes(before.rescues, (id, _, _) => after.has_errors_from(id, :rescue))
+    are_left = batches.all_changes(
+      before.batches,
+      (id, _, _) => after.has_errors_from(before, id, :sample),
+    )
+      and rescues.all_changes(
+        before.rescues,
+        (id, _, _) => after.has_errors_from(before, id, :rescue),
+      )
     kept_are_left = tx.keeps_rule("each verdict and rescue leaves its known errors", are_left)
     proved require kept_are_left
 
@@ -548,9 +574,7 @@ pub State is saved_state.Stored {
 
     are_honored = rescues.all_changes(before.rescues, (id, _, later) => {
       ended = later else return true
-      ended.phase is not :abandoned or rescue_marks.keys_in(:under(id)).all(key => {
-        after.objection_to(ended.supplier, after.rechecked_row(key) else return true) is none
-      })
+      ended.phase is not :abandoned or after.honors_rescue(ended.supplier, id)
     })
 
     tx.guard_rule("no known error refuses a row as an abandoned rescue marked it", are_honored)

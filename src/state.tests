@@ -591,13 +591,14 @@ test "a rescue is ended by a manager, once" {
   expect broken_by(before, "mia", state => put_rescue(edit state)) == needs_rejection
 }
 
-test "an abandoned rescue leaves a known error just for an error that was marked during it" {
+test "an abandoned rescue adds to the known errors just with a mark that was made during it" {
   (finding, keys, rule) = each<(Finding?, List<MarkKey>, Str)>(
     (some(:no_original), [sampled("b"), rescued], ""),
     (some(:corrected(["7"])), [sampled("b"), rescued], ""),
     (some(:corrected(["7"])), [sampled("b")], "each verdict and rescue leaves its known errors"),
     (some(:corrected(["7"])), [rescued], needs_error),
-    (some(:correct), [sampled("b"), rescued], needs_error),
+    (some(:correct), [sampled("b"), rescued], ""),
+    (some(:correct), [sampled("b")], "each verdict and rescue leaves its known errors"),
     (none, [sampled("b"), rescued], needs_error),
   )
   var before = state_rescuing()
@@ -606,6 +607,17 @@ test "an abandoned rescue leaves a known error just for an error that was marked
     put_rescue(edit state, :abandoned)
     state.known_errors.put(("acme", "b-1"), keys)
   }) == rule
+}
+
+test "no known error refuses a row as an abandoned rescue marked it" {
+  (keys, rule) = each<(List<MarkKey>, Str)>(
+    ([sampled("b"), rescued], ""),
+    ([rescued, sampled("b")], "no known error refuses a row as an abandoned rescue marked it"),
+  )
+  var before = state_rescuing()
+  put_rescue_mark(edit before, each(Finding.correct, Finding.corrected(["7"])))
+  before.known_errors.put(("acme", "b-1"), keys)
+  expect broken_by(before, "mia", state => put_rescue(edit state, :abandoned)) == rule
 }
 
 test "a rescue only frees references and leaves known errors as it ends" {
