@@ -31,10 +31,24 @@ test "each typist gets their share of both samples, to within one row" (
   if not left.is_empty() { expect_shares(drawn.second, left, typists) }
 }
 
-test "a typist's name is the same in any case" {
-  // Tom has a ninth of the rows, and so exactly one of a sample of nine.
-  typists =
-    List.filled_by<Name>(90, at => if at < 5 { "Tom" } else if at < 10 { "TOM" } else { "Ann" })
+test "a typist's name is the same in any case, and with any kind of i or space" {
+  (one, other) = each<(Name, Name)>(
+    ("Tom", "TOM"),
+    ("Işık", "IŞIK"),
+    ("İpek", "ipek"),
+    ("Anna Li", "Anna\u{a0}Li"),
+  )
+
+  // They have a ninth of the rows, and so exactly one of a sample of nine. Beside these other
+  // typists, two with five rows each would often get none or two.
+  typists = List.filled_by<Name>(90, at => if at < 5 {
+    one
+  } else if at < 10 {
+    other
+  } else {
+    "typist {at / 5}"
+  })
+
   for seed in 0..100 {
     expect draw_for(typists, 50, seed).first.count(number => number <= 10) == 1
   }

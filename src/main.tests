@@ -1501,6 +1501,22 @@ test "an open batch's typists follow its rows" {
   })
 }
 
+test "every kind of i is one letter in a typist's name, and every kind of space is one space" {
+  (names, counts) = each<(List<Text>, List<Text>)>(
+    (["Işık", "IŞIK", "Yıldız", "YILDIZ", "Yildiz"], ["Işık 2", "Yıldız 3"]),
+    (["İpek", "ipek", "IPEK", "I\u{307}pek"], ["İpek 4"]),
+    (
+      ["Anna Li", "Anna\u{a0}Li", "AnnaLi", "Éva", "Eva", "Weiß", "Weiss", "Γιώργος", "ΓΙΩΡΓΟΣ"],
+      ["Anna Li 2", "AnnaLi 1", "Éva 1", "Eva 1", "Weiß 2", "Γιώργος 1", "ΓΙΩΡΓΟΣ 1"],
+    ),
+  )
+  with_server(() => {
+    acme = team("2").supplier
+    path = path_of(send(acme, typed_by(names)))
+    expect typists_in(acme, path) == counts.map(shown => "{shown}/0/0")
+  })
+}
+
 test "once a batch has a rescue, its typists' counts are of the rescue's marks" {
   ending = each("/import", "/abandon")
   with_server(() => {
@@ -1637,6 +1653,13 @@ test "a stored rescue's mark overrules a stored known error" {
     expect staff.rescue(path, "/abandon").status() == 200
     expect objection_to(staff.supplier, "inv-1", "Ann", "8.00") == "rows[0].values"
     expect objection_to(staff.supplier, "inv-1", "Ann", "80.00") == ""
+  })
+}
+
+test "a stored batch's Turkish typists are matched too" {
+  with_old_batch("first_sample", (staff, path) => {
+    expect typists_in(staff.manager, path) == ["Işık 2/1/1", "İpek 2/0/0"]
+    expect sampled(staff.manager, path, "first") == [1, 2, 3, 4]
   })
 }
 
