@@ -23,7 +23,7 @@
 17. A rescue never changes a verdict, a sample or a record.
 18. Only a rejected batch has a rescue, and at most one. Only a manager starts or ends it, and after its end neither it nor its marks change.
 19. Where a batch's typists' counts are shown, they add up to its own: its rows, and the marked rows and errors of its samples, or of its rescue if it has one.
-20. Each of a batch's typists is listed once, and a row only ever counts for its own typist.
+20. Each of a batch's typists is listed once, and a row only ever counts for its own typist. The counts and new draws agree on who is who.
 21. No upload or replacement takes in a reference with a control character, a default ignorable one, or any white space but U+0020.
 22. After an abandonment, earlier known errors never refuse a row that's just as the rescue's own `correct` or `wrong` mark left it.
 
@@ -47,7 +47,8 @@
 - A waiver's reference has the form of a name, or it gets 400. So it may have an invisible character, as an older stored one may.
 - An upload or replacement with several faults gets the first of these: 400 for a malformed row, `known_error`, `duplicate_reference`, `over_quota`, and the limit of 200 batches. A row with the wrong columns is only named if no row is malformed in another way.
 - A supplier who's over their quota can't replace a batch's rows, even with fewer, unless that brings them within it.
-- References are per supplier, so two suppliers may type the same original. They're compared exactly, so `inv-1` and `INV-1` are two originals. Typists' names are compared without regard to case, or to whether an accented letter is one character or two, both in a draw and in their counts.
+- References are per supplier, so two suppliers may type the same original. They're compared exactly, so `inv-1` and `INV-1` are two originals.
+- In a typist's name, it doesn't matter whether an accented letter is one character or two. A dot above an `i` never counts, even beside another accent. Two spaces aren't the same as one.
 - The tolerance and the strictness are read when the sample is drawn, and not when the batch is uploaded or frozen.
 - A batch's size, for its supplier's record, includes any rows that have no original.
 - There's no default for the columns or the tolerance. Uploads wait for the first, and samples for the second.

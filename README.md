@@ -104,7 +104,9 @@ Repeating the latest of those steps changes nothing, and nor does sending the ma
 
     {"typists":[{"typist":"Una","rows":400,"marked":90,"errors":5},{"typist":"Tom","rows":600,"marked":135,"errors":0}]}
 
-`marked` is how many of their rows have a mark now, in either sample, and `errors` is how many are `wrong` or `no_original`. Once the batch has a rescue, both count its marks instead, including the carried ones. Names that differ only in case are one typist, spelled as in their first row. The most errors come first, and ties go by whose first row is earlier.
+`marked` is how many of their rows have a mark now, in either sample, and `errors` is how many are `wrong` or `no_original`. Once the batch has a rescue, both count its marks instead, including the carried ones. Each typist is spelled as in their first row. The most errors come first, and ties go by whose first row is earlier.
+
+Names that differ only in case are one typist, both here and in a draw. A name doesn't tell its language, so `i`, `I`, `ı` and `İ` are one letter, and any white space character is a plain space. That applies to stored batches too, though a drawn sample never changes. The rule has its limits: `Weiß` and `Weiss` are one typist, and `Γιώργος` and `ΓΙΩΡΓΟΣ` are two.
 
 These counts could tell a supplier which rows are sampled. So from the first mark until the verdict the supplier gets 403, unless the batch has just one typist or its first sample is all of its rows.
 

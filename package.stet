@@ -6,4 +6,6 @@ limits src/main.stet
   may read $BACKUP_SENT
   // `including` lets an operator link a subfolder to another disk, which they name in MORE_DATA.
   may edit ($DATA or data) including $MORE_DATA
+  // So the counts and the draws can't disagree on who is who.
+  only src/typist may use unicode.name_key
   nobody may use saved_state.Tx.skip_proof

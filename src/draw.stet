@@ -5,10 +5,10 @@
 // typists, and each typist gets their share of the sample to within one row.
 import json { Json }
 import random { Rng }
-import unicode
 import server/store
 import ./plan { Plan }
 import ./row { Name }
+import ./typist { key_of }
 
 pub type Round = first | second
 pub Round is Json
@@ -58,7 +58,7 @@ fn typist_turns(typists: [Name], edit rng: Rng) -> List<u64> {
   claim result.size == typists.size
 
   var turns = Map<Text, u64>()
-  typists.map(typist => turns.get_or_insert(unicode.name_key(typist), rng.next()))
+  typists.map(name => turns.get_or_insert(key_of(name), rng.next()))
 }
 
 // Returns the rows' numbers with each typist's together. Both the typists and their rows are in a

@@ -58,7 +58,22 @@ pub fn count(typists: [Name], marks: [Marked]) -> List<Counts> {
   by_key.values().sorted_by(counts => -counts.errors)
 }
 
-fn key_of(typist: Name) -> Text { unicode.name_key(typist) }
+// Two names are one typist just if they have the same key. A name doesn't tell its language, so i,
+// I, ı and İ are all one letter.
+pub fn key_of(typist: Name) -> Text {
+  var key = "", is_on_i = false
+  for c in unicode.nfd(unicode.name_key(typist)).chars {
+    // İ is an i and then a dot by now, and another of its accents may come between them.
+    if unicode.category(c) is not :nonspacing_mark { is_on_i = c is 'i' | 'ı' }
+    match c {
+      'ı' => key.push('i')
+      '\u{307}' if is_on_i => {}
+      else => key.push_char(if c.is_space() { ' ' } else { c })
+    }
+  }
+
+  key
+}
 
 fn count_rows(typists: [Name]) -> Map<Text, Counts> {
   claim result.values().sum(counts => counts.rows) == typists.size
