@@ -1,8 +1,5 @@
 # Notes
 
-## Open questions
-- Should a supplier get their typists' counts while the batch is being marked? The ticket for them says that they work at any status, but they'd break rule 8: a supplier who gives each row a typist of its own would read off the sampled rows. Rule 8 is kept, so for now the supplier gets 403 wherever the counts could do that (see "Other rules").
-
 ## Rules that must always hold
 1. Once a batch is frozen its rows never change, and no sample is drawn before that.
 2. Asking again never redraws a sample.
@@ -29,7 +26,7 @@
 
 ## Other rules
 - The tolerance is a ceiling. A batch just under it is usually rejected too, so a supplier has to aim for about a quarter of it.
-- Each typist gets their share of a sample, to within one row, so one with few rows may get none.
+- Each typist gets their share of a sample, to within one row, so one with few rows may get none. Their share of a second sample is of the rows that the first left.
 - A batch that's inspected in full has the same limit of 4 wrong rows, even if more would be within the tolerance.
 - While their batch is being marked, a supplier sees how many rows are marked and wrong, and whether there's a second sample.
 - From a batch's first mark until its verdict, its supplier gets 403 for its typists' counts. They still get them if it has just one typist, or its first sample is the whole batch, since those counts say nothing of which rows are sampled.

@@ -89,6 +89,8 @@ A sample's size is rounded up, which makes the tiny samples of a high tolerance 
 
 Samples are cut to fit a small batch. If the first covers all of it, up to 4 wrong rows are allowed at once. No limit is ever more than the tolerance allows for the rows inspected, so a tolerance of 0 means that every row is checked and none may be wrong.
 
+**A slip in an accepted batch's corrections can't be mended.** The last mark decides at once, and after that no mark or row of the main table can change, even for a manager. So check each correction before the last row of its sample is marked.
+
 ## Rescuing a rejected batch
 A rescue checks every row once, and imports the result. The batch stays `rejected`, and its sample, its supplier's record and their quota stay as they were. Wherever it's shown, it also has `"rescue":{"state":"checking","marked":225,"errors":5}`.
 
