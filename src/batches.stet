@@ -233,10 +233,38 @@ fn check_quota(state: State, supplier_id: Str) {
 fn withdraw(supplier: Supplier, request: Request, id: Str) -> Response {
   database.write(request, supplier.caller, (state, _) => {
     batch = open_batch(state, supplier, id)
-    remove_rows(edit state, batch.supplier, id)
-    state.batches.remove(id)
+    remove_batch(edit state, batch.supplier, id)
     http.empty(204)
   })
+}
+
+fn remove_batch(edit state: State, supplier_id: Str, id: Str) {
+  proved require state.batches.row(id) is some(found)
+    and found.supplier == supplier_id
+    and found.stage is :open
+  claim if (old state).originals_cover_rows() { state.originals_cover_rows() }
+
+  // Each original that's freed was this batch's, so no other batch's row loses one.
+  prove every key: RowKey {
+    every original: Original {
+      if key.0 == id and state.refers_to(key, supplier_id, original) { state.holds(key, original) }
+    }
+  }
+
+  remove_rows(edit state, supplier_id, id)
+  prove if (old state).originals_cover_rows() {
+    every original: Original {
+      state.originals.row(original) == (old state).originals.row(original)
+        or (old state).originals.row(original) == some(id)
+    }
+  }
+
+  state.batches.remove(id)
+  prove every key: RowKey {
+    every original: Original {
+      if state.holds(key, original) { key.0 != id and (old state).holds(key, original) }
+    }
+  }
 }
 
 // Freezing a batch again changes nothing.
