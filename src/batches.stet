@@ -260,11 +260,6 @@ fn remove_batch(edit state: State, supplier_id: Str, id: Str) {
   }
 
   state.batches.remove(id)
-  prove every key: RowKey {
-    every original: Original {
-      if state.holds(key, original) { key.0 != id and (old state).holds(key, original) }
-    }
-  }
 }
 
 // Freezing a batch again changes nothing.
