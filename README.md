@@ -144,9 +144,9 @@ These are proved for every route, and also checked on every change:
 - The main table has the rows of every accepted batch and imported rescue, apart from those with no original, and nothing else. Each is there once, under its supplier, and never changes. An accepted row is stored with its corrections, and a rescue is only imported with a mark on every row.
 - Each rejection and each large enough acceptance goes on its supplier's record, and nothing else changes a record.
 - Each rejection and each rescue's end leaves its known errors. That an acceptance leaves one for a missing original is only tested. Only a verdict or a rescue's end adds known errors, and adding one keeps the earlier ones, though it may overrule them.
-- Once a rescue is abandoned, the known errors allow each row just as a `correct` or `wrong` mark that was made during it left it.
+- When a rescue has just been abandoned, no known error refuses a row as it was marked `correct` or `wrong` during that rescue.
 - An upload, a replacement or a rescue's start is refused if a row goes against the known errors that were found for its reference. Finding them is only tested, with one exception: if the latest came from a rescue, the row is proved not to come back unchanged.
-- No upload or replacement saves a reference with a control character, a default ignorable one, or any white space but U+0020. The refusal's status, field and message are only tested.
+- No upload or replacement saves a reference with a control character, a default ignorable one, or any white space but U+0020. Which characters those are, and the refusal's status, field and message, are only tested.
 - A batch's rows are numbered from 1 to its row count, and there's no row without a batch.
 
 These are proved for every route, but not checked as it runs:
@@ -181,11 +181,12 @@ These are checked on every change, and tested, but not proved:
 These are only tested:
 - The chances above, for a plain random sample: at every tolerance for the sizes that come closest to them, and at generated sizes.
 - That a batch over the tolerance seldom passes when its rows are split among typists to dodge the sample. Seven such layouts are tried, at one size and tolerance.
-- That every row is equally likely to be drawn, and each typist gets their share.
+- That every row is equally likely to be drawn, and each typist gets their share, however their name is spelled.
 - That every route keeps suppliers apart.
 - The order of the main table, races, crashes and disk failures, and the largest batch, both alone and eight at once in 1 GB of memory.
+- That rows, samples and rescues that were stored before invisible characters were refused still work.
 - What the quota counts, that a waiver forgets just its reference and when it gets 404, and that a verdict or a rescue is saved however large its corrections are.
 - The counts that a rescue shows, what its lists have, and which refusal each of its steps gets. Rescues that share a reference are also compared with a plain model.
 
 ## The code
-In src/, plan, draw, inspection, mark, known_error, record, rescue, typist, batch and row have the rules as plain functions. state has the tables and the rules on every change, rescued reads a rescue from them, and access says who may do what. accounts, setup, batches, inspections, rescues, typists, known_errors, main_table and suppliers have the routes. consistency and secrecy are only for proofs: of how the tables agree, and of what a supplier can't learn. NOTES.md has the rules, and any open question.
+In src/, plan, draw, inspection, mark, known_error, record, rescue, typist, batch and row have the rules as plain functions. state has the tables and the rules on every change, rescued reads a rescue from them, and access says who may do what. accounts, setup, batches, inspections, rescues, typists, known_errors, main_table and suppliers have the routes. consistency and secrecy are only for proofs: of how the tables agree, and of what a supplier can't learn. old_data is a data folder from an earlier version, for the tests. NOTES.md has the rules, and any open question.
