@@ -69,21 +69,13 @@ pub fn path_of(created: Reply) -> Text {
   "/batches/{created.text_at("id")}"
 }
 
-// Returns the field that a 409 `known_error` names.
-pub fn known_error_in(refusal: Reply) -> Text {
-  expect refusal.status() == 409 and refusal.text_at("error") == "known_error"
-  refusal.text_at("field")
-}
-
-// Returns the code of a 409, and then its field if it names one.
-pub fn conflict_in(refusal: Reply) -> Text {
-  expect refusal.status() == 409
-  code = refusal.text_at("error")
-  if refusal.body.contains(`"field"`) { "{code} {refusal.text_at("field")}" } else { code }
-}
-
-pub fn is_over_quota(reply: Reply) -> Bool {
-  reply.status() == 409 and reply.text_at("error") == "over_quota"
+// Returns the code of a 409, and then its field if it names one. Returns "" for a 200 or a 201, and
+// expects nothing else.
+pub fn conflict_in(reply: Reply) -> Text {
+  if reply.status() is 200 | 201 { return "" }
+  expect reply.status() == 409
+  code = reply.text_at("error")
+  if reply.body.contains(`"field"`) { "{code} {reply.text_at("field")}" } else { code }
 }
 
 // Each of these counts as 8,000 bytes. `name` has 4.
@@ -241,13 +233,13 @@ pub fn check_row(client: TestClient, path: Str, number: Int, report: Str) -> Rep
   client.put("{path}/rescue/{number}", report)
 }
 
-// Returns the field that one row gets `known_error` for. If it's taken in, this withdraws it again,
+// Returns the conflict that an upload of one row gets. If it's taken in, this withdraws it again,
 // and returns "".
 pub fn objection_to(supplier: TestClient, reference: Str, payee: Str, amount: Str) -> Text {
   reply = send(supplier, [invoice(reference, payee, amount)])
-  if reply.status() != 201 { return known_error_in(reply) }
-  expect supplier.delete(path_of(reply)).status() == 204
-  ""
+  conflict = conflict_in(reply)
+  if conflict == "" { expect supplier.delete(path_of(reply)).status() == 204 }
+  conflict
 }
 
 // Starts the batch's rescue, has the manager make these marks in order, and abandons it.

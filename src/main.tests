@@ -7,9 +7,9 @@ import server/scenarios { Reply, TestClient, anonymous, kill, start }
 import server/two_worlds
 import ./clients {
   add_account, batch_body, correct, deliver, wrong, hire, log_in, rows_body, sampled, team,
-  set_tolerance, set_up, upload, correction, invoice, known_error_in, no_original, path_of, send,
-  send_instead, is_over_quota, long_rows, amount_is, conflict_in, invoices, rescue_in, all_listed,
-  unmarked, check_row, typed_by, typists_in, objection_to,
+  set_tolerance, set_up, upload, correction, invoice, no_original, path_of, send, send_instead,
+  long_rows, amount_is, conflict_in, invoices, rescue_in, all_listed, unmarked, check_row, typed_by,
+  typists_in, objection_to,
 }
 import ./rescue_model { Amount, Moves }
 
@@ -481,7 +481,7 @@ test "a rejected batch stays out of the main table, and can be sent again once i
     fixed =
       sampled(staff.supplier, march, "first")[..2] + sampled(staff.supplier, march, "second")[..3]
     for number in fixed.sorted() {
-      expect known_error_in(send(staff.supplier, rows)) == "rows[{number - 1}].values"
+      expect conflict_in(send(staff.supplier, rows)) == "known_error rows[{number - 1}].values"
       rows[number - 1].values["amount"] = "fixed"
     }
 
@@ -519,8 +519,8 @@ test "a row that was corrected in a rejected batch only comes back with its corr
     kept = acme.get("{open}/rows").body
     for amount in ["80.00", "8.50"] {
       rows = [invoice("inv-1", "Bo", "1.00"), invoice("inv-2", "Ann", amount)]
-      expect known_error_in(send(acme, rows)) == "rows[1].values"
-      expect known_error_in(send_instead(acme, open, rows)) == "rows[1].values"
+      expect conflict_in(send(acme, rows)) == "known_error rows[1].values"
+      expect conflict_in(send_instead(acme, open, rows)) == "known_error rows[1].values"
     }
 
     expect acme.get("{open}/rows").body == kept and acme.get("/batches").int_at("items.size") == 2
@@ -530,10 +530,13 @@ test "a row that was corrected in a rejected batch only comes back with its corr
     // A correction to another column is kept beside the first.
     second = path_of(send(acme, [invoice("inv-2", "Anne", "8.00", typist: "Una")]))
     expect staff.inspect(second, [(1, correction("payee", "Anna"))]) == "rejected"
-    expect known_error_in(send(acme, [invoice("inv-2", "Anna", "80.00")])) == "rows[0].values"
-    expect known_error_in(send(acme, [invoice("inv-2", "Anne", "8.00")])) == "rows[0].values"
+    expect conflict_in(send(acme, [invoice("inv-2", "Anna", "80.00")]))
+      == "known_error rows[0].values"
+    expect conflict_in(send(acme, [invoice("inv-2", "Anne", "8.00")]))
+      == "known_error rows[0].values"
     expect acme.delete(path_of(send(acme, [invoice("inv-2", "Anna", "8.00")]))).status() == 204
-    expect known_error_in(send(acme, [invoice("inv-2", "Anna", "80.00")])) == "rows[0].values"
+    expect conflict_in(send(acme, [invoice("inv-2", "Anna", "80.00")]))
+      == "known_error rows[0].values"
   })
 }
 
@@ -544,7 +547,7 @@ test "a reference with no original can't be sent again until a manager waives it
     rows = [invoice("inv-8", "Ann", "1.00"), invoice("inv-9", "Bo", "2.00")]
     march = path_of(send(staff.supplier, rows))
     expect staff.inspect(march, [(1, correct), (2, no_original)]) == verdict
-    expect known_error_in(send(staff.supplier, rows[1..])) == "rows[0].reference"
+    expect conflict_in(send(staff.supplier, rows[1..])) == "known_error rows[0].reference"
 
     shown = [march, "{march}/sample", staff.record(), "/table"]
     before = shown.map(path => staff.manager.get(path).body)
@@ -564,7 +567,7 @@ test "a reference with no original can't be sent again until a manager waives it
     expect staff.supplier.get("{march}/sample").text_at("items.1.mark.result") == "no_original"
 
     expect staff.inspect(again, [(1, no_original)]) == "rejected"
-    expect known_error_in(send(staff.supplier, rows[1..])) == "rows[0].reference"
+    expect conflict_in(send(staff.supplier, rows[1..])) == "known_error rows[0].reference"
   })
 }
 
@@ -574,7 +577,7 @@ test "only the marks as they stood at the verdict leave known errors" {
     rows = clients.typed_rows("march", 3)
     march = path_of(send(staff.supplier, rows))
     expect staff.inspect(march, [(1, wrong), (1, correct), (2, wrong), (3, correct)]) == "rejected"
-    expect known_error_in(send(staff.supplier, rows)) == "rows[1].values"
+    expect conflict_in(send(staff.supplier, rows)) == "known_error rows[1].values"
     expect send(staff.supplier, [rows[0], rows[2]]).status() == 201
   })
 }
@@ -595,11 +598,11 @@ type Step =
 type Steps = List<Step> where it.size <= 16
 data Known { is_missing: Bool = false, payee: Word? = none, amount: Word? = none }
 
-// Returns the field that a row is refused for, or "" if it's taken in.
+// Returns the conflict that a row gets, or "" if it's taken in.
 fn Known.refuses(self, sent: Guess) -> Str {
-  if @is_missing { return "rows[1].reference" }
+  if @is_missing { return "known_error rows[1].reference" }
   is_right = (@payee else sent.payee) == sent.payee and (@amount else sent.amount) == sent.amount
-  if is_right { "" } else { "rows[1].values" }
+  if is_right { "" } else { "known_error rows[1].values" }
 }
 
 fn Known.learn(edit self, sent: Guess, found: Guess?) {
@@ -638,7 +641,7 @@ test "known errors agree with a plain model" (steps: Steps) {
           }
 
           if known.refuses(sent) != "" {
-            expect known_error_in(reply) == known.refuses(sent)
+            expect conflict_in(reply) == known.refuses(sent)
             continue
           }
 
@@ -677,16 +680,16 @@ test "a later correction replaces an earlier one, and one that repeats the typed
       path = path_of(send(staff.supplier, [invoice("inv-2", "Ann", typed)]))
       report = `{"result":"wrong","corrections":{"payee":"Ann","amount":"` + right + `"}}`
       expect staff.inspect(path, [(1, report)]) == "rejected"
-      expect known_error_in(send(staff.supplier, [invoice("inv-2", "Ann", typed)]))
-        == "rows[0].values"
+      expect conflict_in(send(staff.supplier, [invoice("inv-2", "Ann", typed)]))
+        == "known_error rows[0].values"
     }
 
     fixed = invoice("inv-2", "Bo", "80.00")
     expect send(staff.supplier, [fixed]).status() == 201
 
     // A known error is named even if an earlier row is a duplicate.
-    expect known_error_in(send(staff.supplier, [fixed, invoice("inv-2", "Bo", "8.00")]))
-      == "rows[1].values"
+    expect conflict_in(send(staff.supplier, [fixed, invoice("inv-2", "Bo", "8.00")]))
+      == "known_error rows[1].values"
   })
 }
 
@@ -788,16 +791,16 @@ test "a supplier has at most 200,000 rows with no verdict" {
     (acme, zenith) = (staff.supplier, hire(staff.manager, "zenith", "supplier"))
     paths = List.filled_by(20, at => upload(acme, "{at}", 10_000))
     one_more = batch_body("more", 1)
-    expect is_over_quota(acme.post("/batches", one_more))
+    expect conflict_in(acme.post("/batches", one_more)) == "over_quota"
     expect zenith.post("/batches", one_more).status() == 201
     expect acme.put("{paths[0]}/rows", rows_body("other", 10_000)).status() == 200
 
     expect acme.post("{paths[0]}/freeze", "").status() == 200
-    expect is_over_quota(acme.post("/batches", one_more))
+    expect conflict_in(acme.post("/batches", one_more)) == "over_quota"
     expect staff.inspector.post("{paths[0]}/sample", "").status() == 200
-    expect is_over_quota(acme.post("/batches", one_more))
+    expect conflict_in(acme.post("/batches", one_more)) == "over_quota"
     expect staff.mark_sample(paths[0], "first", 2) == "second_sample"
-    expect is_over_quota(acme.post("/batches", one_more))
+    expect conflict_in(acme.post("/batches", one_more)) == "over_quota"
     expect staff.mark_sample(paths[0], "second", 0) == "accepted"
     expect acme.post("/batches", batch_body("more", 10_000)).status() == 201
   })
@@ -814,11 +817,11 @@ test "a supplier has at most 50,000,000 bytes with no verdict" {
     var rows = long_rows("last", 250)
     last = path_of(send(acme, rows))
     kept = acme.get("{last}/rows?limit=1").body
-    expect is_over_quota(send(acme, long_rows("more", 1)))
-    expect is_over_quota(send(acme, [invoice("r", "", "", typist: "t")]))
+    expect conflict_in(send(acme, long_rows("more", 1))) == "over_quota"
+    expect conflict_in(send(acme, [invoice("r", "", "", typist: "t")])) == "over_quota"
 
     rows[0].values["amount"] = "é" + "e".repeat(3_989)
-    expect is_over_quota(send_instead(acme, last, rows))
+    expect conflict_in(send_instead(acme, last, rows)) == "over_quota"
     expect acme.get("{last}/rows?limit=1").body == kept
     expect acme.delete(last).status() == 204
     expect send(acme, long_rows("more", 1)).status() == 201
@@ -846,7 +849,7 @@ test "of several deliveries that arrive together, only those that fit the quota 
     })
 
     expect replies.count(reply => reply.status() is 200 | 201) == 2
-    expect replies.count(reply => is_over_quota(reply)) == 3
+    expect replies.count(reply => conflict_in(reply) == "over_quota") == 3
     listed = acme.get("/batches")
     sizes = List.filled_by(listed.int_at("items.size"), at => listed.int_at("items.{at}.rows"))
     expect sizes.sum() == 6_250
@@ -990,12 +993,12 @@ test "a rescue doesn't start if a reference is taken, or a row goes against a kn
     second = path_of(send(staff.supplier, rows[1..]))
     expect conflict_in(staff.rescue(first)) == "duplicate_reference rows[1].reference"
     expect staff.inspect(second, [(1, amount_is("7.00"))]) == "rejected"
-    expect known_error_in(staff.rescue(first)) == "rows[1].values"
+    expect conflict_in(staff.rescue(first)) == "known_error rows[1].values"
     expect not staff.manager.get(first).contains("rescue")
     expect send(staff.supplier, [invoice("inv-1", "Ann", "8.00")]).status() == 201
 
     // A known error is named even if an earlier row is a duplicate.
-    expect known_error_in(staff.rescue(first)) == "rows[1].values"
+    expect conflict_in(staff.rescue(first)) == "known_error rows[1].values"
     expect rescue_in(staff.rescue(second)) == ("checking", 1, 1)
     expect rescue_in(staff.rescue(second, "/import")) == ("imported", 1, 1)
     expect staff.amounts() == [("inv-2", "7.00")]
@@ -1008,7 +1011,7 @@ test "a carried correction has to pass what a later inspection found" {
     staff = team("2")
     first = staff.reject(invoices(1), [amount_is("8.00")])
     _ = staff.reject([invoice("inv-1", "Ann", "8.00")], [later])
-    expect known_error_in(staff.rescue(first)) == "rows[0].{field}"
+    expect conflict_in(staff.rescue(first)) == "known_error rows[0].{field}"
 
     // A known error that's left after a waiver doesn't bring the first mark back.
     expect staff.waive(staff.manager, "inv-1") == 204
@@ -1154,9 +1157,9 @@ test "an abandoned rescue imports nothing, and leaves what it found as known err
     kill()
     start([])
 
-    expect known_error_in(send(acme, [rows[left[0] - 1]])) == "rows[0].values"
+    expect conflict_in(send(acme, [rows[left[0] - 1]])) == "known_error rows[0].values"
     expect send(acme, [invoice("inv-{left[0]}", "Ann", "7.00")]).status() == 201
-    expect known_error_in(send(acme, [rows[left[1] - 1]])) == "rows[0].reference"
+    expect conflict_in(send(acme, [rows[left[1] - 1]])) == "known_error rows[0].reference"
     expect send(acme, [rows[left[2] - 1]]).status() == 201
 
     // A repeat doesn't free the references that those uploads took.
@@ -1195,9 +1198,11 @@ test "abandoning adds to the known errors or overrules them, and brings back non
 
     for reference in ["inv-3", "inv-4"] { expect staff.waive(staff.manager, reference) == 204 }
     expect rescue_in(staff.rescue(path, "/abandon")) == ("abandoned", 5, 4)
-    expect known_error_in(send(acme, [invoice("inv-1", "Ann", "8.00")])) == "rows[0].values"
-    expect known_error_in(send(acme, [invoice("inv-2", "Ann", "8.00")])) == "rows[0].values"
-    expect known_error_in(send(acme, [rows[4]])) == "rows[0].values"
+    expect conflict_in(send(acme, [invoice("inv-1", "Ann", "8.00")]))
+      == "known_error rows[0].values"
+    expect conflict_in(send(acme, [invoice("inv-2", "Ann", "8.00")]))
+      == "known_error rows[0].values"
+    expect conflict_in(send(acme, [rows[4]])) == "known_error rows[0].values"
     reworked = [
       invoice("inv-1", "Ann", "9.00"),
       rows[1],
@@ -1219,12 +1224,12 @@ test "the marks that were made in an abandoned rescue overrule earlier correctio
     kill()
     start([])
 
-    expect objection_to(acme, "inv-1", "Ann", "8.00") == "rows[0].values"
+    expect objection_to(acme, "inv-1", "Ann", "8.00") == "known_error rows[0].values"
     expect objection_to(acme, "inv-1", "Bo", "80.00") == ""
-    expect objection_to(acme, "inv-2", "Anna", "8.00") == "rows[0].values"
-    expect objection_to(acme, "inv-2", "Ann", "80.00") == "rows[0].values"
+    expect objection_to(acme, "inv-2", "Anna", "8.00") == "known_error rows[0].values"
+    expect objection_to(acme, "inv-2", "Ann", "80.00") == "known_error rows[0].values"
     expect objection_to(acme, "inv-2", "Anna", "80.00") == ""
-    expect objection_to(acme, "inv-3", "Ann", "80.00") == "rows[0].values"
+    expect objection_to(acme, "inv-3", "Ann", "80.00") == "known_error rows[0].values"
     expect objection_to(acme, "inv-3", "Ann", "8.00") == ""
     expect acme.get("{path}/sample").body == sample
   })
@@ -1238,10 +1243,10 @@ test "a row whose original turned up in an abandoned rescue can be sent again" {
     rows = [invoice("inv-1", "Ann", "8.00")] + invoices(3)[1..]
     path = staff.reject(rows, List.filled<Text>(3, no_original))
     staff.abandon_with(path, [(1, correct), (2, correct), (3, correct), (3, no_original)])
-    expect objection_to(acme, "inv-1", "Ann", "80.00") == "rows[0].values"
+    expect objection_to(acme, "inv-1", "Ann", "80.00") == "known_error rows[0].values"
     expect objection_to(acme, "inv-1", "Ann", "8.00") == ""
     expect objection_to(acme, "inv-2", "Bo", "5.00") == ""
-    expect objection_to(acme, "inv-3", "Ann", "80.00") == "rows[0].reference"
+    expect objection_to(acme, "inv-3", "Ann", "80.00") == "known_error rows[0].reference"
 
     // Only inv-2 has no known error left.
     expect rows.map(typed => staff.waive(staff.manager, typed.reference)) == [204, 404, 204]
@@ -1255,7 +1260,7 @@ test "a later verdict overrules a rescue in turn, and a waiver forgets both" {
     staff.abandon_with(staff.reject(invoices(1), [amount_is("8.00")]), [(1, correct)])
     _ = staff.reject(invoices(1), [amount_is("7.00")])
     for amount in ["80.00", "8.00"] {
-      expect objection_to(acme, "inv-1", "Ann", amount) == "rows[0].values"
+      expect objection_to(acme, "inv-1", "Ann", amount) == "known_error rows[0].values"
     }
 
     expect objection_to(acme, "inv-1", "Ann", "7.00") == ""
@@ -1326,7 +1331,7 @@ test "a rescue is imported once every row is marked, and leaves the verdict as i
     expect acme.get(path).json_at("inspection") == inspection
 
     missing = rows[left[10] - 1]
-    expect known_error_in(send(acme, [missing])) == "rows[0].reference"
+    expect conflict_in(send(acme, [missing])) == "known_error rows[0].reference"
     expect staff.waive(staff.manager, missing.reference) == 204
     expect send(acme, [missing]).status() == 201
 
@@ -1651,7 +1656,7 @@ test "a stored reference with an invisible character is inspected, waived and re
 test "a stored rescue's mark overrules a stored known error" {
   with_old_batch("rejected", (staff, path) => {
     expect staff.rescue(path, "/abandon").status() == 200
-    expect objection_to(staff.supplier, "inv-1", "Ann", "8.00") == "rows[0].values"
+    expect objection_to(staff.supplier, "inv-1", "Ann", "8.00") == "known_error rows[0].values"
     expect objection_to(staff.supplier, "inv-1", "Ann", "80.00") == ""
   })
 }

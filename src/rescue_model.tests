@@ -1,5 +1,5 @@
 // A plain model of rescues that share a reference, for main.tests to compare the server with.
-import server/scenarios { Reply, kill, start }
+import server/scenarios { kill, start }
 import ./clients {
   amount_is, check_row, conflict_in, correct, invoice, no_original, path_of, send, team,
 }
@@ -109,10 +109,6 @@ fn report_for(typed: Amount, right: Amount?) -> Text {
   if amount == typed { correct } else { amount_is(amount.name) }
 }
 
-fn refusal_in(reply: Reply) -> Text {
-  if reply.status() is 200 | 201 { "" } else { conflict_in(reply) }
-}
-
 // Rejects a first batch, and then makes the moves, in a scene. Each has to get the model's answer.
 pub fn compare(typed: Amount, found: Amount?, moves: Moves) {
   staff = team("2")
@@ -130,22 +126,22 @@ pub fn compare(typed: Amount, found: Amount?, moves: Moves) {
           invoice("inv", "Ann", amount.name),
           invoice("own-{number}", "", ""),
         ])
-        expect refusal_in(reply) == model.refusal(amount)
+        expect conflict_in(reply) == model.refusal(amount)
         if reply.status() != 201 { continue }
         path = path_of(reply)
         expect staff.inspect(path, [(1, report_for(amount, right)), (2, no_original)]) == "rejected"
         model.batches.push(Modeled { path, typed: amount, sampled: right })
         if right != some(amount) { model.known.push((at, right)) }
       }
-      :start(_) => expect refusal_in(staff.rescue(model.batches[at].path)) == model.start(at)
+      :start(_) => expect conflict_in(staff.rescue(model.batches[at].path)) == model.start(at)
       :mark(_, right) => {
         report = report_for(model.batches[at].typed, right)
         reply = check_row(staff.inspector, model.batches[at].path, 1, report)
-        expect refusal_in(reply) == model.mark(at, right)
+        expect conflict_in(reply) == model.mark(at, right)
       }
       :end(_, imports) => {
         reply = staff.rescue(model.batches[at].path, if imports { "/import" } else { "/abandon" })
-        expect refusal_in(reply) == model.end(at, if imports { "imported" } else { "abandoned" })
+        expect conflict_in(reply) == model.end(at, if imports { "imported" } else { "abandoned" })
       }
       :waive => {
         expect staff.waive(staff.manager, "inv") == if model.known.is_empty() { 404 } else { 204 }
@@ -159,7 +155,7 @@ pub fn compare(typed: Amount, found: Amount?, moves: Moves) {
   expect staff.amounts().map(((_, amount)) => amount) == model.imported
   for amount in Amount.all {
     reply = send(staff.supplier, [invoice("inv", "Ann", amount.name)])
-    expect refusal_in(reply) == model.refusal(amount)
+    expect conflict_in(reply) == model.refusal(amount)
     if reply.status() == 201 { expect staff.supplier.delete(path_of(reply)).status() == 204 }
   }
 }
