@@ -34,34 +34,57 @@ pub fn set_tolerance(manager: TestClient, percent: Str) -> Reply {
   manager.put("/settings/tolerance", "\{\"tolerance_percent\":{percent}}")
 }
 
-// Returns the body of an upload, whose rows are typed by three typists in turn. Row n has the
-// reference "NAME-n" and the amount n.
-pub fn batch_body(name: Str, row_count: Int) -> Text {
-  json.object().put("name", name).put("rows", typed_rows(name, row_count)).finish()
-}
-
-pub fn typed_rows(name: Str, row_count: Int) -> List<SentRow> {
-  List.filled_by(row_count, at => SentRow {
-    reference: "{name}-{at + 1}",
-    typist: "typist {at % 3}",
-    values: Map.of_pairs([("payee", "payee of {name}"), ("amount", "{at + 1}")]),
-  })
-}
-
-pub fn rows_body(name: Str, row_count: Int) -> Text {
-  json.object().put("rows", typed_rows(name, row_count)).finish()
-}
-
 pub fn invoice(reference: Str, payee: Str, amount: Str, typist: Str = "Tom") -> SentRow {
   SentRow { reference, typist, values: Map.of_pairs([("payee", payee), ("amount", amount)]) }
 }
 
+// Returns the rows inv-1 and so on, each typed as Ann and 80.00.
+pub fn invoices(row_count: Int, prefix: Str = "inv") -> List<SentRow> {
+  typed_by(List.filled<Text>(row_count, "Tom"), prefix)
+}
+
+// The same, with one row for each of these typists.
+pub fn typed_by(typists: [Text], prefix: Str = "inv") -> List<SentRow> {
+  List.filled_by(typists.size, at => invoice("{prefix}-{at + 1}", "Ann", "80.00", typists[at]))
+}
+
+// These would show a mix-up of rows: three typists take turns, and row n has the amount n.
+pub fn varied_invoices(row_count: Int, prefix: Str) -> List<SentRow> {
+  List.filled_by(row_count, at => {
+    invoice("{prefix}-{at + 1}", "payee of {prefix}", "{at + 1}", "typist {at % 3}")
+  })
+}
+
+// Each of these counts as 8,000 bytes, if `prefix` has 4.
+pub fn long_invoices(row_count: Int, prefix: Str) -> List<SentRow> {
+  (payee, amount) = ("p".repeat(4_000), "e".repeat(3_990))
+  List.filled_by(row_count, at => invoice("{prefix}{at.zero_pad(4)}", payee, amount, typist: "Al"))
+}
+
+// The batch is named for the prefix of its first reference, so that it can be told from others.
+pub fn upload_body(rows: [SentRow]) -> Text {
+  name = if rows.first() is some(first) { first.reference.cut_last('-').0 } else { "empty" }
+  json.object().put("name", name).put("rows", rows).finish()
+}
+
+pub fn replacement_body(rows: [SentRow]) -> Text { json.object().put("rows", rows).finish() }
+
 pub fn send(supplier: TestClient, rows: [SentRow]) -> Reply {
-  supplier.post("/batches", json.object().put("name", "invoices").put("rows", rows).finish())
+  supplier.post("/batches", upload_body(rows))
 }
 
 pub fn send_instead(supplier: TestClient, path: Str, rows: [SentRow]) -> Reply {
-  supplier.put("{path}/rows", json.object().put("rows", rows).finish())
+  supplier.put("{path}/rows", replacement_body(rows))
+}
+
+// Sends rows that have to be taken in. Returns the new batch's path.
+pub fn upload(supplier: TestClient, rows: [SentRow]) -> Text { path_of(send(supplier, rows)) }
+
+// Uploads a batch and freezes it. Returns its path.
+pub fn deliver(supplier: TestClient, rows: [SentRow]) -> Text {
+  path = upload(supplier, rows)
+  expect supplier.post("{path}/freeze", "").text_at("status") == "frozen"
+  path
 }
 
 pub fn path_of(created: Reply) -> Text {
@@ -76,24 +99,6 @@ pub fn conflict_in(reply: Reply) -> Text {
   expect reply.status() == 409
   code = reply.text_at("error")
   if reply.body.contains(`"field"`) { "{code} {reply.text_at("field")}" } else { code }
-}
-
-// Each of these counts as 8,000 bytes. `name` has 4.
-pub fn long_rows(name: Str, row_count: Int) -> List<SentRow> {
-  (payee, amount) = ("p".repeat(4_000), "e".repeat(3_990))
-  List.filled_by(row_count, at => invoice("{name}{at.zero_pad(4)}", payee, amount, typist: "Al"))
-}
-
-// Returns the new batch's path.
-pub fn upload(supplier: TestClient, name: Str, row_count: Int) -> Text {
-  path_of(supplier.post("/batches", batch_body(name, row_count)))
-}
-
-// Uploads a batch and freezes it. Returns its path.
-pub fn deliver(supplier: TestClient, name: Str, row_count: Int) -> Text {
-  path = upload(supplier, name, row_count)
-  expect supplier.post("{path}/freeze", "").text_at("status") == "frozen"
-  path
 }
 
 // Returns the numbers of the rows in the batch's "first" or "second" sample.
@@ -131,8 +136,8 @@ pub fn Team.waive(self, client: TestClient, reference: Str) -> Int {
 }
 
 // Delivers a batch and draws its sample. Returns its path.
-pub fn Team.begin(self, name: Str, row_count: Int) -> Text {
-  path = deliver(@supplier, name, row_count)
+pub fn Team.begin(self, rows: [SentRow]) -> Text {
+  path = deliver(@supplier, rows)
   expect @inspector.post("{path}/sample", "").text_at("status") == "first_sample"
   path
 }
@@ -187,16 +192,11 @@ pub fn Team.inspect_partly(self, to_draw: [Text], path: Str, count: Int) -> Repl
   @inspector.get(path)
 }
 
-// Returns the rows inv-1 and so on, each typed as Ann and 80.00.
-pub fn invoices(row_count: Int, prefix: Str = "inv") -> List<SentRow> {
-  List.filled_by(row_count, at => invoice("{prefix}-{at + 1}", "Ann", "80.00"))
-}
-
 pub fn amount_is(value: Str) -> Text { correction("amount", value) }
 
 // Has a batch of these rows rejected by one mark for each of them. Returns its path.
 pub fn Team.reject(self, rows: [SentRow], reports: [Text]) -> Text {
-  path = path_of(send(@supplier, rows))
+  path = upload(@supplier, rows)
   expect @inspect(path, List.filled_by(reports.size, at => (at + 1, reports[at]))) == "rejected"
   path
 }
@@ -255,8 +255,7 @@ pub fn Team.abandon_with(self, path: Str, marks: [(Int, Text)]) {
 // Has a batch of these rows rejected at a tolerance of 2, with 5 of its 225 sampled rows corrected
 // to 8.00. Returns its path.
 pub fn Team.reject_by_sample(self, rows: [SentRow]) -> Text {
-  path = path_of(send(@supplier, rows))
-  expect @inspect(path, []) == "first_sample"
+  path = @begin(rows)
   first = sampled(@inspector, path, "first")
   marks = List.filled_by(225, at => (first[at], if at < 5 { amount_is("8.00") } else { correct }))
   expect @inspect(path, marks) == "rejected"
@@ -270,11 +269,6 @@ pub fn Team.amounts(self) -> List<(Text, Text)> {
 }
 
 data TablePage is Json { items: List<SentRow> }
-
-// Returns rows as `invoices` does, with one for each of these typists.
-pub fn typed_by(typists: [Text], prefix: Str = "inv") -> List<SentRow> {
-  List.filled_by(typists.size, at => invoice("{prefix}-{at + 1}", "Ann", "80.00", typists[at]))
-}
 
 data ShownTypist { typist: Text, rows: Int, marked: Int, errors: Int }
 data ShownTypists is Json { typists: List<ShownTypist> }

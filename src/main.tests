@@ -6,10 +6,10 @@ import server/request_search
 import server/scenarios { Reply, TestClient, anonymous, kill, start }
 import server/two_worlds
 import ./clients {
-  add_account, batch_body, correct, deliver, wrong, hire, log_in, rows_body, sampled, team,
-  set_tolerance, set_up, upload, correction, invoice, no_original, path_of, send, send_instead,
-  long_rows, amount_is, conflict_in, invoices, rescue_in, all_listed, unmarked, check_row, typed_by,
-  typists_in, objection_to,
+  add_account, upload_body, varied_invoices, correct, deliver, wrong, hire, log_in,
+  replacement_body, sampled, team, set_tolerance, set_up, upload, correction, invoice, no_original,
+  send, send_instead, long_invoices, amount_is, conflict_in, invoices, rescue_in, all_listed,
+  unmarked, check_row, typed_by, typists_in, objection_to,
 }
 import ./rescue_model { Amount, Moves }
 
@@ -76,7 +76,7 @@ test "only a supplier uploads" {
   with_server(() => {
     mia = log_in("mia")
     for staff in [mia, hire(mia, "ivy", "inspector")] {
-      expect staff.post("/batches", batch_body("march", 3)).status() == 403
+      expect send(staff, varied_invoices(3, "march")).status() == 403
     }
   })
 }
@@ -84,10 +84,10 @@ test "only a supplier uploads" {
 test "an upload that's repeated after a crash makes one batch" {
   with_server(() => {
     acme = hire(set_up(), "acme", "supplier").with_header("idempotency-key", "k")
-    id = acme.post("/batches", batch_body("march", 3)).text_at("id")
+    id = send(acme, varied_invoices(3, "march")).text_at("id")
     kill()
     start([])
-    expect acme.post("/batches", batch_body("march", 3)).text_at("id") == id
+    expect send(acme, varied_invoices(3, "march")).text_at("id") == id
   })
 }
 
@@ -95,14 +95,14 @@ test "the manager sets the columns before the first batch, and then they're fixe
   with_server(() => {
     mia = log_in("mia")
     acme = hire(mia, "acme", "supplier")
-    expect acme.post("/batches", batch_body("march", 3)).text_at("error") == "no_columns"
+    expect send(acme, varied_invoices(3, "march")).text_at("error") == "no_columns"
     expect acme.put("/settings/columns", `{"columns":["a"]}`).status() == 403
     expect mia.put("/settings/columns", `{"columns":[]}`).status() == 400
     expect mia.put("/settings/columns", `{"columns":["a","a"]}`).status() == 400
 
     _ = set_up()
     expect acme.get("/settings").json_at("columns") == `["payee","amount"]`
-    _ = upload(acme, "march", 3)
+    _ = upload(acme, varied_invoices(3, "march"))
     expect mia.put("/settings/columns", `{"columns":["a"]}`).text_at("error") == "columns_fixed"
   })
 }
@@ -120,17 +120,17 @@ test "the manager sets the tolerance, as a percentage" {
 test "an upload needs rows, and says which of them is malformed" {
   with_server(() => {
     acme = hire(set_up(), "acme", "supplier")
-    expect acme.post("/batches", batch_body("march", 0)).status() == 400
-    misspelled = batch_body("march", 3).replace(`"amount":"2"`, `"amont":"2"`)
+    expect send(acme, []).status() == 400
+    misspelled = upload_body(varied_invoices(3, "march")).replace(`"amount":"2"`, `"amont":"2"`)
     expect acme.post("/batches", misspelled).text_at("field") == "rows[1].values"
-    expect acme.post("/batches", batch_body("march", 3)).int_at("rows") == 3
+    expect send(acme, varied_invoices(3, "march")).int_at("rows") == 3
   })
 }
 
 test "a batch's rows are read back in pages" {
   with_server(() => {
     acme = hire(set_up(), "acme", "supplier")
-    march = upload(acme, "march", 3)
+    march = upload(acme, varied_invoices(3, "march"))
     first = acme.get("{march}/rows?limit=2")
     expect first.int_at("items.size") == 2
     last = acme.get("{march}/rows?limit=2&from={first.text_at("next")}")
@@ -144,7 +144,8 @@ test "a supplier sees only their own batches, and staff see everyone's" {
   with_server(() => {
     mia = set_up()
     (acme, zenith) = (hire(mia, "acme", "supplier"), hire(mia, "zenith", "supplier"))
-    (march, _) = (upload(acme, "march", 3), upload(zenith, "april", 3))
+    march = upload(acme, varied_invoices(3, "march"))
+    _ = upload(zenith, varied_invoices(3, "april"))
     expect zenith.get("/batches").int_at("items.size") == 1
     expect zenith.get(march).status() == 404 and zenith.get("{march}/rows").status() == 404
     for staff in [mia, hire(mia, "ivy", "inspector")] {
@@ -157,8 +158,8 @@ test "a supplier sees only their own batches, and staff see everyone's" {
 test "an open batch can be replaced or withdrawn" {
   with_server(() => {
     acme = hire(set_up(), "acme", "supplier")
-    march = upload(acme, "march", 3)
-    expect acme.put("{march}/rows", rows_body("retyped", 2)).int_at("rows") == 2
+    march = upload(acme, varied_invoices(3, "march"))
+    expect send_instead(acme, march, varied_invoices(2, "retyped")).int_at("rows") == 2
     rows = acme.get("{march}/rows")
     expect rows.int_at("items.size") == 2 and rows.text_at("items.0.reference") == "retyped-1"
     expect acme.delete(march).status() == 204
@@ -170,9 +171,10 @@ test "a frozen batch can't be replaced or withdrawn" {
   with_server(() => {
     mia = set_up()
     acme = hire(mia, "acme", "supplier")
-    (march, _) = (deliver(acme, "march", 3), upload(acme, "april", 3))
+    march = deliver(acme, varied_invoices(3, "march"))
+    _ = upload(acme, varied_invoices(3, "april"))
     rows = acme.get("{march}/rows").body
-    expect acme.put("{march}/rows", rows_body("retyped", 2)).text_at("error") == "frozen"
+    expect send_instead(acme, march, varied_invoices(2, "retyped")).text_at("error") == "frozen"
     expect acme.delete(march).text_at("error") == "frozen"
     expect acme.post("{march}/freeze", "").text_at("status") == "frozen"
     expect acme.get("{march}/rows").body == rows
@@ -186,17 +188,17 @@ test "a supplier can't send one original twice" {
   with_server(() => {
     mia = set_up()
     (acme, zenith) = (hire(mia, "acme", "supplier"), hire(mia, "zenith", "supplier"))
-    padded = acme.post("/batches", batch_body("march", 3).replace("march-3", "march-1"))
-    expect padded.status() == 409 and padded.text_at("field") == "rows[2].reference"
+    padded = varied_invoices(2, "march") + invoices(1, "march")
+    expect conflict_in(send(acme, padded)) == "duplicate_reference rows[2].reference"
 
-    march = upload(acme, "march", 3)
-    expect acme.post("/batches", batch_body("march", 1)).text_at("error") == "duplicate_reference"
-    expect zenith.post("/batches", batch_body("march", 1)).status() == 201
+    march = upload(acme, varied_invoices(3, "march"))
+    expect send(acme, invoices(1, "march")).text_at("error") == "duplicate_reference"
+    expect send(zenith, invoices(1, "march")).status() == 201
 
     // Rows that are replaced or withdrawn give up their originals.
-    expect acme.put("{march}/rows", rows_body("march", 2)).status() == 200
+    expect send_instead(acme, march, varied_invoices(2, "march")).status() == 200
     expect acme.delete(march).status() == 204
-    expect acme.post("/batches", batch_body("march", 3)).status() == 201
+    expect send(acme, varied_invoices(3, "march")).status() == 201
   })
 }
 
@@ -204,16 +206,16 @@ test "no name or reference has a space of any kind at either end" {
   with_server(() => {
     mia = set_up()
     acme = hire(mia, "acme", "supplier")
-    march = upload(acme, "march", 1)
+    march = upload(acme, invoices(1, "march"))
     for space in " \t\n\u{b}\u{85}\u{a0}\u{2003}\u{2028}\u{202f}\u{3000}".chars {
       for padded in ["march-1{space}", "{space}march-1", "{space}"] {
-        for name in [`"april-1"`, `"typist 0"`] {
-          rows = rows_body("april", 1).replace(name, json.quote(padded))
+        for name in [`"april-1"`, `"Tom"`] {
+          rows = replacement_body(invoices(1, "april")).replace(name, json.quote(padded))
           expect acme.put("{march}/rows", rows).status() == 400
         }
 
-        for name in [`"april"`, `"april-1"`, `"typist 0"`] {
-          body = batch_body("april", 1).replace(name, json.quote(padded))
+        for name in [`"april"`, `"april-1"`, `"Tom"`] {
+          body = upload_body(invoices(1, "april")).replace(name, json.quote(padded))
           expect acme.post("/batches", body).status() == 400
         }
 
@@ -222,7 +224,7 @@ test "no name or reference has a space of any kind at either end" {
     }
 
     // One in the middle is part of the name.
-    late = batch_body("april", 1).replace(`"april"`, json.quote("late\u{a0}april"))
+    late = upload_body(invoices(1, "april")).replace(`"april"`, json.quote("late\u{a0}april"))
     expect acme.post("/batches", late).status() == 201
   })
 }
@@ -243,7 +245,7 @@ test "a reference with an invisible character is refused, with a message that sa
     staff = team("2")
     acme = staff.supplier
     _ = staff.reject([invoice("inv-0", "Ann", "80.00")], [amount_is("8.00")])
-    open = upload(acme, "open", 2)
+    open = upload(acme, varied_invoices(2, "open"))
     shown = ["/batches", "{open}/rows"]
     before = shown.map(path => acme.get(path).body)
     disguises: List<(Str, Str)> = [
@@ -278,7 +280,7 @@ test "a reference may be in any script, and a name or a value may have an invisi
     (typist, payee) = ("To\u{200c}m", "An\u{200c}n")
     others = ["INV 1", "reçu-1", "請求書-1"].map(reference => invoice(reference, "Ann", "80.00"))
     rows = [invoice("inv 1", payee, "80.00", typist)] + others
-    shown = acme.get("{path_of(send(acme, rows))}/rows")
+    shown = acme.get("{upload(acme, rows)}/rows")
     for at, sent in rows {
       expect shown.text_at("items.{at}.reference") == sent.reference
     }
@@ -293,7 +295,7 @@ test "a sample is drawn by an inspector, from a frozen batch, once there's a tol
     mia = log_in("mia")
     _ = mia.put("/settings/columns", `{"columns":["payee","amount"]}`)
     (acme, ivy) = (hire(mia, "acme", "supplier"), hire(mia, "ivy", "inspector"))
-    march = upload(acme, "march", 60)
+    march = upload(acme, varied_invoices(60, "march"))
     expect ivy.post("{march}/sample", "").text_at("error") == "not_frozen"
     _ = acme.post("{march}/freeze", "")
     expect ivy.get("{march}/sample").text_at("error") == "not_drawn"
@@ -314,7 +316,7 @@ test "a sample is drawn by an inspector, from a frozen batch, once there's a tol
 test "asking again never redraws, even after a restart and a new tolerance" {
   with_server(() => {
     staff = team()
-    march = staff.begin("march", 60)
+    march = staff.begin(varied_invoices(60, "march"))
     (shown, sample) = (staff.inspector.get(march).body, staff.inspector.get("{march}/sample").body)
     _ = set_tolerance(staff.manager, "10")
     kill()
@@ -336,7 +338,7 @@ test "one verdict doesn't tell a supplier which rows will be sampled next" {
         start([])
       }
 
-      march = staff.begin("march", 60)
+      march = staff.begin(varied_invoices(60, "march"))
       expect staff.mark_sample(march, "first", 5) == "rejected"
       sample = sampled(staff.supplier, march, "first")
       expect not seen.has(sample)
@@ -349,7 +351,7 @@ test "one verdict doesn't tell a supplier which rows will be sampled next" {
 test "inspectors who ask at once get the same sample" {
   with_server(() => {
     staff = team()
-    march = deliver(staff.supplier, "march", 60)
+    march = deliver(staff.supplier, varied_invoices(60, "march"))
     samples = simulate(only: [], () => tasks.map([staff.inspector, staff.manager], client => {
       expect client.post("{march}/sample", "").status() == 200
       sampled(client, march, "first")
@@ -363,7 +365,7 @@ test "a doubtful first sample calls for a second, of other rows" {
   (errors, verdict) = each((2, "accepted"), (3, "rejected"))
   with_server(() => {
     staff = team()
-    march = staff.begin("march", 60)
+    march = staff.begin(varied_invoices(60, "march"))
 
     // The limits stay as they were, though no error would be allowed now.
     _ = set_tolerance(staff.manager, "0")
@@ -384,7 +386,7 @@ test "a doubtful first sample calls for a second, of other rows" {
 test "only the sampled rows are marked, and not by the supplier" {
   with_server(() => {
     staff = team()
-    march = staff.begin("march", 18)
+    march = staff.begin(varied_invoices(18, "march"))
     first = sampled(staff.inspector, march, "first")
     for number in 1..=18 {
       expect staff.supplier.put("{march}/sample/{number}", correct).status() == 403
@@ -400,7 +402,8 @@ test "only the sampled rows are marked, and not by the supplier" {
 test "a mark is changed by its inspector or a manager, until its sample is complete" {
   with_server(() => {
     staff = team()
-    (march, ian) = (staff.begin("march", 2), hire(staff.manager, "ian", "inspector"))
+    march = staff.begin(varied_invoices(2, "march"))
+    ian = hire(staff.manager, "ian", "inspector")
     errors = "inspection.first_sample.errors"
     expect staff.inspector.put("{march}/sample/1", correct).int_at(errors) == 0
     expect staff.inspector.put("{march}/sample/1", wrong).int_at(errors) == 1
@@ -445,7 +448,7 @@ test "the largest columns, row and correction are taken, however their text is e
 test "an accepted batch joins the main table with the corrections from both samples" {
   with_server(() => {
     staff = team()
-    march = staff.begin("march", 30)
+    march = staff.begin(varied_invoices(30, "march"))
     expect staff.mark_sample(march, "first", 2) == "second_sample"
     expect staff.manager.get("/table").int_at("items.size") == 0
     expect staff.mark_sample(march, "second", 1) == "accepted"
@@ -463,21 +466,20 @@ test "an accepted batch joins the main table with the corrections from both samp
     }
 
     expect staff.supplier.get("/table").status() == 403
-    expect staff.supplier.post("/batches", batch_body("march", 1)).text_at("error")
-      == "duplicate_reference"
+    expect send(staff.supplier, invoices(1, "march")).text_at("error") == "duplicate_reference"
   })
 }
 
 test "a rejected batch stays out of the main table, and can be sent again once it's reworked" {
   with_server(() => {
     staff = team()
-    march = staff.begin("march", 30)
+    march = staff.begin(varied_invoices(30, "march"))
     expect staff.mark_sample(march, "first", 2) == "second_sample"
     expect staff.mark_sample(march, "second", 3) == "rejected"
     expect staff.manager.get("/table").int_at("items.size") == 0
 
     // Each refusal names the first of the rows that are still wrong, from either sample.
-    var rows = clients.typed_rows("march", 30)
+    var rows = varied_invoices(30, "march")
     fixed =
       sampled(staff.supplier, march, "first")[..2] + sampled(staff.supplier, march, "second")[..3]
     for number in fixed.sorted() {
@@ -485,7 +487,7 @@ test "a rejected batch stays out of the main table, and can be sent again once i
       rows[number - 1].values["amount"] = "fixed"
     }
 
-    reworked = path_of(send(staff.supplier, rows))
+    reworked = upload(staff.supplier, rows)
     expect staff.inspect(reworked, []) == "first_sample"
     expect staff.mark_sample(reworked, "first", 0) == "accepted"
     expect staff.manager.get("/table").int_at("items.size") == 30
@@ -495,14 +497,14 @@ test "a rejected batch stays out of the main table, and can be sent again once i
 test "a row with no original counts as an error, and is left out" {
   with_server(() => {
     staff = team()
-    march = staff.begin("march", 2)
+    march = staff.begin(varied_invoices(2, "march"))
     _ = staff.inspector.put("{march}/sample/1", `{"result":"no_original"}`)
     expect staff.inspector.put("{march}/sample/2", correct).int_at("inspection.first_sample.errors")
       == 1
     imported = staff.manager.get("/table")
     expect imported.int_at("items.size") == 1 and imported.int_at("items.0.row") == 2
     expect staff.waive(staff.manager, "march-1") == 204
-    expect staff.supplier.post("/batches", batch_body("march", 1)).status() == 201
+    expect send(staff.supplier, invoices(1, "march")).status() == 201
   })
 }
 
@@ -510,12 +512,12 @@ test "a row that was corrected in a rejected batch only comes back with its corr
   with_server(() => {
     staff = team("2")
     acme = staff.supplier
-    first = path_of(send(acme, [invoice("inv-2", "Ann", "80.00")]))
+    first = upload(acme, [invoice("inv-2", "Ann", "80.00")])
     expect staff.inspect(first, [(1, correction("amount", "8.00"))]) == "rejected"
     kill()
     start([])
 
-    open = upload(acme, "open", 3)
+    open = upload(acme, varied_invoices(3, "open"))
     kept = acme.get("{open}/rows").body
     for amount in ["80.00", "8.50"] {
       rows = [invoice("inv-1", "Bo", "1.00"), invoice("inv-2", "Ann", amount)]
@@ -528,13 +530,13 @@ test "a row that was corrected in a rejected batch only comes back with its corr
     expect send(zenith, [invoice("inv-2", "Ann", "80.00")]).status() == 201
 
     // A correction to another column is kept beside the first.
-    second = path_of(send(acme, [invoice("inv-2", "Anne", "8.00", typist: "Una")]))
+    second = upload(acme, [invoice("inv-2", "Anne", "8.00", typist: "Una")])
     expect staff.inspect(second, [(1, correction("payee", "Anna"))]) == "rejected"
     expect conflict_in(send(acme, [invoice("inv-2", "Anna", "80.00")]))
       == "known_error rows[0].values"
     expect conflict_in(send(acme, [invoice("inv-2", "Anne", "8.00")]))
       == "known_error rows[0].values"
-    expect acme.delete(path_of(send(acme, [invoice("inv-2", "Anna", "8.00")]))).status() == 204
+    expect acme.delete(upload(acme, [invoice("inv-2", "Anna", "8.00")])).status() == 204
     expect conflict_in(send(acme, [invoice("inv-2", "Anna", "80.00")]))
       == "known_error rows[0].values"
   })
@@ -545,7 +547,7 @@ test "a reference with no original can't be sent again until a manager waives it
   with_server(() => {
     staff = team(tolerance)
     rows = [invoice("inv-8", "Ann", "1.00"), invoice("inv-9", "Bo", "2.00")]
-    march = path_of(send(staff.supplier, rows))
+    march = upload(staff.supplier, rows)
     expect staff.inspect(march, [(1, correct), (2, no_original)]) == verdict
     expect conflict_in(send(staff.supplier, rows[1..])) == "known_error rows[0].reference"
 
@@ -562,7 +564,7 @@ test "a reference with no original can't be sent again until a manager waives it
 
     // Repeating the mark that decided the batch doesn't bring the error back.
     expect staff.inspector.put("{march}/sample/2", no_original).status() == 200
-    again = path_of(send(staff.supplier, rows[1..]))
+    again = upload(staff.supplier, rows[1..])
     expect shown.map(path => staff.manager.get(path).body) == before
     expect staff.supplier.get("{march}/sample").text_at("items.1.mark.result") == "no_original"
 
@@ -574,8 +576,8 @@ test "a reference with no original can't be sent again until a manager waives it
 test "only the marks as they stood at the verdict leave known errors" {
   with_server(() => {
     staff = team("2")
-    rows = clients.typed_rows("march", 3)
-    march = path_of(send(staff.supplier, rows))
+    rows = varied_invoices(3, "march")
+    march = upload(staff.supplier, rows)
     expect staff.inspect(march, [(1, wrong), (1, correct), (2, wrong), (3, correct)]) == "rejected"
     expect conflict_in(send(staff.supplier, rows)) == "known_error rows[1].values"
     expect send(staff.supplier, [rows[0], rows[2]]).status() == 201
@@ -628,7 +630,7 @@ test "known errors agree with a plain model" (steps: Steps) {
   set_time_limit(5m)
   with_server(() => {
     staff = team("2")
-    var known = Known {}, open = upload(staff.supplier, "first", 1)
+    var known = Known {}, open = upload(staff.supplier, invoices(1, "first"))
     var rescuable: (Text, Guess)? = none
     for at, step in steps {
       match step {
@@ -649,7 +651,7 @@ test "known errors agree with a plain model" (steps: Steps) {
           path = "/batches/{reply.text_at("id")}"
           expect staff.inspect(path, [(2, report_of(sent, found)), (1, wrong)]) == "rejected"
           known.learn(sent, found)
-          if path == open { open = upload(staff.supplier, "open{at}", 1) }
+          if path == open { open = upload(staff.supplier, invoices(1, "open{at}")) }
           rescuable = (path, sent)
         }
         :rescue(found) => {
@@ -677,7 +679,7 @@ test "a later correction replaces an earlier one, and one that repeats the typed
   with_server(() => {
     staff = team("2")
     for (typed, right) in [("80.00", "8.00"), ("8.00", "0.80"), ("0.80", "80.00")] {
-      path = path_of(send(staff.supplier, [invoice("inv-2", "Ann", typed)]))
+      path = upload(staff.supplier, [invoice("inv-2", "Ann", typed)])
       report = `{"result":"wrong","corrections":{"payee":"Ann","amount":"` + right + `"}}`
       expect staff.inspect(path, [(1, report)]) == "rejected"
       expect conflict_in(send(staff.supplier, [invoice("inv-2", "Ann", typed)]))
@@ -696,12 +698,12 @@ test "a later correction replaces an earlier one, and one that repeats the typed
 test "a wrong row that's resent as its batch is rejected is never taken in" {
   with_server(() => {
     staff = team("2")
-    march = staff.begin("march", 1)
+    march = staff.begin(invoices(1, "march"))
     replies = simulate(only: [], () => tasks.map_index(2, i => {
       if i == 0 {
         staff.inspector.put("{march}/sample/1", wrong)
       } else {
-        staff.supplier.post("/batches", batch_body("march", 1))
+        send(staff.supplier, invoices(1, "march"))
       }
     }))
 
@@ -713,7 +715,8 @@ test "a wrong row that's resent as its batch is rejected is never taken in" {
 test "the main table is in the order of acceptance, so a reader can carry on from a position" {
   with_server(() => {
     staff = team()
-    (march, april) = (staff.begin("march", 2), staff.begin("april", 3))
+    march = staff.begin(varied_invoices(2, "march"))
+    april = staff.begin(varied_invoices(3, "april"))
     for path in [april, march] { expect staff.mark_sample(path, "first", 0) == "accepted" }
     later = staff.manager.get("/table?after=3")
     expect later.int_at("items.size") == 2 and later.text_at("items.0.reference") == "march-1"
@@ -723,9 +726,10 @@ test "the main table is in the order of acceptance, so a reader can carry on fro
 test "a supplier's record sets the strictness of the inspections that begin after it" {
   with_server(() => {
     staff = team()
-    (begun, waiting) = (staff.begin("begun", 60), deliver(staff.supplier, "waiting", 60))
+    begun = staff.begin(varied_invoices(60, "begun"))
+    waiting = deliver(staff.supplier, varied_invoices(60, "waiting"))
     for i in 0..2 {
-      expect staff.mark_sample(staff.begin("bad{i}", 1), "first", 1) == "rejected"
+      expect staff.mark_sample(staff.begin(invoices(1, "bad{i}")), "first", 1) == "rejected"
     }
 
     record = "/suppliers/{staff.supplier.get(begun).text_at("supplier")}"
@@ -735,15 +739,17 @@ test "a supplier's record sets the strictness of the inspections that begin afte
 
     // Another supplier isn't affected, and can't see it.
     others = clients.Team { ..staff, supplier: hire(staff.manager, "zenith", "supplier") }
-    expect staff.inspector.get(others.begin("march", 60)).int_at("inspection.plan.first_size") == 9
+    march = others.begin(varied_invoices(60, "march"))
+    expect staff.inspector.get(march).int_at("inspection.plan.first_size") == 9
     expect others.supplier.get(record).status() == 404
 
     for i in 0..10 {
-      expect staff.mark_sample(staff.begin("good{i}", 9), "first", 0) == "accepted"
+      expect staff.mark_sample(staff.begin(varied_invoices(9, "good{i}")), "first", 0) == "accepted"
     }
 
     expect staff.inspector.get(record).text_at("strictness") == "reduced"
-    expect staff.inspector.get(staff.begin("trusted", 60)).int_at("inspection.plan.first_size") == 8
+    trusted = staff.begin(varied_invoices(60, "trusted"))
+    expect staff.inspector.get(trusted).int_at("inspection.plan.first_size") == 8
   })
 }
 
@@ -752,11 +758,12 @@ test "small batches are imported, but don't clean a bad record" {
   with_server(() => {
     staff = team("2")
     for i in 0..2 {
-      expect staff.mark_sample(staff.begin("bad{i}", 1), "first", 1) == "rejected"
+      expect staff.mark_sample(staff.begin(invoices(1, "bad{i}")), "first", 1) == "rejected"
     }
 
     for i, size in List.filled(10, 1) + [224] {
-      expect staff.mark_sample(staff.begin("good{i}", size), "first", 0) == "accepted"
+      expect staff.mark_sample(staff.begin(varied_invoices(size, "good{i}")), "first", 0)
+        == "accepted"
     }
 
     expect staff.manager.get("/table?limit=1000").int_at("items.size") == 234
@@ -764,7 +771,7 @@ test "small batches are imported, but don't clean a bad record" {
     expect record.json_at("recent") == `["rejected","rejected"]`
     expect record.text_at("strictness") == "tightened"
 
-    expect staff.mark_sample(staff.begin("large", 225), "first", 0) == "accepted"
+    expect staff.mark_sample(staff.begin(varied_invoices(225, "large")), "first", 0) == "accepted"
     expect staff.supplier.get(staff.record()).json_at("recent")
       == `["accepted","rejected","rejected"]`
   })
@@ -775,7 +782,8 @@ test "the tolerance in a batch's plan says how many rows its acceptance needs to
   (tolerance, least) = each(("0.25", 1_000), ("0", 1_000), ("50", 9))
   with_server(() => {
     staff = team(tolerance)
-    (small, large) = (staff.begin("small", least - 1), staff.begin("large", least))
+    small = staff.begin(varied_invoices(least - 1, "small"))
+    large = staff.begin(varied_invoices(least, "large"))
     expect staff.mark_sample(small, "first", 0) == "accepted"
     expect staff.supplier.get(staff.record()).json_at("recent") == "[]"
     _ = set_tolerance(staff.manager, "2")
@@ -789,20 +797,20 @@ test "a supplier has at most 200,000 rows with no verdict" {
   with_server(() => {
     staff = team("2")
     (acme, zenith) = (staff.supplier, hire(staff.manager, "zenith", "supplier"))
-    paths = List.filled_by(20, at => upload(acme, "{at}", 10_000))
-    one_more = batch_body("more", 1)
-    expect conflict_in(acme.post("/batches", one_more)) == "over_quota"
-    expect zenith.post("/batches", one_more).status() == 201
-    expect acme.put("{paths[0]}/rows", rows_body("other", 10_000)).status() == 200
+    paths = List.filled_by(20, at => upload(acme, varied_invoices(10_000, "{at}")))
+    one_more = invoices(1, "more")
+    expect conflict_in(send(acme, one_more)) == "over_quota"
+    expect send(zenith, one_more).status() == 201
+    expect send_instead(acme, paths[0], varied_invoices(10_000, "other")).status() == 200
 
     expect acme.post("{paths[0]}/freeze", "").status() == 200
-    expect conflict_in(acme.post("/batches", one_more)) == "over_quota"
+    expect conflict_in(send(acme, one_more)) == "over_quota"
     expect staff.inspector.post("{paths[0]}/sample", "").status() == 200
-    expect conflict_in(acme.post("/batches", one_more)) == "over_quota"
+    expect conflict_in(send(acme, one_more)) == "over_quota"
     expect staff.mark_sample(paths[0], "first", 2) == "second_sample"
-    expect conflict_in(acme.post("/batches", one_more)) == "over_quota"
+    expect conflict_in(send(acme, one_more)) == "over_quota"
     expect staff.mark_sample(paths[0], "second", 0) == "accepted"
-    expect acme.post("/batches", batch_body("more", 10_000)).status() == 201
+    expect send(acme, varied_invoices(10_000, "more")).status() == 201
   })
 }
 
@@ -811,20 +819,20 @@ test "a supplier has at most 50,000,000 bytes with no verdict" {
   with_server(() => {
     acme = team("2").supplier
     for at in 0..6 {
-      expect send(acme, long_rows("big{at}", 1_000)).status() == 201
+      expect send(acme, long_invoices(1_000, "big{at}")).status() == 201
     }
 
-    var rows = long_rows("last", 250)
-    last = path_of(send(acme, rows))
+    var rows = long_invoices(250, "last")
+    last = upload(acme, rows)
     kept = acme.get("{last}/rows?limit=1").body
-    expect conflict_in(send(acme, long_rows("more", 1))) == "over_quota"
+    expect conflict_in(send(acme, long_invoices(1, "more"))) == "over_quota"
     expect conflict_in(send(acme, [invoice("r", "", "", typist: "t")])) == "over_quota"
 
     rows[0].values["amount"] = "é" + "e".repeat(3_989)
     expect conflict_in(send_instead(acme, last, rows)) == "over_quota"
     expect acme.get("{last}/rows?limit=1").body == kept
     expect acme.delete(last).status() == 204
-    expect send(acme, long_rows("more", 1)).status() == 201
+    expect send(acme, long_invoices(1, "more")).status() == 201
   })
 }
 
@@ -833,18 +841,18 @@ test "of several deliveries that arrive together, only those that fit the quota 
   with_server(() => {
     acme = team("2").supplier
     for at in 0..6 {
-      expect send(acme, long_rows("big{at}", 1_000)).status() == 201
+      expect send(acme, long_invoices(1_000, "big{at}")).status() == 201
     }
 
-    expect send(acme, long_rows("last", 247)).status() == 201
-    open = path_of(send(acme, long_rows("open", 1)))
+    expect send(acme, long_invoices(247, "last")).status() == 201
+    open = upload(acme, long_invoices(1, "open"))
 
     // There's room for two more rows, and each of these adds one.
     replies = tasks.map_index(5, at => {
       if at == 1 {
-        send_instead(acme, open, long_rows("swap", 2))
+        send_instead(acme, open, long_invoices(2, "swap"))
       } else {
-        send(acme, long_rows("new{at}", 1))
+        send(acme, long_invoices(1, "new{at}"))
       }
     })
 
@@ -859,12 +867,12 @@ test "of several deliveries that arrive together, only those that fit the quota 
 test "rows that are replaced as the batch is frozen land before the freeze, or not at all" {
   with_server(() => {
     staff = team()
-    march = upload(staff.supplier, "march", 3)
+    march = upload(staff.supplier, varied_invoices(3, "march"))
     replies = simulate(only: [], () => tasks.map_index(2, i => {
       if i == 0 {
         staff.supplier.post("{march}/freeze", "")
       } else {
-        staff.supplier.put("{march}/rows", rows_body("late", 5))
+        send_instead(staff.supplier, march, varied_invoices(5, "late"))
       }
     }))
 
@@ -877,7 +885,8 @@ test "rows that are replaced as the batch is frozen land before the freeze, or n
 test "of two inspectors who mark one row at once, the first is kept" {
   with_server(() => {
     staff = team()
-    (march, ian) = (staff.begin("march", 2), hire(staff.manager, "ian", "inspector"))
+    march = staff.begin(varied_invoices(2, "march"))
+    ian = hire(staff.manager, "ian", "inspector")
     statuses = simulate(
       only: [],
       () => tasks.map([(staff.inspector, wrong), (ian, correct)], ((client, report)) => {
@@ -896,7 +905,7 @@ test "whatever fails, a sample that was shown is never redrawn" {
   set_time_limit(5m)
   with_server(() => {
     staff = team()
-    march = deliver(staff.supplier, "march", 60)
+    march = deliver(staff.supplier, varied_invoices(60, "march"))
     shown = simulate(() => tasks.map_index(2, _ => {
       _ = staff.inspector.post("{march}/sample", "")
       staff.inspector.get("{march}/sample")
@@ -915,7 +924,7 @@ test "whatever fails, the verdict, the import and the record are saved together 
   set_time_limit(5m)
   with_server(() => {
     staff = team()
-    march = staff.begin("march", 9)  // The fewest rows that go on the record.
+    march = staff.begin(varied_invoices(9, "march"))  // The fewest rows that go on the record.
     for number in 3..=9 { _ = staff.inspector.put("{march}/sample/{number}", correct) }
     record = staff.record()
     mark_both = [("{march}/sample/1", wrong), ("{march}/sample/2", correct)]
@@ -939,9 +948,14 @@ test "whatever fails, the verdict, the import and the record are saved together 
 test "only a manager starts a rescue, and only of a rejected batch" {
   with_server(() => {
     staff = team("2")
-    (acme, accepted) = (staff.supplier, staff.begin("accepted", 1))
+    (acme, accepted) = (staff.supplier, staff.begin(invoices(1, "accepted")))
     expect staff.mark_sample(accepted, "first", 0) == "accepted"
-    for path in [upload(acme, "a", 1), deliver(acme, "b", 1), staff.begin("c", 1), accepted] {
+    for path in [
+      upload(acme, invoices(1, "a")),
+      deliver(acme, invoices(1, "b")),
+      staff.begin(invoices(1, "c")),
+      accepted,
+    ] {
       expect conflict_in(staff.rescue(path)) == "not_rejected"
     }
 
@@ -990,7 +1004,7 @@ test "a rescue doesn't start if a reference is taken, or a row goes against a kn
     staff = team("2")
     rows = invoices(2)
     first = staff.reject(rows, [amount_is("8.00"), correct])
-    second = path_of(send(staff.supplier, rows[1..]))
+    second = upload(staff.supplier, rows[1..])
     expect conflict_in(staff.rescue(first)) == "duplicate_reference rows[1].reference"
     expect staff.inspect(second, [(1, amount_is("7.00"))]) == "rejected"
     expect conflict_in(staff.rescue(first)) == "known_error rows[1].values"
@@ -1041,7 +1055,11 @@ test "a rescue lists its rows as the sample does, for staff and its supplier" {
     staff = team("2")
     path = staff.reject(invoices(4), [amount_is("8.00"), no_original, correct, no_original])
     sample = staff.supplier.get("{path}/sample")
-    for listed in [path, staff.begin("begun", 1), upload(staff.supplier, "open", 1)] {
+    for listed in [
+      path,
+      staff.begin(invoices(1, "begun")),
+      upload(staff.supplier, invoices(1, "open")),
+    ] {
       expect conflict_in(staff.supplier.get("{listed}/rescue")) == "no_rescue"
     }
 
@@ -1348,14 +1366,14 @@ test "an import goes by the rescue's marks, even against a known error" {
     staff = team("2")
     path = staff.reject(invoices(3), [amount_is("8.00"), no_original, correct])
     sample = staff.supplier.get("{path}/sample").body
-    expect staff.mark_sample(staff.begin("march", 1), "first", 0) == "accepted"
+    expect staff.mark_sample(staff.begin(invoices(1, "march")), "first", 0) == "accepted"
     if is_waived { expect staff.waive(staff.manager, "inv-2") == 204 }
     _ = staff.rescue(path)
     expect check_row(staff.inspector, path, 2, correct).status() == 200
     expect check_row(staff.manager, path, 1, amount_is("9.00")).status() == 200
     expect rescue_in(staff.rescue(path, "/import")) == ("imported", 3, 1)
     expect staff.amounts()
-      == [("march-1", "1"), ("inv-1", "9.00"), ("inv-2", "80.00"), ("inv-3", "80.00")]
+      == [("march-1", "80.00"), ("inv-1", "9.00"), ("inv-2", "80.00"), ("inv-3", "80.00")]
     expect all_listed(staff.inspector, "/table?after=1&", "position") == [2, 3, 4]
     expect staff.supplier.get("{path}/sample").body == sample
 
@@ -1448,7 +1466,7 @@ test "a batch's typists are counted from its upload to its verdict" {
   with_server(() => {
     staff = team("2")
     (acme, ivy, mia) = (staff.supplier, staff.inspector, staff.manager)
-    (path, zenith) = (path_of(send(acme, typed_by(tom_and_una))), hire(mia, "zenith", "supplier"))
+    (path, zenith) = (upload(acme, typed_by(tom_and_una)), hire(mia, "zenith", "supplier"))
     for _ in 0..2 {
       expect typists_in(acme, path) == ["Tom 600/0/0", "Una 400/0/0"]
       expect zenith.get("{path}/typists").status() == 404
@@ -1479,7 +1497,7 @@ test "a typist's counts cover both samples, and a row is one error" {
   set_time_limit(2m)
   with_server(() => {
     staff = team("2")
-    path = path_of(send(staff.supplier, typed_by(tom_and_una)))
+    path = upload(staff.supplier, typed_by(tom_and_una))
     _ = staff.inspect(path, [])
     first = sampled(staff.inspector, path, "first")
     twice_wrong = `{"result":"wrong","corrections":{"payee":"Bo","amount":"8.00"}}`
@@ -1497,7 +1515,7 @@ test "a typist's counts cover both samples, and a row is one error" {
 test "an open batch's typists follow its rows" {
   with_server(() => {
     acme = team("2").supplier
-    path = path_of(send(acme, typed_by(["Li", "Éva", "tom", "éva", "TOM"])))
+    path = upload(acme, typed_by(["Li", "Éva", "tom", "éva", "TOM"]))
     expect typists_in(acme, path) == ["Li 1/0/0", "Éva 2/0/0", "tom 2/0/0"]
     expect send_instead(acme, path, typed_by(["TOM", "Li"])).status() == 200
     expect typists_in(acme, path) == ["TOM 1/0/0", "Li 1/0/0"]
@@ -1517,7 +1535,7 @@ test "every kind of i is one letter in a typist's name, and every kind of space 
   )
   with_server(() => {
     acme = team("2").supplier
-    path = path_of(send(acme, typed_by(names)))
+    path = upload(acme, typed_by(names))
     expect typists_in(acme, path) == counts.map(shown => "{shown}/0/0")
   })
 }
@@ -1575,7 +1593,7 @@ test "a supplier waits for the verdict to see counts that would point to the sam
   with_server(() => {
     staff = team()
     names = List.filled_by(18, at => "t{at}")
-    path = path_of(send(staff.supplier, typed_by(names)))
+    path = upload(staff.supplier, typed_by(names))
     zenith = hire(staff.manager, "zenith", "supplier")
     expect staff.inspect(path, []) == "first_sample"
     expect typists_in(staff.supplier, path) == names.map(name => "{name} 1/0/0")
@@ -1599,13 +1617,14 @@ test "a supplier waits for the verdict to see counts that would point to the sam
 test "a supplier sees counts during the marking if they say nothing of the sample" {
   with_server(() => {
     staff = team()
-    alone = path_of(send(staff.supplier, typed_by(List.filled<Text>(20, "Tom") + ["TOM"], "alone")))
+    alone = upload(staff.supplier, typed_by(List.filled<Text>(20, "Tom") + ["TOM"], "alone"))
     _ = staff.inspect(alone, [])
     expect staff.mark_sample(alone, "first", 2) == "second_sample"
     expect typists_in(staff.supplier, alone) == ["Tom 21/9/2"]
 
     // A sample has 9 rows, so only the first of these is inspected in full.
-    (whole, larger) = (staff.begin("whole", 9), staff.begin("larger", 10))
+    whole = staff.begin(varied_invoices(9, "whole"))
+    larger = staff.begin(varied_invoices(10, "larger"))
     expect staff.inspect(whole, [(2, wrong)]) == "first_sample"
     expect typists_in(staff.supplier, whole)
       == ["typist 1 3/1/1", "typist 0 3/0/0", "typist 2 3/0/0"]
@@ -1673,22 +1692,22 @@ test "a stored batch's Turkish typists are matched too" {
 fn set_up_supplier(name: Str) -> Customer {
   mia = set_up()
   (supplier, inspector) = (hire(mia, name, "supplier"), hire(mia, "{name}-checker", "inspector"))
-  open = upload(supplier, "{name}-open", 2)
+  open = upload(supplier, varied_invoices(2, "{name}-open"))
   _ = supplier.put(
     "{open}/rows",
-    rows_body("{name}-retyped", 2).replace("typist 0", "{name}-typist"),
+    replacement_body(varied_invoices(2, "{name}-retyped")).replace("typist 0", "{name}-typist"),
   )
-  _ = deliver(supplier, "{name}-frozen", 2)
+  _ = deliver(supplier, varied_invoices(2, "{name}-frozen"))
   staff = clients.Team { manager: mia, inspector, supplier }
-  begun = staff.begin("{name}-begun", 3)
+  begun = staff.begin(varied_invoices(3, "{name}-begun"))
   _ = inspector.put(
     "{begun}/sample/1",
     `{"result":"wrong","corrections":{"payee":"A","amount":"6"}}`,
   )
   _ = inspector.put("{begun}/sample/2", `{"result":"no_original"}`)
-  _ = staff.mark_sample(staff.begin("{name}-accepted", 2), "first", 1)
-  _ = staff.mark_sample(staff.begin("{name}-rejected", 1), "first", 1)
-  _ = staff.mark_sample(staff.begin("{name}-waived", 1), "first", 1)
+  _ = staff.mark_sample(staff.begin(varied_invoices(2, "{name}-accepted")), "first", 1)
+  _ = staff.mark_sample(staff.begin(varied_invoices(1, "{name}-rejected")), "first", 1)
+  _ = staff.mark_sample(staff.begin(varied_invoices(1, "{name}-waived")), "first", 1)
   _ = staff.waive(mia, "{name}-waived-1")
   checked = staff.reject(invoices(2, "{name}-checked"), [wrong, wrong])
   _ = staff.rescue(checked)
@@ -1748,9 +1767,9 @@ test "a supplier can't tell that another has sent a batch" {
     _ = worlds.secretly(
       owner: acme,
       outsiders: [zenith, anonymous()],
-      () => acme.post("/batches", batch_body("march", 2)),
+      () => send(acme, varied_invoices(2, "march")),
     )
-    _ = zenith.put("{upload(zenith, "march", 1)}/rows", rows_body("march", 2))
+    _ = send_instead(zenith, upload(zenith, invoices(1, "march")), varied_invoices(2, "march"))
   })
 }
 
@@ -1760,7 +1779,8 @@ test "a supplier can't tell which rows are sampled, until the verdict" {
   two_worlds.run(with_server, worlds => {
     staff = team()
     _ = set_tolerance(staff.manager, "100")  // Each sample has 5 rows.
-    (march, decoy) = (deliver(staff.supplier, "march", 11), deliver(staff.supplier, "decoy", 1))
+    march = deliver(staff.supplier, varied_invoices(11, "march"))
+    decoy = deliver(staff.supplier, invoices(1, "decoy"))
 
     // Both worlds have the same random numbers, so the order of drawing decides March's sample.
     _ = worlds.secretly_either(
@@ -1770,7 +1790,7 @@ test "a supplier can't tell which rows are sampled, until the verdict" {
       () => staff.inspect_partly([decoy, march], march, marked),
     )
     expect staff.supplier.post("{march}/freeze", "").text_at("status") == status
-    _ = staff.supplier.put("{march}/rows", rows_body("march", 1))
+    _ = send_instead(staff.supplier, march, invoices(1, "march"))
     _ = staff.supplier.delete(march)
     for number in 1..=11 {
       _ = staff.supplier.put("{march}/sample/{number}", correct)
