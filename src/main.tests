@@ -5,290 +5,15 @@ import server/access_test { Customer }
 import server/request_search
 import server/scenarios { Reply, TestClient, anonymous, kill, start }
 import server/two_worlds
-import ./clients {
-  add_account, upload_body, varied_invoices, correct, deliver, wrong, hire, log_in,
-  replacement_body, sampled, team, set_tolerance, set_up, upload, correction, invoice, no_original,
-  send, send_instead, long_invoices, amount_is, conflict_in, invoices, rescue_in, all_listed,
-  unmarked, check_row, typed_by, typists_in, objection_to,
+import ./scenes/clients {
+  Team, all_listed, amount_is, check_row, conflict_in, correct, correction, deliver, hire, invoice,
+  invoices, log_in, no_original, objection_to, replacement_body, rescue_in, sampled, send,
+  send_instead, set_tolerance, set_up, team, typed_by, typists_in, unmarked, upload,
+  varied_invoices, with_server, wrong,
 }
-import ./rescue_model { Amount, Moves }
+import ./scenes/rescue_model { Amount, Moves }
 
 with scenarios
-
-fn with_server(scene: fn()) {
-  scenarios.run(main, settings: clients.manager_settings, scene)
-}
-
-test "only a manager adds and lists accounts" {
-  with_server(() => {
-    mia = log_in("mia")
-    (acme, ivy) = (hire(mia, "acme", "supplier"), hire(mia, "ivy", "inspector"))
-    new = `{"name":"eve","password":"eve password","role":"manager"}`
-    expect anonymous().post("/accounts", new).status() == 401
-    for outsider in [acme, ivy] {
-      expect outsider.post("/accounts", new).status() == 403
-      expect outsider.get("/accounts").status() == 403
-    }
-
-    listed = mia.get("/accounts")
-    expect listed.int_at("accounts.size") == 3
-    for at, role in ["manager", "supplier", "inspector"] {
-      expect listed.text_at("accounts.{at}.role") == role
-    }
-  })
-}
-
-test "a disabled account is shut out until it's enabled" {
-  with_server(() => {
-    mia = log_in("mia")
-    id = add_account(mia, "max", "manager")
-    session = log_in("max")
-    expect mia.post("/accounts/{id}/disable", "").status() == 204
-    expect session.get("/accounts").status() == 401
-    expect anonymous().post("/login", "name=max&password=max+password", :form).status() == 403
-    expect mia.post("/accounts/{id}/enable", "").status() == 204
-    expect log_in("max").get("/accounts").status() == 200
-  })
-}
-
-test "a member can replace the password that the manager chose" {
-  with_server(() => {
-    ivy = hire(log_in("mia"), "ivy", "inspector")
-    change = `{"password":"ivy password","new_password":"only ivy knows"}`
-    expect ivy.post("/password", change).status() == 200
-    expect anonymous().post("/login", "name=ivy&password=ivy+password", :form).status() == 401
-    expect anonymous().post("/login", "name=ivy&password=only+ivy+knows", :form).status() == 200
-  })
-}
-
-test "a manager can reset a forgotten password" {
-  with_server(() => {
-    mia = log_in("mia")
-    id = add_account(mia, "acme", "supplier")
-    session = log_in("acme")
-    expect mia.put("/accounts/{id}/password", `{"password":"something new"}`).status() == 204
-    expect session.get("/batches").status() == 401
-    expect anonymous().post("/login", "name=acme&password=something+new", :form).status() == 200
-  })
-}
-
-test "only a supplier uploads" {
-  with_server(() => {
-    mia = log_in("mia")
-    for staff in [mia, hire(mia, "ivy", "inspector")] {
-      expect send(staff, varied_invoices(3, "march")).status() == 403
-    }
-  })
-}
-
-test "an upload that's repeated after a crash makes one batch" {
-  with_server(() => {
-    acme = hire(set_up(), "acme", "supplier").with_header("idempotency-key", "k")
-    id = send(acme, varied_invoices(3, "march")).text_at("id")
-    kill()
-    start([])
-    expect send(acme, varied_invoices(3, "march")).text_at("id") == id
-  })
-}
-
-test "the manager sets the columns before the first batch, and then they're fixed" {
-  with_server(() => {
-    mia = log_in("mia")
-    acme = hire(mia, "acme", "supplier")
-    expect send(acme, varied_invoices(3, "march")).text_at("error") == "no_columns"
-    expect acme.put("/settings/columns", `{"columns":["a"]}`).status() == 403
-    expect mia.put("/settings/columns", `{"columns":[]}`).status() == 400
-    expect mia.put("/settings/columns", `{"columns":["a","a"]}`).status() == 400
-
-    _ = set_up()
-    expect acme.get("/settings").json_at("columns") == `["payee","amount"]`
-    _ = upload(acme, varied_invoices(3, "march"))
-    expect mia.put("/settings/columns", `{"columns":["a"]}`).text_at("error") == "columns_fixed"
-  })
-}
-
-test "the manager sets the tolerance, as a percentage" {
-  with_server(() => {
-    mia = log_in("mia")
-    expect mia.get("/settings").json_at("tolerance_percent") == "null"
-    for bad in ["-1", "100.01", "0.001"] { expect set_tolerance(mia, bad).status() == 400 }
-    expect set_tolerance(hire(mia, "ivy", "inspector"), "2").status() == 403
-    expect set_tolerance(mia, "1.5").json_at("tolerance_percent") == "1.50"
-  })
-}
-
-test "an upload needs rows, and says which of them is malformed" {
-  with_server(() => {
-    acme = hire(set_up(), "acme", "supplier")
-    expect send(acme, []).status() == 400
-    misspelled = upload_body(varied_invoices(3, "march")).replace(`"amount":"2"`, `"amont":"2"`)
-    expect acme.post("/batches", misspelled).text_at("field") == "rows[1].values"
-    expect send(acme, varied_invoices(3, "march")).int_at("rows") == 3
-  })
-}
-
-test "a batch's rows are read back in pages" {
-  with_server(() => {
-    acme = hire(set_up(), "acme", "supplier")
-    march = upload(acme, varied_invoices(3, "march"))
-    first = acme.get("{march}/rows?limit=2")
-    expect first.int_at("items.size") == 2
-    last = acme.get("{march}/rows?limit=2&from={first.text_at("next")}")
-    expect last.body
-      == `{"items":[{"row":3,"reference":"march-3","typist":"typist 2",`
-        + `"values":{"payee":"payee of march","amount":"3"}}],"next":null}`
-  })
-}
-
-test "a supplier sees only their own batches, and staff see everyone's" {
-  with_server(() => {
-    mia = set_up()
-    (acme, zenith) = (hire(mia, "acme", "supplier"), hire(mia, "zenith", "supplier"))
-    march = upload(acme, varied_invoices(3, "march"))
-    _ = upload(zenith, varied_invoices(3, "april"))
-    expect zenith.get("/batches").int_at("items.size") == 1
-    expect zenith.get(march).status() == 404 and zenith.get("{march}/rows").status() == 404
-    for staff in [mia, hire(mia, "ivy", "inspector")] {
-      expect staff.get("/batches").int_at("items.size") == 2
-      expect staff.get(march).text_at("name") == "march"
-    }
-  })
-}
-
-test "an open batch can be replaced or withdrawn" {
-  with_server(() => {
-    acme = hire(set_up(), "acme", "supplier")
-    march = upload(acme, varied_invoices(3, "march"))
-    expect send_instead(acme, march, varied_invoices(2, "retyped")).int_at("rows") == 2
-    rows = acme.get("{march}/rows")
-    expect rows.int_at("items.size") == 2 and rows.text_at("items.0.reference") == "retyped-1"
-    expect acme.delete(march).status() == 204
-    expect acme.get(march).status() == 404
-  })
-}
-
-test "a frozen batch can't be replaced or withdrawn" {
-  with_server(() => {
-    mia = set_up()
-    acme = hire(mia, "acme", "supplier")
-    march = deliver(acme, varied_invoices(3, "march"))
-    _ = upload(acme, varied_invoices(3, "april"))
-    rows = acme.get("{march}/rows").body
-    expect send_instead(acme, march, varied_invoices(2, "retyped")).text_at("error") == "frozen"
-    expect acme.delete(march).text_at("error") == "frozen"
-    expect acme.post("{march}/freeze", "").text_at("status") == "frozen"
-    expect acme.get("{march}/rows").body == rows
-
-    waiting = mia.get("/batches?status=frozen")
-    expect waiting.int_at("items.size") == 1 and waiting.text_at("items.0.name") == "march"
-  })
-}
-
-test "a supplier can't send one original twice" {
-  with_server(() => {
-    mia = set_up()
-    (acme, zenith) = (hire(mia, "acme", "supplier"), hire(mia, "zenith", "supplier"))
-    padded = varied_invoices(2, "march") + invoices(1, "march")
-    expect conflict_in(send(acme, padded)) == "duplicate_reference rows[2].reference"
-
-    march = upload(acme, varied_invoices(3, "march"))
-    expect send(acme, invoices(1, "march")).text_at("error") == "duplicate_reference"
-    expect send(zenith, invoices(1, "march")).status() == 201
-
-    // Rows that are replaced or withdrawn give up their originals.
-    expect send_instead(acme, march, varied_invoices(2, "march")).status() == 200
-    expect acme.delete(march).status() == 204
-    expect send(acme, varied_invoices(3, "march")).status() == 201
-  })
-}
-
-test "no name or reference has a space of any kind at either end" {
-  with_server(() => {
-    mia = set_up()
-    acme = hire(mia, "acme", "supplier")
-    march = upload(acme, invoices(1, "march"))
-    for space in " \t\n\u{b}\u{85}\u{a0}\u{2003}\u{2028}\u{202f}\u{3000}".chars {
-      for padded in ["march-1{space}", "{space}march-1", "{space}"] {
-        for name in [`"april-1"`, `"Tom"`] {
-          rows = replacement_body(invoices(1, "april")).replace(name, json.quote(padded))
-          expect acme.put("{march}/rows", rows).status() == 400
-        }
-
-        for name in [`"april"`, `"april-1"`, `"Tom"`] {
-          body = upload_body(invoices(1, "april")).replace(name, json.quote(padded))
-          expect acme.post("/batches", body).status() == 400
-        }
-
-        expect mia.put("/settings/columns", "\{\"columns\":[{json.quote(padded)}]}").status() == 400
-      }
-    }
-
-    // One in the middle is part of the name.
-    late = upload_body(invoices(1, "april")).replace(`"april"`, json.quote("late\u{a0}april"))
-    expect acme.post("/batches", late).status() == 201
-  })
-}
-
-// Returns the replies to an upload of rows with these references, and to a replacement by them. The
-// references need not be ones that a SentRow can hold.
-fn send_both_ways(supplier: TestClient, open: Str, references: [Str]) -> List<Reply> {
-  typed = json.encode(invoice("?", "Ann", "80.00"))
-  rows = references.map(reference => typed.replace(`"?"`, json.quote(reference))).join(",")
-  [
-    supplier.post("/batches", "\{\"name\":\"invoices\",\"rows\":[{rows}]}"),
-    supplier.put("{open}/rows", "\{\"rows\":[{rows}]}"),
-  ]
-}
-
-test "a reference with an invisible character is refused, with a message that says so" {
-  with_server(() => {
-    staff = team("2")
-    acme = staff.supplier
-    _ = staff.reject([invoice("inv-0", "Ann", "80.00")], [amount_is("8.00")])
-    open = upload(acme, varied_invoices(2, "open"))
-    shown = ["/batches", "{open}/rows"]
-    before = shown.map(path => acme.get(path).body)
-    disguises: List<(Str, Str)> = [
-      ("inv-0\u{200b}", "invisible character"),
-      ("\u{feff}inv-0", "invisible character"),
-      ("inv-0\u{0}", "control character"),
-      ("inv\t-0", "control character"),
-      ("inv-0\t", "control character"),
-      ("inv\u{ad}-0", "invisible character"),
-      ("inv\u{a0}-0", "white space"),
-      ("inv\u{200d}-0", "invisible character"),
-      ("inv\u{3164}-0", "invisible character"),
-      ("\u{200b}", "invisible character"),
-    ]
-    for (reference, fault) in disguises {
-      // It's named before the known error of a plain inv-0, and before a later row like it.
-      for first in ["new", "inv-0"] {
-        for refusal in send_both_ways(acme, open, [first, reference, "later\u{200b}"]) {
-          expect refusal.status() == 400 and refusal.text_at("field") == "rows[1].reference"
-          expect refusal.text_at("message").contains(fault)
-        }
-      }
-    }
-
-    expect shown.map(path => acme.get(path).body) == before
-  })
-}
-
-test "a reference may be in any script, and a name or a value may have an invisible character" {
-  with_server(() => {
-    acme = team("2").supplier
-    (typist, payee) = ("To\u{200c}m", "An\u{200c}n")
-    others = ["INV 1", "reçu-1", "請求書-1"].map(reference => invoice(reference, "Ann", "80.00"))
-    rows = [invoice("inv 1", payee, "80.00", typist)] + others
-    shown = acme.get("{upload(acme, rows)}/rows")
-    for at, sent in rows {
-      expect shown.text_at("items.{at}.reference") == sent.reference
-    }
-
-    expect shown.text_at("items.0.typist") == typist
-    expect shown.text_at("items.0.values.payee") == payee
-  })
-}
 
 test "a sample is drawn by an inspector, from a frozen batch, once there's a tolerance" {
   with_server(() => {
@@ -414,34 +139,6 @@ test "a mark is changed by its inspector or a manager, until its sample is compl
     }
 
     expect ian.put("{march}/sample/2", wrong).text_at("error") == "not_markable"
-  })
-}
-
-// Returns a JSON object that gives each of `names`, which are quoted already, this value.
-fn object_of(names: [Text], value: Str) -> Text {
-  "\{{names.map(name => "{name}:{value}").join(",")}}"
-}
-
-// Quotes ASCII text in the longest way that JSON has.
-fn escaped(text: Str) -> Text {
-  `"` + text.bytes.map(byte => `\u` + byte.hex(4)).join("") + `"`
-}
-
-test "the largest columns, row and correction are taken, however their text is escaped" {
-  longest_value = each(`"` + `\u044f`.repeat(2_000) + `"`, escaped("<".repeat(4_000)))
-  with_server(() => {
-    staff = team()
-    names = List.filled_by(100, at => escaped(at.zero_pad(200)))
-    columns = `{"columns":[` + names.join(",") + "]}"
-    expect staff.manager.put("/settings/columns", columns).status() == 200
-
-    values = object_of(names, escaped(">".repeat(4_000)))
-    typed = "\{\"reference\":{names[0]},\"typist\":{names[0]},\"values\":{values}}"
-    id = staff.supplier.post("/batches", "\{\"name\":{names[0]},\"rows\":[{typed}]}").text_at("id")
-    _ = staff.supplier.post("/batches/{id}/freeze", "")
-    _ = staff.inspector.post("/batches/{id}/sample", "")
-    report = `{"result":"wrong","corrections":` + object_of(names, longest_value) + "}"
-    expect staff.inspector.put("/batches/{id}/sample/1", report).status() == 200
   })
 }
 
@@ -738,7 +435,7 @@ test "a supplier's record sets the strictness of the inspections that begin afte
     expect staff.inspector.get(begun).int_at("inspection.plan.first_size") == 9
 
     // Another supplier isn't affected, and can't see it.
-    others = clients.Team { ..staff, supplier: hire(staff.manager, "zenith", "supplier") }
+    others = Team { ..staff, supplier: hire(staff.manager, "zenith", "supplier") }
     march = others.begin(varied_invoices(60, "march"))
     expect staff.inspector.get(march).int_at("inspection.plan.first_size") == 9
     expect others.supplier.get(record).status() == 404
@@ -789,96 +486,6 @@ test "the tolerance in a batch's plan says how many rows its acceptance needs to
     _ = set_tolerance(staff.manager, "2")
     expect staff.mark_sample(large, "first", 0) == "accepted"
     expect staff.supplier.get(staff.record()).json_at("recent") == `["accepted"]`
-  })
-}
-
-test "a supplier has at most 200,000 rows with no verdict" {
-  set_time_limit(5m)
-  with_server(() => {
-    staff = team("2")
-    (acme, zenith) = (staff.supplier, hire(staff.manager, "zenith", "supplier"))
-    paths = List.filled_by(20, at => upload(acme, varied_invoices(10_000, "{at}")))
-    one_more = invoices(1, "more")
-    expect conflict_in(send(acme, one_more)) == "over_quota"
-    expect send(zenith, one_more).status() == 201
-    expect send_instead(acme, paths[0], varied_invoices(10_000, "other")).status() == 200
-
-    expect acme.post("{paths[0]}/freeze", "").status() == 200
-    expect conflict_in(send(acme, one_more)) == "over_quota"
-    expect staff.inspector.post("{paths[0]}/sample", "").status() == 200
-    expect conflict_in(send(acme, one_more)) == "over_quota"
-    expect staff.mark_sample(paths[0], "first", 2) == "second_sample"
-    expect conflict_in(send(acme, one_more)) == "over_quota"
-    expect staff.mark_sample(paths[0], "second", 0) == "accepted"
-    expect send(acme, varied_invoices(10_000, "more")).status() == 201
-  })
-}
-
-test "a supplier has at most 50,000,000 bytes with no verdict" {
-  set_time_limit(5m)
-  with_server(() => {
-    acme = team("2").supplier
-    for at in 0..6 {
-      expect send(acme, long_invoices(1_000, "big{at}")).status() == 201
-    }
-
-    var rows = long_invoices(250, "last")
-    last = upload(acme, rows)
-    kept = acme.get("{last}/rows?limit=1").body
-    expect conflict_in(send(acme, long_invoices(1, "more"))) == "over_quota"
-    expect conflict_in(send(acme, [invoice("r", "", "", typist: "t")])) == "over_quota"
-
-    rows[0].values["amount"] = "é" + "e".repeat(3_989)
-    expect conflict_in(send_instead(acme, last, rows)) == "over_quota"
-    expect acme.get("{last}/rows?limit=1").body == kept
-    expect acme.delete(last).status() == 204
-    expect send(acme, long_invoices(1, "more")).status() == 201
-  })
-}
-
-test "of several deliveries that arrive together, only those that fit the quota are saved" {
-  set_time_limit(5m)
-  with_server(() => {
-    acme = team("2").supplier
-    for at in 0..6 {
-      expect send(acme, long_invoices(1_000, "big{at}")).status() == 201
-    }
-
-    expect send(acme, long_invoices(247, "last")).status() == 201
-    open = upload(acme, long_invoices(1, "open"))
-
-    // There's room for two more rows, and each of these adds one.
-    replies = tasks.map_index(5, at => {
-      if at == 1 {
-        send_instead(acme, open, long_invoices(2, "swap"))
-      } else {
-        send(acme, long_invoices(1, "new{at}"))
-      }
-    })
-
-    expect replies.count(reply => reply.status() is 200 | 201) == 2
-    expect replies.count(reply => conflict_in(reply) == "over_quota") == 3
-    listed = acme.get("/batches")
-    sizes = List.filled_by(listed.int_at("items.size"), at => listed.int_at("items.{at}.rows"))
-    expect sizes.sum() == 6_250
-  })
-}
-
-test "rows that are replaced as the batch is frozen land before the freeze, or not at all" {
-  with_server(() => {
-    staff = team()
-    march = upload(staff.supplier, varied_invoices(3, "march"))
-    replies = simulate(only: [], () => tasks.map_index(2, i => {
-      if i == 0 {
-        staff.supplier.post("{march}/freeze", "")
-      } else {
-        send_instead(staff.supplier, march, varied_invoices(5, "late"))
-      }
-    }))
-
-    frozen_rows = replies[0].int_at("rows")
-    expect (replies[1].status(), frozen_rows) is (200, 5) | (409, 3)
-    expect staff.inspector.get("{march}/rows").int_at("items.size") == frozen_rows
   })
 }
 
@@ -1084,7 +691,7 @@ test "a rescue lists its rows as the sample does, for staff and its supplier" {
 test "batches are listed by the state of their rescue" {
   with_server(() => {
     staff = team("2")
-    others = clients.Team { ..staff, supplier: hire(staff.manager, "zenith", "supplier") }
+    others = Team { ..staff, supplier: hire(staff.manager, "zenith", "supplier") }
     _ = staff.reject(invoices(1, "left"), [wrong])
     for (owner, size) in [(staff, 2), (others, 3), (staff, 4)] {
       _ = owner.rescue(owner.reject(invoices(size, "{size}"), List.filled(size, wrong)))
@@ -1641,18 +1248,14 @@ test "a supplier sees counts during the marking if they say nothing of the sampl
 const old_data: [(Str, [u8])] = embed "old_data/"
 
 // `scene` is given the path of the batch that has this status.
-fn with_old_batch(status: Str, scene: fn(clients.Team, Str)) {
+fn with_old_batch(status: Str, scene: fn(Team, Str)) {
   settings: List<Str> = ["MANAGER_NAME=max", "MANAGER_PASSWORD=max password"]
   scenarios.run(main, settings: settings, files: old_data, () => {
     // A scene can't sign in with a password that the built server saved, so a new manager sets it.
     manager = log_in("max")
     id = manager.get("/batches").text_at("items.0.supplier")
     expect manager.put("/accounts/{id}/password", `{"password":"acme password"}`).status() == 204
-    staff = clients.Team {
-      manager,
-      inspector: hire(manager, "ian", "inspector"),
-      supplier: log_in("acme"),
-    }
+    staff = Team { manager, inspector: hire(manager, "ian", "inspector"), supplier: log_in("acme") }
 
     scene(staff, "/batches/{staff.supplier.get("/batches?status={status}").text_at("items.0.id")}")
   })
@@ -1698,7 +1301,7 @@ fn set_up_supplier(name: Str) -> Customer {
     replacement_body(varied_invoices(2, "{name}-retyped")).replace("typist 0", "{name}-typist"),
   )
   _ = deliver(supplier, varied_invoices(2, "{name}-frozen"))
-  staff = clients.Team { manager: mia, inspector, supplier }
+  staff = Team { manager: mia, inspector, supplier }
   begun = staff.begin(varied_invoices(3, "{name}-begun"))
   _ = inspector.put(
     "{begun}/sample/1",

@@ -1,9 +1,13 @@
-// The people in the scenes of main.tests, and the requests that they often send.
+// The people in the scenes, and the requests that they often send. A scene runs the real server on
+// a simulated network, disk and clock.
 import json { Json }
 import server/scenarios { Reply, TestClient, anonymous, as_user }
-import ./row { SentRow }
+import ../main
+import ../row { SentRow }
 
-pub const manager_settings: List<Text> = ["MANAGER_NAME=mia", "MANAGER_PASSWORD=mia password"]
+const manager_settings: List<Text> = ["MANAGER_NAME=mia", "MANAGER_PASSWORD=mia password"]
+
+pub fn with_server(scene: fn()) { scenarios.run(main.main, settings: manager_settings, scene) }
 
 pub fn log_in(name: Str) -> TestClient {
   as_user(name)
