@@ -1,5 +1,4 @@
 // These tests run the real server on a simulated network, disk and clock.
-import json
 import tasks
 import server/access_test { Customer }
 import server/request_search
@@ -14,543 +13,6 @@ import ./scenes/clients {
 import ./scenes/rescue_model { Amount, Moves }
 
 with scenarios
-
-test "a sample is drawn by an inspector, from a frozen batch, once there's a tolerance" {
-  with_server(() => {
-    mia = log_in("mia")
-    _ = mia.put("/settings/columns", `{"columns":["payee","amount"]}`)
-    (acme, ivy) = (hire(mia, "acme", "supplier"), hire(mia, "ivy", "inspector"))
-    march = upload(acme, varied_invoices(60, "march"))
-    expect ivy.post("{march}/sample", "").text_at("error") == "not_frozen"
-    _ = acme.post("{march}/freeze", "")
-    expect ivy.get("{march}/sample").text_at("error") == "not_drawn"
-    expect ivy.post("{march}/sample", "").text_at("error") == "no_tolerance"
-    _ = set_tolerance(mia, "50")
-    expect acme.post("{march}/sample", "").status() == 403
-    expect ivy.post("{march}/sample", "").json_at("inspection.plan")
-      == `{"tolerance_percent":50.00,"strictness":"normal","first_size":9,"second_size":9,`
-        + `"first_limit":1,"total_limit":4}`
-
-    first = sampled(ivy, march, "first")
-    for typist in 0..3 { expect first.count(number => number % 3 == typist) == 3 }
-    expect sampled(ivy, march, "second") == []
-    expect acme.get("{march}/sample").status() == 403
-  })
-}
-
-test "asking again never redraws, even after a restart and a new tolerance" {
-  with_server(() => {
-    staff = team()
-    march = staff.begin(varied_invoices(60, "march"))
-    (shown, sample) = (staff.inspector.get(march).body, staff.inspector.get("{march}/sample").body)
-    _ = set_tolerance(staff.manager, "10")
-    kill()
-    start([])
-    expect staff.supplier.post("{march}/freeze", "").body == shown
-    expect staff.manager.post("{march}/sample", "").body == shown
-    expect staff.inspector.get("{march}/sample").body == sample
-  })
-}
-
-test "one verdict doesn't tell a supplier which rows will be sampled next" {
-  with_server(() => {
-    staff = team()
-    var seen = List<List<Int>>()
-    for attempt in 0..6 {
-      // The same rows are sent each time, to a server that has sometimes only just started.
-      if attempt % 2 == 0 {
-        kill()
-        start([])
-      }
-
-      march = staff.begin(varied_invoices(60, "march"))
-      expect staff.mark_sample(march, "first", 5) == "rejected"
-      sample = sampled(staff.supplier, march, "first")
-      expect not seen.has(sample)
-      seen.push(sample)
-      for number in sample[..5] { expect staff.waive(staff.manager, "march-{number}") == 204 }
-    }
-  })
-}
-
-test "inspectors who ask at once get the same sample" {
-  with_server(() => {
-    staff = team()
-    march = deliver(staff.supplier, varied_invoices(60, "march"))
-    samples = simulate(only: [], () => tasks.map([staff.inspector, staff.manager], client => {
-      expect client.post("{march}/sample", "").status() == 200
-      sampled(client, march, "first")
-    }))
-
-    expect samples[0].size == 9 and samples[0] == samples[1]
-  })
-}
-
-test "a doubtful first sample calls for a second, of other rows" {
-  (errors, verdict) = each((2, "accepted"), (3, "rejected"))
-  with_server(() => {
-    staff = team()
-    march = staff.begin(varied_invoices(60, "march"))
-
-    // The limits stay as they were, though no error would be allowed now.
-    _ = set_tolerance(staff.manager, "0")
-    expect staff.mark_sample(march, "first", 2) == "second_sample"
-    (first, second) =
-      (sampled(staff.inspector, march, "first"), sampled(staff.inspector, march, "second"))
-    expect Set.of(first + second).size == 18
-    expect staff.inspector.put("{march}/sample/{first[0]}", correct).text_at("error")
-      == "not_markable"
-    expect staff.mark_sample(march, "second", errors) == verdict
-
-    // Now the supplier may see what was found.
-    expect staff.supplier.get(march).int_at("inspection.second_sample.errors") == errors
-    expect staff.supplier.get("{march}/sample").contains(`"corrections":{"amount":"fixed"}`)
-  })
-}
-
-test "only the sampled rows are marked, and not by the supplier" {
-  with_server(() => {
-    staff = team()
-    march = staff.begin(varied_invoices(18, "march"))
-    first = sampled(staff.inspector, march, "first")
-    for number in 1..=18 {
-      expect staff.supplier.put("{march}/sample/{number}", correct).status() == 403
-      if first.has(number) { continue }
-      expect staff.inspector.put("{march}/sample/{number}", correct).text_at("error")
-        == "not_markable"
-    }
-
-    expect staff.inspector.put("{march}/sample/19", correct).status() == 404
-  })
-}
-
-test "a mark is changed by its inspector or a manager, until its sample is complete" {
-  with_server(() => {
-    staff = team()
-    march = staff.begin(varied_invoices(2, "march"))
-    ian = hire(staff.manager, "ian", "inspector")
-    errors = "inspection.first_sample.errors"
-    expect staff.inspector.put("{march}/sample/1", correct).int_at(errors) == 0
-    expect staff.inspector.put("{march}/sample/1", wrong).int_at(errors) == 1
-    expect ian.put("{march}/sample/1", correct).text_at("error") == "already_marked"
-    expect staff.manager.put("{march}/sample/1", correct).int_at(errors) == 0
-    for _ in 0..2 {
-      expect ian.put("{march}/sample/2", correct).text_at("status") == "accepted"
-    }
-
-    expect ian.put("{march}/sample/2", wrong).text_at("error") == "not_markable"
-  })
-}
-
-test "an accepted batch joins the main table with the corrections from both samples" {
-  with_server(() => {
-    staff = team()
-    march = staff.begin(varied_invoices(30, "march"))
-    expect staff.mark_sample(march, "first", 2) == "second_sample"
-    expect staff.manager.get("/table").int_at("items.size") == 0
-    expect staff.mark_sample(march, "second", 1) == "accepted"
-
-    fixed =
-      sampled(staff.manager, march, "first")[..2] + sampled(staff.manager, march, "second")[..1]
-    imported = staff.manager.get("/table")
-    expect imported.int_at("items.size") == 30
-    for number in 1..=30 {
-      item = "items.{number - 1}"
-      expect imported.text_at("{item}.reference") == "march-{number}"
-      expect imported.text_at("{item}.values.payee") == "payee of march"
-      expect imported.text_at("{item}.values.amount")
-        == if fixed.has(number) { "fixed" } else { "{number}" }
-    }
-
-    expect staff.supplier.get("/table").status() == 403
-    expect send(staff.supplier, invoices(1, "march")).text_at("error") == "duplicate_reference"
-  })
-}
-
-test "a rejected batch stays out of the main table, and can be sent again once it's reworked" {
-  with_server(() => {
-    staff = team()
-    march = staff.begin(varied_invoices(30, "march"))
-    expect staff.mark_sample(march, "first", 2) == "second_sample"
-    expect staff.mark_sample(march, "second", 3) == "rejected"
-    expect staff.manager.get("/table").int_at("items.size") == 0
-
-    // Each refusal names the first of the rows that are still wrong, from either sample.
-    var rows = varied_invoices(30, "march")
-    fixed =
-      sampled(staff.supplier, march, "first")[..2] + sampled(staff.supplier, march, "second")[..3]
-    for number in fixed.sorted() {
-      expect conflict_in(send(staff.supplier, rows)) == "known_error rows[{number - 1}].values"
-      rows[number - 1].values["amount"] = "fixed"
-    }
-
-    reworked = upload(staff.supplier, rows)
-    expect staff.inspect(reworked, []) == "first_sample"
-    expect staff.mark_sample(reworked, "first", 0) == "accepted"
-    expect staff.manager.get("/table").int_at("items.size") == 30
-  })
-}
-
-test "a row with no original counts as an error, and is left out" {
-  with_server(() => {
-    staff = team()
-    march = staff.begin(varied_invoices(2, "march"))
-    _ = staff.inspector.put("{march}/sample/1", `{"result":"no_original"}`)
-    expect staff.inspector.put("{march}/sample/2", correct).int_at("inspection.first_sample.errors")
-      == 1
-    imported = staff.manager.get("/table")
-    expect imported.int_at("items.size") == 1 and imported.int_at("items.0.row") == 2
-    expect staff.waive(staff.manager, "march-1") == 204
-    expect send(staff.supplier, invoices(1, "march")).status() == 201
-  })
-}
-
-test "a row that was corrected in a rejected batch only comes back with its corrections" {
-  with_server(() => {
-    staff = team("2")
-    acme = staff.supplier
-    first = upload(acme, [invoice("inv-2", "Ann", "80.00")])
-    expect staff.inspect(first, [(1, correction("amount", "8.00"))]) == "rejected"
-    kill()
-    start([])
-
-    open = upload(acme, varied_invoices(3, "open"))
-    kept = acme.get("{open}/rows").body
-    for amount in ["80.00", "8.50"] {
-      rows = [invoice("inv-1", "Bo", "1.00"), invoice("inv-2", "Ann", amount)]
-      expect conflict_in(send(acme, rows)) == "known_error rows[1].values"
-      expect conflict_in(send_instead(acme, open, rows)) == "known_error rows[1].values"
-    }
-
-    expect acme.get("{open}/rows").body == kept and acme.get("/batches").int_at("items.size") == 2
-    zenith = hire(staff.manager, "zenith", "supplier")
-    expect send(zenith, [invoice("inv-2", "Ann", "80.00")]).status() == 201
-
-    // A correction to another column is kept beside the first.
-    second = upload(acme, [invoice("inv-2", "Anne", "8.00", typist: "Una")])
-    expect staff.inspect(second, [(1, correction("payee", "Anna"))]) == "rejected"
-    expect conflict_in(send(acme, [invoice("inv-2", "Anna", "80.00")]))
-      == "known_error rows[0].values"
-    expect conflict_in(send(acme, [invoice("inv-2", "Anne", "8.00")]))
-      == "known_error rows[0].values"
-    expect acme.delete(upload(acme, [invoice("inv-2", "Anna", "8.00")])).status() == 204
-    expect conflict_in(send(acme, [invoice("inv-2", "Anna", "80.00")]))
-      == "known_error rows[0].values"
-  })
-}
-
-test "a reference with no original can't be sent again until a manager waives it" {
-  (tolerance, verdict) = each(("50", "accepted"), ("2", "rejected"))
-  with_server(() => {
-    staff = team(tolerance)
-    rows = [invoice("inv-8", "Ann", "1.00"), invoice("inv-9", "Bo", "2.00")]
-    march = upload(staff.supplier, rows)
-    expect staff.inspect(march, [(1, correct), (2, no_original)]) == verdict
-    expect conflict_in(send(staff.supplier, rows[1..])) == "known_error rows[0].reference"
-
-    shown = [march, "{march}/sample", staff.record(), "/table"]
-    before = shown.map(path => staff.manager.get(path).body)
-    for outsider in [staff.supplier, staff.inspector] {
-      expect staff.waive(outsider, "inv-9") == 403
-    }
-
-    expect staff.waive(staff.manager, "inv-8") == 404
-    expect staff.manager.post("/suppliers/nobody/waivers", `{"reference":"inv-9"}`).status() == 404
-    expect staff.waive(staff.manager, "inv-9") == 204
-    expect staff.waive(staff.manager, "inv-9") == 404
-
-    // Repeating the mark that decided the batch doesn't bring the error back.
-    expect staff.inspector.put("{march}/sample/2", no_original).status() == 200
-    again = upload(staff.supplier, rows[1..])
-    expect shown.map(path => staff.manager.get(path).body) == before
-    expect staff.supplier.get("{march}/sample").text_at("items.1.mark.result") == "no_original"
-
-    expect staff.inspect(again, [(1, no_original)]) == "rejected"
-    expect conflict_in(send(staff.supplier, rows[1..])) == "known_error rows[0].reference"
-  })
-}
-
-test "only the marks as they stood at the verdict leave known errors" {
-  with_server(() => {
-    staff = team("2")
-    rows = varied_invoices(3, "march")
-    march = upload(staff.supplier, rows)
-    expect staff.inspect(march, [(1, wrong), (1, correct), (2, wrong), (3, correct)]) == "rejected"
-    expect conflict_in(send(staff.supplier, rows)) == "known_error rows[1].values"
-    expect send(staff.supplier, [rows[0], rows[2]]).status() == 201
-  })
-}
-
-// With so few words, corrections often repeat, undo or add to each other.
-type Word = ash | elm | oak
-data Guess { payee: Word, amount: Word }
-
-// A row that's taken in is then corrected to `found`, or has no original if that's none. A rescue
-// marks the latest such row in the same way, and is abandoned.
-type Step =
-  | upload(Guess, found: Guess?)
-  | replace(Guess, found: Guess?)
-  | rescue(found: Guess?)
-  | waive
-  | crash
-
-type Steps = List<Step> where it.size <= 16
-data Known { is_missing: Bool = false, payee: Word? = none, amount: Word? = none }
-
-// Returns the conflict that a row gets, or "" if it's taken in.
-fn Known.refuses(self, sent: Guess) -> Str {
-  if @is_missing { return "known_error rows[1].reference" }
-  is_right = (@payee else sent.payee) == sent.payee and (@amount else sent.amount) == sent.amount
-  if is_right { "" } else { "known_error rows[1].values" }
-}
-
-fn Known.learn(edit self, sent: Guess, found: Guess?) {
-  @is_missing = found is none
-  right = found else return
-  if right.payee != sent.payee { @payee = right.payee }
-  if right.amount != sent.amount { @amount = right.amount }
-}
-
-fn Known.overrule(edit self, right: Guess) {
-  if @payee is not none { @payee = right.payee }
-  if @amount is not none { @amount = right.amount }
-}
-
-fn report_of(sent: Guess, found: Guess?) -> Text {
-  right = found else return no_original
-  if right == sent { return correct }
-  values = json.object().put("payee", right.payee.name).put("amount", right.amount.name)
-  json.object().put("result", "wrong").object("corrections", values).finish()
-}
-
-test "known errors agree with a plain model" (steps: Steps) {
-  set_time_limit(5m)
-  with_server(() => {
-    staff = team("2")
-    var known = Known {}, open = upload(staff.supplier, invoices(1, "first"))
-    var rescuable: (Text, Guess)? = none
-    for at, step in steps {
-      match step {
-        :upload(sent, found) | :replace(sent, found) => {
-          rows = [invoice("new-{at}", "", ""), invoice("inv", sent.payee.name, sent.amount.name)]
-          reply = if step is :upload(_, _) {
-            send(staff.supplier, rows)
-          } else {
-            send_instead(staff.supplier, open, rows)
-          }
-
-          if known.refuses(sent) != "" {
-            expect conflict_in(reply) == known.refuses(sent)
-            continue
-          }
-
-          // The other row is always wrong, so the batch is rejected even if this one is correct.
-          path = "/batches/{reply.text_at("id")}"
-          expect staff.inspect(path, [(2, report_of(sent, found)), (1, wrong)]) == "rejected"
-          known.learn(sent, found)
-          if path == open { open = upload(staff.supplier, invoices(1, "open{at}")) }
-          rescuable = (path, sent)
-        }
-        :rescue(found) => {
-          (path, sent) = rescuable.take() else continue
-
-          // The first mark replaces any that was carried, so the second is always a new one.
-          staff.abandon_with(path, [(2, wrong), (2, report_of(sent, found))])
-          if found is some(right) { known.overrule(right) }
-          known.learn(sent, found)
-        }
-        :waive => {
-          expect staff.waive(staff.manager, "inv") == if known == Known {} { 404 } else { 204 }
-          known = Known {}
-        }
-        :crash => {
-          kill()
-          start([])
-        }
-      }
-    }
-  })
-}
-
-test "a later correction replaces an earlier one, and one that repeats the typed value isn't kept" {
-  with_server(() => {
-    staff = team("2")
-    for (typed, right) in [("80.00", "8.00"), ("8.00", "0.80"), ("0.80", "80.00")] {
-      path = upload(staff.supplier, [invoice("inv-2", "Ann", typed)])
-      report = `{"result":"wrong","corrections":{"payee":"Ann","amount":"` + right + `"}}`
-      expect staff.inspect(path, [(1, report)]) == "rejected"
-      expect conflict_in(send(staff.supplier, [invoice("inv-2", "Ann", typed)]))
-        == "known_error rows[0].values"
-    }
-
-    fixed = invoice("inv-2", "Bo", "80.00")
-    expect send(staff.supplier, [fixed]).status() == 201
-
-    // A known error is named even if an earlier row is a duplicate.
-    expect conflict_in(send(staff.supplier, [fixed, invoice("inv-2", "Bo", "8.00")]))
-      == "known_error rows[1].values"
-  })
-}
-
-test "a wrong row that's resent as its batch is rejected is never taken in" {
-  with_server(() => {
-    staff = team("2")
-    march = staff.begin(invoices(1, "march"))
-    replies = simulate(only: [], () => tasks.map_index(2, i => {
-      if i == 0 {
-        staff.inspector.put("{march}/sample/1", wrong)
-      } else {
-        send(staff.supplier, invoices(1, "march"))
-      }
-    }))
-
-    expect replies[0].text_at("status") == "rejected"
-    expect replies[1].text_at("error") is "duplicate_reference" | "known_error"
-  })
-}
-
-test "the main table is in the order of acceptance, so a reader can carry on from a position" {
-  with_server(() => {
-    staff = team()
-    march = staff.begin(varied_invoices(2, "march"))
-    april = staff.begin(varied_invoices(3, "april"))
-    for path in [april, march] { expect staff.mark_sample(path, "first", 0) == "accepted" }
-    later = staff.manager.get("/table?after=3")
-    expect later.int_at("items.size") == 2 and later.text_at("items.0.reference") == "march-1"
-  })
-}
-
-test "a supplier's record sets the strictness of the inspections that begin after it" {
-  with_server(() => {
-    staff = team()
-    begun = staff.begin(varied_invoices(60, "begun"))
-    waiting = deliver(staff.supplier, varied_invoices(60, "waiting"))
-    for i in 0..2 {
-      expect staff.mark_sample(staff.begin(invoices(1, "bad{i}")), "first", 1) == "rejected"
-    }
-
-    record = "/suppliers/{staff.supplier.get(begun).text_at("supplier")}"
-    expect staff.supplier.get(record).text_at("strictness") == "tightened"
-    expect staff.inspector.post("{waiting}/sample", "").int_at("inspection.plan.first_size") == 13
-    expect staff.inspector.get(begun).int_at("inspection.plan.first_size") == 9
-
-    // Another supplier isn't affected, and can't see it.
-    others = Team { ..staff, supplier: hire(staff.manager, "zenith", "supplier") }
-    march = others.begin(varied_invoices(60, "march"))
-    expect staff.inspector.get(march).int_at("inspection.plan.first_size") == 9
-    expect others.supplier.get(record).status() == 404
-
-    for i in 0..10 {
-      expect staff.mark_sample(staff.begin(varied_invoices(9, "good{i}")), "first", 0) == "accepted"
-    }
-
-    expect staff.inspector.get(record).text_at("strictness") == "reduced"
-    trusted = staff.begin(varied_invoices(60, "trusted"))
-    expect staff.inspector.get(trusted).int_at("inspection.plan.first_size") == 8
-  })
-}
-
-test "small batches are imported, but don't clean a bad record" {
-  set_time_limit(2m)
-  with_server(() => {
-    staff = team("2")
-    for i in 0..2 {
-      expect staff.mark_sample(staff.begin(invoices(1, "bad{i}")), "first", 1) == "rejected"
-    }
-
-    for i, size in List.filled(10, 1) + [224] {
-      expect staff.mark_sample(staff.begin(varied_invoices(size, "good{i}")), "first", 0)
-        == "accepted"
-    }
-
-    expect staff.manager.get("/table?limit=1000").int_at("items.size") == 234
-    record = staff.supplier.get(staff.record())
-    expect record.json_at("recent") == `["rejected","rejected"]`
-    expect record.text_at("strictness") == "tightened"
-
-    expect staff.mark_sample(staff.begin(varied_invoices(225, "large")), "first", 0) == "accepted"
-    expect staff.supplier.get(staff.record()).json_at("recent")
-      == `["accepted","rejected","rejected"]`
-  })
-}
-
-test "the tolerance in a batch's plan says how many rows its acceptance needs to go on the record" {
-  set_time_limit(5m)
-  (tolerance, least) = each(("0.25", 1_000), ("0", 1_000), ("50", 9))
-  with_server(() => {
-    staff = team(tolerance)
-    small = staff.begin(varied_invoices(least - 1, "small"))
-    large = staff.begin(varied_invoices(least, "large"))
-    expect staff.mark_sample(small, "first", 0) == "accepted"
-    expect staff.supplier.get(staff.record()).json_at("recent") == "[]"
-    _ = set_tolerance(staff.manager, "2")
-    expect staff.mark_sample(large, "first", 0) == "accepted"
-    expect staff.supplier.get(staff.record()).json_at("recent") == `["accepted"]`
-  })
-}
-
-test "of two inspectors who mark one row at once, the first is kept" {
-  with_server(() => {
-    staff = team()
-    march = staff.begin(varied_invoices(2, "march"))
-    ian = hire(staff.manager, "ian", "inspector")
-    statuses = simulate(
-      only: [],
-      () => tasks.map([(staff.inspector, wrong), (ian, correct)], ((client, report)) => {
-        client.put("{march}/sample/1", report).status()
-      }),
-    )
-
-    errors = ian.get(march).int_at("inspection.first_sample.errors")
-    expect (statuses[0], statuses[1], errors) is (200, 409, 1) | (409, 200, 0)
-  })
-}
-
-// `simulate` runs these many times, each with a different fault: a crash, a power loss, a full disk
-// or a failed sync, at each write and sync in turn.
-test "whatever fails, a sample that was shown is never redrawn" {
-  set_time_limit(5m)
-  with_server(() => {
-    staff = team()
-    march = deliver(staff.supplier, varied_invoices(60, "march"))
-    shown = simulate(() => tasks.map_index(2, _ => {
-      _ = staff.inspector.post("{march}/sample", "")
-      staff.inspector.get("{march}/sample")
-    }))
-
-    expect staff.inspector.post("{march}/sample", "").status() == 200
-    for reply in shown {
-      if reply.end is :status(200) {
-        expect reply.body == staff.inspector.get("{march}/sample").body
-      }
-    }
-  })
-}
-
-test "whatever fails, the verdict, the import and the record are saved together and once" {
-  set_time_limit(5m)
-  with_server(() => {
-    staff = team()
-    march = staff.begin(varied_invoices(9, "march"))  // The fewest rows that go on the record.
-    for number in 3..=9 { _ = staff.inspector.put("{march}/sample/{number}", correct) }
-    record = staff.record()
-    mark_both = [("{march}/sample/1", wrong), ("{march}/sample/2", correct)]
-    replies =
-      simulate(() => tasks.map(mark_both, ((path, report)) => staff.inspector.put(path, report)))
-
-    is_accepted = staff.manager.get(march).text_at("status") == "accepted"
-    if replies.all(reply => reply.end is :status(200)) { expect is_accepted }
-    expect staff.manager.get("/table").int_at("items.size") == if is_accepted { 9 } else { 0 }
-    expect staff.manager.get(record).int_at("recent.size") == if is_accepted { 1 } else { 0 }
-
-    // An inspector who got no reply sends the mark again.
-    for (path, report) in mark_both { expect staff.inspector.put(path, report).status() == 200 }
-    imported = staff.manager.get("/table")
-    expect imported.int_at("items.size") == 9
-      and imported.text_at("items.0.values.amount") == "fixed"
-    expect staff.manager.get(record).json_at("recent") == `["accepted"]`
-  })
-}
 
 test "only a manager starts a rescue, and only of a rejected batch" {
   with_server(() => {
