@@ -59,12 +59,6 @@ pub fn varied_invoices(row_count: Int, prefix: Str) -> List<SentRow> {
   })
 }
 
-// Each of these counts as 8,000 bytes, if `prefix` has 4.
-pub fn long_invoices(row_count: Int, prefix: Str) -> List<SentRow> {
-  (payee, amount) = ("p".repeat(4_000), "e".repeat(3_990))
-  List.filled_by(row_count, at => invoice("{prefix}{at.zero_pad(4)}", payee, amount, typist: "Al"))
-}
-
 // The batch is named for the prefix of its first reference, so that it can be told from others.
 pub fn upload_body(rows: [SentRow]) -> Text {
   name = if rows.first() is some(first) { first.reference.cut_last('-').0 } else { "empty" }
@@ -155,6 +149,8 @@ pub fn correction(column: Str, value: Str) -> Text {
   json.object().put("result", "wrong").object("corrections", corrections).finish()
 }
 
+pub fn amount_is(value: Str) -> Text { correction("amount", value) }
+
 // Freezes an open batch, draws its sample and makes these marks in order. Returns its status
 // afterward.
 pub fn Team.inspect(self, path: Str, marks: [(Int, Text)]) -> Text {
@@ -176,27 +172,6 @@ pub fn Team.mark_sample(self, path: Str, round: Str, errors: Int) -> Text {
 
   @inspector.get(path).text_at("status")
 }
-
-// Draws the samples of `to_draw` in order. Then marks `count` rows of the batch at `path`, two of
-// them wrong, and one row of its second sample if that's called for.
-pub fn Team.inspect_partly(self, to_draw: [Text], path: Str, count: Int) -> Reply {
-  for frozen in to_draw {
-    expect @inspector.post("{frozen}/sample", "").status() == 200
-  }
-
-  for at, number in sampled(@inspector, path, "first").first_items(count) {
-    report = if at < 2 { wrong } else { correct }
-    expect @inspector.put("{path}/sample/{number}", report).status() == 200
-  }
-
-  if sampled(@inspector, path, "second").first() is some(number) {
-    expect @inspector.put("{path}/sample/{number}", no_original).status() == 200
-  }
-
-  @inspector.get(path)
-}
-
-pub fn amount_is(value: Str) -> Text { correction("amount", value) }
 
 // Has a batch of these rows rejected by one mark for each of them. Returns its path.
 pub fn Team.reject(self, rows: [SentRow], reports: [Text]) -> Text {

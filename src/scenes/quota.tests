@@ -1,12 +1,19 @@
 // How much a supplier may have waiting for a verdict.
 import tasks
 import server/scenarios
+import ../row { SentRow }
 import ./clients {
-  conflict_in, hire, invoice, invoices, long_invoices, send, send_instead, team, upload,
-  varied_invoices, with_server,
+  conflict_in, hire, invoice, invoices, send, send_instead, team, upload, varied_invoices,
+  with_server,
 }
 
 with scenarios
+
+// Each of these counts as 8,000 bytes, if `prefix` has 4.
+fn long_invoices(row_count: Int, prefix: Str) -> List<SentRow> {
+  (payee, amount) = ("p".repeat(4_000), "e".repeat(3_990))
+  List.filled_by(row_count, at => invoice("{prefix}{at.zero_pad(4)}", payee, amount, typist: "Al"))
+}
 
 test "a supplier has at most 200,000 rows with no verdict" {
   set_time_limit(5m)

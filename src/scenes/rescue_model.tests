@@ -1,10 +1,13 @@
-// A plain model of rescues that share a reference, for main.tests to compare the server with.
+// Compares the server with a plain model of rescues that share a reference.
 import server/scenarios { kill, start }
 import ./clients {
   amount_is, check_row, conflict_in, correct, invoice, no_original, path_of, send, team,
+  with_server,
 }
 
-pub type Amount = low | middle | high
+with scenarios
+
+type Amount = low | middle | high
 
 // Each rejected batch has the reference "inv", and a row of its own that's wrong. A
 // mark is the right amount for "inv", or none if it has no original.
@@ -25,16 +28,16 @@ data Model {
   imported: List<Text> = [],
 }
 
-pub type Pick = Int where 0 <= it <= 1  // How far back a step's batch is from the latest.
+type Pick = Int where 0 <= it <= 1  // How far back a step's batch is from the latest.
 
-pub type Move =
+type Move =
   | reject(Amount, Amount?)
   | start(Pick)
   | mark(Pick, Amount?)
   | end(Pick, imports: Bool)
   | waive
 
-pub type Moves = List<Move> where it.size <= 24
+type Moves = List<Move> where it.size <= 24
 
 fn Model.refusal(self, amount: Amount) -> Str {
   if @known.any(((_, right)) => right is none) { return "known_error rows[0].reference" }
@@ -110,7 +113,7 @@ fn report_for(typed: Amount, right: Amount?) -> Text {
 }
 
 // Rejects a first batch, and then makes the moves, in a scene. Each has to get the model's answer.
-pub fn compare(typed: Amount, found: Amount?, moves: Moves) {
+fn compare(typed: Amount, found: Amount?, moves: Moves) {
   staff = team("2")
   var model = Model {}
   for number, move in [Move.reject(typed, found)] + moves {
@@ -158,4 +161,9 @@ pub fn compare(typed: Amount, found: Amount?, moves: Moves) {
     expect conflict_in(reply) == model.refusal(amount)
     if reply.status() == 201 { expect staff.supplier.delete(path_of(reply)).status() == 204 }
   }
+}
+
+test "rescues agree with a plain model" (typed: Amount, found: Amount?, moves: Moves) {
+  set_time_limit(5m)
+  with_server(() => compare(typed, found, moves))
 }
