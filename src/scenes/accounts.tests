@@ -1,5 +1,5 @@
 // Accounts, and signing in.
-import server/scenarios { anonymous }
+import server/scenarios { Reply, TestClient, anonymous }
 import ./clients { add_account, hire, log_in, with_server }
 
 with scenarios
@@ -54,5 +54,38 @@ test "a manager can reset a forgotten password" {
     expect mia.put("/accounts/{id}/password", `{"password":"something new"}`).status() == 204
     expect session.get("/batches").status() == 401
     expect anonymous().post("/login", "name=acme&password=something+new", :form).status() == 200
+  })
+}
+
+// Returns the replies to disabling an account, and to resetting its password.
+fn disable_and_reset(manager: TestClient, id: Str) -> List<Reply> {
+  [
+    manager.post("/accounts/{id}/disable", ""),
+    manager.put("/accounts/{id}/password", `{"password":"something new"}`),
+  ]
+}
+
+test "a manager only disables an account, or resets its password, if they outrank it" {
+  with_server(() => {
+    mia = log_in("mia")
+    mia_id = mia.get("/accounts").text_at("accounts.0.id")
+    added = hire(mia, "max", "manager")
+    (meg_id, acme_id) = (add_account(mia, "meg", "manager"), add_account(mia, "acme", "supplier"))
+    for (manager, id) in [(added, mia_id), (added, meg_id), (mia, mia_id)] {
+      for refusal in disable_and_reset(manager, id) {
+        expect refusal.status() == 403 and refusal.text_at("error") == "outranked"
+      }
+    }
+
+    for (manager, id) in [(added, acme_id), (mia, meg_id)] {
+      expect disable_and_reset(manager, id).all(reply => reply.status() == 204)
+    }
+  })
+}
+
+test "the health check needs no account" {
+  with_server(() => {
+    reply = anonymous().get("/healthz")
+    expect reply.status() == 200 and reply.body == "ok"
   })
 }

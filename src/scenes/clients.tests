@@ -99,6 +99,12 @@ pub fn conflict_in(reply: Reply) -> Text {
   if reply.body.contains(`"field"`) { "{code} {reply.text_at("field")}" } else { code }
 }
 
+// Returns the field that a 400 names.
+pub fn fault_in(refusal: Reply) -> Text {
+  expect refusal.status() == 400
+  refusal.text_at("field")
+}
+
 // Returns the numbers of the rows in the batch's "first" or "second" sample.
 pub fn sampled(client: TestClient, path: Str, round: Str) -> List<Int> {
   listed = client.get("{path}/sample?limit=1000")

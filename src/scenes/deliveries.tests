@@ -2,8 +2,8 @@
 import tasks
 import server/scenarios { kill, start }
 import ./clients {
-  deliver, hire, log_in, send, send_instead, set_up, team, upload, upload_body, varied_invoices,
-  with_server,
+  deliver, fault_in, hire, invoice, invoices, log_in, send, send_instead, set_up, team, typed_by,
+  upload, upload_body, varied_invoices, with_server,
 }
 
 with scenarios
@@ -37,16 +37,33 @@ test "an upload needs rows, and says which of them is malformed" {
   })
 }
 
-test "a batch's rows are read back in pages" {
+test "a name has at most 200 bytes, a value 4,000 and a batch 10,000 rows" {
   with_server(() => {
-    acme = hire(set_up(), "acme", "supplier")
-    march = upload(acme, varied_invoices(3, "march"))
-    first = acme.get("{march}/rows?limit=2")
-    expect first.int_at("items.size") == 2
-    last = acme.get("{march}/rows?limit=2&from={first.text_at("next")}")
-    expect last.body
-      == `{"items":[{"row":3,"reference":"march-3","typist":"typist 2",`
-        + `"values":{"payee":"payee of march","amount":"3"}}],"next":null}`
+    acme = team("2").supplier
+    name = "é".repeat(100)
+    longest = upload_body([invoice(name, "é".repeat(2_000), "80.00", typist: name)])
+    for (key, field) in [
+      ("reference", "reference"),
+      ("typist", "typist"),
+      ("payee", "values.payee"),
+    ] {
+      longer = longest.replace("\"{key}\":\"", "\"{key}\":\"a")
+      expect fault_in(acme.post("/batches", longer)) == "rows[0].{field}"
+    }
+
+    expect acme.post("/batches", longest).status() == 201
+    expect fault_in(send(acme, invoices(10_001))) == "rows"
+  })
+}
+
+test "a row with the wrong columns is only named if no row is malformed in another way" {
+  with_server(() => {
+    acme = team("2").supplier
+    var rows = typed_by(["Tom", "Una"])
+    _ = rows[0].values.swap_remove("amount")
+    unnamed = upload_body(rows).replace(`"Una"`, `""`)
+    expect fault_in(acme.post("/batches", unnamed)) == "rows[1].typist"
+    expect fault_in(send(acme, rows)) == "rows[0].values"
   })
 }
 

@@ -3,8 +3,8 @@ import tasks
 import server/scenarios
 import ../row { SentRow }
 import ./clients {
-  conflict_in, hire, invoice, invoices, send, send_instead, team, upload, varied_invoices,
-  with_server,
+  conflict_in, hire, invoice, invoices, no_original, send, send_instead, team, upload,
+  varied_invoices, with_server,
 }
 
 with scenarios
@@ -84,5 +84,27 @@ test "of several deliveries that arrive together, only those that fit the quota 
     listed = acme.get("/batches")
     sizes = List.filled_by(listed.int_at("items.size"), at => listed.int_at("items.{at}.rows"))
     expect sizes.sum() == 6_250
+  })
+}
+
+test "a supplier has at most 200 batches that are open or frozen, which is checked last" {
+  set_time_limit(2m)
+  with_server(() => {
+    staff = team("2")
+    acme = staff.supplier
+    (bad, new) = ([invoice("bad", "Ann", "80.00")], invoices(1, "new"))
+    _ = staff.reject(bad, [no_original])
+    paths = List.filled_by(200, at => upload(acme, invoices(1, "{at}")))
+    refusal = send(acme, new)
+    expect conflict_in(refusal) == "conflict"
+    expect refusal.text_at("message") == "You have too many batches waiting for inspection."
+    expect conflict_in(send(acme, bad)) == "known_error rows[0].reference"
+    expect conflict_in(send(acme, invoices(1, "0"))) == "duplicate_reference rows[0].reference"
+    expect send_instead(acme, paths[0], invoices(1, "other")).status() == 200
+
+    expect acme.post("{paths[0]}/freeze", "").status() == 200
+    expect send(acme, new).body == refusal.body
+    expect staff.inspector.post("{paths[0]}/sample", "").status() == 200
+    expect send(acme, new).status() == 201
   })
 }

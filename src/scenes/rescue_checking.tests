@@ -2,8 +2,8 @@
 import tasks
 import server/scenarios { TestClient }
 import ./clients {
-  Team, all_listed, amount_is, check_row, conflict_in, correct, correction, deliver, hire, invoice,
-  invoices, no_original, rescue_in, send, team, unmarked, upload, with_server, wrong,
+  Team, all_listed, amount_is, check_row, conflict_in, correct, correction, deliver, fault_in, hire,
+  invoice, invoices, no_original, rescue_in, send, team, unmarked, upload, with_server, wrong,
 }
 
 with scenarios
@@ -195,6 +195,26 @@ test "a rescue's marks are checked as a sample's are" {
       refusal = check_row(ivy, path, 1, bad)
       expect refusal.status() == 400 and refusal.text_at("field") == "corrections"
     }
+  })
+}
+
+test "a rescue's mark with several faults is refused for the first, in a fixed order" {
+  with_server(() => {
+    staff = team("2")
+    by_mia = Team { ..staff, inspector: staff.manager }
+    path = by_mia.reject(invoices(2), [amount_is("8.00"), correct])
+    (ivy, unknown) = (staff.inspector, correction("total", "1"))
+    expect conflict_in(check_row(ivy, path, 3, unknown)) == "no_rescue"
+
+    expect staff.rescue(path).status() == 200
+    expect check_row(ivy, path, 3, unknown).status() == 404
+    expect fault_in(check_row(ivy, path, 1, unknown)) == "corrections"
+    expect conflict_in(check_row(ivy, path, 1, correct)) == "already_marked"
+
+    expect staff.rescue(path, "/abandon").status() == 200
+    expect check_row(ivy, path, 3, correct).status() == 404
+    expect fault_in(check_row(ivy, path, 1, unknown)) == "corrections"
+    expect conflict_in(check_row(ivy, path, 1, correct)) == "rescue_over"
   })
 }
 

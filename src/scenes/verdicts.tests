@@ -2,8 +2,8 @@
 import tasks
 import server/scenarios
 import ./clients {
-  Team, conflict_in, correct, deliver, hire, invoices, sampled, send, set_tolerance, team, upload,
-  varied_invoices, with_server, wrong,
+  Team, conflict_in, correct, deliver, hire, invoices, no_original, sampled, send, set_tolerance,
+  team, upload, varied_invoices, with_server, wrong,
 }
 
 with scenarios
@@ -109,6 +109,17 @@ test "a supplier's record sets the strictness of the inspections that begin afte
     expect staff.inspector.get(record).text_at("strictness") == "reduced"
     trusted = staff.begin(varied_invoices(60, "trusted"))
     expect staff.inspector.get(trusted).int_at("inspection.plan.first_size") == 8
+  })
+}
+
+test "a row with no original counts toward the size that puts an acceptance on the record" {
+  with_server(() => {
+    staff = team("50")
+    marks =
+      List.filled_by<(Int, Text)>(9, at => (at + 1, if at == 0 { no_original } else { correct }))
+    expect staff.inspect(upload(staff.supplier, invoices(9)), marks) == "accepted"
+    expect staff.amounts().size == 8
+    expect staff.supplier.get(staff.record()).json_at("recent") == `["accepted"]`
   })
 }
 
