@@ -1,13 +1,10 @@
 // Sends the built server many of the largest batches at once, in every way that a supplier can.
 // Each takes over 100 MB to read, so they don't all fit in its memory together. Every one has to
 // get the answer that it would get alone.
-import exec
 import json { Json }
 import tasks
 import web
-import ./served {
-  Created, SentRow, hire, largest_rows, log_in, most_columns, most_rows, put, start, upload_body,
-}
+import ./served { SentRow, hire, largest_rows, most_rows, replacement_body, upload, upload_body }
 
 data Batch is Json { rows: Int }
 data Page is Json { items: List<Batch> }
@@ -21,9 +18,8 @@ fn prepare(supplier: web.Client, delivery: Delivery, take rows: List<SentRow>) -
   match delivery {
     :upload => Call { method: "POST", path: "/batches", body: upload_body(rows), status: 201 }
     :replacement => {
-      id = supplier.post_json<Created>("/batches", upload_body(rows[..1])).id
-      body = json.object().put("rows", rows).finish()
-      Call { method: "PUT", path: "/batches/{id}/rows", body, status: 200 }
+      id = upload(supplier, rows[..1])
+      Call { method: "PUT", path: "/batches/{id}/rows", body: replacement_body(rows), status: 200 }
     }
     :malformed => {
       rows[most_rows - 1].values.clear()
@@ -39,21 +35,17 @@ fn Call.send(self, supplier: web.Client) {
 }
 
 fn main() {
-  server = start()
-  manager = log_in("mia")
-  suppliers = ["acme", "zenith"].map(name => hire(manager, name, "supplier"))
-  columns = List.filled_by(most_columns, at => at.zero_pad(2))
-  put(manager, "/settings/columns", json.object().put("columns", columns).finish())
-
+  var service = served.set_up()
+  suppliers = [copy service.supplier, hire(service.manager, "zenith", "supplier")]
   for round, delivery in Delivery.all {
     calls = List.filled_by(8, at => {
-      prepare(suppliers[at % 2], delivery, largest_rows(columns, "{round}{at}-"))
+      prepare(suppliers[at % 2], delivery, largest_rows(service.columns, "{round}{at}-"))
     })
 
     _ = tasks.map_index(calls.size, at => calls[at].send(suppliers[at % 2]))
   }
 
-  saved = manager.get_json<Page>("/batches").items
+  saved = service.manager.get_json<Page>("/batches").items
   if saved.map(batch => batch.rows) != List.filled(16, most_rows) { panic("a delivery is lost") }
-  _ = exec.stop(server, :term, 10s)
+  service.stop()
 }
