@@ -6,14 +6,13 @@ import server/slots
 import server/verbs { Verbs }
 import ./access { Supplier }
 import ./batch { Batch, Status }
-import ./inspection { Inspection, Marks }
 import ./known_errors
-import ./plan { Plan }
 import ./paging { Listing, Wanted }
 import ./rescue { Phase }
 import ./role { Role }
 import ./row { Name, Row, RowCount, SentName, SentRow }
 import ./state { database, Original, RowKey, Rows, State }
+import ./views { BatchView, RowView }
 
 // The limits of a route that reads, saves or removes a whole batch's rows.
 pub const whole_batch = http.Options { cpu: 5s }
@@ -28,54 +27,6 @@ pub fn add_routes(edit router: http.Router<Text>) {
     group.write("POST /batches", upload)
     group.write("PUT /batches/:id/rows", replace_rows)
   })
-}
-
-pub data BatchView is Json {
-  id: Text,
-  supplier: Text,
-  name: Text,
-  uploaded_at: Moment,
-  rows: Int,
-  status: Status,
-  inspection: InspectionView?,
-  rescue: RescueView?,
-}
-
-pub data InspectionView { plan: Plan, first_sample: Tally, second_sample: Tally? }
-pub data Tally { marked: Int, errors: Int }
-pub data RescueView { state: Phase, marked: Int, errors: Int }
-
-fn tally(marks: Marks) -> Tally {
-  Tally { marked: marks.size, errors: inspection.errors(marks) }
-}
-
-fn inspection_view(begun: Inspection) -> InspectionView {
-  InspectionView {
-    plan: begun.draw.plan,
-    first_sample: tally(begun.first_marks),
-    second_sample: if begun.needs_second() { tally(begun.second_marks) } else { none },
-  }
-}
-
-fn rescue_view(state: State, id: Str) -> RescueView? {
-  RescueView {
-    state: try state.phase_of(id),
-    marked: state.rescue_marks.count_under(id),
-    errors: state.rescue_marks.count_by(it => it.errors, id),
-  }
-}
-
-pub fn view(state: State, id: Str, batch: Batch) -> BatchView {
-  BatchView {
-    id,
-    supplier: batch.supplier,
-    name: batch.name,
-    uploaded_at: batch.uploaded_at,
-    rows: batch.row_count,
-    status: batch.status(),
-    inspection: if batch.stage is :drawn(begun) { inspection_view(begun) } else { none },
-    rescue: rescue_view(state, id),
-  }
 }
 
 data Filter is http.Query { status: Status?, rescue: Phase? }
@@ -104,7 +55,8 @@ fn list_for(
   var items = List<BatchView>()
   for id in ids.items {
     items.push(
-      state.batches.read(id, batch => view(state, id, batch)) else panic("it was just listed")
+      state.batches.read(id, batch => views.of_batch(state, id, batch))
+        else panic("it was just listed")
     )
   }
 
@@ -135,30 +87,34 @@ fn show(caller: SignedIn<Text>, request: Request, id: Str) -> BatchView {
 }
 
 pub fn batch_for(state: State, caller: SignedIn<Text>, id: Str) -> BatchView {
-  view(state, id, access.find_batch(state, caller, id))
+  views.of_batch(state, id, access.find_batch(state, caller, id))
 }
 
-pub data RowView is Json { row: Int, reference: Text, typist: Text, values: Map<Text, Text> }
+pub data BatchRow is Json { row: Int, typed: RowView }
 
 fn list_rows(
   caller: SignedIn<Text>,
   request: Request,
   id: Str,
   wanted: Wanted,
-) -> Listing<RowView> {
+) -> Listing<BatchRow> {
   database.read(request, state => rows_for(state, caller, id, wanted))
 }
 
-pub fn rows_for(state: State, caller: SignedIn<Text>, id: Str, wanted: Wanted) -> Listing<RowView> {
+pub fn rows_for(
+  state: State,
+  caller: SignedIn<Text>,
+  id: Str,
+  wanted: Wanted,
+) -> Listing<BatchRow> {
   _ = access.find_batch(state, caller, id)
   page_of_rows(state.rows, state.columns, id, wanted)
 }
 
 // This isn't given the whole State, so it can't tell which rows are sampled.
-fn page_of_rows(rows: Rows, columns: [Name], id: Str, wanted: Wanted) -> Listing<RowView> {
+fn page_of_rows(rows: Rows, columns: [Name], id: Str, wanted: Wanted) -> Listing<BatchRow> {
   page = rows.all().under(id).page(wanted.from, wanted.limit, ((_, number), typed) => {
-    values = row.named(typed.values, columns)
-    RowView { row: number, reference: typed.reference, typist: typed.typist, values }
+    BatchRow { row: number, typed: views.of_row(typed, columns) }
   })
 
   paging.listing(page)
@@ -196,7 +152,7 @@ fn add_batch(supplier: Supplier, request: Request, sent: Upload) -> Response {
     save_rows(edit state, tx.user_id, id, rows)
     state.batches.insert(id, batch)
     check_quota(state, batch.supplier)
-    Created(view(state, id, batch)).respond()
+    Created(views.of_batch(state, id, batch)).respond()
   })
 }
 
@@ -219,7 +175,7 @@ fn set_rows(supplier: Supplier, request: Request, id: Str, sent: Replacement) ->
     save_rows(edit state, batch.supplier, id, rows)
     state.batches.put(id, batch)
     check_quota(state, batch.supplier)
-    http.json_of(200, view(state, id, batch))
+    http.json_of(200, views.of_batch(state, id, batch))
   })
 }
 
@@ -271,7 +227,7 @@ fn freeze(supplier: Supplier, request: Request, id: Str) -> Response {
       state.batches.put(id, batch)
     }
 
-    http.json_of(200, view(state, id, batch))
+    http.json_of(200, views.of_batch(state, id, batch))
   })
 }
 

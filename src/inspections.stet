@@ -11,11 +11,12 @@ import ./draw { Draw, Round }
 import ./inspection { Inspection }
 import ./known_errors
 import ./main_table
-import ./mark { Mark, Outcome, Report }
+import ./mark { Mark, Report }
 import ./paging { Listing, Wanted }
 import ./plan
-import ./row { Name, RowNumber, Value }
+import ./row { Name, RowNumber }
 import ./state { database, freeing_keeps_originals, Original, RowKey, State }
+import ./views { MarkView, RowView }
 
 pub fn add_routes(edit router: http.Router<Text>) {
   router.read("GET /batches/:id/sample", list_sample)
@@ -38,7 +39,7 @@ fn draw_sample(inspector: Inspector, request: Request, id: Str) -> Response {
       :drawn(_) => {}
     }
 
-    http.json_of(200, batches.view(state, id, batch))
+    http.json_of(200, views.of_batch(state, id, batch))
   })
 }
 
@@ -58,31 +59,7 @@ fn inspection_of(batch: Batch) -> Inspection {
   inspection
 }
 
-pub data SampledRow is Json {
-  row: Int,
-  sample: Round,
-  reference: Text,
-  typist: Text,
-  values: Map<Text, Text>,
-  mark: MarkView?,
-}
-
-pub data MarkView {
-  result: Outcome,
-  corrections: Map<Text, Value>,
-  inspector: Text,
-  marked_at: Moment,
-}
-
-pub fn mark_view(made: Mark, typed: [Value], columns: [Name]) -> MarkView {
-  report = made.finding.to_report(typed, columns)
-  MarkView {
-    result: report.result,
-    corrections: report.corrections,
-    inspector: made.inspector,
-    marked_at: made.marked_at,
-  }
-}
+pub data SampledRow is Json { row: Int, sample: Round, typed: RowView, mark: MarkView? }
 
 fn list_sample(
   caller: SignedIn<Text>,
@@ -107,10 +84,9 @@ pub fn sample_for(
     SampledRow {
       row: number,
       sample,
-      reference: typed.reference,
-      typist: typed.typist,
-      values: row.named(typed.values, state.columns),
-      mark: state.marks.get((id, number)).map(made => mark_view(made, typed.values, state.columns)),
+      typed: views.of_row(typed, state.columns),
+      mark: state.marks.get((id, number))
+        .map(made => views.of_mark(made, typed.values, state.columns)),
     }
   })
 
@@ -132,7 +108,7 @@ fn mark_row(
     if state.marks.get((id, number)) is some(earlier) {
       // A repeat succeeds even after the verdict, so it's safe to retry a mark whose reply was
       // lost.
-      if earlier.finding == finding { return http.json_of(200, batches.view(state, id, batch)) }
+      if earlier.finding == finding { return http.json_of(200, views.of_batch(state, id, batch)) }
       access.check_may_change(inspector, earlier)
     }
 
@@ -147,7 +123,7 @@ fn mark_row(
       marked_at: tx.now,
     })
 
-    http.json_of(200, batches.view(state, id, batch))
+    http.json_of(200, views.of_batch(state, id, batch))
   })
 }
 

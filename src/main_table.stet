@@ -6,6 +6,7 @@ import ./access { Inspector }
 import ./paging { Listing, Wanted }
 import ./row { Row, Value }
 import ./state { database, ImportedRow, Original, RowKey, State }
+import ./views { RowView }
 
 pub fn add_routes(edit router: http.Router<Text>) { router.read("GET /table", list) }
 
@@ -101,30 +102,20 @@ pub spec fn is_missing(state: State, key: RowKey, supplier_id: Str, original: Or
     }
 }
 
-data RowView is Json {
-  position: Int,
-  supplier: Text,
-  batch: Text,
-  row: Int,
-  reference: Text,
-  typist: Text,
-  values: Map<Text, Text>,
-}
+data TableRow is Json { position: Int, supplier: Text, batch: Text, row: Int, corrected: RowView }
 
 // A reader who has the rows up to some position can ask for just those after it.
 data Since is http.Query { after: Int = 0 }
 
-fn list(_: Inspector, request: Request, since: Since, wanted: Wanted) -> Listing<RowView> {
+fn list(_: Inspector, request: Request, since: Since, wanted: Wanted) -> Listing<TableRow> {
   database.read(request, state => {
     rows = state.main_table.all_by(it => it.position).after(since.after)
-    page = rows.page(wanted.from, wanted.limit, ((id, number), imported) => RowView {
+    page = rows.page(wanted.from, wanted.limit, ((id, number), imported) => TableRow {
       position: imported.position,
       supplier: imported.supplier,
       batch: id,
       row: number,
-      reference: imported.row.reference,
-      typist: imported.row.typist,
-      values: row.named(state.table_row((id, number), imported).values, state.columns),
+      corrected: views.of_row(state.table_row((id, number), imported), state.columns),
     })
 
     paging.listing(page)

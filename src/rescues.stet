@@ -5,7 +5,6 @@ import server/http { Request, Response, SignedIn }
 import server/verbs { Verbs }
 import ./access { Inspector, Manager }
 import ./batches
-import ./inspections { MarkView }
 import ./known_errors
 import ./main_table
 import ./mark { Mark, Report }
@@ -13,6 +12,7 @@ import ./paging { Listing, Wanted }
 import ./rescue { Phase, Rescue }
 import ./row { RowNumber }
 import ./state { database, freeing_keeps_originals, MarkKey, Original, RowKey, State }
+import ./views { MarkView, RowView }
 
 pub fn add_routes(edit router: http.Router<Text>) {
   router.read("GET /batches/:id/rescue", list_rows)
@@ -41,7 +41,7 @@ fn start(manager: Manager, request: Request, id: Str) -> Response {
       save_start(edit state, batch.supplier, id)
     }
 
-    http.json_of(200, batches.view(state, id, batch))
+    http.json_of(200, views.of_batch(state, id, batch))
   })
 }
 
@@ -158,13 +158,7 @@ fn check_not_over(phase: Phase) {
   }
 }
 
-pub data CheckedRow is Json {
-  row: Int,
-  reference: Text,
-  typist: Text,
-  values: Map<Text, Text>,
-  mark: MarkView?,
-}
+pub data CheckedRow is Json { row: Int, typed: RowView, mark: MarkView? }
 
 pub data Filter is http.Query { unmarked: Bool = false }
 
@@ -191,11 +185,8 @@ pub fn rows_for(
     if filter.unmarked and state.rescue_marks.has(key) { return none }
     CheckedRow {
       row: key.1,
-      reference: typed.reference,
-      typist: typed.typist,
-      values: row.named(typed.values, state.columns),
-      mark: state.rescue_mark(key)
-        .map(made => inspections.mark_view(made, typed.values, state.columns)),
+      typed: views.of_row(typed, state.columns),
+      mark: state.rescue_mark(key).map(made => views.of_mark(made, typed.values, state.columns)),
     }
   })
 
@@ -224,7 +215,7 @@ fn mark_row(
       state.rescue_marks.put((id, number), :made(made))
     }
 
-    http.json_of(200, batches.view(state, id, batch))
+    http.json_of(200, views.of_batch(state, id, batch))
   })
 }
 
@@ -248,7 +239,7 @@ fn end(manager: Manager, request: Request, id: Str, ending: Ending) -> Response 
       save_ending(edit state, batch.supplier, id, ending)
     }
 
-    http.json_of(200, batches.view(state, id, batch))
+    http.json_of(200, views.of_batch(state, id, batch))
   })
 }
 

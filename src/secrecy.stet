@@ -3,15 +3,16 @@
 import error
 import server/http { SignedIn }
 import ./batch { Batch }
-import ./batches { BatchView, RowView }
+import ./batches
 import ./inspection { Inspection, Marks }
-import ./inspections { SampledRow }
+import ./inspections
 import ./mark { Mark }
-import ./paging { Listing, Wanted }
+import ./paging { Wanted }
 import ./rescues
 import ./role { Role }
-import ./state { RowKey, State }
+import ./state { State }
 import ./typists
+import ./views
 
 // A supplier may know the plan, which sample is being marked, and how many rows are marked and
 // wrong.
@@ -28,8 +29,8 @@ fn counts(marks: Marks) -> (Int, Int) { (marks.size, marks.count((_, is_wrong) =
 pub proof fn views_agree(state: State, id: Str, found: Batch, other: Inspection) {
   require found.stage is :drawn(begun) and looks_the_same(begun, other)
   claim identical(
-    batches.view(state, id, found),
-    batches.view(state, id, Batch { ..found, stage: :drawn(other) }),
+    views.of_batch(state, id, found),
+    views.of_batch(state, id, Batch { ..found, stage: :drawn(other) }),
   )
 }
 
