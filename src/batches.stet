@@ -6,7 +6,6 @@ import server/slots
 import server/verbs { Verbs }
 import ./access { Supplier }
 import ./batch { Batch, Status }
-import ./known_errors
 import ./paging { Listing, Wanted }
 import ./rescue { Phase }
 import ./role { Role }
@@ -292,7 +291,7 @@ pub fn free_originals(edit state: State, supplier_id: Str, id: Str) {
 // Returns the rows as they're stored. Fails if one is malformed or has a known error.
 fn admitted(state: State, supplier_id: Str, sent: SentRows) -> List<Row> {
   rows = row.from_sent(sent, state.columns)
-  known_errors.enforce(state, supplier_id, rows)
+  state.check_known_errors(supplier_id, rows)
   rows
 }
 

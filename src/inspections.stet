@@ -8,8 +8,8 @@ import ./access { Inspector }
 import ./batch { Batch }
 import ./batches
 import ./draw { Draw, Round }
+import ./ending
 import ./inspection { Inspection }
-import ./known_errors
 import ./main_table
 import ./mark { Mark, Report }
 import ./paging { Listing, Wanted }
@@ -139,7 +139,7 @@ fn save_mark(edit state: State, id: Str, batch: Batch, number: RowNumber, made: 
 
   claim state.batches.row(id) is some(saved) and identical(saved, batch)
   claim state.marks.row((id, number)) == some(made)
-  claim state.has_errors_from(old state, id, :sample)
+  claim state.lists_marks_of(old state, id, :sample)
 
   state.batches.put(id, batch)
   state.marks.put((id, number), made)
@@ -155,7 +155,7 @@ fn save_mark(edit state: State, id: Str, batch: Batch, number: RowNumber, made: 
       :rejected => batches.free_originals(edit state, batch.supplier, id)
     }
 
-    known_errors.leave(edit state, id, :sample)
+    ending.list_marks(edit state, id, :sample)
   }
 
   // These are the rows that stop holding their originals, and so the ones that were just freed.

@@ -1,119 +1,89 @@
-// How known errors are left by a verdict or a rescue, enforced on later rows, and waived.
-import error
-import json { Json }
-import server/http { Request, Response }
-import server/verbs { Verbs }
-import ./access { Manager }
-import ./row { Row, SentName }
-import ./state { database, MarkKey, Original, RowKey, Source, State }
+// Which marks add a known error, which overrule the earlier ones, and which carry over to a rescue.
+// An original's known errors are stored as a list of marks, and objection.stet compares a later row
+// with those.
+part of state
 
-pub fn add_routes(edit router: http.Router<Text>) {
-  router.write("POST /suppliers/:id/waivers", waive)
+// What a mark does to its original's known errors.
+pub type Effect = adds | overrules | overrules_and_adds
+
+// A mark only has an effect once its inspection or its rescue has ended. Corrections that reach the
+// main table have none, since there's no need to hold a later row to them.
+table effect_of(ending: Ending, outcome: Outcome) -> Effect? {
+  _                      | :no_original => :adds
+  :accepted or :imported | _            => none
+  :rejected              | :wrong       => :adds
+  :rejected              | :correct     => none
+  :abandoned             | :wrong       => :overrules_and_adds
+  :abandoned             | :correct     => :overrules
 }
 
-// Adds the known errors of a batch that has just got its verdict, or whose rescue has just ended.
-pub fn leave(edit state: State, id: Str, source: Source) {
-  claim identical(state, State { ..old state, known_errors: state.known_errors })
-  claim every row: RowKey {
-    if row.0 == id and state.error_left_by(MarkKey { row, source }) is some(original) {
-      state.errors_of(original).has(MarkKey { row, source })
-        or (old state).has_nothing_to_overrule(MarkKey { row, source }, original)
-    }
+// Returns the effect of a saved mark. One that a rescue only carried over has none there.
+pub fn State.effect_at(self, key: MarkKey) -> Effect? {
+  ending = try @ending_of(key.row.0, key.source)
+  outcome = match key.source {
+    :sample => try @marks.read(key.row, made => made.finding.outcome())
+    :rescue => try (try @rescue_marks.read(key.row, checked => checked.outcome_if_made()))
   }
 
-  claim if state.references_differ() {
-    every original: Original {
-      state.known_errors.row(original) == (old state).known_errors.row(original)
-        or any row: RowKey {
-          row.0 == id and has_gained(old state, state, original, MarkKey { row, source })
-        }
-    }
-  }
+  effect_of(ending, outcome)
+}
 
-  claim if state.references_differ() {
-    every row: RowKey {
-      if row.0 == id { is_latest(state, MarkKey { row, source }) }
-    }
-  }
+// Returns whether a mark with this effect goes on the original's list. One that only overrules is
+// left off if there's no list, or every later upload of its row would have to read it.
+pub fn State.would_list(self, effect: Effect, original: Original) -> Bool {
+  effect is not :overrules or @known_errors.has(original)
+}
 
-  rows = state.marked_rows(id, source)
-  prove every row in rows { row.0 == id }
-  prove every row: RowKey {
-    if row.0 == id and state.error_left_by(MarkKey { row, source }) is not none { rows.has(row) }
-  }
+pub fn State.listed_marks(self, original: Original) -> List<MarkKey> {
+  @known_errors.get(original) else []
+}
 
-  for done, row in rows {
-    invariant every original: Original {
-      if (old state).known_errors.has(original) { state.known_errors.has(original) }
-    }
+fn State.read_listed(self, key: MarkKey) -> ListedMark {
+  typed = @rows.get(key.row)?.values else panic("a frozen batch keeps its rows")
+  finding = @finding_of(key) else panic("a mark is never removed")
 
-    invariant if state.references_differ() {
-      every earlier in rows[..done] { is_latest(state, MarkKey { row: earlier, source }) }
-    }
+  // An import lists nothing that an abandonment wouldn't, so this needn't read how a rescue ended.
+  overrules = key.source is :rescue
+    and effect_of(:abandoned, finding.outcome()) is some(:overrules | :overrules_and_adds)
+  ListedMark { typed, finding, overrules }
+}
 
-    invariant if state.references_differ() {
-      every original: Original {
-        state.known_errors.row(original) == (old state).known_errors.row(original)
-          or any earlier in rows[..done] {
-            has_gained(old state, state, original, MarkKey { row: earlier, source })
-          }
-      }
-    }
-
-    invariant every earlier in rows[..done] {
-      if state.error_left_by(MarkKey { row: earlier, source }) is some(original) {
-        state.errors_of(original).has(MarkKey { row: earlier, source })
-          or (old state).has_nothing_to_overrule(MarkKey { row: earlier, source }, original)
-      }
-    }
-
-    key = MarkKey { row, source }
-    original = state.error_left_by(key) else continue
-    if state.has_nothing_to_overrule(key, original) { continue }
-
-    // No earlier row has this original, so nothing has been added to it yet.
-    prove every earlier in rows[..done] { earlier.0 == row.0 and earlier.1 != row.1 }
-    prove if state.references_differ() {
-      every earlier in rows[..done] {
-        state.error_left_by(MarkKey { row: earlier, source }) != some(original)
-      }
-    }
-
-    prove if state.references_differ() {
-      state.known_errors.row(original) == (old state).known_errors.row(original)
-    }
-
-    state.known_errors.put(original, state.errors_of(original) + [key])
+fn State.finding_of(self, key: MarkKey) -> Finding? {
+  match key.source {
+    :sample => @marks.get(key.row)?.finding
+    :rescue => @rescue_mark(key.row)?.finding
   }
 }
 
-// Whether the mark leaves a known error for this original, and that's the only one that was added.
-pub spec fn has_gained(before: State, after: State, original: Original, key: MarkKey) -> Bool {
-  before.error_left_by(key) == some(original)
-    and after.known_errors.row(original) is some(keys)
-    and keys == before.errors_of(original) + [key]
+// Returns false if the original has no listed marks, or they leave nothing to hold a row to.
+pub fn State.any_error_stands(self, original: Original) -> Bool {
+  objection.any_error_stands(@listed_marks(original).map(key => @read_listed(key)))
 }
 
-// Whether the mark comes last in its original's known errors, if it belongs there and there are
-// any.
-pub spec fn is_latest(state: State, key: MarkKey) -> Bool {
-  if state.error_left_by(key) is some(original) and state.known_errors.row(original) is some(keys) {
-    keys.last() == some(key)
-  }
+// Returns why the supplier's known errors rule this row out, if they do.
+pub fn State.objection_to(self, supplier_id: Str, sent: Row) -> Objection? {
+  // A row that a rescue found wrong can't come back as it was, whatever its sample found.
+  claim if @was_faulted_by_rescue(supplier_id, sent) { result is not none }
+
+  // A row that a rescue found right can come back, whatever was known before.
+  claim if @was_cleared_by_rescue(supplier_id, sent) { result is none }
+
+  keys = try @known_errors.get((supplier_id, sent.reference))
+  objection.find(keys.map(key => @read_listed(key)), sent.values)
 }
 
 // Fails with 409 for the first row that goes against one of the supplier's known errors.
-pub fn enforce(state: State, supplier_id: Str, rows: [Row]) {
-  claim succeeds == every typed in rows { state.objection_to(supplier_id, typed) is none }
+pub fn State.check_known_errors(self, supplier_id: Str, rows: [Row]) {
+  claim succeeds == every typed in rows { @objection_to(supplier_id, typed) is none }
 
-  for at, typed in rows { enforce_at(state, supplier_id, at, typed) }
+  for at, typed in rows { @check_known_errors_at(supplier_id, at, typed) }
 }
 
 // The same for one row, which the refusal names as `rows[at]`.
-pub fn enforce_at(state: State, supplier_id: Str, at: Int, typed: Row) {
-  claim succeeds == (state.objection_to(supplier_id, typed) is none)
+pub fn State.check_known_errors_at(self, supplier_id: Str, at: Int, typed: Row) {
+  claim succeeds == (@objection_to(supplier_id, typed) is none)
 
-  (reason, field): (error.Sentence, Str) = match state.objection_to(supplier_id, typed) {
+  (reason, field): (error.Sentence, Str) = match @objection_to(supplier_id, typed) {
     none => return
     some(:no_original) => ("was found to have no original", "reference")
     some(:uncorrected) => ("must have the corrections that an inspector made", "values")
@@ -122,12 +92,25 @@ pub fn enforce_at(state: State, supplier_id: Str, at: Int, typed: Row) {
   fail error.with_field(error.conflict(reason, code: "known_error"), "rows[{at}].{field}")
 }
 
-data Waiver is Json { reference: SentName }
+// Returns the outcome of the sample's mark on this row, if a rescue that starts now carries it
+// over. A `correct` mark always carries over, and an error does while it's still a known error.
+pub fn State.carried_outcome(self, key: RowKey) -> Outcome? {
+  outcome = try @marks.read(key, made => made.finding.outcome())
+  if outcome is :correct { return outcome }
+  original = try @original_of(key)
+  keys = @listed_marks(original)
 
-fn waive(manager: Manager, request: Request, id: Str, sent: Waiver) -> Response {
-  database.write(request, manager, (state, _) => {
-    if not state.has_known_errors((id, sent.reference)) { fail error.not_found() }
-    state.known_errors.remove((id, sent.reference))
-    http.empty(204)
-  })
+  // It's no longer a known error after a waiver, or once a rescue has found the row right as typed.
+  at = try keys.find(MarkKey { row: key, source: :sample })
+  is_overruled = keys[at..].any(later => later.source is :rescue)
+    and @objection_to(original.0, try @rows.get(key)) is none
+  if is_overruled { none } else { outcome }
+}
+
+// Returns the row with any corrections that a rescue would carry over, or none if it would carry
+// `no_original`.
+pub fn State.carried_row(self, key: RowKey) -> Row? {
+  typed = try @rows.get(key)
+  if @carried_outcome(key) is none { return typed }
+  try @marks.read(key, made => made.finding.applied_to(typed))
 }

@@ -14,7 +14,7 @@ import ./accounts
 import ./batches
 import ./draw { Draw }
 import ./inspections
-import ./known_errors
+import ./waiver_routes
 import ./main_table
 import ./rescues
 import ./role { Role }
@@ -38,7 +38,7 @@ fn add_routes(edit router: http.Router<Text>) {
   inspections.add_routes(edit router)
   rescues.add_routes(edit router)
   typists.add_routes(edit router)
-  known_errors.add_routes(edit router)
+  waiver_routes.add_routes(edit router)
   main_table.add_routes(edit router)
   suppliers.add_routes(edit router)
   router.health("/healthz", () => true)

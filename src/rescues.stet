@@ -5,7 +5,7 @@ import server/http { Request, Response, SignedIn }
 import server/verbs { Verbs }
 import ./access { Inspector, Manager }
 import ./batches
-import ./known_errors
+import ./ending
 import ./main_table
 import ./mark { Mark, Report }
 import ./paging { Listing, Wanted }
@@ -52,7 +52,7 @@ fn save_start(edit state: State, supplier_id: Str, id: Str) {
     state.originals_cover_rows() and state.originals_have_rows()
   }
 
-  check_known_errors(state, supplier_id, id)
+  check_carried_rows(state, supplier_id, id)
   carry_marks(edit state, id)
   take_back_originals(edit state, supplier_id, id)
   state.rescues.insert(id, Rescue { supplier: supplier_id })
@@ -67,7 +67,7 @@ fn save_start(edit state: State, supplier_id: Str, id: Str) {
 }
 
 // Fails with 409 for the first row that goes against a known error, even with its corrections.
-fn check_known_errors(state: State, supplier_id: Str, id: Str) {
+fn check_carried_rows(state: State, supplier_id: Str, id: Str) {
   claim if succeeds {
     every key: RowKey {
       if key.0 == id and state.carried_row(key) is some(corrected) {
@@ -78,7 +78,7 @@ fn check_known_errors(state: State, supplier_id: Str, id: Str) {
 
   keys = state.rows.keys_in(:under(id))
   for at, key in keys {
-    known_errors.enforce_at(state, supplier_id, at, state.carried_row(key) else continue)
+    state.check_known_errors_at(supplier_id, at, state.carried_row(key) else continue)
   }
 }
 
@@ -227,16 +227,16 @@ fn abandon(manager: Manager, request: Request, id: Str) -> Response {
   end(manager, request, id, :abandoned)
 }
 
-type Ending = Phase where it is not :checking
+type LastPhase = Phase where it is not :checking
 
 // Ending it the same way again changes nothing.
-fn end(manager: Manager, request: Request, id: Str, ending: Ending) -> Response {
+fn end(manager: Manager, request: Request, id: Str, last_phase: LastPhase) -> Response {
   database.write(request, manager, (state, _) => {
     batch = access.find_any_batch(state, manager, id)
     phase = phase_of(state, id)
-    if phase != ending {
+    if phase != last_phase {
       check_not_over(phase)
-      save_ending(edit state, batch.supplier, id, ending)
+      save_ending(edit state, batch.supplier, id, last_phase)
     }
 
     http.json_of(200, views.of_batch(state, id, batch))
@@ -244,7 +244,7 @@ fn end(manager: Manager, request: Request, id: Str, ending: Ending) -> Response 
 }
 
 // Ends a rescue that's being checked, and carries that out in the same change.
-fn save_ending(edit state: State, supplier_id: Str, id: Str, ending: Ending) {
+fn save_ending(edit state: State, supplier_id: Str, id: Str, last_phase: LastPhase) {
   proved require state.is_checking(id)
     and state.batches.row(id) is some(found)
     and found.supplier == supplier_id
@@ -252,28 +252,28 @@ fn save_ending(edit state: State, supplier_id: Str, id: Str, ending: Ending) {
     state.originals_cover_rows() and state.originals_have_rows()
   }
 
-  claim if succeeds { state.has_errors_from(old state, id, :rescue) }
-  claim if succeeds and ending is :abandoned and (old state).is_consistent() {
+  claim if succeeds { state.lists_marks_of(old state, id, :rescue) }
+  claim if succeeds and last_phase is :abandoned and (old state).is_consistent() {
     state.has_cleared_rows(supplier_id, id)
   }
 
-  if ending is :imported
+  if last_phase is :imported
       and not state.rows.keys_in(:under(id)).all(key => state.rescue_marks.has(key)) {
     fail error.conflict("some of the batch's rows have no mark", code: "unmarked")
   }
 
-  _ = state.rescues.update(id, found => { found.phase = ending })
-  if ending is :imported {
+  _ = state.rescues.update(id, found => { found.phase = last_phase })
+  if last_phase is :imported {
     main_table.import_batch(edit state, supplier_id, id)
   } else {
     batches.free_originals(edit state, supplier_id, id)
   }
 
-  known_errors.leave(edit state, id, :rescue)
-  prove if ending is :abandoned and (old state).is_consistent() {
+  ending.list_marks(edit state, id, :rescue)
+  prove if last_phase is :abandoned and (old state).is_consistent() {
     every key: RowKey {
       if key.0 == id and state.rechecked_row(key) is some(marked) {
-        known_errors.is_latest(state, MarkKey { row: key, source: :rescue })
+        ending.is_latest(state, MarkKey { row: key, source: :rescue })
           and (state.known_errors.row((supplier_id, marked.reference)) is none
             or state.was_cleared_by_rescue(supplier_id, marked))
       }
@@ -286,7 +286,7 @@ fn save_ending(edit state: State, supplier_id: Str, id: Str, ending: Ending) {
       every original: Original {
         ((old state).holds(key, original) and not state.holds(key, original))
           == (key.0 == id
-            and if ending is :imported {
+            and if last_phase is :imported {
               main_table.is_missing(state, key, supplier_id, original)
             } else {
               state.refers_to(key, supplier_id, original)

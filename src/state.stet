@@ -1,12 +1,13 @@
 // The stored data, and the rules that every change to it has to pass.
-part consistency, rescued
+part consistency, known_error_proofs, known_errors
 
+import error
 import server/saved_state { Tx }
 import server/store
 import ./batch { Batch }
 import ./draw { Draw }
 import ./inspection { Marks, Verdict }
-import ./known_error { KnownError, Objection }
+import ./objection { ListedMark, Objection }
 import ./mark { Finding, Mark, Outcome }
 import ./plan { Tolerance }
 import ./record { Record }
@@ -25,6 +26,26 @@ pub data MarkKey { row: RowKey, source: Source }
 pub MarkKey is store.Row {
   version = 2
   fn upgrade(take old: RowKey) -> MarkKey { MarkKey { row: old, source: :sample } }
+}
+
+// How a batch's inspection or its rescue can end. `imports` is whether its rows join the main
+// table.
+pub table Ending | source: Source | imports: Bool {
+  accepted       | :sample        | true
+  rejected       | :sample        | false
+  imported       | :rescue        | true
+  abandoned      | :rescue        | false
+}
+
+pub table Ending.of_verdict(verdict: Verdict) -> Ending {
+  :accepted => :accepted
+  :rejected => :rejected
+}
+
+pub table Ending.of_phase(phase: Phase) -> Ending? {
+  :checking  => none
+  :imported  => :imported
+  :abandoned => :abandoned
 }
 
 // An original is named by a supplier's id and their reference to it.
@@ -135,6 +156,49 @@ fn State.counts_as_wrong(self, key: RowKey) -> Bool? {
   if found.stage is :drawn(inspection) { inspection.is_wrong(key.1) } else { none }
 }
 
+pub fn State.phase_of(self, id: Str) -> Phase? { @rescues.read(id, found => found.phase) }
+
+pub fn State.is_checking(self, id: Str) -> Bool { @phase_of(id) is some(:checking) }
+
+pub fn State.is_rejected(self, id: Str, supplier_id: Str) -> Bool {
+  @batches.read(id, found => found.status() is :rejected and found.supplier == supplier_id)
+    else false
+}
+
+fn starts_rescue(before: State, after: State, id: Str) -> Bool {
+  not before.rescues.has(id) and after.rescues.has(id)
+}
+
+// Unlike `rescue_mark`, this doesn't copy the corrections.
+pub fn State.rescue_outcome(self, key: RowKey) -> Outcome? {
+  @rescue_marks.read(key, checked => checked.outcome())
+}
+
+// Returns the mark that the row has in its batch's rescue, whether it was carried or made there.
+pub fn State.rescue_mark(self, key: RowKey) -> Mark? {
+  match try @rescue_marks.get(key) {
+    :carried(_) => @marks.get(key) else panic("a mark is never removed")
+    :made(made) => made
+  }
+}
+
+// Returns the row with its rescue's corrections, or none if it's unmarked or has no original.
+pub fn State.rescued_row(self, key: RowKey) -> Row? {
+  typed = try @rows.get(key)
+  (try @rescue_mark(key)).finding.applied_to(typed)
+}
+
+// The same, but none if its mark was only carried.
+pub fn State.rechecked_row(self, key: RowKey) -> Row? {
+  :made(made) = try @rescue_marks.get(key) else return none
+  made.finding.applied_to(try @rows.get(key))
+}
+
+pub fn State.original_of(self, key: RowKey) -> Original? {
+  supplier_id = try @batches.read(key.0, found => copy found.supplier)
+  @rows.read(key, typed => (supplier_id, copy typed.reference))
+}
+
 // Returns whether `later` drops none of the counts in `earlier`, and has a saved mark for each one
 // that it adds or changes.
 fn State.has_marks_for(self, id: Str, earlier: Marks, later: Marks) -> Bool {
@@ -179,15 +243,11 @@ fn State.is_whole(self, id: Str) -> Bool {
   not @belongs_in_table(id) or @rows.keys_in(:under(id)).all(key => @is_imported(key))
 }
 
-pub fn State.errors_of(self, original: Original) -> List<MarkKey> {
-  @known_errors.get(original) else []
-}
-
 // Returns how the batch's inspection or its rescue ended, if it has.
-pub fn State.ending_of(self, id: Str, source: Source) -> Verdict? {
+pub fn State.ending_of(self, id: Str, source: Source) -> Ending? {
   match source {
-    :sample => try @batches.read(id, found => found.verdict())
-    :rescue => (try @phase_of(id)).ending()
+    :sample => Ending.of_verdict(try (try @batches.read(id, found => found.verdict())))
+    :rescue => Ending.of_phase(try @phase_of(id))
   }
 }
 
@@ -199,68 +259,26 @@ pub fn State.marked_rows(self, id: Str, source: Source) -> List<RowKey> {
   }
 }
 
-// Returns the original whose known errors this mark adds to or overrules, if it does. That's so for
-// every mark that was made in an abandoned rescue, and for none that was only carried.
-pub fn State.error_left_by(self, key: MarkKey) -> Original? {
-  ending = try @ending_of(key.row.0, key.source)
-  is_left = match key.source {
-    :sample => @marks.read(key.row, made => known_error.is_left_by(ending, made.finding))
-    :rescue => @rescue_marks.read(key.row, checked => {
-      checked is :made(made)
-        and (ending is :rejected or known_error.is_left_by(ending, made.finding))
-    })
-  }
-
-  if not try is_left { return none }
-  supplier_id = try @batches.read(key.row.0, found => copy found.supplier)
-  @rows.read(key.row, typed => (supplier_id, copy typed.reference))
-}
-
-// Returns whether this is a rescue's `correct` mark with no known errors to overrule. It isn't
-// listed, or every later upload of its row would have to read it.
-pub fn State.has_nothing_to_overrule(self, key: MarkKey, original: Original) -> Bool {
-  key.source is :rescue
-    and @rescue_outcome(key.row) is some(:correct)
-    and not @known_errors.has(original)
-}
-
-// Returns whether each known error that the batch's inspection or its rescue leaves is listed.
-pub fn State.has_errors_from(self, before: State, id: Str, source: Source) -> Bool {
+// Returns whether each mark that the end of the batch's inspection or its rescue should list is
+// listed. `before` is from before that end.
+pub fn State.lists_marks_of(self, before: State, id: Str, source: Source) -> Bool {
   @ending_of(id, source) is none or @marked_rows(id, source).all(row => {
     key = MarkKey { row, source }
-    original = @error_left_by(key) else return true
-    @errors_of(original).has(key) or before.has_nothing_to_overrule(key, original)
+    effect = @effect_at(key) else return true
+    original = @original_of(row) else return true
+    @listed_marks(original).has(key) or not before.would_list(effect, original)
   })
 }
 
-fn State.finding_of(self, key: MarkKey) -> Finding? {
-  match key.source {
-    :sample => @marks.get(key.row)?.finding
-    :rescue => @rescue_mark(key.row)?.finding
+// Returns whether each row that was marked during the rescue passes the known errors, as marked.
+pub fn State.honors_rescue(self, supplier_id: Str, id: Str) -> Bool {
+  claim if @has_cleared_rows(supplier_id, id) { result }
+
+  for key in @rescue_marks.keys_in(:under(id)) {
+    if @objection_to(supplier_id, @rechecked_row(key) else continue) is not none { return false }
   }
-}
 
-fn State.known_error_at(self, key: MarkKey) -> KnownError {
-  typed = @rows.get(key.row)?.values else panic("a frozen batch keeps its rows")
-  finding = @finding_of(key) else panic("a mark is never removed")
-  overrules = key.source is :rescue and finding is not :no_original
-  KnownError { typed, finding, overrules }
-}
-
-pub fn State.has_known_errors(self, original: Original) -> Bool {
-  known_error.any_stands(@errors_of(original).map(key => @known_error_at(key)))
-}
-
-// Returns why the supplier's known errors rule this row out, if they do.
-pub fn State.objection_to(self, supplier_id: Str, sent: Row) -> Objection? {
-  // A row that a rescue found wrong can't come back as it was, whatever its sample found.
-  claim if @was_faulted_by_rescue(supplier_id, sent) { result is not none }
-
-  // A row that a rescue found right can come back, whatever was known before.
-  claim if @was_cleared_by_rescue(supplier_id, sent) { result is none }
-
-  keys = try @known_errors.get((supplier_id, sent.reference))
-  known_error.objection(keys.map(key => @known_error_at(key)), sent.values)
+  true
 }
 
 // What a supplier's batches that have no verdict yet may hold between them.
@@ -490,11 +508,11 @@ pub State is saved_state.Stored {
 
     are_left = batches.all_changes(
       before.batches,
-      (id, _, _) => after.has_errors_from(before, id, :sample),
+      (id, _, _) => after.lists_marks_of(before, id, :sample),
     )
       and rescues.all_changes(
         before.rescues,
-        (id, _, _) => after.has_errors_from(before, id, :rescue),
+        (id, _, _) => after.lists_marks_of(before, id, :rescue),
       )
     kept_are_left = tx.keeps_rule("each verdict and rescue leaves its known errors", are_left)
     proved require kept_are_left
@@ -502,9 +520,10 @@ pub State is saved_state.Stored {
     are_found = known_errors.all_changes(before.known_errors, (original, _, later) => {
       keys = later else return true
       key = keys.last() else return false
-      keys == before.errors_of(original) + [key]
+      keys == before.listed_marks(original) + [key]
         and before.ending_of(key.row.0, key.source) is none
-        and after.error_left_by(key) == some(original)
+        and after.effect_at(key) is not none
+        and after.original_of(key.row) == some(original)
     })
 
     tx.guard_rule(
