@@ -6,6 +6,7 @@ import server/slots
 import server/verbs { Verbs }
 import ./access { Supplier }
 import ./batch { Batch, Status }
+import ./originals
 import ./paging { Listing, Wanted }
 import ./rescue { Phase }
 import ./role { Role }
@@ -245,10 +246,10 @@ fn remove_rows(edit state: State, supplier_id: Str, id: Str) {
     }
   }
 
-  free_originals(edit state, supplier_id, id)
+  keys = state.rows.keys_in(:under(id))
+  originals.free(edit state, supplier_id, keys)
 
   // `remove_range` would unpack each row again, to return it.
-  keys = state.rows.keys_in(:under(id))
   for key in keys {
     invariant every other: RowKey {
       identical(state.rows.row(other), (old state).rows.row(other))
@@ -256,35 +257,6 @@ fn remove_rows(edit state: State, supplier_id: Str, id: Str) {
     }
 
     state.rows.remove(key)
-  }
-}
-
-// Frees all of a batch's references for the supplier's other batches.
-pub fn free_originals(edit state: State, supplier_id: Str, id: Str) {
-  claim identical(state, State { ..old state, originals: state.originals })
-  claim every original: Original {
-    every key: RowKey {
-      if key.0 == id and state.refers_to(key, supplier_id, original) {
-        state.originals.row(original) is none
-      }
-    }
-  }
-
-  claim every original: Original {
-    state.originals.row(original) == (old state).originals.row(original)
-      or any key: RowKey { key.0 == id and state.refers_to(key, supplier_id, original) }
-  }
-
-  keys = state.rows.keys_in(:under(id))
-  for done, key in keys {
-    invariant every earlier in keys[..done] {
-      every original: Original {
-        if state.refers_to(earlier, supplier_id, original) { state.originals.row(original) is none }
-      }
-    }
-
-    typed = state.rows.get(key) else panic("the key was just listed")
-    state.originals.remove((supplier_id, typed.reference))
   }
 }
 
@@ -298,6 +270,7 @@ fn admitted(state: State, supplier_id: Str, sent: SentRows) -> List<Row> {
 fn save_rows(edit state: State, supplier_id: Str, id: Str, rows: [Row]) {
   proved require every typed in rows { typed.values.size == state.columns.size }
 
+  originals.reserve(edit state, supplier_id, id, rows.map(typed => typed.reference))
   for at, typed in rows {
     invariant every key: RowKey {
       if key.0 == id and 1 <= key.1 <= at {
@@ -307,36 +280,6 @@ fn save_rows(edit state: State, supplier_id: Str, id: Str, rows: [Row]) {
       }
     }
 
-    invariant every key: RowKey {
-      every original: Original {
-        if key.0 == id and 1 <= key.1 <= at and state.refers_to(key, supplier_id, original) {
-          (old state).originals.row(original) is none and state.originals.row(original) == some(id)
-        }
-      }
-    }
-
-    invariant every original: Original {
-      state.originals.row(original) == (old state).originals.row(original) or any key: RowKey {
-        key.0 == id and 1 <= key.1 <= at and state.refers_to(key, supplier_id, original)
-      }
-    }
-
-    take_original(edit state, supplier_id, id, at, typed.reference)
     state.rows.insert((id, at + 1), typed)
   }
-}
-
-// Lists a reference as the batch's. Fails with 409, which names `rows[at]`, unless it's free.
-pub fn take_original(edit state: State, supplier_id: Str, id: Str, at: Int, reference: Str) {
-  if state.originals.get((supplier_id, reference)) is some(holder) {
-    problem = if holder == id {
-      error.conflict("is repeated in this batch", code: "duplicate_reference")
-    } else {
-      error.conflict("is in another of your batches", code: "duplicate_reference")
-    }
-
-    fail error.with_field(problem, "rows[{at}].reference")
-  }
-
-  state.originals.insert((supplier_id, reference), id)
 }

@@ -117,33 +117,59 @@ pub spec fn State.references_differ(self) -> Bool {
   }
 }
 
+// Until the end of its inspection or its rescue, each of the batch's rows holds its original.
+pub spec fn State.held_before_ending(self, id: Str, key: RowKey, original: Original) -> Bool {
+  if key.0 == id {
+    @batches.row(id) is some(found) and @refers_to(key, found.supplier, original)
+  } else {
+    @holds(key, original)
+  }
+}
+
+// Whether the batch's ending is saved, but the originals are still listed as they were before it.
+pub spec fn State.is_about_to_free(self, id: Str, ending: Ending) -> Bool {
+  @references_differ()
+    and @rescues_are_of_rejections()
+    and @rescues.has(id) == (ending.source is :rescue)
+    and every key: RowKey {
+      every original: Original {
+        if @held_before_ending(id, key, original) { @originals.row(original) == some(key.0) }
+      }
+    }
+    and every original: Original {
+      if @originals.row(original) is some(holder) {
+        any key: RowKey { key.0 == holder and @held_before_ending(id, key, original) }
+      }
+    }
+}
+
 // Whether `after` has the same rows, and has freed just the originals of those that stopped holding
-// them, as a verdict or a rescue's end does.
-pub spec fn only_frees(before: State, after: State) -> Bool {
+// them at the batch's ending.
+pub spec fn only_frees(before: State, after: State, id: Str) -> Bool {
   identical(after.rows, before.rows)
     and every key: RowKey {
       every original: Original {
-        if after.holds(key, original) { before.holds(key, original) }
+        if after.holds(key, original) { before.held_before_ending(id, key, original) }
       }
     }
     and every key: RowKey {
       every original: Original {
-        if before.holds(key, original) and not after.holds(key, original) {
+        if before.held_before_ending(id, key, original) and not after.holds(key, original) {
           after.originals.row(original) is none
         }
       }
     }
     and every original: Original {
       after.originals.row(original) == before.originals.row(original) or any key: RowKey {
-        before.holds(key, original) and not after.holds(key, original)
+        before.held_before_ending(id, key, original) and not after.holds(key, original)
       }
     }
 }
 
-pub proof fn freeing_keeps_originals(before: State, after: State) {
-  require if before.is_consistent() { only_frees(before, after) }
-  claim if before.is_consistent() { after.originals_cover_rows() }
-  claim if before.is_consistent() { after.originals_have_rows() }
+pub proof fn freeing_keeps_originals(before: State, after: State, id: Str, ending: Ending) {
+  require if before.is_about_to_free(id, ending) { only_frees(before, after, id) }
+  claim if before.is_about_to_free(id, ending) { after.originals_cover_rows() }
+  claim if before.is_about_to_free(id, ending) { after.originals_have_rows() }
 }
 
 // No supplier's reference is in the main table twice.

@@ -1,9 +1,134 @@
 // What the end of an inspection or a rescue does to the other tables.
-import ./state { MarkKey, Original, RowKey, Source, State }
+import ./originals
+import ./row { Row, Value }
+import ./state {
+  Ending, freeing_keeps_originals, ImportedRow, MarkKey, Original, RowKey, Source, State,
+}
 
-// Lists the marks of a batch that has just got its verdict, or whose rescue has just ended, in
-// their originals' known errors.
-pub fn list_marks(edit state: State, id: Str, source: Source) {
+// Call this in the change that saves the ending, so that it's never left half done. The rows that
+// don't join the main table give up their references, so the supplier can rework them and send them
+// again.
+pub fn carry_out(edit state: State, supplier_id: Str, id: Str, ending: Ending) {
+  proved require state.ending_of(id, ending.source) == some(ending)
+    and state.batches.row(id) is some(found)
+    and found.supplier == supplier_id
+  claim if (old state).is_about_to_free(id, ending) {
+    state.originals_cover_rows() and state.originals_have_rows()
+  }
+
+  claim state.lists_marks_of(old state, id, ending.source)
+  claim if ending is :abandoned and state.references_differ() {
+    state.has_cleared_rows(supplier_id, id)
+  }
+
+  left_out = if ending.imports {
+    import_rows(edit state, supplier_id, id)
+  } else {
+    state.rows.keys_in(:under(id))
+  }
+
+  originals.free(edit state, supplier_id, left_out)
+  list_marks(edit state, id, ending.source)
+
+  prove if ending is :abandoned and state.references_differ() {
+    every key: RowKey {
+      if key.0 == id and state.rechecked_row(key) is some(marked) {
+        is_latest(state, MarkKey { row: key, source: :rescue })
+          and (state.known_errors.row((supplier_id, marked.reference)) is none
+            or state.was_cleared_by_rescue(supplier_id, marked))
+      }
+    }
+  }
+
+  // The rows that no longer hold their originals are just the ones that were freed.
+  prove if (old state).is_about_to_free(id, ending) {
+    every key: RowKey {
+      every original: Original {
+        ((old state).held_before_ending(id, key, original) and not state.holds(key, original))
+          == (left_out.has(key) and state.refers_to(key, supplier_id, original))
+      }
+    }
+  }
+
+  proof freeing_keeps_originals(old state, state, id, ending)
+}
+
+// Adds a batch's rows to the main table. Returns those that are left out for having no original.
+fn import_rows(edit state: State, supplier_id: Str, id: Str) -> List<RowKey> {
+  require state.belongs_in_table(id)
+  claim identical(state, State { ..old state, main_table: state.main_table })
+  claim every key: RowKey {
+    identical(state.main_table.row(key), (old state).main_table.row(key))
+      or (key.0 == id
+        and (old state).main_table.row(key) is none
+        and state.is_imported(key)
+        and state.main_table.row(key) is some(imported)
+        and imported.supplier == supplier_id)
+  }
+
+  claim every key: RowKey {
+    if key.0 == id and state.rows.row(key) is not none and (old state).main_table.row(key) is none {
+      state.is_imported(key)
+    }
+  }
+
+  claim every key: RowKey {
+    result.has(key) == (key.0 == id and state.rows.row(key) is not none and is_missing(state, key))
+  }
+
+  keys = state.rows.keys_in(:under(id))
+  var left_out = List<RowKey>()
+  for done, key in keys {
+    invariant every earlier in keys[..done] {
+      if (old state).main_table.row(earlier) is none { state.is_imported(earlier) }
+    }
+
+    invariant every other: RowKey {
+      left_out.has(other) == (keys[..done].has(other) and is_missing(state, other))
+    }
+
+    typed = state.rows.get(key) else panic("the key was just listed")
+    values = values_to_store(state, key, typed) else {
+      left_out.push(key)
+      continue
+    }
+
+    position = state.main_table.size() + 1
+    state.main_table.insert(key, ImportedRow {
+      position,
+      supplier: supplier_id,
+      row: Row { ..typed, values },
+    })
+  }
+
+  left_out
+}
+
+// Returns none if the row has no original.
+fn values_to_store(state: State, key: RowKey, typed: Row) -> List<Value>? {
+  if state.rescues.has(key.0) {
+    outcome = state.rescue_outcome(key) else panic("every row of an imported rescue is marked")
+    return if outcome is :no_original { none } else { some([]) }
+  }
+
+  match state.marks.get(key)?.finding {
+    none | some(:correct) => typed.values
+    some(:corrected(corrected)) => corrected
+    some(:no_original) => none
+  }
+}
+
+// Whether an inspector found that the row has no original.
+spec fn is_missing(state: State, key: RowKey) -> Bool {
+  if state.rescues.has(key.0) {
+    state.rescue_outcome(key) is some(:no_original)
+  } else {
+    state.marks.row(key)?.finding is some(:no_original)
+  }
+}
+
+// Lists the inspection's or the rescue's marks in their originals' known errors.
+fn list_marks(edit state: State, id: Str, source: Source) {
   claim identical(state, State { ..old state, known_errors: state.known_errors })
   claim every row: RowKey {
     if row.0 == id { is_listed(old state, state, MarkKey { row, source }) }
@@ -79,7 +204,7 @@ spec fn is_listed(before: State, after: State, key: MarkKey) -> Bool {
 }
 
 // Whether the mark has an effect on this original, and is the only one that was added to its list.
-pub spec fn has_gained(before: State, after: State, original: Original, key: MarkKey) -> Bool {
+spec fn has_gained(before: State, after: State, original: Original, key: MarkKey) -> Bool {
   before.effect_at(key) is not none
     and before.original_of(key.row) == some(original)
     and after.known_errors.row(original) is some(keys)
@@ -87,7 +212,7 @@ pub spec fn has_gained(before: State, after: State, original: Original, key: Mar
 }
 
 // Whether the mark comes last on its original's list, if it has an effect and there is a list.
-pub spec fn is_latest(state: State, key: MarkKey) -> Bool {
+spec fn is_latest(state: State, key: MarkKey) -> Bool {
   if state.effect_at(key) is not none
       and state.original_of(key.row) is some(original)
       and state.known_errors.row(original) is some(keys) {

@@ -8,14 +8,13 @@ import ./access { Inspector }
 import ./batch { Batch }
 import ./batches
 import ./draw { Draw, Round }
-import ./ending
+import ./ending { carry_out }
 import ./inspection { Inspection }
-import ./main_table
 import ./mark { Mark, Report }
 import ./paging { Listing, Wanted }
 import ./plan
 import ./row { Name, RowNumber }
-import ./state { database, freeing_keeps_originals, Original, RowKey, State }
+import ./state { database, Ending, State }
 import ./views { MarkView, RowView }
 
 pub fn add_routes(edit router: http.Router<Text>) {
@@ -148,29 +147,6 @@ fn save_mark(edit state: State, id: Str, batch: Batch, number: RowNumber, made: 
   }
 
   if batch.verdict() is some(verdict) {
-    match verdict {
-      :accepted => main_table.import_batch(edit state, batch.supplier, id)
-
-      // The supplier can rework the rows and send them as a new batch.
-      :rejected => batches.free_originals(edit state, batch.supplier, id)
-    }
-
-    ending.list_marks(edit state, id, :sample)
+    carry_out(edit state, batch.supplier, id, Ending.of_verdict(verdict))
   }
-
-  // These are the rows that stop holding their originals, and so the ones that were just freed.
-  prove if (old state).is_consistent() {
-    every key: RowKey {
-      every original: Original {
-        ((old state).holds(key, original) and not state.holds(key, original))
-          == (key.0 == id and match batch.verdict() {
-            none => false
-            some(:accepted) => main_table.is_missing(state, key, batch.supplier, original)
-            some(:rejected) => state.refers_to(key, batch.supplier, original)
-          })
-      }
-    }
-  }
-
-  proof freeing_keeps_originals(old state, state)
 }

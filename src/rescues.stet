@@ -5,13 +5,13 @@ import server/http { Request, Response, SignedIn }
 import server/verbs { Verbs }
 import ./access { Inspector, Manager }
 import ./batches
-import ./ending
-import ./main_table
+import ./ending { carry_out }
 import ./mark { Mark, Report }
+import ./originals
 import ./paging { Listing, Wanted }
 import ./rescue { Phase, Rescue }
 import ./row { RowNumber }
-import ./state { database, freeing_keeps_originals, MarkKey, Original, RowKey, State }
+import ./state { database, Ending, Original, RowKey, State }
 import ./views { MarkView, RowView }
 
 pub fn add_routes(edit router: http.Router<Text>) {
@@ -54,7 +54,8 @@ fn save_start(edit state: State, supplier_id: Str, id: Str) {
 
   check_carried_rows(state, supplier_id, id)
   carry_marks(edit state, id)
-  take_back_originals(edit state, supplier_id, id)
+  references = state.rows.keys_in(:under(id)).map(key => state.reference_of(key))
+  originals.reserve(edit state, supplier_id, id, references)
   state.rescues.insert(id, Rescue { supplier: supplier_id })
 
   prove every key: RowKey {
@@ -107,44 +108,6 @@ fn carry_marks(edit state: State, id: Str) {
 
     outcome = outcomes[done] else continue
     state.rescue_marks.insert(key, :carried(outcome))
-  }
-}
-
-// Fails with 409 for the first row whose reference isn't free.
-fn take_back_originals(edit state: State, supplier_id: Str, id: Str) {
-  claim identical(state, State { ..old state, originals: state.originals })
-  claim if succeeds {
-    every key: RowKey {
-      every original: Original {
-        if key.0 == id and state.refers_to(key, supplier_id, original) {
-          (old state).originals.row(original) is none and state.originals.row(original) == some(id)
-        }
-      }
-    }
-  }
-
-  claim every original: Original {
-    state.originals.row(original) == (old state).originals.row(original)
-      or any key: RowKey { key.0 == id and state.refers_to(key, supplier_id, original) }
-  }
-
-  keys = state.rows.keys_in(:under(id))
-  for at, key in keys {
-    invariant every earlier in keys[..at] {
-      every original: Original {
-        if state.refers_to(earlier, supplier_id, original) {
-          (old state).originals.row(original) is none and state.originals.row(original) == some(id)
-        }
-      }
-    }
-
-    invariant every original: Original {
-      state.originals.row(original) == (old state).originals.row(original)
-        or any earlier in keys[..at] { state.refers_to(earlier, supplier_id, original) }
-    }
-
-    typed = state.rows.get(key) else panic("the key was just listed")
-    batches.take_original(edit state, supplier_id, id, at, typed.reference)
   }
 }
 
@@ -227,16 +190,16 @@ fn abandon(manager: Manager, request: Request, id: Str) -> Response {
   end(manager, request, id, :abandoned)
 }
 
-type LastPhase = Phase where it is not :checking
+type RescueEnding = Ending where it.source is :rescue
 
 // Ending it the same way again changes nothing.
-fn end(manager: Manager, request: Request, id: Str, last_phase: LastPhase) -> Response {
+fn end(manager: Manager, request: Request, id: Str, ending: RescueEnding) -> Response {
   database.write(request, manager, (state, _) => {
     batch = access.find_any_batch(state, manager, id)
     phase = phase_of(state, id)
-    if phase != last_phase {
+    if Ending.of_phase(phase) != some(ending) {
       check_not_over(phase)
-      save_ending(edit state, batch.supplier, id, last_phase)
+      save_ending(edit state, batch.supplier, id, ending)
     }
 
     http.json_of(200, views.of_batch(state, id, batch))
@@ -244,7 +207,7 @@ fn end(manager: Manager, request: Request, id: Str, last_phase: LastPhase) -> Re
 }
 
 // Ends a rescue that's being checked, and carries that out in the same change.
-fn save_ending(edit state: State, supplier_id: Str, id: Str, last_phase: LastPhase) {
+fn save_ending(edit state: State, supplier_id: Str, id: Str, ending: RescueEnding) {
   proved require state.is_checking(id)
     and state.batches.row(id) is some(found)
     and found.supplier == supplier_id
@@ -253,47 +216,15 @@ fn save_ending(edit state: State, supplier_id: Str, id: Str, last_phase: LastPha
   }
 
   claim if succeeds { state.lists_marks_of(old state, id, :rescue) }
-  claim if succeeds and last_phase is :abandoned and (old state).is_consistent() {
+  claim if succeeds and ending is :abandoned and (old state).is_consistent() {
     state.has_cleared_rows(supplier_id, id)
   }
 
-  if last_phase is :imported
-      and not state.rows.keys_in(:under(id)).all(key => state.rescue_marks.has(key)) {
+  if ending.imports and not state.rows.keys_in(:under(id)).all(key => state.rescue_marks.has(key)) {
     fail error.conflict("some of the batch's rows have no mark", code: "unmarked")
   }
 
-  _ = state.rescues.update(id, found => { found.phase = last_phase })
-  if last_phase is :imported {
-    main_table.import_batch(edit state, supplier_id, id)
-  } else {
-    batches.free_originals(edit state, supplier_id, id)
-  }
-
-  ending.list_marks(edit state, id, :rescue)
-  prove if last_phase is :abandoned and (old state).is_consistent() {
-    every key: RowKey {
-      if key.0 == id and state.rechecked_row(key) is some(marked) {
-        ending.is_latest(state, MarkKey { row: key, source: :rescue })
-          and (state.known_errors.row((supplier_id, marked.reference)) is none
-            or state.was_cleared_by_rescue(supplier_id, marked))
-      }
-    }
-  }
-
-  // These are the rows that stop holding their originals, and so the ones that were just freed.
-  prove if (old state).is_consistent() {
-    every key: RowKey {
-      every original: Original {
-        ((old state).holds(key, original) and not state.holds(key, original))
-          == (key.0 == id
-            and if last_phase is :imported {
-              main_table.is_missing(state, key, supplier_id, original)
-            } else {
-              state.refers_to(key, supplier_id, original)
-            })
-      }
-    }
-  }
-
-  proof freeing_keeps_originals(old state, state)
+  phase: Phase = if ending.imports { :imported } else { :abandoned }
+  _ = state.rescues.update(id, found => { found.phase = phase })
+  carry_out(edit state, supplier_id, id, ending)
 }

@@ -194,6 +194,11 @@ pub fn State.rechecked_row(self, key: RowKey) -> Row? {
   made.finding.applied_to(try @rows.get(key))
 }
 
+// The row has to be there.
+pub fn State.reference_of(self, key: RowKey) -> Name {
+  @rows.read(key, typed => copy typed.reference) else panic("only a stored row is asked for")
+}
+
 pub fn State.original_of(self, key: RowKey) -> Original? {
   supplier_id = try @batches.read(key.0, found => copy found.supplier)
   @rows.read(key, typed => (supplier_id, copy typed.reference))
