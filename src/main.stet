@@ -10,37 +10,39 @@ import server/config
 import server/http
 import server/members
 import server/saved_state
-import ./accounts
-import ./batches
 import ./draw { Draw }
-import ./inspections
-import ./waiver_routes
-import ./main_table
-import ./rescues
 import ./role { Role }
+import ./routes/account_routes
+import ./routes/batch_routes
+import ./routes/delivery_routes
+import ./routes/inspection_routes
+import ./routes/main_table_routes
+import ./routes/rescue_routes
+import ./routes/settings_routes
+import ./routes/supplier_routes
+import ./routes/typist_routes
+import ./routes/waiver_routes
 import ./secrecy
-import ./setup
 import ./state { database }
-import ./suppliers
-import ./typists
 
 // Each draw has a seed of its own, fresh from the system. A supplier sees each sample after its
 // verdict, so with a seed that's fixed, or made from an id or the time, they could foresee the
 // next.
-claim before Draw.new(_, _, rng) inside inspections.begin_inspection {
+claim before Draw.new(_, _, rng) inside inspection_routes.begin_inspection {
   last Random.bytes(8) returned seed and identical(rng, random.new(seed.load_le64(0)))
 }
 
 fn add_routes(edit router: http.Router<Text>) {
-  accounts.add_routes(edit router)
-  setup.add_routes(edit router)
-  batches.add_routes(edit router)
-  inspections.add_routes(edit router)
-  rescues.add_routes(edit router)
-  typists.add_routes(edit router)
+  account_routes.add_routes(edit router)
+  settings_routes.add_routes(edit router)
+  batch_routes.add_routes(edit router)
+  delivery_routes.add_routes(edit router)
+  inspection_routes.add_routes(edit router)
+  rescue_routes.add_routes(edit router)
+  typist_routes.add_routes(edit router)
   waiver_routes.add_routes(edit router)
-  main_table.add_routes(edit router)
-  suppliers.add_routes(edit router)
+  main_table_routes.add_routes(edit router)
+  supplier_routes.add_routes(edit router)
   router.health("/healthz", () => true)
 }
 

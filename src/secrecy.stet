@@ -3,15 +3,15 @@
 import error
 import server/http { SignedIn }
 import ./batch { Batch }
-import ./batches
 import ./inspection { Inspection, Marks }
-import ./inspections
 import ./mark { Mark }
 import ./paging { Wanted }
-import ./rescues
 import ./role { Role }
+import ./routes/batch_routes
+import ./routes/inspection_routes
+import ./routes/rescue_routes
+import ./routes/typist_routes
 import ./state { State }
-import ./typists
 import ./views
 
 // A supplier may know the plan, which sample is being marked, and how many rows are marked and
@@ -72,9 +72,9 @@ pub fn batch_keeps_secret(
 ) -> ProofOnly<Bool> fails nothing {
   claim result
 
-  before = outcome(() => batches.batch_for(state, caller, id))
+  before = outcome(() => batch_routes.batch_for(state, caller, id))
   if not hidden.make(edit state, caller) { return proof_only(true) }
-  after = outcome(() => batches.batch_for(state, caller, id))
+  after = outcome(() => batch_routes.batch_for(state, caller, id))
   proof_only(identical(before, after))
 }
 
@@ -88,9 +88,9 @@ pub fn rows_keep_secret(
 ) -> ProofOnly<Bool> fails nothing {
   claim result
 
-  before = outcome(() => batches.rows_for(state, caller, id, wanted))
+  before = outcome(() => batch_routes.rows_for(state, caller, id, wanted))
   if not hidden.make(edit state, caller) { return proof_only(true) }
-  after = outcome(() => batches.rows_for(state, caller, id, wanted))
+  after = outcome(() => batch_routes.rows_for(state, caller, id, wanted))
   proof_only(identical(before, after))
 }
 
@@ -104,9 +104,9 @@ pub fn sample_keeps_secret(
 ) -> ProofOnly<Bool> fails nothing {
   claim result
 
-  before = outcome(() => inspections.sample_for(state, caller, hidden.id, wanted))
+  before = outcome(() => inspection_routes.sample_for(state, caller, hidden.id, wanted))
   if not hidden.make(edit state, caller) { return proof_only(true) }
-  after = outcome(() => inspections.sample_for(state, caller, hidden.id, wanted))
+  after = outcome(() => inspection_routes.sample_for(state, caller, hidden.id, wanted))
   proof_only(identical(before, after))
 }
 
@@ -114,15 +114,15 @@ pub fn sample_keeps_secret(
 pub fn rescue_keeps_secret(
   edit state: State,
   caller: SignedIn<Text>,
-  filter: rescues.Filter,
+  filter: rescue_routes.Filter,
   wanted: Wanted,
   hidden: Swap,
 ) -> ProofOnly<Bool> fails nothing {
   claim if (old state).is_consistent() { result }
 
-  before = outcome(() => rescues.rows_for(state, caller, hidden.id, filter, wanted))
+  before = outcome(() => rescue_routes.rows_for(state, caller, hidden.id, filter, wanted))
   if not hidden.make(edit state, caller) { return proof_only(true) }
-  after = outcome(() => rescues.rows_for(state, caller, hidden.id, filter, wanted))
+  after = outcome(() => rescue_routes.rows_for(state, caller, hidden.id, filter, wanted))
   proof_only(identical(before, after))
 }
 
@@ -137,8 +137,8 @@ pub fn typists_keep_secret(
     and hidden.other.draw.first.size == found.row_count
   claim if (old state).is_consistent() and not is_sampled_in_full { result }
 
-  before = outcome(() => typists.typists_for(state, caller, hidden.id))
+  before = outcome(() => typist_routes.typists_for(state, caller, hidden.id))
   if not hidden.make(edit state, caller) { return proof_only(true) }
-  after = outcome(() => typists.typists_for(state, caller, hidden.id))
+  after = outcome(() => typist_routes.typists_for(state, caller, hidden.id))
   proof_only(identical(before, after))
 }

@@ -7,8 +7,8 @@ import server/store
 import ./batch { Batch }
 import ./draw { Draw }
 import ./inspection { Marks, Verdict }
-import ./objection { ListedMark, Objection }
 import ./mark { Finding, Mark, Outcome }
+import ./objection { ListedMark, Objection }
 import ./plan { Tolerance }
 import ./record { Record }
 import ./rescue { Phase, Rescue, RescueMark }

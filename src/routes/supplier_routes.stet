@@ -2,10 +2,10 @@
 import json { Json }
 import server/http { SignedIn }
 import server/verbs { Verbs }
-import ./access
-import ./inspection { Verdict }
-import ./plan { Strictness }
-import ./state { database }
+import ../access
+import ../inspection { Verdict }
+import ../plan { Strictness }
+import ../state { database }
 
 pub fn add_routes(edit router: http.Router<Text>) { router.read("GET /suppliers/:id", show) }
 

@@ -3,10 +3,10 @@ import error
 import json { Json }
 import server/http { Request, Response, SignedIn }
 import server/verbs { Verbs }
-import ./access { Manager }
-import ./plan { Tolerance }
-import ./row { Name, SentName }
-import ./state { database, State }
+import ../access { Manager }
+import ../plan { Tolerance }
+import ../row { Name, SentName }
+import ../state { database, State }
 
 pub fn add_routes(edit router: http.Router<Text>) {
   router.read("GET /settings", show)

@@ -3,9 +3,9 @@ import error
 import json { Json }
 import server/http { Request, Response }
 import server/verbs { Verbs }
-import ./access { Manager }
-import ./row { SentName }
-import ./state { database }
+import ../access { Manager }
+import ../row { SentName }
+import ../state { database }
 
 pub fn add_routes(edit router: http.Router<Text>) {
   router.write("POST /suppliers/:id/waivers", waive)

@@ -2,10 +2,10 @@
 import json { Json }
 import server/http { Request }
 import server/verbs { Verbs }
-import ./access { Inspector }
-import ./paging { Listing, Wanted }
-import ./state { database }
-import ./views { RowView }
+import ../access { Inspector }
+import ../paging { Listing, Wanted }
+import ../state { database }
+import ../views { RowView }
 
 pub fn add_routes(edit router: http.Router<Text>) { router.read("GET /table", list) }
 

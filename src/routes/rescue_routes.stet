@@ -3,20 +3,20 @@ import error
 import json { Json }
 import server/http { Request, Response, SignedIn }
 import server/verbs { Verbs }
-import ./access { Inspector, Manager }
-import ./batches
-import ./ending { carry_out }
-import ./mark { Mark, Report }
-import ./originals
-import ./paging { Listing, Wanted }
-import ./rescue { Phase, Rescue }
-import ./row { RowNumber }
-import ./state { database, Ending, Original, RowKey, State }
-import ./views { MarkView, RowView }
+import ../access { Inspector, Manager }
+import ../ending { carry_out }
+import ../mark { Mark, Report }
+import ../originals
+import ../paging { Listing, Wanted }
+import ../rescue { Phase, Rescue }
+import ../row { RowNumber }
+import ../state { database, Ending, Original, RowKey, State }
+import ../views { MarkView, RowView }
+import ./route_limits { whole_batch }
 
 pub fn add_routes(edit router: http.Router<Text>) {
   router.read("GET /batches/:id/rescue", list_rows)
-  router.with(batches.whole_batch, group => {
+  router.with(whole_batch, group => {
     group.write("POST /batches/:id/rescue", start)
     group.write("POST /batches/:id/rescue/import", import_rows)
     group.write("POST /batches/:id/rescue/abandon", abandon)

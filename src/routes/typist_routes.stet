@@ -2,16 +2,16 @@
 import json { Json }
 import server/http { Request, SignedIn }
 import server/verbs { Verbs }
-import ./access
-import ./batch { Batch }
-import ./batches
-import ./inspection { Marks }
-import ./row { Name, RowCount }
-import ./state { database, Rows, State }
-import ./typist { Counts, Marked }
+import ../access
+import ../batch { Batch }
+import ../inspection { Marks }
+import ../row { Name, RowCount }
+import ../state { database, Rows, State }
+import ../typist { Counts, Marked }
+import ./route_limits { whole_batch }
 
 pub fn add_routes(edit router: http.Router<Text>) {
-  router.with(batches.whole_batch, group => group.read("GET /batches/:id/typists", list))
+  router.with(whole_batch, group => group.read("GET /batches/:id/typists", list))
 }
 
 pub data TypistsView is Json { typists: List<Counts> }

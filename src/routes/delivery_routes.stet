@@ -1,123 +1,24 @@
-// The routes for delivering batches, and for reading them.
+// The routes by which a supplier uploads, replaces, withdraws and freezes a batch.
 import error
 import json { Json }
-import server/http { Created, Later, Reply, Request, Response, SignedIn }
+import server/http { Created, Later, Reply, Request, Response }
 import server/slots
 import server/verbs { Verbs }
-import ./access { Supplier }
-import ./batch { Batch, Status }
-import ./originals
-import ./paging { Listing, Wanted }
-import ./rescue { Phase }
-import ./role { Role }
-import ./row { Name, Row, RowCount, SentName, SentRow }
-import ./state { database, Original, RowKey, Rows, State }
-import ./views { BatchView, RowView }
-
-// The limits of a route that reads, saves or removes a whole batch's rows.
-pub const whole_batch = http.Options { cpu: 5s }
+import ../access { Supplier }
+import ../batch { Batch }
+import ../originals
+import ../row { Row, SentName, SentRow }
+import ../state { database, Original, RowKey, State }
+import ../views
+import ./route_limits { whole_batch }
 
 pub fn add_routes(edit router: http.Router<Text>) {
-  router.read("GET /batches", list)
-  router.read("GET /batches/:id", show)
-  router.read("GET /batches/:id/rows", list_rows)
   router.write("POST /batches/:id/freeze", freeze)
   router.with(whole_batch, group => group.write("DELETE /batches/:id", withdraw))
   router.with(http.Options { ..whole_batch, max_body: 10_000_000, time_limit: 2m }, group => {
     group.write("POST /batches", upload)
     group.write("PUT /batches/:id/rows", replace_rows)
   })
-}
-
-data Filter is http.Query { status: Status?, rescue: Phase? }
-
-fn list(
-  caller: SignedIn<Text>,
-  request: Request,
-  filter: Filter,
-  wanted: Wanted,
-) -> Listing<BatchView> {
-  database.read(request, state => list_for(state, caller, filter, wanted))
-}
-
-fn list_for(
-  state: State,
-  caller: SignedIn<Text>,
-  filter: Filter,
-  wanted: Wanted,
-) -> Listing<BatchView> {
-  spec is_listed_right = filter.rescue is none or state.rescues_are_of_rejections()
-  claim if caller.role == Role.supplier.rank and caller.id != "" and is_listed_right {
-    every item in result.items { item.supplier == caller.id }
-  }
-
-  ids = ids_for(state, access.visible_supplier(caller), filter, wanted)
-  var items = List<BatchView>()
-  for id in ids.items {
-    items.push(
-      state.batches.read(id, batch => views.of_batch(state, id, batch))
-        else panic("it was just listed")
-    )
-  }
-
-  Listing { items, next: ids.next }
-}
-
-// Returns a page of the supplier's batches, or of everyone's for "".
-fn ids_for(state: State, supplier_id: Str, filter: Filter, wanted: Wanted) -> Listing<Text> {
-  claim if supplier_id != "" and (filter.rescue is none or state.rescues_are_of_rejections()) {
-    every id in result.items {
-      state.batches.row(id) is some(batch) and batch.supplier == supplier_id
-    }
-  }
-
-  if filter.rescue is some(phase) {
-    // Only a rejected batch has a rescue.
-    if (filter.status else :rejected) is not :rejected { return Listing { items: [], next: none } }
-    rescued = state.rescues.all_with_key(it => it.listed, (supplier_id, phase.name))
-    return paging.listing(rescued.page<Text>(wanted.from, wanted.limit, (id, _) => id))
-  }
-
-  listed = state.batches.all_with_key(it => it.listed, (supplier_id, filter.status?.name else ""))
-  paging.listing(listed.page<Text>(wanted.from, wanted.limit, (id, _) => id))
-}
-
-fn show(caller: SignedIn<Text>, request: Request, id: Str) -> BatchView {
-  database.read(request, state => batch_for(state, caller, id))
-}
-
-pub fn batch_for(state: State, caller: SignedIn<Text>, id: Str) -> BatchView {
-  views.of_batch(state, id, access.find_batch(state, caller, id))
-}
-
-pub data BatchRow is Json { row: Int, typed: RowView }
-
-fn list_rows(
-  caller: SignedIn<Text>,
-  request: Request,
-  id: Str,
-  wanted: Wanted,
-) -> Listing<BatchRow> {
-  database.read(request, state => rows_for(state, caller, id, wanted))
-}
-
-pub fn rows_for(
-  state: State,
-  caller: SignedIn<Text>,
-  id: Str,
-  wanted: Wanted,
-) -> Listing<BatchRow> {
-  _ = access.find_batch(state, caller, id)
-  page_of_rows(state.rows, state.columns, id, wanted)
-}
-
-// This isn't given the whole State, so it can't tell which rows are sampled.
-fn page_of_rows(rows: Rows, columns: [Name], id: Str, wanted: Wanted) -> Listing<BatchRow> {
-  page = rows.all().under(id).page(wanted.from, wanted.limit, ((_, number), typed) => {
-    BatchRow { row: number, typed: views.of_row(typed, columns) }
-  })
-
-  paging.listing(page)
 }
 
 type SentRows = List<SentRow> where 1 <= it.size <= row.max_rows, "must have 1 to 10,000 rows"

@@ -4,9 +4,9 @@ import server/account
 import server/http { Anyone, Created, NoLimit, Reply, Request, Response, SignedIn }
 import server/members
 import server/verbs { Verbs }
-import ./access { Manager }
-import ./role { Role }
-import ./state { database }
+import ../access { Manager }
+import ../role { Role }
+import ../state { database }
 
 pub fn add_routes(edit router: http.Router<Text>) {
   router.write("POST /logout", log_out)

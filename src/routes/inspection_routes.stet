@@ -4,23 +4,23 @@ import json { Json }
 import random
 import server/http { Request, Response, SignedIn }
 import server/verbs { Verbs }
-import ./access { Inspector }
-import ./batch { Batch }
-import ./batches
-import ./draw { Draw, Round }
-import ./ending { carry_out }
-import ./inspection { Inspection }
-import ./mark { Mark, Report }
-import ./paging { Listing, Wanted }
-import ./plan
-import ./row { Name, RowNumber }
-import ./state { database, Ending, State }
-import ./views { MarkView, RowView }
+import ../access { Inspector }
+import ../batch { Batch }
+import ../draw { Draw, Round }
+import ../ending { carry_out }
+import ../inspection { Inspection }
+import ../mark { Mark, Report }
+import ../paging { Listing, Wanted }
+import ../plan
+import ../row { Name, RowNumber }
+import ../state { database, Ending, State }
+import ../views { MarkView, RowView }
+import ./route_limits { whole_batch }
 
 pub fn add_routes(edit router: http.Router<Text>) {
   router.read("GET /batches/:id/sample", list_sample)
-  router.with(batches.whole_batch, group => group.write("POST /batches/:id/sample", draw_sample))
-  router.with(http.Options { ..batches.whole_batch, max_body: row.max_row_body }, group => {
+  router.with(whole_batch, group => group.write("POST /batches/:id/sample", draw_sample))
+  router.with(http.Options { ..whole_batch, max_body: row.max_row_body }, group => {
     group.write("PUT /batches/:id/sample/:number", mark_row)
   })
 }
