@@ -67,16 +67,16 @@ fn judge(draw: Draw, first_marks: Marks, second_marks: Marks) -> Progress {
   :decided(if all_errors <= draw.plan.total_limit { :accepted } else { :rejected })
 }
 
-pub proof fn does_no_harm(inspection: Inspection) {
-  spec known_errors = inspection.first_marks.count((_, is_wrong) => is_wrong)
+pub proof fn verdict_is_within_limits(inspection: Inspection) {
+  spec wrong_rows = inspection.first_marks.count((_, is_wrong) => is_wrong)
     + inspection.second_marks.count((_, is_wrong) => is_wrong)
 
-  // No batch is accepted with more known errors than the plan allows, or rejected with none.
+  // No batch is accepted with more wrong rows than the plan allows, or rejected with none.
   claim if inspection.progress is :decided(:accepted) {
-    known_errors <= inspection.draw.plan.total_limit
+    wrong_rows <= inspection.draw.plan.total_limit
   }
 
-  claim if inspection.progress is :decided(:rejected) { known_errors > 0 }
+  claim if inspection.progress is :decided(:rejected) { wrong_rows > 0 }
 
   // No batch is left waiting for a sample that has no rows.
   claim if inspection.progress is :marking(:second) { inspection.draw.second.size > 0 }

@@ -1,4 +1,4 @@
-// What an inspector found on comparing a sampled row with its original.
+// What an inspector found on comparing a row with its original, in a sample or in a rescue.
 import error
 import json { Json }
 import ./row { Name, Row, Value }

@@ -57,9 +57,9 @@ fn Swap.make(self, edit state: State, caller: SignedIn<Text>) -> Bool {
 }
 
 // A refusal could give a row away too, so those are compared as well.
-type Outcome<T> = replied(T) | refused(error.Error)
+type Answer<T> = replied(T) | refused(error.Error)
 
-fn outcome<T>(reply: fn() -> T fails error.Error) -> Outcome<T> {
+fn answer<T>(reply: fn() -> T fails error.Error) -> Answer<T> {
   :replied(reply() catch refusal { return :refused(refusal) })
 }
 
@@ -72,9 +72,9 @@ pub fn batch_keeps_secret(
 ) -> ProofOnly<Bool> fails nothing {
   claim result
 
-  before = outcome(() => batch_routes.batch_for(state, caller, id))
+  before = answer(() => batch_routes.batch_for(state, caller, id))
   if not hidden.make(edit state, caller) { return proof_only(true) }
-  after = outcome(() => batch_routes.batch_for(state, caller, id))
+  after = answer(() => batch_routes.batch_for(state, caller, id))
   proof_only(identical(before, after))
 }
 
@@ -88,9 +88,9 @@ pub fn rows_keep_secret(
 ) -> ProofOnly<Bool> fails nothing {
   claim result
 
-  before = outcome(() => batch_routes.rows_for(state, caller, id, wanted))
+  before = answer(() => batch_routes.rows_for(state, caller, id, wanted))
   if not hidden.make(edit state, caller) { return proof_only(true) }
-  after = outcome(() => batch_routes.rows_for(state, caller, id, wanted))
+  after = answer(() => batch_routes.rows_for(state, caller, id, wanted))
   proof_only(identical(before, after))
 }
 
@@ -104,9 +104,9 @@ pub fn sample_keeps_secret(
 ) -> ProofOnly<Bool> fails nothing {
   claim result
 
-  before = outcome(() => inspection_routes.sample_for(state, caller, hidden.id, wanted))
+  before = answer(() => inspection_routes.sample_for(state, caller, hidden.id, wanted))
   if not hidden.make(edit state, caller) { return proof_only(true) }
-  after = outcome(() => inspection_routes.sample_for(state, caller, hidden.id, wanted))
+  after = answer(() => inspection_routes.sample_for(state, caller, hidden.id, wanted))
   proof_only(identical(before, after))
 }
 
@@ -120,9 +120,9 @@ pub fn rescue_keeps_secret(
 ) -> ProofOnly<Bool> fails nothing {
   claim if (old state).is_consistent() { result }
 
-  before = outcome(() => rescue_routes.rows_for(state, caller, hidden.id, filter, wanted))
+  before = answer(() => rescue_routes.rows_for(state, caller, hidden.id, filter, wanted))
   if not hidden.make(edit state, caller) { return proof_only(true) }
-  after = outcome(() => rescue_routes.rows_for(state, caller, hidden.id, filter, wanted))
+  after = answer(() => rescue_routes.rows_for(state, caller, hidden.id, filter, wanted))
   proof_only(identical(before, after))
 }
 
@@ -137,8 +137,8 @@ pub fn typists_keep_secret(
     and hidden.other.draw.first.size == found.row_count
   claim if (old state).is_consistent() and not is_sampled_in_full { result }
 
-  before = outcome(() => typist_routes.typists_for(state, caller, hidden.id))
+  before = answer(() => typist_routes.typists_for(state, caller, hidden.id))
   if not hidden.make(edit state, caller) { return proof_only(true) }
-  after = outcome(() => typist_routes.typists_for(state, caller, hidden.id))
+  after = answer(() => typist_routes.typists_for(state, caller, hidden.id))
   proof_only(identical(before, after))
 }

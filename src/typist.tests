@@ -15,7 +15,7 @@ fn Typed.typist(self) -> Name {
   if @is_upper { @by.name.upper_ascii() } else { @by.name }
 }
 
-// Takes the ticket's words one at a time, with no Map and no sort.
+// Counts as README.md describes it, with no Map, no sort and none of typist.stet's code.
 fn plain_counts(rows: [Typed]) -> List<Counts> {
   var listed = List<Counts>()
   for errors in reverse 0..=rows.size {

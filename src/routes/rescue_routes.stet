@@ -111,7 +111,8 @@ fn carry_marks(edit state: State, id: Str) {
   }
 }
 
-fn phase_of(state: State, id: Str) -> Phase {
+// Fails with 409 if the batch has no rescue.
+fn find_phase(state: State, id: Str) -> Phase {
   state.phase_of(id) else fail error.conflict("the batch has no rescue", code: "no_rescue")
 }
 
@@ -143,7 +144,7 @@ pub fn rows_for(
   wanted: Wanted,
 ) -> Listing<CheckedRow> {
   _ = access.find_batch(state, caller, id)
-  _ = phase_of(state, id)
+  _ = find_phase(state, id)
   page = state.rows.all().under(id).page(wanted.from, wanted.limit, (key, typed) => {
     if filter.unmarked and state.rescue_marks.has(key) { return none }
     CheckedRow {
@@ -165,7 +166,7 @@ fn mark_row(
 ) -> Response {
   database.write(request, inspector.caller, (state, tx) => {
     batch = access.find_batch(state, inspector.caller, id)
-    phase = phase_of(state, id)
+    phase = find_phase(state, id)
     typed = error.found(state.rows.get((id, number)))
     finding = report.to_finding(typed.values, state.columns)
     earlier = state.rescue_mark((id, number))
@@ -196,7 +197,7 @@ type RescueEnding = Ending where it.source is :rescue
 fn end(manager: Manager, request: Request, id: Str, ending: RescueEnding) -> Response {
   database.write(request, manager, (state, _) => {
     batch = access.find_any_batch(state, manager, id)
-    phase = phase_of(state, id)
+    phase = find_phase(state, id)
     if Ending.of_phase(phase) != some(ending) {
       check_not_over(phase)
       save_ending(edit state, batch.supplier, id, ending)
