@@ -199,7 +199,8 @@ fn list_marks(edit state: State, id: Str, source: Source) {
 // Whether the mark is on its original's list, if it should be.
 spec fn is_listed(before: State, after: State, key: MarkKey) -> Bool {
   if after.effect_at(key) is some(effect) and after.original_of(key.row) is some(original) {
-    after.listed_marks(original).has(key) or not before.would_list(effect, original)
+    after.listed_marks(original).has(key)
+      or (effect is :overrules and before.known_errors.row(original) is none)
   }
 }
 

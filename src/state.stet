@@ -285,10 +285,13 @@ pub State is saved_state.Stored {
     check_batch_rules(before, after, changed_rows, edit tx)
     check_draw_rules(before, after, edit tx)
     check_rescue_rules(before, after, edit tx)
-    check_mark_rules(before, after, edit tx)
+    check_sample_mark_rules(before, after, edit tx)
+    check_marker_rules(before, after, edit tx)
+    check_rescue_mark_rules(before, after, edit tx)
     check_main_table_rules(before, after, edit tx)
     check_record_rules(before, after, edit tx)
     check_known_error_rules(before, after, edit tx)
+    check_objection_rules(before, after, edit tx)
     check_original_rules(before, after, edit tx)
 
     // Only the first broken rule is reported, and one of these gives 409, which would hide a bug.

@@ -100,6 +100,7 @@ fn remove_batch(edit state: State, supplier_id: Str, id: Str) {
     and found.supplier == supplier_id
     and found.stage is :open
   claim if (old state).originals_cover_rows() { state.originals_cover_rows() }
+  claim if (old state).originals_have_rows() { state.originals_have_rows() }
 
   // Each original that's freed was this batch's, so no other batch's row loses one.
   prove every key: RowKey {
@@ -170,6 +171,13 @@ fn admitted(state: State, supplier_id: Str, sent: SentRows) -> List<Row> {
 
 fn save_rows(edit state: State, supplier_id: Str, id: Str, rows: [Row]) {
   proved require every typed in rows { typed.values.size == state.columns.size }
+  claim if succeeds {
+    every original: Original {
+      state.originals.row(original) == (old state).originals.row(original) or any key: RowKey {
+        key.0 == id and 1 <= key.1 <= rows.size and state.refers_to(key, supplier_id, original)
+      }
+    }
+  }
 
   originals.reserve(edit state, supplier_id, id, rows.map(typed => typed.reference))
   for at, typed in rows {

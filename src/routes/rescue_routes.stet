@@ -9,7 +9,7 @@ import ../mark { Mark, Report }
 import ../originals
 import ../paging { Listing, Wanted }
 import ../rescue { Phase, Rescue }
-import ../row { RowNumber }
+import ../row { Name, RowNumber }
 import ../state { database, Ending, Original, RowKey, State }
 import ../views { MarkView, RowView }
 import ./route_limits { whole_batch }
@@ -54,8 +54,7 @@ fn save_start(edit state: State, supplier_id: Str, id: Str) {
 
   check_carried_rows(state, supplier_id, id)
   carry_marks(edit state, id)
-  references = state.rows.keys_in(:under(id)).map(key => state.reference_of(key))
-  originals.reserve(edit state, supplier_id, id, references)
+  originals.reserve(edit state, supplier_id, id, references_in(state, id))
   state.rescues.insert(id, Rescue { supplier: supplier_id })
 
   prove every key: RowKey {
@@ -81,6 +80,21 @@ fn check_carried_rows(state: State, supplier_id: Str, id: Str) {
   for at, key in keys {
     state.check_known_errors_at(supplier_id, at, state.carried_row(key) else continue)
   }
+}
+
+// Returns the references of the batch's rows, in order.
+fn references_in(state: State, id: Str) -> List<Name> {
+  claim every key: RowKey {
+    if key.0 == id and state.rows.row(key) is some(typed) { result.has(typed.reference) }
+  }
+
+  claim every reference in result {
+    any key: RowKey {
+      key.0 == id and state.rows.row(key)?.reference == some(reference)
+    }
+  }
+
+  state.rows.keys_in(:under(id)).map(key => state.reference_of(key))
 }
 
 fn carry_marks(edit state: State, id: Str) {

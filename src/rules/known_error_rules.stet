@@ -1,12 +1,8 @@
-// What holds of known errors: how they come and go, and which rows have to pass them.
+// What holds of known errors.
 part of state
 
+// How they come and go.
 fn check_known_error_rules(before: State, after: State, edit tx: Tx) {
-  check_listed_marks(before, after, edit tx)
-  check_rows_against_known_errors(before, after, edit tx)
-}
-
-fn check_listed_marks(before: State, after: State, edit tx: Tx) {
   verdicts_list_marks = after.batches.all_changes(before.batches, (id, _, _) => {
     after.lists_marks_of(before, id, :sample)
   })
@@ -45,7 +41,8 @@ fn check_listed_marks(before: State, after: State, edit tx: Tx) {
   tx.guard_rule("only a manager removes known errors", only_manager_removes)
 }
 
-fn check_rows_against_known_errors(before: State, after: State, edit tx: Tx) {
+// Which rows have to pass the known errors.
+fn check_objection_rules(before: State, after: State, edit tx: Tx) {
   new_rows_pass = after.rows.all_changes(before.rows, ((id, _), _, later) => {
     saved = later else return true
     after.batches.read(id, found => before.objection_to(found.supplier, saved)) is some(none)

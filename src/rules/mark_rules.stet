@@ -1,13 +1,7 @@
 // What holds of marks, in a sample and in a rescue.
 part of state
 
-fn check_mark_rules(before: State, after: State, edit tx: Tx) {
-  check_sample_marks(before, after, edit tx)
-  check_who_marks(before, after, edit tx)
-  check_rescue_marks(before, after, edit tx)
-}
-
-fn check_sample_marks(before: State, after: State, edit tx: Tx) {
+fn check_sample_mark_rules(before: State, after: State, edit tx: Tx) {
   decided_batches_stay = after.batches.all_changes(before.batches, (_, earlier, later) => {
     batch.keeps_verdict(earlier, later)
   })
@@ -45,7 +39,8 @@ fn check_sample_marks(before: State, after: State, edit tx: Tx) {
   proved require kept_marks_name_maker
 }
 
-fn check_who_marks(before: State, after: State, edit tx: Tx) {
+// Who may make a mark of either kind, and who may change one.
+fn check_marker_rules(before: State, after: State, edit tx: Tx) {
   is_staff = tx.role >= Role.inspector.rank
   staff_make_marks = after.marks.all_changes(before.marks, (_, _, _) => is_staff)
     and after.rescue_marks.all_changes(before.rescue_marks, (_, _, _) => is_staff)
@@ -66,7 +61,7 @@ fn check_who_marks(before: State, after: State, edit tx: Tx) {
   )
 }
 
-fn check_rescue_marks(before: State, after: State, edit tx: Tx) {
+fn check_rescue_mark_rules(before: State, after: State, edit tx: Tx) {
   all_carried = after.rescues.all_changes(before.rescues, (id, earlier, _) => {
     earlier is not none or after.marks.keys_in(:under(id)).all(key => {
       outcome = before.carried_outcome(key) else return true
