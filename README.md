@@ -1,74 +1,93 @@
 # Spot checks before import
 
-An HTTP service that accepts or rejects outsourced data entry. A supplier uploads a batch and freezes it. The service draws a sample spread across its typists, and inspectors mark those rows against the originals. The marks lead to acceptance, a second sample or rejection. Accepted batches join the main table with their corrections, and a supplier's recent verdicts set how strict their next inspection is. A manager can rescue a rejected batch by having every row checked.
+This HTTP service is for a team that pays suppliers to type in documents, and has no time to check every row that comes back. It has inspectors check a sample of each batch against the originals, and then accepts or rejects the whole batch. Accepted rows are collected in one main table, with the inspectors' corrections. The worse a supplier's recent record is, the larger their next sample will be.
+
+There are three kinds of account. A **supplier** sends batches, and sees only their own. An **inspector** checks rows. A **manager** adds the accounts and decides the settings, and may also do whatever an inspector may.
 
 ## Running it
 
     stet build
     MANAGER_NAME=mia MANAGER_PASSWORD='a long password' tmp/main
 
-It listens on `HOST` and `PORT` (127.0.0.1:8080) and keeps its data in `DATA` (data/). The two settings above add the first manager, once for each name. The data is held in memory too, and the largest upload needs about 300 MB more while it's read. This takes a batch from upload to the main table:
+Those two settings add the first manager, once for each name. The server listens on `HOST` and `PORT` (127.0.0.1:8080), and keeps its data in the folder `DATA` (data/). The data is held in memory too, and the largest upload needs about 300 MB more while it's read.
+
+## From an upload to the main table
+Start the server on new data, as above, and run these steps in another terminal. They need curl 7.82 or later, and begin with three helpers.
 
 ```sh
 call() { curl -s -X "$2" "127.0.0.1:8080$3" -H "Authorization: Bearer $1" --json "${4:-}"; echo; }
 field() { sed "s/.*\"$1\":\"\([^\"]*\)\".*/\1/"; }
 log_in() { curl -s 127.0.0.1:8080/login -d "name=$1" -d 'password=a long password' | field token; }
+```
 
+The manager names the table's columns, and sets the tolerance, which is the percentage of wrong rows that should seldom get through. She then adds a supplier and an inspector.
+
+```sh
 mia=$(log_in mia)
 call $mia PUT /settings/columns '{"columns":["payee","amount"]}'
 call $mia PUT /settings/tolerance '{"tolerance_percent":50}'
 call $mia POST /accounts '{"name":"acme","password":"a long password","role":"supplier"}'
 call $mia POST /accounts '{"name":"ivy","password":"a long password","role":"inspector"}'
+```
 
+The supplier uploads a batch. Each row has a `reference`, which names the original that it was typed from. Freezing the batch hands it over for inspection.
+
+```sh
 acme=$(log_in acme)
 id=$(call $acme POST /batches '{"name":"March","rows":[
   {"reference":"inv-1","typist":"Tom","values":{"payee":"Ann","amount":"12.50"}},
   {"reference":"inv-2","typist":"Una","values":{"payee":"Bo","amount":"80.00"}}]}' | field id)
 call $acme POST /batches/$id/freeze
+```
 
+The inspector draws the sample, reads it and marks each of its rows. This batch is so small that both rows are sampled.
+
+```sh
 ivy=$(log_in ivy)
 call $ivy POST /batches/$id/sample
 call $ivy GET /batches/$id/sample
 call $ivy PUT /batches/$id/sample/1 '{"result":"correct"}'
 call $ivy PUT /batches/$id/sample/2 '{"result":"wrong","corrections":{"amount":"8.00"}}'
+```
+
+One wrong row in two is within this tolerance, so the last reply has `"status":"accepted"`. Both rows are now in the main table, where the second has the amount 8.00.
+
+```sh
 call $mia GET /table
 ```
 
+If a batch is rejected instead, its supplier can correct the rows and send them again, or a manager can rescue it by having every row checked.
+
 ## Routes
-A manager may do whatever an inspector may. A supplier sees only their own batches and record.
 
 | Route | Who | What it does |
 |-|-|-|
-| `POST /login`, `/logout`, `/password` | anyone with an account | The last takes `password` and `new_password` |
+| `POST /login`, `/logout`, `/password` | anyone with an account | Signs in, signs out, or changes `password` to `new_password` |
 | `GET`, `POST /accounts` | manager | Lists accounts, or adds a `supplier`, `inspector` or `manager` |
 | `POST /accounts/:id/disable`, `/enable`, `PUT /accounts/:id/password` | manager | Shuts someone out, lets them back, or resets their `password` |
-| `GET /settings` | all | The columns and the tolerance |
+| `GET /settings` | all | Shows the columns and the tolerance |
 | `PUT /settings/columns`, `/settings/tolerance` | manager | Sets them |
-| `POST /batches` | supplier | Uploads up to 10,000 rows, in up to 10 MB. Each row's `reference` names its original |
+| `POST /batches` | supplier | Uploads up to 10,000 rows, in up to 10 MB |
 | `PUT /batches/:id/rows`, `DELETE /batches/:id` | supplier | Replaces an open batch's `rows`, or withdraws it |
 | `POST /batches/:id/freeze` | supplier | Hands the batch over for inspection |
-| `GET /batches?status=&rescue=`, `/batches/:id`, `/batches/:id/rows` | all | A status is `open`, `frozen`, `first_sample`, `second_sample`, `accepted` or `rejected`. A rescue is `checking`, `imported` or `abandoned` |
+| `GET /batches?status=&rescue=`, `/batches/:id`, `/batches/:id/rows` | all | Lists batches, or shows one or its rows. A status is `open`, `frozen`, `first_sample`, `second_sample`, `accepted` or `rejected`. A rescue is `checking`, `imported` or `abandoned` |
 | `POST /batches/:id/sample` | inspector | Fixes the plan and draws the sample. Asking again changes nothing |
-| `GET /batches/:id/sample` | inspector, and the supplier after the verdict | The sampled rows and their marks, with the second sample once it's needed |
+| `GET /batches/:id/sample` | inspector, and the supplier after the verdict | Lists the sampled rows and their marks, with the second sample once it's needed |
 | `PUT /batches/:id/sample/:row` | inspector | Marks a row `correct`, `wrong` with its `corrections`, or `no_original` |
 | `POST /batches/:id/rescue` | manager | Starts a rejected batch's one rescue |
-| `GET /batches/:id/rescue?unmarked=true` | all | The batch's rows with the rescue's marks, or just those with none |
+| `GET /batches/:id/rescue?unmarked=true` | all | Lists the batch's rows with the rescue's marks, or just those with none |
 | `PUT /batches/:id/rescue/:row` | inspector | Marks any row, as for a sample |
 | `POST /batches/:id/rescue/import`, `/abandon` | manager | Ends the rescue |
-| `GET /batches/:id/typists` | all, but the supplier may have to wait for the verdict | Each typist's rows, marks and errors |
-| `GET /suppliers/:id` | all | The recent verdicts on their record, latest first, and their next strictness |
+| `GET /batches/:id/typists` | all, but the supplier may have to wait for the verdict | Counts each typist's rows, marks and errors |
+| `GET /suppliers/:id` | all | Shows the recent verdicts on their record, latest first, and their next strictness |
 | `POST /suppliers/:id/waivers` | manager | Forgets the known errors of one `reference`. It's 404 if there are none |
-| `GET /table?after=POSITION` | inspector | The main table, in the order that batches were accepted or imported |
+| `GET /table?after=POSITION` | inspector | Lists the main table, in the order that batches were accepted or imported |
+| `GET /healthz` | anyone, without signing in | Replies `ok`. That only shows that the server is answering, and not that it can save anything |
 
 Lists of batches and rows are `{"items":[…],"next":…}`. Pass `next` back as `?from=`, and set a page's size by `?limit=`. Errors are `{"error":CODE,"message":…}`. An upload with an `Idempotency-Key` header is safe to repeat.
 
-## References
-An upload or replacement gets 400, and saves nothing, if a reference has a control character (Unicode's category Cc), a character that Unicode calls default ignorable, such as a zero-width space, or any white space but U+0020. Its `field` names the first, as `rows[N].reference`, and its message says which kind it is. Names and values may have those characters. Rows that were stored before this rule keep their references, and can still be inspected, imported, rescued and waived.
-
-References are compared exactly. So look-alikes, such as a Latin and a Cyrillic `a`, remain two originals, and so do an older reference with an invisible character and the same one without it.
-
 ## How a batch is judged
-The tolerance is the percentage of wrong rows that should seldom get through. A first sample with at most 1 wrong row is accepted, and one with over 4 is rejected. Otherwise a second sample of the same size is marked, and the batch is accepted if the two have at most 4 wrong rows together.
+A first sample with at most 1 wrong row is accepted, and one with over 4 is rejected. Otherwise a second sample of the same size is marked, and the batch is accepted if the two have at most 4 wrong rows together.
 
 Every rejection goes on the supplier's record. An acceptance does only if its batch has at least 450 / tolerance rows, rounded up, or at least 1,000, by the tolerance in its plan. That's 225 rows at 2%, and 1,000 at 0. A smaller batch is judged and imported like any other.
 
@@ -91,6 +110,23 @@ Samples are cut to fit a small batch. If the first covers all of it, up to 4 wro
 
 **A slip in an accepted batch's corrections can't be mended.** The last mark decides at once, and after that no mark or row of the main table can change, even for a manager. So check each correction before the last row of its sample is marked.
 
+## References
+An upload or replacement gets 400, and saves nothing, if a reference has a control character (Unicode's category Cc), a character that Unicode calls default ignorable, such as a zero-width space, or any white space but U+0020. Its `field` names the first, as `rows[N].reference`, and its message says which kind it is. Names and values may have those characters. Rows that were stored before this rule keep their references, and can still be inspected, imported, rescued and waived.
+
+References are compared exactly. So look-alikes, such as a Latin and a Cyrillic `a`, remain two originals, and so do an older reference with an invisible character and the same one without it.
+
+## Known errors
+A verdict leaves known errors, by supplier and reference: each `no_original` mark, and each correction in a rejected batch, as the marks stood then. Verdicts from before the service kept known errors left none. A rescue's end leaves them too, for the marks that were made during it: an import as an acceptance does, and an abandonment as a rejection does.
+
+- A later row with that reference must have exactly the inspector's value in each corrected column, and the latest correction to a column counts. Its other values and its typist may change.
+- A reference with no original can't be sent again.
+
+An upload or replacement that breaks either rule gets 409 `known_error`, and saves nothing. Its `field` names the first such row, as `rows[N].values` or `rows[N].reference`, counting from 0. The earlier batch's sample or rescue shows the marks.
+
+When a rescue is abandoned, each `correct` or `wrong` mark that was made during it overrules its reference's earlier known errors. The reference no longer counts as having no original, and each column with a known correction must from then on have the value that the mark left there, whether corrected or as typed. Other columns stay free, unless the mark corrects them. Marks count as they stand at the end, and carried ones overrule nothing. A later verdict or rescue can overrule them in turn. In a rescue that was abandoned before this rule, only the `wrong` marks overrule.
+
+A manager's waiver forgets all of a reference's known errors. It changes no mark, verdict or record, and a later verdict or rescue can leave new ones.
+
 ## Rescuing a rejected batch
 A rescue checks every row once, and imports the result. The batch stays `rejected`, and its sample, its supplier's record and their quota stay as they were. Wherever it's shown, it also has `"rescue":{"state":"checking","marked":225,"errors":5}`.
 
@@ -112,81 +148,96 @@ Names that differ only in case are one typist, both here and in a draw. A name d
 
 These counts could tell a supplier which rows are sampled. So from the first mark until the verdict the supplier gets 403, unless the batch has just one typist or its first sample is all of its rows.
 
-## Known errors
-A verdict leaves known errors, by supplier and reference: each `no_original` mark, and each correction in a rejected batch, as the marks stood then. Verdicts from before the service kept known errors left none. A rescue's end leaves them too, for the marks that were made during it: an import as an acceptance does, and an abandonment as a rejection does.
-
-- A later row with that reference must have exactly the inspector's value in each corrected column, and the latest correction to a column counts. Its other values and its typist may change.
-- A reference with no original can't be sent again.
-
-An upload or replacement that breaks either rule gets 409 `known_error`, and saves nothing. Its `field` names the first such row, as `rows[N].values` or `rows[N].reference`, counting from 0. The earlier batch's sample or rescue shows the marks.
-
-When a rescue is abandoned, each `correct` or `wrong` mark that was made during it overrules its reference's earlier known errors. The reference no longer counts as having no original, and each column with a known correction must from then on have the value that the mark left there, whether corrected or as typed. Other columns stay free, unless the mark corrects them. Marks count as they stand at the end, and carried ones overrule nothing. A later verdict or rescue can overrule them in turn. In a rescue that was abandoned before this rule, only the `wrong` marks overrule.
-
-A manager's waiver forgets all of a reference's known errors. It changes no mark, verdict or record, and a later verdict or rescue can leave new ones.
-
 ## The quota
 A supplier's batches that have no verdict yet may hold at most 200,000 rows and 50,000,000 bytes between them, counting the UTF-8 bytes of each row's reference, typist and values. An upload or replacement that would leave them over either gets 409 `over_quota`, and saves nothing. A replacement counts in place of the rows that it replaces. A supplier who's already over can still freeze, withdraw and be inspected.
 
 Decided batches don't count, but they still take memory, whether they were accepted or rejected. So the server needs more as verdicts add up.
 
 ## What's proved and what's tested
-The proofs share these limits:
-- They trust the store, sign-in and the system's random bytes.
-- Most are about the stored data. That a route saves the rows and marks that were sent, and that a reply such as `GET /table` shows what's stored, are only tested.
-- A server that refused every request would pass most of them. That valid requests succeed is only tested.
-- Some follow the data from an empty store, and nothing checks what an earlier version saved. Those are the ones about references, row counts, columns, the main table having every row, rescued values, adding and overruling known errors, listing by rescue, and what a supplier sees of rescues and typists.
+Each rule below is made sure of in one or more of these ways:
+- **Proved:** it holds for every input. The proofs trust the store, sign-in and the system's random bytes.
+- **Proved†:** the same, but only for data that began empty under this version.
+- **Checked:** the server refuses to save a change that breaks it.
+- **Tested:** tests try it on some inputs, and that's all.
 
-These are proved for every route, and also checked on every change:
-- A frozen batch's rows never change, and it's never reopened or removed. A sample is only drawn from a batch that's already frozen.
-- A draw has the plan for its batch's size, the tolerance and its supplier's record as they stood, and only has rows of that batch. After that, its samples and limits never change.
-- A sample's counts are those of its saved marks, so there's no verdict without them. Each mark names the account that made it. After a verdict, neither the batch nor its sample's marks change, even in a rescue.
-- Only a rejected batch has a rescue, which starts once and ends once. It starts with just the marks that carry over. Each later mark names the account that made it, and none changes after the end.
-- The main table has the rows of every accepted batch and imported rescue, apart from those with no original, and nothing else. Each is there once, under its supplier, and never changes. An accepted row is stored with its corrections, and a rescue is only imported with a mark on every row.
-- Each rejection and each large enough acceptance goes on its supplier's record, and nothing else changes a record.
-- Each rejection and each rescue's end leaves its known errors. That an acceptance leaves one for a missing original is only tested. Only a verdict or a rescue's end adds known errors, and adding one keeps the earlier ones, though it may overrule them.
-- When a rescue has just been abandoned, no known error refuses a row as it was marked `correct` or `wrong` during that rescue.
-- An upload, a replacement or a rescue's start is refused if a row goes against the known errors that were found for its reference. Finding them is only tested, with one exception: if the latest came from a rescue, the row is proved not to come back unchanged.
-- No upload or replacement saves a reference with a control character, a default ignorable one, or any white space but U+0020. Which characters those are, and the refusal's status, field and message, are only tested.
-- A batch's rows are numbered from 1 to its row count, and there's no row without a batch.
+Most proofs are about the stored data, and a server that refused everything would pass them. So it's only tested that valid requests succeed, that routes save what was sent, that replies show what's stored, and which refusal a request gets.
 
-These are proved for every route, but not checked as it runs:
-- A supplier's reference is taken just while one of their rows holds it, and no two rows hold the same one. NOTES.md says when it's free again.
-- No supplier's reference is in the main table twice. The store checks this one too.
-- A rescued row in the main table has exactly its mark's values.
-- Every row has as many values as there are columns.
-- Each draw is seeded with 64 fresh random bits. That it makes good use of them is only tested.
+| Batches and references | How sure |
+|-|-|
+| A frozen batch is never reopened or removed, and its rows never change | Proved, checked |
+| No upload or replacement saves a reference with an invisible character | Proved, checked |
+| Which characters count as invisible | Tested |
+| A batch's rows are numbered from 1 to its row count | Proved†, checked |
+| Every row has a value for each column | Proved† |
+| A reference is taken just while one of its supplier's rows holds it, and no two hold the same one | Proved† |
+| No upload or replacement leaves a supplier over their quota, or with over 200 batches waiting | Checked |
+| What the quota counts | Tested |
 
-In all of those, references that only look alike are different. So a supplier can use one to send an original twice, or to get past a known error.
+| Samples and verdicts | How sure |
+|-|-|
+| A sample is drawn once, from a frozen batch, by the plan for its size, the tolerance and the record | Proved, checked |
+| Plans are as in "How a batch is judged", and a stricter one has no smaller first sample or higher total limit | Proved |
+| The samples have the planned sizes, and share no row | Proved |
+| Each draw is seeded with 64 fresh random bits | Proved |
+| Rows are equally likely to be drawn, and each typist gets their share | Tested |
+| The chances of passing, and seven ways of arranging typists to dodge them | Tested |
+| The counts only change with a saved mark, which names its maker | Proved, checked |
+| The verdict waits for the whole sample, and follows the counts and the stored limits | Proved |
+| A verdict and its sample's marks never change | Proved, checked |
+| Just rejections and large enough acceptances change a record | Proved, checked |
+| A rejection never lowers the strictness, and an acceptance never raises it | Proved |
 
-These are proved of the functions that do the work:
-- The samples have exactly the planned number of rows, and no row is in both.
-- The verdict follows the error counts and the stored limits, and waits until the whole sample is marked.
-- The samples' sizes and limits, and the strictness that a record earns, are as in "How a batch is judged". No limit allows a larger share of wrong rows than the tolerance, among those inspected.
-- A rejection never lowers a supplier's strictness, and an acceptance never raises it. A stricter plan never has a smaller first sample or a higher total limit.
-- A wrong row's corrections replace the values that they name, and no others. A report of `no_original` is never taken as anything else.
-- A row goes against its known errors just when one says that it has no original and nothing has overruled that, or a corrected column differs from what the latest mark to correct or overrule it left there. That only a rescue's marks overrule, and which row and field a refusal names, are only tested.
-- The typists' counts add up to the batch's rows, and to the marked rows and errors of its samples or its rescue. Each typist is listed once, as first spelled, with just their own rows and marks, and the most errors come first. Reading each row's typist and mark from the tables, which names count as the same, and the order of ties are only tested.
-- A supplier's list of batches never has another supplier's. Nor does the lookup of one batch return another's, but that each route uses that lookup is only tested.
-- Until the verdict, a supplier can't tell which rows are sampled or marked from a `GET` of the batch, or of its rows, sample, rescue or typists, even if it's refused. They do see the plan, the status, and how many rows are marked and wrong. If the first sample is the whole batch, there's no sample to hide, and the typists' counts show its marks. Other routes are only tested for this, and nothing checks how long a reply takes.
+| The main table | How sure |
+|-|-|
+| It only gains accepted or rescued rows, under their supplier, and they never change | Proved, checked |
+| An accepted row is stored with its corrections | Proved, checked |
+| Corrections replace just the values that they name | Proved |
+| It has every such row that has an original, and no supplier's reference twice | Proved†, checked |
+| A rescued row has a mark, and exactly that mark's values | Proved† |
+| Its order | Tested |
 
-The last two trust each route to pass on the real caller, which is tested.
+| Known errors | How sure |
+|-|-|
+| Each verdict and each rescue's end leaves its known errors | Proved, checked |
+| Nothing else adds any, and adding one keeps the earlier ones | Proved†, checked |
+| A row is compared with them as in "Known errors" | Proved |
+| No upload, replacement or rescue's start goes against those that were found for a reference | Proved, checked |
+| Finding them, that only a rescue's marks overrule, and what a waiver forgets | Tested |
+| A row can't come back unchanged if its latest known error is a rescue's | Proved |
+| Just after an abandonment, each row passes as that rescue marked it `correct` or `wrong` | Proved†, checked |
 
-These are checked on every change, and tested, but not proved:
-- Only a manager changes the settings, starts or ends a rescue, or removes known errors.
-- The columns don't change once there's a batch.
-- Only its supplier changes an open batch or its rows.
-- A supplier never marks a row, and only its inspector or a manager changes a mark.
-- No upload or replacement leaves a supplier over their quota, or with more than 200 batches waiting.
+| Rescues and typists | How sure |
+|-|-|
+| Only a rejected batch has a rescue, which starts once and ends once | Proved, checked |
+| It starts with just the marks that carry over. Later ones name their maker, and none changes after the end | Proved, checked |
+| A rescue's counts and lists | Tested |
+| The typists' counts add up to the batch's own. Each typist is listed once, with their own rows, and the most errors come first | Proved |
+| Reading each row's typist and mark, which names match, and the order of ties | Tested |
 
-These are only tested:
-- The chances above, for a plain random sample: at every tolerance for the sizes that come closest to them, and at generated sizes.
-- That a batch over the tolerance seldom passes when its rows are split among typists to dodge the sample. Seven such layouts are tried, at one size and tolerance.
-- That every row is equally likely to be drawn, and each typist gets their share, however their name is spelled.
-- That every route keeps suppliers apart.
-- The order of the main table, races, crashes and disk failures, and the largest batch, both alone and eight at once in 1 GB of memory.
-- That rows, samples and rescues that were stored before invisible characters were refused still work.
-- What the quota counts, that a waiver forgets just its reference and when it gets 404, and that a verdict or a rescue is saved however large its corrections are.
-- The counts that a rescue shows, what its lists have, and which refusal each of its steps gets. Rescues that share a reference are also compared with a plain model.
+| Who may do what | How sure |
+|-|-|
+| Only a manager changes the settings, starts or ends a rescue, or removes known errors | Checked |
+| The columns don't change while there's a batch | Checked |
+| Only its supplier changes an open batch | Checked |
+| A supplier never marks a row, and only its inspector or a manager changes a mark | Checked |
+| Listing or looking up batches never gives a supplier another's | Proved, but † for a list by rescue |
+| Until the verdict, a `GET` of a batch, its rows or its sample doesn't tell its supplier which rows are sampled | Proved |
+| Nor does a `GET` of its rescue, or of its typists unless every row is sampled | Proved† |
+| Every route passes on the real caller, keeps suppliers apart and hides the sample | Tested |
+
+Races, crashes, disk failures, the largest batches and corrections, and data from an earlier version are only tested. Nothing checks whether a reply's timing gives a sample away. References that only look alike count as different in all of these rules, so a supplier can use one to send an original twice, or to get past a known error.
 
 ## The code
-In src/, plan, draw, inspection, mark, known_error, record, rescue, typist, batch and row have the rules as plain functions. state has the tables and the rules on every change, rescued reads a rescue from them, and access says who may do what. accounts, setup, batches, inspections, rescues, typists, known_errors, main_table and suppliers have the routes. consistency and secrecy are only for proofs: of how the tables agree, and of what a supplier can't learn. old_data is a data folder from an earlier version, for the tests. NOTES.md has the rules, and any open question.
+
+| In src/ | What's there |
+|-|-|
+| plan, draw, inspection, mark, record, objection, rescue, typist, batch, row | The rules, as functions of plain values |
+| state | The tables, and how they're read |
+| rules/ | What every change to the tables has to pass, by subject |
+| known_errors | Which marks add a known error, overrule earlier ones or carry over |
+| ending, originals | What a verdict or a rescue's end does, and which batch has each reference |
+| routes/, views, paging, access, role | The routes, what they show, and who may call them |
+| consistency, known_error_proofs, secrecy | Only for proofs |
+| scenes/, main.tests | Tests of the whole server, by subject and across every route |
+
+The scripts in test/ send the built server the largest inputs. NOTES.md has the rules that must always hold, and the smaller ones that aren't given here.
