@@ -72,7 +72,7 @@ fn set_rows(supplier: Supplier, request: Request, id: Str, sent: Replacement) ->
   database.write(request, supplier.caller, (state, _) => {
     batch = Batch { ..open_batch(state, supplier, id), row_count: sent.rows.size }
     rows = admitted(state, batch.supplier, sent.rows)
-    remove_rows(edit state, batch.supplier, id)
+    remove_batch(edit state, batch.supplier, id)
     save_rows(edit state, batch.supplier, id, rows)
     state.batches.put(id, batch)
     check_quota(state, batch.supplier)
@@ -171,6 +171,18 @@ fn admitted(state: State, supplier_id: Str, sent: SentRows) -> List<Row> {
 
 fn save_rows(edit state: State, supplier_id: Str, id: Str, rows: [Row]) {
   proved require every typed in rows { typed.values.size == state.columns.size }
+
+  // The references that are reserved are just those of the new rows.
+  claim if succeeds {
+    every key: RowKey {
+      every original: Original {
+        if key.0 == id and 1 <= key.1 <= rows.size and state.refers_to(key, supplier_id, original) {
+          (old state).originals.row(original) is none and state.originals.row(original) == some(id)
+        }
+      }
+    }
+  }
+
   claim if succeeds {
     every original: Original {
       state.originals.row(original) == (old state).originals.row(original) or any key: RowKey {
