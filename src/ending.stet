@@ -1,6 +1,6 @@
 // What the end of an inspection or a rescue does to the other tables.
 import ./originals
-import ./row { Row, Value }
+import ./row { Row }
 import ./state {
   Ending, freeing_keeps_originals, ImportedRow, MarkKey, Original, RowKey, Source, State,
 }
@@ -87,35 +87,37 @@ fn import_rows(edit state: State, supplier_id: Str, id: Str) -> List<RowKey> {
       left_out.has(other) == (keys[..done].has(other) and is_missing(state, other))
     }
 
-    typed = state.rows.get(key) else panic("the key was just listed")
-    values = values_to_store(state, key, typed) else {
+    row = row_to_store(state, key) else {
       left_out.push(key)
       continue
     }
 
     position = state.main_table.size() + 1
-    state.main_table.insert(key, ImportedRow {
-      position,
-      supplier: supplier_id,
-      row: Row { ..typed, values },
-    })
+    state.main_table.insert(key, ImportedRow { position, supplier: supplier_id, row })
+
+    // Without this step, the first invariant takes a long search.
+    prove state.is_imported(key)
   }
 
   left_out
 }
 
-// Returns none if the row has no original.
-fn values_to_store(state: State, key: RowKey, typed: Row) -> List<Value>? {
+// Returns none if the row has no original. Such a row isn't read here, since freeing it reads it.
+fn row_to_store(state: State, key: RowKey) -> Row? {
   if state.rescues.has(key.0) {
     outcome = state.rescue_outcome(key) else panic("every row of an imported rescue is marked")
-    return if outcome is :no_original { none } else { some([]) }
+    return if outcome is :no_original { none } else { Row { ..typed_row(state, key), values: [] } }
   }
 
   match state.marks.get(key)?.finding {
-    none | some(:correct) => typed.values
-    some(:corrected(corrected)) => corrected
+    none | some(:correct) => typed_row(state, key)
+    some(:corrected(values)) => Row { ..typed_row(state, key), values }
     some(:no_original) => none
   }
+}
+
+fn typed_row(state: State, key: RowKey) -> Row {
+  state.rows.get(key) else panic("the key was just listed")
 }
 
 // Whether an inspector found that the row has no original.
